@@ -1,0 +1,104 @@
+// The ground and the pebbles, and what a point on a seed can touch.
+import ./drill { Brace }
+import ./vector { Vector }
+
+pub const width = 1200.0
+pub const height = 560.0
+pub const nest_x = 1090.0
+
+// A pebble's middle rests this fraction of its radius above the ground.
+const pebble_lift = 0.3
+
+// Bristles keep this far apart.
+const bristle_width = 6.0
+
+// Nothing moves further than this in one tick, so anything further off can be ignored.
+const lookahead = 18.0
+
+// The height of the soil, which rolls a little and rises into a mound at the nest.
+pub fn ground_y(x: F64) -> F64 {
+  from_nest = (x - nest_x) / 75.0
+  385.0 + 6.0 * (x / 130.0).sin() - 52.0 * (-from_nest * from_nest).exp()
+}
+
+pub fn on_ground(x: F64) -> Vector { Vector { x, y: ground_y(x) } }
+
+// The direction along the ground, to the right.
+pub fn slope(x: F64) -> Vector { (on_ground(x + 1.0) - on_ground(x - 1.0)).unit() }
+
+// The nearest point that's in the picture and not under the ground.
+pub fn in_open_air(point: Vector) -> Vector {
+  x = point.x.clamp(10.0, width - 10.0)
+  Vector { x, y: point.y.clamp(10.0, ground_y(x)) }
+}
+
+pub data Pebble { center: Vector, radius: F64 }
+
+pub fn Pebble.resting_at(x: F64, radius: F64) -> Pebble {
+  Pebble { center: Vector { x, y: ground_y(x) - pebble_lift * radius }, radius }
+}
+
+// One straight stretch of a seed, as its neighbors feel it.
+pub data Stick { owner: Int, from: Vector, to: Vector }
+
+// A flat face that stands in for whatever is near a point. `outward` has length 1.
+pub data Surface { kind: Brace, point: Vector, outward: Vector }
+
+// How far a point is outside the surface. It's negative for one that has sunk in.
+pub fn Surface.gap(self, point: Vector) -> F64 { (point - @point).dot(@outward) }
+
+pub data Obstacles { pebbles: List<Pebble> = [], sticks: List<Stick> = [] }
+
+// The surfaces that a point on the seed `owner` could meet in the next tick.
+pub fn Obstacles.surfaces_near(self, point: Vector, owner: Int) -> List<Surface> {
+  var surfaces = List<Surface>()
+  if @nearest_neighbor(point, owner) is some(nearest) {
+    outward = (point - nearest).unit()
+    surfaces.push(Surface { kind: :neighbor, point: nearest + outward * bristle_width, outward })
+  }
+
+  for pebble in @pebbles {
+    if point.distance_to(pebble.center) < pebble.radius + lookahead {
+      surfaces.push(pebble.face_toward(point))
+    }
+  }
+
+  // The soil comes last so that it has the last word, and nothing gets pushed into it.
+  surfaces.push(Surface {
+    kind: :soil,
+    point: on_ground(point.x),
+    outward: -slope(point.x).sideways(),
+  })
+
+  surfaces
+}
+
+fn Obstacles.nearest_neighbor(self, point: Vector, owner: Int) -> Vector? {
+  var nearest: Vector? = none, least = 2.0 * bristle_width
+  for stick in @sticks {
+    if stick.owner == owner or (stick.from.x - point.x).abs() > 60.0 { continue }
+    candidate = point.nearest_between(stick.from, stick.to)
+    distance = point.distance_to(candidate)
+    if distance < least {
+      nearest = candidate
+      least = distance
+    }
+  }
+
+  nearest
+}
+
+// A pebble never pushes downward, so whatever it's dropped on works its way out on top.
+fn Pebble.face_toward(self, point: Vector) -> Surface {
+  outward = Vector { x: point.x - @center.x, y: min(point.y - @center.y, -1.0) }.unit()
+  Surface { kind: :pebble, point: @center + outward * @radius, outward }
+}
+
+// The firmest thing that any of these points is touching.
+pub fn Obstacles.brace_for(self, points: [Vector], owner: Int) -> Brace? {
+  touched = points.flat_map(point => {
+    @surfaces_near(point, owner).filter(surface => surface.gap(point) < 2.0)
+  })
+
+  touched.map(surface => surface.kind).max_by(kind => kind.grip)
+}
