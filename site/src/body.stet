@@ -1,0 +1,142 @@
+// How a seed moves. Its points fall freely, and are then drawn back toward its rest shape and
+// pushed out of whatever they've hit. Levering and hopping both come out of that.
+import ./shape { neck, tip }
+import ./terrain { Surface }
+import ./vector { Vector }
+
+pub const ticks_a_second = 60
+const substeps = 6
+const substep_seconds = 1.0 / F64(ticks_a_second * substeps)
+
+pub const gravity = 1000.0
+const top_speed = 900.0
+const air_drag = 0.004
+const friction = 0.8
+
+// The fraction of the way back to the rest shape that a point moves in each substep.
+const stiffness = 0.03
+
+// The furthest that a surface or a tether moves a point in one substep. A point that starts deep in
+// a pebble then eases out, and isn't fired out.
+const firmest_push = 0.8
+const gentlest_push = 0.12
+const firmest_tug = 5.0
+
+// The soil's hold on a buried head. `lean` points from the tip up to the neck, and `firmness` is
+// how hard the bristle is held in line with it.
+pub data Anchor { tip: Vector, lean: Vector, firmness: F64 }
+
+// A hand or an ant that draws one of the points toward a place.
+pub data Tether { index: Int, to: Vector }
+
+// Everything that acts on a body for one tick. `surfaces` has a list for each point.
+pub data Forces {
+  rest: List<Vector>,
+  surfaces: List<List<Surface>>,
+  anchor: Anchor? = none,
+  tether: Tether? = none,
+}
+
+pub type Body { pub readonly points: List<Vector>, velocities: List<Vector> }
+
+pub fn Body.new(rest: [Vector], at: Vector, heading: Vector) -> Body {
+  Body {
+    points: rest.map(point => at + point.turned(heading)),
+    velocities: List.filled(rest.size, Vector {}),
+  }
+}
+
+pub fn Body.center(self) -> Vector { middle_of(@points) }
+
+fn middle_of(points: [Vector]) -> Vector {
+  var total = Vector {}
+  for point in points { total += point }
+  total / F64(points.size)
+}
+
+// Adds a velocity, and a spin in radians a second.
+pub fn Body.fling(edit self, velocity: Vector, spin: F64) {
+  center = @center()
+  for i, point in @points {
+    @velocities[i] += velocity + (point - center).sideways() * spin
+  }
+}
+
+pub fn Body.tick(edit self, forces: Forces) {
+  for _ in 0..substeps {
+    var next = List<Vector>()
+    for i, point in @points {
+      velocity = @velocities[i] * (1.0 - air_drag) + Vector { y: gravity * substep_seconds }
+      next.push(point + velocity.at_most(top_speed) * substep_seconds)
+    }
+
+    if forces.tether is some(tether) {
+      next[tether.index] += (tether.to - next[tether.index]).at_most(firmest_tug)
+    }
+
+    keep_shape(edit next, forces)
+    keep_lengths(edit next, forces.rest)
+    for i, point in @points { next[i] = collide(point, next[i], forces.surfaces[i]) }
+    if forces.anchor is some(anchor) {
+      next[tip] = anchor.tip
+      next[neck] = anchor.tip + anchor.lean * shape.head_length
+    }
+
+    for i, point in @points { @velocities[i] = (next[i] - point) / substep_seconds }
+    @points = next
+  }
+}
+
+// Lays the rest shape over the points as closely as it will go, and moves each point toward it. A
+// loose seed turns about its middle, and a buried one about its neck.
+fn keep_shape(edit points: List<Vector>, forces: Forces) {
+  (pivot, rest_pivot) = if forces.anchor is none {
+    (middle_of(points), middle_of(forces.rest))
+  } else {
+    (points[neck], forces.rest[neck])
+  }
+
+  var fit = Vector {}
+  for i, rest in forces.rest {
+    (from, to) = (rest - rest_pivot, points[i] - pivot)
+    fit += Vector { x: from.dot(to), y: from.cross(to) }
+  }
+
+  var heading = fit.unit()
+  if forces.anchor is some(anchor) {
+    heading = heading.toward(anchor.lean, anchor.firmness).unit()
+  }
+
+  for i, rest in forces.rest {
+    points[i] = points[i].toward(pivot + (rest - rest_pivot).turned(heading), stiffness)
+  }
+}
+
+fn keep_lengths(edit points: List<Vector>, rest: [Vector]) {
+  for i in 1..points.size {
+    span = points[i] - points[i - 1]
+    excess = span - span.unit() * rest[i].distance_to(rest[i - 1])
+    points[i - 1] += excess * 0.5
+    points[i] -= excess * 0.5
+  }
+}
+
+// Where a point that's moving between two places ends up.
+fn collide(from: Vector, to: Vector, surfaces: [Surface]) -> Vector {
+  var point = to
+  for surface in surfaces {
+    depth = -surface.gap(point)
+    if depth <= 0.0 { continue }
+    push = match surface.kind {
+      :soil => depth
+      :pebble => min(depth, firmest_push)
+      :neighbor => min(depth * 0.05, gentlest_push)
+    }
+
+    along = surface.outward.sideways()
+    slide = (point - from).dot(along).clamp(-friction * push, friction * push)
+    point += surface.outward * push - along * slide
+  }
+
+  Vector { x: point.x.clamp(4.0, terrain.width - 4.0), y: point.y }
+}

@@ -1,0 +1,47 @@
+import ./bristle { Bristle, Moisture, Pace }
+import ./terrain { Obstacles, Pebble }
+
+fn shape_at(moisture: Moisture, swung: Int) -> List<Vector> {
+  shape.rest_shape(Bristle(moisture, List.filled_by(10, _ => Pace(6))), swung)
+}
+
+// Drops a seed from above the ground, and gives it four seconds to settle.
+fn dropped(rest: List<Vector>, obstacles: Obstacles) -> Body {
+  var body = Body(rest, Vector { x: 300.0, y: 200.0 }, Vector { x: 1.0 })
+  for _ in 0..240 {
+    body.tick(Forces { rest, surfaces: body.points.map(it => obstacles.surfaces_near(it, 0)) })
+  }
+
+  body
+}
+
+fn height_of(point: Vector) -> F64 { terrain.ground_y(point.x) - point.y }
+
+test "a soaked seed is straight" {
+  expect shape_at(10_000, 77).all(point => point.y == 0.0)
+  expect shape_at(10_000, 77)[11].x == 44.0 + 6.0 * 18.0 + 4.0 * 23.0
+}
+
+test "half a turn swings a dry tail to the other side" {
+  expect shape_at(0, 0)[11].y > 60.0
+  expect shape_at(0, 180)[11].y < -60.0
+}
+
+test "a soaked seed comes to rest flat on the ground" {
+  body = dropped(shape_at(10_000, 0), Obstacles {})
+  expect body.points.all(point => -0.1 < height_of(point) < 6.0)
+  expect body.velocities.all(velocity => velocity.length() < 2.0)
+}
+
+test "a dry seed stands on its tip and the end of its tail" {
+  body = dropped(shape_at(0, 0), Obstacles {})
+  expect height_of(body.points[tip]) < 1.0 and height_of(body.points[11]) < 1.0
+  expect height_of(body.points[7]) > 35.0
+}
+
+test "a seed that lands on a pebble stays outside it" {
+  pebble = Pebble.resting_at(450.0, 35.0)
+  body = dropped(shape_at(10_000, 0), Obstacles { pebbles: [pebble] })
+  expect body.points.all(point => point.distance_to(pebble.center) > 34.0)
+  expect body.points.any(point => height_of(point) > 40.0)
+}
