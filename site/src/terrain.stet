@@ -4,6 +4,7 @@ import ./vector { Vector }
 
 pub const width = 1200.0
 pub const height = 560.0
+pub const ground_level = 385.0
 pub const nest_x = 1090.0
 
 // A pebble's middle rests this fraction of its radius above the ground.
@@ -18,7 +19,7 @@ const lookahead = 18.0
 // The height of the soil, which rolls a little and rises into a mound at the nest.
 pub fn ground_y(x: F64) -> F64 {
   from_nest = (x - nest_x) / 75.0
-  385.0 + 6.0 * (x / 130.0).sin() - 52.0 * (-from_nest * from_nest).exp()
+  ground_level + 6.0 * (x / 130.0).sin() - 52.0 * (-from_nest * from_nest).exp()
 }
 
 pub fn on_ground(x: F64) -> Vector { Vector { x, y: ground_y(x) } }

@@ -1,0 +1,91 @@
+// The patch of ground outside the nest, with everything on it.
+import random { Rng }
+import ./bristle { Moisture, soaked }
+import ./drill { Outcome }
+import ./seed { Seed }
+import ./shape
+import ./terrain { Obstacles, Pebble }
+import ./vector { Vector }
+import ./weather { Weather }
+
+// Any more would only make a tangle.
+pub const most_seeds = 10
+
+// A tail that springs loose kicks the seeds that are this close to it.
+const kick_reach = 22.0
+
+// Something that a seed did in a tick.
+pub data Happening { seed: Int, outcome: Outcome, at: Vector }
+
+pub type Meadow {
+  pub readonly seeds: Map<Int, Seed> = Map(),
+  pub readonly pebbles: List<Pebble>,
+
+  // Seeds are numbered from 1, so this is also the latest one's id.
+  pub readonly scattered: Int = 0,
+  rng: Rng,
+}
+  claim every id, seed in @seeds { seed.id == id and id <= @scattered }
+
+pub fn Meadow.new(pebbles: List<Pebble>, luck: Int) -> Meadow {
+  Meadow { pebbles, rng: random.new(luck) }
+}
+
+// Is every tip that was buried in `earlier` still in the same hole, and at least as deep?
+pub spec fn Meadow.has_held_since(self, earlier: Meadow) -> Bool {
+  every id, was in earlier.seeds {
+    if was.drill.is_buried() { @seeds.get(id) is some(seed) and seed.has_held_since(was) }
+  }
+}
+
+pub fn Meadow.has_room(self) -> Bool { @seeds.size < most_seeds }
+
+// Lets a dewy seed fall with its middle at this place, if there's room for one.
+pub fn Meadow.drop_seed(edit self, at: Vector) {
+  claim @has_held_since(old self)
+
+  if not @has_room() { return }
+  side = if @rng.chance(0.5) { 1.0 } else { -1.0 }
+  heading = Vector { x: side, y: -0.3 * @rng.float() }.unit()
+  middle = Vector { x: at.x.clamp(130.0, terrain.width - 130.0), y: min(at.y, 280.0) }
+  @scattered += 1
+  @seeds[@scattered] = Seed(@scattered, middle - heading * 115.0, heading, soaked, edit @rng)
+}
+
+pub fn Meadow.tick(edit self, weather: Weather) -> List<Happening> {
+  claim @has_held_since(old self)
+
+  obstacles = Obstacles { pebbles: @pebbles, sticks: @sticks() }
+  var happenings = List<Happening>()
+  for _, edit seed in @seeds {
+    outcome = seed.tick(weather, obstacles, none, edit @rng)
+    if outcome != :nothing { happenings.push(happening(seed, outcome)) }
+  }
+
+  for it in happenings {
+    if it.outcome == :spring { @kick_neighbors(it.seed) }
+  }
+
+  happenings
+}
+
+fn Meadow.sticks(self) -> List<terrain.Stick> {
+  var sticks = List<terrain.Stick>()
+  for _, seed in @seeds { sticks.append(seed.sticks()) }
+  sticks
+}
+
+fn happening(seed: Seed, outcome: Outcome) -> Happening {
+  at = if outcome == :notch { seed.body.points[shape.tip] } else { seed.tail()[2] }
+  Happening { seed: seed.id, outcome, at }
+}
+
+fn Meadow.kick_neighbors(edit self, kicker: Int) {
+  tail = @seeds[kicker].tail().list()
+  for id, edit seed in @seeds {
+    is_in_reach = seed.body.points.any(point => tail.any(it => it.distance_to(point) < kick_reach))
+    if id == kicker or not is_in_reach { continue }
+    away = (1.0).copysign(seed.body.center().x - tail[0].x)
+    seed.fling(Vector { x: 130.0 * away, y: -200.0 }, 1.5 * away)
+  }
+}

@@ -1,0 +1,130 @@
+// One seed. Its bristle feeds its drill, and the two of them shape and pin its body.
+import random { Rng }
+import ./body { Anchor, Body, Forces, Tether }
+import ./bristle { Bristle, Moisture, Pace, section_count }
+import ./drill { Brace, Drill, Footing, Outcome, Wedge, full_depth }
+import ./shape { neck, rest_shape, tail_start, tip }
+import ./terrain { Obstacles, Stick }
+import ./vector { Vector }
+import ./weather { Weather }
+
+pub const notch_depth = 6.0
+
+// A loose tip catches the soil only if the head dips this steeply. Drilling then stands the head
+// up. Both are in radians.
+const least_pitch = 0.25
+const sown_pitch = 1.0
+
+// Where a tip went in. `side` is 1 if the bristle leans right and -1 if it leans left.
+data Hole { x: F64 = 0.0, side: F64 = 1.0, pitch: F64 = 0.0 }
+
+pub type Seed {
+  pub readonly id: Int,
+  pub readonly bristle: Bristle,
+  pub readonly drill: Drill,
+  pub readonly body: Body,
+
+  // What the tail was touching at the start of the latest tick.
+  pub readonly brace: Brace? = none,
+  hole: Hole = Hole {},
+  wedge: Wedge = 0,
+}
+
+pub fn Seed.new(id: Int, at: Vector, heading: Vector, moisture: Moisture, edit rng: Rng) -> Seed {
+  claim result.id == id and not result.drill.is_buried()
+
+  bristle = Bristle(moisture, List.filled_by(section_count, _ => Pace(rng.between(4, 10))))
+  drill = Drill(swung: rng.below(360))
+  Seed { id, bristle, drill, body: Body(rest_shape(bristle, drill.swung), at, heading) }
+}
+
+// The middle of each section of the bristle, which is where it feels the air.
+pub fn Seed.section_middle(self, section: Int) -> Vector {
+  @body.points[neck + section].toward(@body.points[neck + section + 1], 0.5)
+}
+
+pub fn Seed.tail(self) -> [Vector] { @body.points[tail_start..] }
+
+pub fn Seed.sticks(self) -> List<Stick> {
+  points = @body.points
+  List.filled_by(points.size - 1, i => Stick { owner: @id, from: points[i], to: points[i + 1] })
+}
+
+// Is this the same seed as `earlier`, still in any hole that it had, and at least as deep?
+pub fn Seed.has_held_since(self, earlier: Seed) -> Bool {
+  @id == earlier.id
+    and @drill.notches >= earlier.drill.notches
+    and (not earlier.drill.is_buried() or @hole.x.bits() == earlier.hole.x.bits())
+}
+
+pub fn Seed.tick(
+  edit self,
+  weather: Weather,
+  obstacles: Obstacles,
+  tether: Tether?,
+  edit rng: Rng,
+) -> Outcome {
+  // Each section answers to the air at its own place.
+  claim every i in 0..section_count {
+    @bristle.sections[i] == (old @bristle.sections[i]).after(weather.air_at(old @section_middle(i)))
+  }
+
+  // The tip goes down a whole notch at a time, and only while the tail is touching something.
+  claim @drill.notches == old @drill.notches + (if result == :notch { 1 } else { 0 })
+  claim if result == :notch { @brace is not none }
+  claim @brace == obstacles.brace_for(old @tail(), @id)
+  claim @has_held_since(old self)
+
+  @brace = obstacles.brace_for(@tail(), @id)
+  winding = @bristle.winding()
+  @bristle.breathe(List.filled_by(section_count, i => weather.air_at(@section_middle(i))))
+
+  if not @drill.is_buried() { @hole = hole_under(@body) }
+  is_tip_in_soil = @drill.is_buried() or (tether is none and @can_catch_soil())
+  footing = Footing { brace: @brace, is_tip_in_soil, wedge: @wedge }
+  outcome = @drill.wind(@bristle.winding() - winding, footing)
+  if outcome != :nothing { @wedge = Wedge(rng.between(0, 300)) }
+  if outcome == :spring { @hop(rng.float()) }
+
+  surfaces = @body.points.map(point => obstacles.surfaces_near(point, @id))
+  rest = rest_shape(@bristle, @drill.swung)
+  @body.tick(Forces { rest, surfaces, anchor: @anchor(), tether })
+  outcome
+}
+
+// The hole that a loose seed would make as it lies.
+fn hole_under(body: Body) -> Hole {
+  head = body.points[neck] - body.points[tip]
+  Hole { x: body.points[tip].x, side: (1.0).copysign(head.x), pitch: (-head.y).atan2(head.x.abs()) }
+}
+
+fn Seed.can_catch_soil(self) -> Bool {
+  @hole.pitch >= least_pitch and terrain.ground_y(@hole.x) - @body.points[tip].y < 2.0
+}
+
+// A tail that springs loose throws its seed up and forward, tip first. `luck` is from 0 to 1.
+fn Seed.hop(edit self, luck: F64) {
+  push = Vector { x: -@hole.side * (140.0 * luck - 40.0), y: -120.0 - 160.0 * luck }
+  @body.fling(push, -@hole.side * 2.0 * luck)
+}
+
+pub fn Seed.fling(edit self, velocity: Vector, spin: F64) {
+  claim identical(self, Seed { ..old self, body: @body })
+
+  @body.fling(velocity, spin)
+}
+
+// Where the soil holds a buried head. Its depth comes from the notches and nothing else.
+pub fn Seed.anchor(self) -> Anchor? {
+  if not @drill.is_buried() { return none }
+  depth = F64(@drill.notches) * notch_depth
+  progress = F64(@drill.notches - 1) / F64(full_depth - 1)
+  pitch = @hole.pitch + (sown_pitch - @hole.pitch) * progress
+  Anchor {
+    tip: terrain.on_ground(@hole.x) + Vector { y: depth },
+    lean: Vector { x: @hole.side * pitch.cos(), y: -pitch.sin() },
+
+    // A damp bristle is limp, and droops.
+    firmness: 0.006 + 0.004 * @bristle.sections[0].tightness(),
+  }
+}
