@@ -11,7 +11,6 @@ const substep_seconds = 1.0 / F64(ticks_a_second * substeps)
 pub const gravity = 1000.0
 const top_speed = 900.0
 const air_drag = 0.004
-const friction = 0.8
 
 // The fraction of the way back to the rest shape that a point moves in each substep.
 const stiffness = 0.03
@@ -48,10 +47,20 @@ pub fn Body.new(rest: [Vector], at: Vector, heading: Vector) -> Body {
 
 pub fn Body.center(self) -> Vector { middle_of(@points) }
 
+// The head is the heavy end, so a seed tends to land tip first.
+fn weight_of(point: Int) -> F64 {
+  if point <= neck { 5.0 } else { 1.0 }
+}
+
+// The center of gravity.
 fn middle_of(points: [Vector]) -> Vector {
-  var total = Vector {}
-  for point in points { total += point }
-  total / F64(points.size)
+  var total = Vector {}, weight = 0.0
+  for i, point in points {
+    total += point * weight_of(i)
+    weight += weight_of(i)
+  }
+
+  total / weight
 }
 
 // Adds a velocity, and a spin in radians a second.
@@ -99,7 +108,7 @@ fn keep_shape(edit points: List<Vector>, forces: Forces) {
   var fit = Vector {}
   for i, rest in forces.rest {
     (from, to) = (rest - rest_pivot, points[i] - pivot)
-    fit += Vector { x: from.dot(to), y: from.cross(to) }
+    fit += Vector { x: from.dot(to), y: from.cross(to) } * weight_of(i)
   }
 
   var heading = fit.unit()
@@ -116,8 +125,9 @@ fn keep_lengths(edit points: List<Vector>, rest: [Vector]) {
   for i in 1..points.size {
     span = points[i] - points[i - 1]
     excess = span - span.unit() * rest[i].distance_to(rest[i - 1])
-    points[i - 1] += excess * 0.5
-    points[i] -= excess * 0.5
+    share = weight_of(i) / (weight_of(i - 1) + weight_of(i))
+    points[i - 1] += excess * share
+    points[i] -= excess * (1.0 - share)
   }
 }
 
@@ -127,10 +137,10 @@ fn collide(from: Vector, to: Vector, surfaces: [Surface]) -> Vector {
   for surface in surfaces {
     depth = -surface.gap(point)
     if depth <= 0.0 { continue }
-    push = match surface.kind {
-      :soil => depth
-      :pebble => min(depth, firmest_push)
-      :neighbor => min(depth * 0.05, gentlest_push)
+    (push, friction) = match surface.kind {
+      :soil => (depth, 0.8)
+      :pebble => (min(depth, firmest_push), 0.2)
+      :neighbor => (min(depth * 0.05, gentlest_push), 0.2)
     }
 
     along = surface.outward.sideways()

@@ -39,8 +39,10 @@ pub fn Drill.new(swung: Int = 0) -> Drill { Drill { swung } }
 pub fn Drill.is_buried(self) -> Bool { @notches > 0 }
 pub fn Drill.is_sown(self) -> Bool { @notches == full_depth }
 
-// The twist that the next notch takes. The soil is firmer further down.
-pub fn Drill.notch_cost(self) -> Int { 360 + 25 * @notches }
+// The twist that the next notch takes. The crust is hardest, and below it the soil firms up again.
+pub fn Drill.notch_cost(self) -> Int {
+  if @is_buried() { 220 + 20 * @notches } else { 400 }
+}
 
 // Takes one tick's change in the corkscrew's winding. The tip's hairs point backward, so a twist
 // either way can only drive it down.

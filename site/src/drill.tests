@@ -4,16 +4,16 @@ const in_the_air = Footing { brace: none, is_tip_in_soil: true }
 
 test "a braced tail stores twist until there's enough for a notch" {
   var drill = Drill()
-  expect drill.wind(359, on_pebble) == :nothing
-  expect drill.stored == 359 and drill.notches == 0
+  expect drill.wind(399, on_pebble) == :nothing
+  expect drill.stored == 399 and drill.notches == 0
   expect drill.wind(1, on_pebble) == :notch
   expect drill.stored == 0 and drill.notches == 1
 }
 
 test "unwinding drives the tip down too" {
   var drill = Drill()
-  _ = drill.wind(360, on_pebble)
-  expect drill.wind(-385, on_pebble) == :notch
+  _ = drill.wind(400, on_pebble)
+  expect drill.wind(-240, on_pebble) == :notch
   expect drill.notches == 2
 }
 
@@ -27,7 +27,7 @@ test "a tail slips on bare soil unless it's well wedged" {
   var slipping = Drill(), wedged = Drill()
   expect slipping.wind(251, on_soil) == :spring
   expect wedged.wind(251, Footing { ..on_soil, wedge: 200 }) == :nothing
-  expect wedged.wind(109, Footing { ..on_soil, wedge: 200 }) == :notch
+  expect wedged.wind(149, Footing { ..on_soil, wedge: 200 }) == :notch
 }
 
 test "a spring lets all of the twist go, even though the tail is still touching" {
@@ -46,7 +46,7 @@ test "a pebble holds all the way down, and then the tip goes no further" {
     }
   }
 
-  expect drill.notches == 8 and springs == 2
+  expect drill.notches == 8 and springs == 3
 }
 
 test "a pull takes back one notch" {

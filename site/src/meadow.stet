@@ -9,7 +9,7 @@ import ./vector { Vector }
 import ./weather { Weather }
 
 // Any more would only make a tangle.
-pub const most_seeds = 10
+pub const most_seeds = 8
 
 // A tail that springs loose kicks the seeds that are this close to it.
 const kick_reach = 22.0
@@ -47,7 +47,7 @@ pub fn Meadow.drop_seed(edit self, at: Vector) {
   if not @has_room() { return }
   side = if @rng.chance(0.5) { 1.0 } else { -1.0 }
   heading = Vector { x: side, y: -0.3 * @rng.float() }.unit()
-  middle = Vector { x: at.x.clamp(130.0, terrain.width - 130.0), y: min(at.y, 280.0) }
+  middle = Vector { x: at.x.clamp(130.0, terrain.width - 130.0), y: min(at.y, 220.0) }
   @scattered += 1
   @seeds[@scattered] = Seed(@scattered, middle - heading * 115.0, heading, soaked, edit @rng)
 }

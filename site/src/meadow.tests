@@ -58,14 +58,19 @@ test "a tip is pinned at its notches' depth, and gains one only while its tail t
   }
 }
 
-test "a lone seed on bare soil hops about, and then digs in" {
-  luck = each(0..6)
-  var meadow = meadow_with([500.0], [], luck), springs = 0
-  for tick in 0..3600 {
-    springs += meadow.tick(tending(meadow, tick)).count(it => it.outcome == :spring)
+// A lucky seed can dig in at its first try, so the hops are counted over all six.
+test "lone seeds on bare soil hop about, and each digs in" {
+  var springs = 0
+  for luck in 0..6 {
+    var meadow = meadow_with([500.0], [], luck)
+    for tick in 0..3600 {
+      springs += meadow.tick(tending(meadow, tick)).count(it => it.outcome == :spring)
+    }
+
+    expect meadow.seeds[1].drill.notches >= 2
   }
 
-  expect springs >= 3 and meadow.seeds[1].drill.notches >= 2
+  expect springs >= 18
 }
 
 test "a seed in steady air stops drilling" {
@@ -75,7 +80,7 @@ test "a seed in steady air stops drilling" {
 }
 
 test "a spring kicks a seed that's within reach of the tail, and no other" {
-  var meadow = meadow_with([400.0, 400.0, 900.0], [], 1)
+  var meadow = meadow_with([400.0, 400.0, 780.0], [], 1)
   for _ in 0..90 { _ = meadow.tick(no_sun) }
   var quiet = copy meadow
   meadow.kick_neighbors(1)
@@ -84,6 +89,6 @@ test "a spring kicks a seed that's within reach of the tail, and no other" {
   expect meadow.seeds[3].body.center() == quiet.seeds[3].body.center()
 }
 
-test "there's room for ten seeds" {
-  expect meadow_with(List.filled(12, 500.0), [], 0).seeds.size == 10
+test "there's room for eight seeds" {
+  expect meadow_with(List.filled(12, 500.0), [], 0).seeds.size == 8
 }

@@ -104,7 +104,7 @@ fn Seed.can_catch_soil(self) -> Bool {
 
 // A tail that springs loose throws its seed up and forward, tip first. `luck` is from 0 to 1.
 fn Seed.hop(edit self, luck: F64) {
-  push = Vector { x: -@hole.side * (140.0 * luck - 40.0), y: -120.0 - 160.0 * luck }
+  push = Vector { x: -@hole.side * (260.0 * luck - 90.0), y: -180.0 - 170.0 * luck }
   @body.fling(push, -@hole.side * 2.0 * luck)
 }
 
@@ -125,6 +125,6 @@ pub fn Seed.anchor(self) -> Anchor? {
     lean: Vector { x: @hole.side * pitch.cos(), y: -pitch.sin() },
 
     // A damp bristle is limp, and droops.
-    firmness: 0.006 + 0.004 * @bristle.sections[0].tightness(),
+    firmness: 0.003 + 0.002 * @bristle.sections[0].tightness(),
   }
 }

@@ -2,10 +2,10 @@
 import ./drill { Brace }
 import ./vector { Vector }
 
-pub const width = 1200.0
-pub const height = 560.0
-pub const ground_level = 385.0
-pub const nest_x = 1090.0
+pub const width = 1000.0
+pub const height = 460.0
+pub const ground_level = 320.0
+pub const nest_x = 925.0
 
 // A pebble's middle rests this fraction of its radius above the ground.
 const pebble_lift = 0.3
@@ -18,8 +18,8 @@ const lookahead = 18.0
 
 // The height of the soil, which rolls a little and rises into a mound at the nest.
 pub fn ground_y(x: F64) -> F64 {
-  from_nest = (x - nest_x) / 75.0
-  ground_level + 6.0 * (x / 130.0).sin() - 52.0 * (-from_nest * from_nest).exp()
+  from_nest = (x - nest_x) / 60.0
+  ground_level + 6.0 * (x / 130.0).sin() - 38.0 * (-from_nest * from_nest).exp()
 }
 
 pub fn on_ground(x: F64) -> Vector { Vector { x, y: ground_y(x) } }

@@ -2,8 +2,8 @@ const pebble = Pebble.resting_at(300.0, 30.0)
 
 const neighbor = Stick {
   owner: 2,
-  from: Vector { x: 500.0, y: 300.0 },
-  to: Vector { x: 520.0, y: 300.0 },
+  from: Vector { x: 500.0, y: 200.0 },
+  to: Vector { x: 520.0, y: 200.0 },
 }
 
 const obstacles = Obstacles { pebbles: [pebble], sticks: [neighbor] }
@@ -23,7 +23,7 @@ test "a point is braced by a pebble only while it touches" {
 }
 
 test "a seed is braced by a neighbor, but never by itself" {
-  middle = Vector { x: 510.0, y: 300.0 }
+  middle = Vector { x: 510.0, y: 200.0 }
   expect obstacles.brace_for([above(middle, 7.0)], 1) == some(Brace.neighbor)
   expect obstacles.brace_for([above(middle, 9.0)], 1) is none
   expect obstacles.brace_for([above(middle, 7.0)], 2) is none

@@ -24,10 +24,10 @@ pub fn Weather.air_at(self, point: Vector) -> Air {
 }
 
 test "the air is mist in the cloud, sunlight in the slanting beam and shade elsewhere" {
-  weather = Weather { sun_x: 500.0, mist: Vector { x: 650.0, y: 385.0 } }
-  expect weather.air_at(Vector { x: 365.0, y: 385.0 }) == :shade
-  expect weather.air_at(Vector { x: 365.0, y: 285.0 }) == :sunlight
-  expect weather.air_at(Vector { x: 540.0, y: 385.0 }) == :sunlight
-  expect weather.air_at(Vector { x: 550.0, y: 385.0 }) == :mist
-  expect weather.air_at(Vector { x: 760.0, y: 385.0 }) == :shade
+  weather = Weather { sun_x: 500.0, mist: Vector { x: 650.0, y: 320.0 } }
+  expect weather.air_at(Vector { x: 365.0, y: 320.0 }) == :shade
+  expect weather.air_at(Vector { x: 365.0, y: 220.0 }) == :sunlight
+  expect weather.air_at(Vector { x: 540.0, y: 320.0 }) == :sunlight
+  expect weather.air_at(Vector { x: 550.0, y: 320.0 }) == :mist
+  expect weather.air_at(Vector { x: 760.0, y: 320.0 }) == :shade
 }

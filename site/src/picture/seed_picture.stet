@@ -1,0 +1,53 @@
+// A seed: its barbed head, its corkscrew and its feathery tail.
+import ../bristle { screw_sections, section_count }
+import ../seed { Seed }
+import ../shape { neck, tip }
+import ../vector { Vector }
+import ./path { placed, xy }
+import ./strand { on_axis, strand_of, tint_of }
+
+pub view SeedPicture(seed: Seed) {
+  live points = seed.body.points
+
+  <g class="seed" id="seed-{seed.id}">
+    <path class="plume" d={plume(@points)}/>
+    for i, section in seed.bristle.sections key i {
+      strand = strand_of(seed, i)
+      tint = tint_of(section)
+      <g
+        class="section"
+        stroke="rgb({tint.red} {tint.green} {tint.blue})"
+        stroke-width={3.6 - 0.22 * F64(i)}
+      >
+        <path class="back" d={strand.whole}/>
+        <path d={strand.front}/>
+      </g>
+    }
+    <g class="head" transform={placed(@points[tip], @points[neck] - @points[tip])}><Head/></g>
+  </g>
+}
+
+// The tip is at the origin, and the hairs all point away from it.
+pub view Head() {
+  <path
+    class="barbs"
+    d="M5 -1l7 -5M10 -2l8 -6M16 -4l9 -6M23 -5l9 -6M30 -5l9 -5M5 1l7 5M10 2l8 6M16 4l9 6M23 5l9 6M30 5l9 5"
+  />
+  <path class="husk" d="M0 0C10 -2 20 -6.5 31 -6S42 -2 45 -1.6V1.6C42 2 41 5.6 31 6S10 2 0 0Z"/>
+  <path class="sheen" d="M12 -0.8C20 -3 28 -3.8 37 -2.4"/>
+}
+
+// Fine hairs along both sides of the tail.
+fn plume(points: [Vector]) -> Text {
+  var hairs = ""
+  for section in screw_sections..section_count {
+    for hair in 0..4 {
+      (root, direction) = on_axis(points, neck + section, F64(hair) / 4.0)
+      side = if hair % 2 == 0 { 1.0 } else { -1.0 }
+      reach = Vector { x: 8.0, y: side * F64(section_count + 3 - section) }
+      hairs.add("M{xy(root)}l{xy(reach.turned(direction))}")
+    }
+  }
+
+  hairs
+}

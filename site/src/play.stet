@@ -1,0 +1,42 @@
+// The page's state, and the clock that moves it on.
+import ./body { ticks_a_second }
+import ./meadow { Meadow }
+import ./terrain { Pebble }
+import ./vector { Vector }
+import ./weather { Weather }
+
+const tick_ms = 1000.0 / F64(ticks_a_second)
+
+// A hidden tab gets no frames, so a longer gap than this isn't caught up on.
+const longest_gap_ms = 100.0
+
+pub var meadow = opening_meadow()
+pub var weather = Weather { sun_x: 460.0 }
+
+fn opening_meadow() -> Meadow {
+  stones = [(62.0, 36.0), (318.0, 26.0), (600.0, 34.0), (645.0, 20.0)]
+  var fresh =
+    Meadow(stones.map(((x, radius)) => Pebble.resting_at(x, radius)), Random.below(1_000_000))
+  for (x, y) in [(180.0, 150.0), (450.0, 220.0), (480.0, 60.0), (770.0, 190.0)] {
+    fresh.drop_seed(Vector { x, y })
+  }
+
+  fresh
+}
+
+task run_clock {
+  var last_frame = await Window.next_frame(), owed_ms = 0.0
+  loop {
+    now = await Window.next_frame()
+    owed_ms += min(now - last_frame, longest_gap_ms)
+    last_frame = now
+
+    // Rounding to the nearest tick keeps a 60 Hz screen at a steady one tick a frame.
+    while owed_ms > tick_ms / 2.0 {
+      owed_ms -= tick_ms
+      tick()
+    }
+  }
+}
+
+fn tick() { _ = @meadow.tick(@weather) }

@@ -1,0 +1,3 @@
+.stage { position: relative; overflow: hidden; border-radius: 14px }
+svg { display: block; width: 100%; height: auto }
+.meadow { position: absolute; inset: 0; will-change: transform }
