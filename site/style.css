@@ -4,6 +4,12 @@
 
 :root {
   --font-heading: "Iowan Old Style", "Palatino Linotype", Palatino, Georgia, "Liberation Serif", serif;
+  --ink: #f6e9c9;
+  --faint: #b9ad94;
+  --panel: #1f1c16;
+  --line: #3a3428;
+  --wet: rgb(105 200 235);
+  --dry: rgb(255 200 95);
 }
 
 body { background: #14120e }
@@ -18,4 +24,4 @@ main {
   background: none;
 }
 
-h1 { margin: 0; font-size: 1.9rem; font-weight: 500; letter-spacing: 0; color: #f6e9c9 }
+h1 { margin: 0; font-size: 1.9rem; font-weight: 500; letter-spacing: 0; color: var(--ink) }

@@ -3,7 +3,7 @@ import ./body { ticks_a_second }
 import ./meadow { Meadow }
 import ./terrain { Pebble }
 import ./vector { Vector }
-import ./weather { Weather }
+import ./weather { Weather, sun_x_through }
 
 const tick_ms = 1000.0 / F64(ticks_a_second)
 
@@ -11,7 +11,7 @@ const tick_ms = 1000.0 / F64(ticks_a_second)
 const longest_gap_ms = 100.0
 
 pub var meadow = opening_meadow()
-pub var weather = Weather { sun_x: 460.0 }
+pub var air = Weather { sun_x: 460.0 }
 
 fn opening_meadow() -> Meadow {
   stones = [(62.0, 36.0), (318.0, 26.0), (600.0, 34.0), (645.0, 20.0)]
@@ -23,6 +23,25 @@ fn opening_meadow() -> Meadow {
 
   fresh
 }
+
+pub fn spray(at: Vector) {
+  clear_mist.stop()
+  @air.mist = at
+}
+
+pub fn stop_spraying() {
+  if @air.mist is not none { clear_mist() }
+}
+
+// The mist hangs for a moment, so that even a quick tap gives a puff.
+action clear_mist() {
+  skip if running
+
+  await sleep(400ms)
+  @air.mist = none
+}
+
+pub fn shine_on(point: Vector) { @air.sun_x = sun_x_through(point).clamp(0.0, terrain.width) }
 
 task run_clock {
   var last_frame = await Window.next_frame(), owed_ms = 0.0
@@ -39,4 +58,4 @@ task run_clock {
   }
 }
 
-fn tick() { _ = @meadow.tick(@weather) }
+fn tick() { _ = @meadow.tick(@air) }

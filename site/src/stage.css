@@ -1,3 +1,6 @@
 .stage { position: relative; overflow: hidden; border-radius: 14px }
 svg { display: block; width: 100%; height: auto }
 .meadow { position: absolute; inset: 0; will-change: transform }
+.meadow { touch-action: none; user-select: none; -webkit-user-select: none }
+.using-mist { cursor: crosshair }
+.using-sun { cursor: ew-resize }

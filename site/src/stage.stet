@@ -1,9 +1,16 @@
-// The picture of the meadow.
+// The picture of the meadow, which passes what the pointer does on to the player's hands.
+import ./hands
 import ./picture/pebble_picture { PebblePicture, PebbleShading }
 import ./picture/scenery { Scenery }
 import ./picture/seed_picture { SeedPicture }
+import ./picture/weather_picture { Cloud, Sprayer, Sunbeam, WeatherShading }
 import ./play
 import ./terrain
+import ./vector { Vector }
+
+fn place_of(event: PointerEvent) -> Vector {
+  Vector { x: event.x, y: event.y } * (terrain.width / max(event.width, 1.0))
+}
 
 pub view Stage() {
   live view_box = "0 0 {terrain.width} {terrain.height}"
@@ -11,10 +18,25 @@ pub view Stage() {
   <div class="stage">
     // The scenery has a layer to itself, so that it isn't painted again for each frame.
     <svg class="backdrop" viewBox={@view_box} aria-hidden="true"><Scenery/></svg>
-    <svg class="meadow" viewBox={@view_box} role="img" aria-label="The meadow">
-      <defs><PebbleShading/></defs>
+    <svg
+      class="meadow using-{hands.tool.name}"
+      viewBox={@view_box}
+      role="img"
+      aria-label="The meadow"
+      on.pointerdown={if event.button == 0 { hands.press(:pointer(event.id), place_of(event)) }}
+      on.pointermove={hands.move(:pointer(event.id), place_of(event))}
+      on.pointerup={hands.release(:pointer(event.id))}
+      on.pointercancel={hands.release(:pointer(event.id))}
+      on.pointerleave={hands.look_away()}
+    >
+      <defs><PebbleShading/><WeatherShading/></defs>
+      <Sunbeam x={play.air.sun_x}/>
       for i, pebble in play.meadow.pebbles key i { <PebblePicture pebble={pebble}/> }
       for id, seed in play.meadow.seeds key id { <SeedPicture seed={seed}/> }
+      if play.air.mist is some(cloud) { <g clip-path="url(#open-air)"><Cloud at={cloud}/></g> }
+      if hands.tool == :mist and hands.aim is some(aim) {
+        <Sprayer at={aim} is_squeezed={hands.is_pressed}/>
+      }
     </svg>
   </div>
 }

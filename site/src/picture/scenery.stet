@@ -19,6 +19,7 @@ pub view Scenery() {
       <stop offset="0.5" stop-color="#442c1d"/>
       <stop offset="1" stop-color="#251811"/>
     </linearGradient>
+    <clipPath id="open-air"><path d="{skyline}V0H0Z"/></clipPath>
     <filter id="far-blur"><feGaussianBlur stdDeviation="7"/></filter>
     <filter id="near-blur"><feGaussianBlur stdDeviation="2.5"/></filter>
   </defs>

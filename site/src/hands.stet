@@ -1,0 +1,61 @@
+// What the player is doing: which tool is in hand, where it's aimed and whether it's pressed.
+import ./play
+import ./terrain
+import ./vector { Vector }
+
+pub table Tool | label: Str | advice: Str {
+  mist         | "Mist"     | "Hold to dampen"
+  sun          | "Sunlight" | "Drag to dry"
+}
+
+// What's holding the tool down. Only that can move it or let it go.
+pub type Presser = pointer(id: Int) | keyboard
+
+pub var tool = Tool.mist
+pub var aim: Vector? = none
+var presser: Presser? = none
+
+pub live is_pressed = @presser is not none
+
+pub fn choose(chosen: Tool) {
+  let_go()
+  @tool = chosen
+}
+
+pub fn press(by: Presser, at: Vector) {
+  if @is_pressed { return }
+  @presser = by
+  move(by, at)
+}
+
+pub fn move(by: Presser, to: Vector) {
+  if @is_pressed and @presser != some(by) { return }
+  point = Vector { x: to.x.clamp(0.0, terrain.width), y: to.y.clamp(0.0, terrain.height) }
+  @aim = point
+  if not @is_pressed { return }
+  match @tool {
+    :mist => play.spray(point)
+    :sun => play.shine_on(point)
+  }
+}
+
+pub fn release(by: Presser) {
+  if @presser == some(by) { let_go() }
+}
+
+pub fn let_go() {
+  @presser = none
+  play.stop_spraying()
+}
+
+pub fn look_away() {
+  if not @is_pressed { @aim = none }
+}
+
+// A button or a key that's let go in another window is never reported.
+task let_go_on_blur {
+  loop {
+    await Window.wait_for(["blur"])
+    let_go()
+  }
+}

@@ -1,0 +1,27 @@
+.toolbox { display: grid; grid-template-columns: 1fr 1fr; gap: 8px }
+
+.tool {
+  display: grid;
+  grid-template-columns: auto 1fr;
+  gap: 0 10px;
+  align-content: center;
+  height: auto;
+  padding: 8px 12px;
+  border: 1px solid var(--line);
+  border-radius: 12px;
+  background: var(--panel);
+  text-align: start;
+}
+
+.tool:hover { border-color: var(--hue) }
+
+.tool[aria-pressed="true"] {
+  border-color: var(--hue);
+  background: color-mix(in srgb, var(--hue) 18%, var(--panel));
+}
+
+.tool-mist { --hue: var(--wet) }
+.tool-sun { --hue: var(--dry) }
+.emblem { grid-row: span 2; width: 26px; height: 26px; color: var(--hue) }
+strong { color: var(--ink); font-weight: 600 }
+small { color: var(--faint); font-size: 0.78rem; font-weight: 400 }
