@@ -1,32 +1,30 @@
 // How a seed moves. Its points fall freely, and are then drawn back toward its rest shape and
 // pushed out of whatever they've hit. Levering and hopping both come out of that.
 import ./shape { neck, tip }
-import ./terrain { Surface }
+import ./terrain { Surface, gravity, ticks_a_second }
 import ./vector { Vector }
 
-pub const ticks_a_second = 60
 const substeps = 6
 const substep_seconds = 1.0 / F64(ticks_a_second * substeps)
 
-pub const gravity = 1000.0
 const top_speed = 900.0
 const air_drag = 0.004
 
 // The fraction of the way back to the rest shape that a point moves in each substep.
 const stiffness = 0.03
 
-// The furthest that a surface or a tether moves a point in one substep. A point that starts deep in
+// The furthest that a surface moves a point in one substep. A point that starts deep in
 // a pebble then eases out, and isn't fired out.
 const firmest_push = 0.8
 const gentlest_push = 0.12
-const firmest_tug = 5.0
 
 // The soil's hold on a buried head. `lean` points from the tip up to the neck, and `firmness` is
 // how hard the bristle is held in line with it.
 pub data Anchor { tip: Vector, lean: Vector, firmness: F64 }
 
-// A hand or an ant that draws one of the points toward a place.
-pub data Tether { index: Int, to: Vector }
+// A hand or an ant that draws one of the points toward a place, by up to `strength` in a
+// substep.
+pub data Tether { index: Int, to: Vector, strength: F64 }
 
 // Everything that acts on a body for one tick. `surfaces` has a list for each point.
 pub data Forces {
@@ -80,7 +78,7 @@ pub fn Body.tick(edit self, forces: Forces) {
     }
 
     if forces.tether is some(tether) {
-      next[tether.index] += (tether.to - next[tether.index]).at_most(firmest_tug)
+      next[tether.index] += (tether.to - next[tether.index]).at_most(tether.strength)
     }
 
     keep_shape(edit next, forces)

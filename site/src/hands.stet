@@ -6,6 +6,8 @@ import ./vector { Vector }
 pub table Tool | label: Str | advice: Str {
   mist         | "Mist"     | "Hold to dampen"
   sun          | "Sunlight" | "Drag to dry"
+  seeds        | "Seeds"    | "Tap to scatter"
+  fingers      | "Fingers"  | "Move or pull"
 }
 
 // What's holding the tool down. Only that can move it or let it go.
@@ -25,6 +27,8 @@ pub fn choose(chosen: Tool) {
 pub fn press(by: Presser, at: Vector) {
   if @is_pressed { return }
   @presser = by
+  if @tool == :seeds { play.drop_seed(at) }
+  if @tool == :fingers { play.take_hold(at) }
   move(by, at)
 }
 
@@ -36,6 +40,8 @@ pub fn move(by: Presser, to: Vector) {
   match @tool {
     :mist => play.spray(point)
     :sun => play.shine_on(point)
+    :seeds => {}
+    :fingers => play.move_hand(point)
   }
 }
 
@@ -46,6 +52,7 @@ pub fn release(by: Presser) {
 pub fn let_go() {
   @presser = none
   play.stop_spraying()
+  play.open_hand()
 }
 
 pub fn look_away() {

@@ -68,3 +68,40 @@ test "leaving the window stops the sprayer" {
   wait(1s)
   expect tab.count(css(".cloud")) == 0
 }
+
+test "each tap scatters one seed, until there's no room" {
+  tab = open_tab("/")
+  tab.click("Seeds")
+  press_at(tab, 300.0, 100.0)
+  aim_at(tab, 400.0, 100.0)
+  tab.pointer_up()
+  expect tab.count(css(".seed")) == 5
+  for _ in 0..3 { click_at(tab, 600.0, 100.0) }
+  expect not tab.is_visible("There's no room for another seed yet.")
+  click_at(tab, 600.0, 100.0)
+  expect tab.count(css(".seed")) == 8 and tab.is_visible("There's no room for another seed yet.")
+}
+
+test "fingers carry a seed, and it falls when they let go" {
+  tab = open_tab("/")
+  wait(2s)
+  tab.click("Fingers")
+  head = position_of(tab, "#seed-4 .head")
+  press_at(tab, head.x, head.y)
+  aim_at(tab, 750.0, 60.0)
+  wait(1s)
+  expect position_of(tab, "#seed-4 .head").distance_to(Vector { x: 750.0, y: 60.0 }) < 4.0
+  tab.pointer_up()
+
+  // It lands on the end of its tail, and takes a moment to topple.
+  wait(4s)
+  expect position_of(tab, "#seed-4 .head").y > 240.0
+}
+
+test "fingers move a pebble, which can't be pushed into the soil" {
+  tab = open_tab("/")
+  tab.click("Fingers")
+  press_at(tab, 62.0, 310.0)
+  aim_at(tab, 408.0, 450.0)
+  expect position_of(tab, "#pebble-0").distance_to(Vector { x: 408.0, y: 309.2 }) < 2.0
+}

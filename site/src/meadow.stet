@@ -1,5 +1,7 @@
 // The patch of ground outside the nest, with everything on it.
 import random { Rng }
+import ./body { Tether }
+import ./grasp { Grasp, Pinch, grasp_at, rise_per_notch }
 import ./bristle { Moisture, soaked }
 import ./drill { Outcome }
 import ./seed { Seed }
@@ -20,6 +22,7 @@ pub data Happening { seed: Int, outcome: Outcome, at: Vector }
 pub type Meadow {
   pub readonly seeds: Map<Int, Seed> = Map(),
   pub readonly pebbles: List<Pebble>,
+  pub readonly grasp: Grasp = :nothing,
 
   // Seeds are numbered from 1, so this is also the latest one's id.
   pub readonly scattered: Int = 0,
@@ -52,13 +55,54 @@ pub fn Meadow.drop_seed(edit self, at: Vector) {
   @seeds[@scattered] = Seed(@scattered, middle - heading * 115.0, heading, soaked, edit @rng)
 }
 
+pub fn Meadow.take_hold(edit self, at: Vector) {
+  claim @has_held_since(old self)
+
+  @grasp = grasp_at(at, @seeds, @pebbles)
+}
+
+pub fn Meadow.let_go(edit self) {
+  claim @has_held_since(old self)
+
+  @grasp = :nothing
+}
+
+// This is the only way that a tip comes back up, and it's only the one in the player's fingers.
+pub fn Meadow.move_hand(edit self, to: Vector) {
+  claim every id, was in old @seeds {
+    (old @grasp).holds_seed(id) or (@seeds.get(id) is some(seed) and seed.has_held_since(was))
+  }
+
+  match copy @grasp {
+    :nothing => {}
+    :pebble(index, offset) => @pebbles[index] = @pebbles[index].held_at(to + offset)
+    :seed(pinch) => @grasp = :seed(draw_out(edit @seeds[pinch.seed], pinch, to))
+  }
+}
+
+fn draw_out(edit seed: Seed, pinch: Pinch, to: Vector) -> Pinch {
+  claim seed.id == old seed.id
+
+  var gives_at = pinch.gives_at
+  while seed.drill.is_buried() and to.y < gives_at {
+    seed.pull()
+    gives_at -= rise_per_notch
+  }
+
+  Pinch { ..pinch, at: terrain.in_open_air(to), gives_at }
+}
+
 pub fn Meadow.tick(edit self, weather: Weather) -> List<Happening> {
   claim @has_held_since(old self)
+
+  for i, edit pebble in @pebbles {
+    if not @grasp.holds_pebble(i) { pebble.fall() }
+  }
 
   obstacles = Obstacles { pebbles: @pebbles, sticks: @sticks() }
   var happenings = List<Happening>()
   for _, edit seed in @seeds {
-    outcome = seed.tick(weather, obstacles, none, edit @rng)
+    outcome = seed.tick(weather, obstacles, tether_for(seed, @grasp), edit @rng)
     if outcome != :nothing { happenings.push(happening(seed, outcome)) }
   }
 
@@ -67,6 +111,17 @@ pub fn Meadow.tick(edit self, weather: Weather) -> List<Happening> {
   }
 
   happenings
+}
+
+// Fingers carry a loose seed, but only bend a buried one.
+fn tether_for(seed: Seed, grasp: Grasp) -> Tether? {
+  :seed(pinch) = grasp else return none
+  if pinch.seed != seed.id { return none }
+  Tether {
+    index: pinch.point,
+    to: pinch.at,
+    strength: if seed.drill.is_buried() { 0.1 } else { 5.0 },
+  }
 }
 
 fn Meadow.sticks(self) -> List<terrain.Stick> {

@@ -92,3 +92,77 @@ test "a spring kicks a seed that's within reach of the tail, and no other" {
 test "there's room for eight seeds" {
   expect meadow_with(List.filled(12, 500.0), [], 0).seeds.size == 8
 }
+
+// The first seed, tended until it's this many notches deep.
+fn drilled_to(notches: Int) -> Meadow {
+  var meadow = meadow_with([500.0], [], 1)
+  for tick in 0..20_000 {
+    if meadow.seeds[1].drill.notches == notches { return meadow }
+    _ = meadow.tick(tending(meadow, tick))
+  }
+
+  panic("the seed never got that deep")
+}
+
+test "pulling upward gives one notch at a time, and then the seed comes free" {
+  var meadow = drilled_to(3)
+  neck = meadow.seeds[1].body.points[1]
+  meadow.take_hold(neck)
+  for (rise, notches) in [
+    (-50.0, 3), (23.0, 3), (25.0, 2), (0.0, 2), (32.0, 2), (34.0, 1), (200.0, 0),
+  ] {
+    meadow.move_hand(neck - Vector { y: rise })
+    expect meadow.seeds[1].drill.notches == notches
+  }
+
+  for _ in 0..60 { _ = meadow.tick(no_sun) }
+  expect meadow.seeds[1].body.points[1].distance_to(neck - Vector { y: 200.0 }) < 3.0
+}
+
+test "a pebble that's dropped on a buried seed doesn't shift its tip" {
+  var meadow = drilled_to(2)
+  tip = meadow.seeds[1].body.points[0]
+  meadow.pebbles.push(Pebble.resting_at(50.0, 36.0))
+  meadow.take_hold(meadow.pebbles[0].center)
+  meadow.move_hand(Vector { x: tip.x, y: 100.0 })
+  for _ in 0..30 { _ = meadow.tick(no_sun) }
+  expect meadow.pebbles[0].center.y == 100.0
+  meadow.let_go()
+  for _ in 0..120 { _ = meadow.tick(no_sun) }
+  expect meadow.pebbles[0] == Pebble.resting_at(tip.x, 36.0)
+  expect meadow.seeds[1].body.points[0].x == tip.x and meadow.seeds[1].body.points[0].y >= tip.y
+}
+
+type Spot { x: u8, y: u8 }
+type Move = drop(Spot) | mist(Spot) | sun(u8) | take_hold(Spot) | seize(u8) | drag(Spot) | let_go
+
+fn Spot.place(self) -> Vector {
+  Vector { x: F64(@x) * 1000.0 / 255.0, y: F64(@y) * 460.0 / 255.0 }
+}
+
+fn make_move(edit meadow: Meadow, edit weather: Weather, move: Move) {
+  match move {
+    :drop(spot) => meadow.drop_seed(spot.place())
+    :mist(spot) => weather.mist = spot.place()
+    :sun(x) => weather = Weather { sun_x: F64(x) * 4.0 }
+    :take_hold(spot) => meadow.take_hold(spot.place())
+    :seize(n) => meadow.take_hold(meadow.seeds.value_at(0).body.points[n % 12])
+    :drag(spot) => meadow.move_hand(spot.place())
+    :let_go => meadow.let_go()
+  }
+}
+
+test "whatever the player does, loose seeds stay whole, in the picture and out of the soil" (
+  moves: List<Move>,
+) {
+  var meadow = three_seeds_among_pebbles(moves.size), weather = Weather { sun_x: 500.0 }
+  for move in moves {
+    make_move(edit meadow, edit weather, move)
+    for _ in 0..12 { _ = meadow.tick(weather) }
+    for _, seed in meadow.seeds {
+      expect seed.sticks().all(stick => stick.from.distance_to(stick.to) < 70.0)
+      if seed.drill.is_buried() { continue }
+      expect seed.body.points.all(it => 0.0 < it.x < 1000.0 and it.y < terrain.ground_y(it.x) + 3.0)
+    }
+  }
+}

@@ -1,7 +1,7 @@
 // The page's state, and the clock that moves it on.
-import ./body { ticks_a_second }
+import widgets/toasts
 import ./meadow { Meadow }
-import ./terrain { Pebble }
+import ./terrain { Pebble, ticks_a_second }
 import ./vector { Vector }
 import ./weather { Weather, sun_x_through }
 
@@ -42,6 +42,18 @@ action clear_mist() {
 }
 
 pub fn shine_on(point: Vector) { @air.sun_x = sun_x_through(point).clamp(0.0, terrain.width) }
+
+pub fn drop_seed(at: Vector) {
+  if @meadow.has_room() {
+    @meadow.drop_seed(at)
+  } else {
+    toasts.show("There's no room for another seed yet.")
+  }
+}
+
+pub fn take_hold(at: Vector) { @meadow.take_hold(at) }
+pub fn move_hand(to: Vector) { @meadow.move_hand(to) }
+pub fn open_hand() { @meadow.let_go() }
 
 task run_clock {
   var last_frame = await Window.next_frame(), owed_ms = 0.0

@@ -114,6 +114,12 @@ pub fn Seed.fling(edit self, velocity: Vector, spin: F64) {
   @body.fling(velocity, spin)
 }
 
+pub fn Seed.pull(edit self) {
+  claim @id == old @id and @drill.notches == max(old @drill.notches - 1, 0)
+
+  @drill.pull()
+}
+
 // Where the soil holds a buried head. Its depth comes from the notches and nothing else.
 pub fn Seed.anchor(self) -> Anchor? {
   if not @drill.is_buried() { return none }

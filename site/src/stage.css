@@ -4,3 +4,6 @@ svg { display: block; width: 100%; height: auto }
 .meadow { touch-action: none; user-select: none; -webkit-user-select: none }
 .using-mist { cursor: crosshair }
 .using-sun { cursor: ew-resize }
+.using-seeds { cursor: copy }
+.using-fingers { cursor: grab }
+.using-fingers:active { cursor: grabbing }

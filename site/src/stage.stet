@@ -31,7 +31,7 @@ pub view Stage() {
     >
       <defs><PebbleShading/><WeatherShading/></defs>
       <Sunbeam x={play.air.sun_x}/>
-      for i, pebble in play.meadow.pebbles key i { <PebblePicture pebble={pebble}/> }
+      for i, pebble in play.meadow.pebbles key i { <PebblePicture pebble={pebble} index={i}/> }
       for id, seed in play.meadow.seeds key id { <SeedPicture seed={seed}/> }
       if play.air.mist is some(cloud) { <g clip-path="url(#open-air)"><Cloud at={cloud}/></g> }
       if hands.tool == :mist and hands.aim is some(aim) {

@@ -7,6 +7,9 @@ pub const height = 460.0
 pub const ground_level = 320.0
 pub const nest_x = 925.0
 
+pub const ticks_a_second = 60
+pub const gravity = 1000.0
+
 // A pebble's middle rests this fraction of its radius above the ground.
 const pebble_lift = 0.3
 
@@ -33,10 +36,24 @@ pub fn in_open_air(point: Vector) -> Vector {
   Vector { x, y: point.y.clamp(10.0, ground_y(x)) }
 }
 
-pub data Pebble { center: Vector, radius: F64 }
+pub data Pebble { center: Vector, radius: F64, fall_speed: F64 = 0.0 }
 
 pub fn Pebble.resting_at(x: F64, radius: F64) -> Pebble {
   Pebble { center: Vector { x, y: ground_y(x) - pebble_lift * radius }, radius }
+}
+
+// The pebble held as near to this place as the ground and the picture's edges allow.
+pub fn Pebble.held_at(self, place: Vector) -> Pebble {
+  resting = Pebble.resting_at(place.x.clamp(@radius, width - @radius), @radius).center
+  Pebble { center: Vector { x: resting.x, y: min(place.y, resting.y) }, radius: @radius }
+}
+
+pub fn Pebble.fall(edit self) {
+  seconds = 1.0 / F64(ticks_a_second)
+  @fall_speed += gravity * seconds
+  @center.y += @fall_speed * seconds
+  resting = Pebble.resting_at(@center.x, @radius)
+  if @center.y >= resting.center.y { self = resting }
 }
 
 // One straight stretch of a seed, as its neighbors feel it.

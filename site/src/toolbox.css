@@ -22,6 +22,8 @@
 
 .tool-mist { --hue: var(--wet) }
 .tool-sun { --hue: var(--dry) }
+.tool-seeds { --hue: #e79a5c }
+.tool-fingers { --hue: #e9d9c0 }
 .emblem { grid-row: span 2; width: 26px; height: 26px; color: var(--hue) }
 strong { color: var(--ink); font-weight: 600 }
 small { color: var(--faint); font-size: 0.78rem; font-weight: 400 }

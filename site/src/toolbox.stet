@@ -6,6 +6,8 @@ fn icon_of(tool: Tool) -> icons.Drawing {
   match tool {
     :mist => icons.spray_can
     :sun => icons.sun
+    :seeds => icons.wheat
+    :fingers => icons.hand
   }
 }
 

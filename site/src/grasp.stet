@@ -1,0 +1,43 @@
+// What the player's fingers can take hold of.
+import ./seed { Seed }
+import ./terrain { Pebble }
+import ./vector { Vector }
+
+const seed_reach = 26.0
+
+// Fingers rise this far before a buried seed gives its first notch, and then each further one.
+const slack = 24.0
+pub const rise_per_notch = 9.0
+
+// The fingers are at `at`, and hold one of the seed's points. A notch gives when they rise past
+// `gives_at`.
+pub data Pinch { seed: Int, point: Int, at: Vector, gives_at: F64 }
+
+// `offset` goes from the fingers to the pebble's middle.
+pub type Grasp = nothing | seed(Pinch) | pebble(index: Int, offset: Vector)
+
+// A seed that's right under the fingers comes first, then a pebble, and then a seed that's nearby.
+pub fn grasp_at(at: Vector, seeds: Map<Int, Seed>, pebbles: [Pebble]) -> Grasp {
+  if pinch_within(12.0, at, seeds) is some(pinch) { return :seed(pinch) }
+  if pebbles.find_last_where(it => it.center.distance_to(at) <= it.radius + 4.0) is some(index) {
+    return :pebble(index, pebbles[index].center - at)
+  }
+
+  if pinch_within(seed_reach, at, seeds) is some(pinch) { :seed(pinch) } else { :nothing }
+}
+
+fn pinch_within(reach: F64, at: Vector, seeds: Map<Int, Seed>) -> Pinch? {
+  var nearest: Pinch? = none, least = reach
+  for id, seed in seeds {
+    for index, point in seed.body.points {
+      if point.distance_to(at) >= least { continue }
+      least = point.distance_to(at)
+      nearest = Pinch { seed: id, point: index, at, gives_at: at.y - slack }
+    }
+  }
+
+  nearest
+}
+
+pub fn Grasp.holds_seed(self, id: Int) -> Bool { self is :seed(pinch) and pinch.seed == id }
+pub fn Grasp.holds_pebble(self, index: Int) -> Bool { self is :pebble(held, _) and held == index }
