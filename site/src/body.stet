@@ -84,6 +84,10 @@ pub fn Body.tick(edit self, forces: Forces) {
     keep_shape(edit next, forces)
     keep_lengths(edit next, forces.rest)
     for i, point in @points { next[i] = collide(point, next[i], forces.surfaces[i]) }
+
+    // A bristle may stick out of the picture, but the head stays where it can be reached.
+    next[neck].x = next[neck].x.clamp(10.0, terrain.width - 10.0)
+    next[tip].x = next[tip].x.clamp(10.0, terrain.width - 10.0)
     if forces.anchor is some(anchor) {
       next[tip] = anchor.tip
       next[neck] = anchor.tip + anchor.lean * shape.head_length
@@ -146,5 +150,5 @@ fn collide(from: Vector, to: Vector, surfaces: [Surface]) -> Vector {
     point += surface.outward * push - along * slide
   }
 
-  Vector { x: point.x.clamp(4.0, terrain.width - 4.0), y: point.y }
+  point
 }

@@ -1,5 +1,6 @@
 // The patch of ground outside the nest, with everything on it.
 import random { Rng }
+import ./ant { Ant, Morsel }
 import ./body { Tether }
 import ./grasp { Grasp, Pinch, grasp_at, rise_per_notch }
 import ./bristle { Moisture, soaked }
@@ -23,15 +24,21 @@ pub type Meadow {
   pub readonly seeds: Map<Int, Seed> = Map(),
   pub readonly pebbles: List<Pebble>,
   pub readonly grasp: Grasp = :nothing,
+  pub readonly ants: List<Ant>,
 
   // Seeds are numbered from 1, so this is also the latest one's id.
   pub readonly scattered: Int = 0,
+  pub readonly taken: Int = 0,
   rng: Rng,
 }
   claim every id, seed in @seeds { seed.id == id and id <= @scattered }
+  // Every seed is accounted for.
+  claim @scattered == @seeds.size + @taken
 
 pub fn Meadow.new(pebbles: List<Pebble>, luck: Int) -> Meadow {
-  Meadow { pebbles, rng: random.new(luck) }
+  // The ants stay in at first, to give the player a start.
+  ants = [15, 30, 50].map(seconds => Ant { errand: :indoors(seconds * terrain.ticks_a_second) })
+  Meadow { pebbles, ants, rng: random.new(luck) }
 }
 
 // Is every tip that was buried in `earlier` still in the same hole, and at least as deep?
@@ -102,7 +109,7 @@ pub fn Meadow.tick(edit self, weather: Weather) -> List<Happening> {
   obstacles = Obstacles { pebbles: @pebbles, sticks: @sticks() }
   var happenings = List<Happening>()
   for _, edit seed in @seeds {
-    outcome = seed.tick(weather, obstacles, tether_for(seed, @grasp), edit @rng)
+    outcome = seed.tick(weather, obstacles, tether_for(seed, @grasp, @ants), edit @rng)
     if outcome != :nothing { happenings.push(happening(seed, outcome)) }
   }
 
@@ -110,18 +117,41 @@ pub fn Meadow.tick(edit self, weather: Weather) -> List<Happening> {
     if it.outcome == :spring { @kick_neighbors(it.seed) }
   }
 
+  for i in 0..@ants.size { @move_ant(i, weather) }
   happenings
 }
 
-// Fingers carry a loose seed, but only bend a buried one.
-fn tether_for(seed: Seed, grasp: Grasp) -> Tether? {
-  :seed(pinch) = grasp else return none
-  if pinch.seed != seed.id { return none }
-  Tether {
-    index: pinch.point,
-    to: pinch.at,
-    strength: if seed.drill.is_buried() { 0.1 } else { 5.0 },
+fn Meadow.move_ant(edit self, index: Int, weather: Weather) {
+  claim @has_held_since(old self)
+
+  morsels = @morsels_for(index)
+  delivered = @ants[index].tick(morsels, @pebbles, weather, edit @rng) else return
+
+  // The ant was only shown loose seeds, but the rule shouldn't have to rest on that.
+  if @seeds.get(delivered) is some(seed) and not seed.drill.is_buried() {
+    @seeds.swap_remove(delivered)
+    @taken += 1
   }
+}
+
+// The seeds that aren't buried, in the player's fingers or in another ant's jaws.
+fn Meadow.morsels_for(self, index: Int) -> List<Morsel> {
+  @seeds.filter_map((id, seed) => {
+    is_hauled = @ants[index].load() != some(id) and @ants.any(other => other.load() == some(id))
+    if seed.drill.is_buried() or @grasp.holds_seed(id) or is_hauled { return none }
+    Morsel { seed: id, at: seed.body.points[shape.tip] }
+  })
+}
+
+// Fingers carry a loose seed, but only bend a buried one.
+fn tether_for(seed: Seed, grasp: Grasp, ants: [Ant]) -> Tether? {
+  if grasp is :seed(pinch) and pinch.seed == seed.id {
+    strength = if seed.drill.is_buried() { 0.1 } else { 5.0 }
+    return Tether { index: pinch.point, to: pinch.at, strength }
+  }
+
+  hauler = try ants.first_where(it => it.load() == some(seed.id))
+  Tether { index: shape.tip, to: hauler.jaws(), strength: 0.1 }
 }
 
 fn Meadow.sticks(self) -> List<terrain.Stick> {

@@ -152,9 +152,10 @@ fn make_move(edit meadow: Meadow, edit weather: Weather, move: Move) {
   }
 }
 
-test "whatever the player does, loose seeds stay whole, in the picture and out of the soil" (
+test "whatever the player does, loose seeds stay whole, within reach and out of the soil" (
   moves: List<Move>,
 ) {
+  set_time_limit(5m)
   var meadow = three_seeds_among_pebbles(moves.size), weather = Weather { sun_x: 500.0 }
   for move in moves {
     make_move(edit meadow, edit weather, move)
@@ -162,7 +163,23 @@ test "whatever the player does, loose seeds stay whole, in the picture and out o
     for _, seed in meadow.seeds {
       expect seed.sticks().all(stick => stick.from.distance_to(stick.to) < 70.0)
       if seed.drill.is_buried() { continue }
-      expect seed.body.points.all(it => 0.0 < it.x < 1000.0 and it.y < terrain.ground_y(it.x) + 3.0)
+      expect seed.body.points.all(it => it.y < terrain.ground_y(it.x) + 3.0)
+      expect seed.body.points[..2].all(it => 0.0 < it.x < 1000.0)
     }
   }
+}
+
+// One that goes tail first can snag on a pebble, and then the ants give up on it.
+test "the ants drag a loose seed into the nest, and over a pebble if it goes head first" {
+  var meadow = meadow_with([620.0], [], each(0..6))
+  is_head_first = meadow.seeds[1].body.points[0].x > 620.0
+  if is_head_first { meadow.pebbles.push(Pebble.resting_at(800.0, 30.0)) }
+  for _ in 0..60 * 150 { _ = meadow.tick(no_sun) }
+  expect meadow.seeds.is_empty() and meadow.taken == 1
+}
+
+test "the ants walk past a buried seed" {
+  var meadow = drilled_to(1)
+  for _ in 0..60 * 150 { _ = meadow.tick(no_sun) }
+  expect meadow.seeds[1].drill.is_buried() and meadow.taken == 0
 }

@@ -1,5 +1,6 @@
 // The picture of the meadow, which passes what the pointer does on to the player's hands.
 import ./hands
+import ./picture/ant_picture { AntPicture, Granary }
 import ./picture/pebble_picture { PebblePicture, PebbleShading }
 import ./picture/scenery { Scenery }
 import ./picture/seed_picture { SeedPicture }
@@ -33,6 +34,10 @@ pub view Stage() {
       <Sunbeam x={play.air.sun_x}/>
       for i, pebble in play.meadow.pebbles key i { <PebblePicture pebble={pebble} index={i}/> }
       for id, seed in play.meadow.seeds key id { <SeedPicture seed={seed}/> }
+      <Granary seeds={play.meadow.taken}/>
+      for i, ant in play.meadow.ants key i {
+        if ant.errand is not :indoors(_) { <AntPicture ant={ant}/> }
+      }
       if play.air.mist is some(cloud) { <g clip-path="url(#open-air)"><Cloud at={cloud}/></g> }
       if hands.tool == :mist and hands.aim is some(aim) {
         <Sprayer at={aim} is_squeezed={hands.is_pressed}/>

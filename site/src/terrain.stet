@@ -48,12 +48,15 @@ pub fn Pebble.held_at(self, place: Vector) -> Pebble {
   Pebble { center: Vector { x: resting.x, y: min(place.y, resting.y) }, radius: @radius }
 }
 
+pub fn Pebble.is_resting(self) -> Bool {
+  @center.y >= Pebble.resting_at(@center.x, @radius).center.y
+}
+
 pub fn Pebble.fall(edit self) {
   seconds = 1.0 / F64(ticks_a_second)
   @fall_speed += gravity * seconds
   @center.y += @fall_speed * seconds
-  resting = Pebble.resting_at(@center.x, @radius)
-  if @center.y >= resting.center.y { self = resting }
+  if @is_resting() { self = Pebble.resting_at(@center.x, @radius) }
 }
 
 // One straight stretch of a seed, as its neighbors feel it.

@@ -1,0 +1,35 @@
+const clear = Weather { sun_x: 0.0 }
+
+fn ant_at(x: F64, errand: Errand) -> Ant { Ant { errand, at: terrain.on_ground(x) } }
+
+fn after_ticks(take ant: Ant, ticks: Int, morsels: [Morsel], weather: Weather) -> Ant {
+  var rng = random.new(1)
+  for _ in 0..ticks { _ = ant.tick(morsels, [], weather, edit rng) }
+  ant
+}
+
+test "an ant picks up a seed on its way, but not one that's out of reach overhead" {
+  overhead = Morsel { seed: 1, at: Vector { x: 480.0, y: 250.0 } }
+  lying = Morsel { seed: 2, at: terrain.on_ground(440.0) }
+  ant = after_ticks(ant_at(500.0, :foraging(100.0)), 60, [overhead, lying], clear)
+  expect ant.load() == some(2)
+}
+
+test "an ant gives up a seed that's gone, or that has jumped away" {
+  jumped = Morsel { seed: 1, at: Vector { x: 500.0, y: 250.0 } }
+  expect after_ticks(ant_at(500.0, :hauling(1)), 1, [], clear).errand == :going_home
+  expect after_ticks(ant_at(500.0, :hauling(1)), 1, [jumped], clear).errand == :going_home
+}
+
+test "mist makes an ant drop its seed and run home" {
+  held = Morsel { seed: 1, at: terrain.on_ground(500.0) }
+  misty = Weather { sun_x: 0.0, mist: held.at }
+  expect after_ticks(ant_at(500.0, :hauling(1)), 1, [held], misty).errand == :fleeing
+  expect after_ticks(ant_at(500.0, :hauling(1)), 300, [held], misty).errand is :indoors(_)
+}
+
+test "the footpath goes over a pebble on the ground, and under one in the air" {
+  pebble = Pebble.resting_at(300.0, 30.0)
+  expect footpath(300.0, [pebble]).y.is_near(pebble.center.y - 30.0, 1e-9)
+  expect footpath(300.0, [pebble.held_at(Vector { x: 300.0, y: 99.0 })]) == terrain.on_ground(300.0)
+}
