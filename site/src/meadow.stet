@@ -5,6 +5,7 @@ import ./body { Tether }
 import ./grasp { Grasp, Pinch, grasp_at, rise_per_notch }
 import ./bristle { Moisture, soaked }
 import ./drill { Outcome }
+import ./plant { Plant }
 import ./seed { Seed }
 import ./shape
 import ./terrain { Obstacles, Pebble }
@@ -13,6 +14,9 @@ import ./weather { Weather }
 
 // Any more would only make a tangle.
 pub const most_seeds = 8
+
+// Beyond this many plants, the oldest makes way.
+const most_plants = 12
 
 // A tail that springs loose kicks the seeds that are this close to it.
 const kick_reach = 22.0
@@ -25,15 +29,18 @@ pub type Meadow {
   pub readonly pebbles: List<Pebble>,
   pub readonly grasp: Grasp = :nothing,
   pub readonly ants: List<Ant>,
+  pub readonly plants: List<Plant> = [],
 
   // Seeds are numbered from 1, so this is also the latest one's id.
   pub readonly scattered: Int = 0,
   pub readonly taken: Int = 0,
+  pub readonly sprouted: Int = 0,
   rng: Rng,
 }
   claim every id, seed in @seeds { seed.id == id and id <= @scattered }
+  claim @seeds.size <= most_seeds
   // Every seed is accounted for.
-  claim @scattered == @seeds.size + @taken
+  claim @scattered == @seeds.size + @taken + @sprouted
 
 pub fn Meadow.new(pebbles: List<Pebble>, luck: Int) -> Meadow {
   // The ants stay in at first, to give the player a start.
@@ -54,12 +61,20 @@ pub fn Meadow.has_room(self) -> Bool { @seeds.size < most_seeds }
 pub fn Meadow.drop_seed(edit self, at: Vector) {
   claim @has_held_since(old self)
 
-  if not @has_room() { return }
   side = if @rng.chance(0.5) { 1.0 } else { -1.0 }
   heading = Vector { x: side, y: -0.3 * @rng.float() }.unit()
   middle = Vector { x: at.x.clamp(130.0, terrain.width - 130.0), y: min(at.y, 220.0) }
+  @add_seed(middle - heading * 115.0, heading, soaked, Vector {})
+}
+
+fn Meadow.add_seed(edit self, tip: Vector, heading: Vector, moisture: Moisture, velocity: Vector) {
+  claim @has_held_since(old self)
+
+  if not @has_room() { return }
   @scattered += 1
-  @seeds[@scattered] = Seed(@scattered, middle - heading * 115.0, heading, soaked, edit @rng)
+  var seed = Seed(@scattered, tip, heading, moisture, edit @rng)
+  seed.fling(velocity, velocity.x / 100.0)
+  @seeds[@scattered] = seed
 }
 
 pub fn Meadow.take_hold(edit self, at: Vector) {
@@ -172,5 +187,41 @@ fn Meadow.kick_neighbors(edit self, kicker: Int) {
     if id == kicker or not is_in_reach { continue }
     away = (1.0).copysign(seed.body.center().x - tail[0].x)
     seed.fling(Vector { x: 130.0 * away, y: -200.0 }, 1.5 * away)
+  }
+}
+
+// Turns a seed that's ready into a plant. One that's being held has to wait.
+pub fn Meadow.sprout(edit self) {
+  // A seed stays as it was, unless it's at full depth and becomes a plant on the same spot.
+  claim every id, was in old @seeds {
+    identical(@seeds.get(id), some(was))
+      or (was.drill.is_sown()
+        and @plants.last() is some(plant)
+        and plant.id == id
+        and identical(some(plant.husk), was.anchor()))
+  }
+
+  for id in @seeds.keys() {
+    husk = @seeds[id].anchor() else continue
+    if not @seeds[id].is_ready_to_sprout() or @grasp.holds_seed(id) { continue }
+    if @plants.size == most_plants { _ = @plants.remove(0) }
+    @plants.push(Plant { id, husk })
+    @seeds.swap_remove(id)
+    @sprouted += 1
+    return
+  }
+}
+
+// A ripe plant flings a seed to either side.
+pub fn Meadow.grow(edit self, weather: Weather) {
+  claim @has_held_since(old self)
+
+  for i in 0..@plants.size {
+    if not @plants[i].grow(weather.air_at(@plants[i].heart()), @has_room()) { continue }
+    beak = @plants[i].foot() - Vector { y: 150.0 }
+    for side in [-1.0, 1.0] {
+      velocity = Vector { x: side * (300.0 + 300.0 * @rng.float()), y: -250.0 }
+      @add_seed(beak, Vector { x: -side * 0.3, y: -1.0 }.unit(), 5000, velocity)
+    }
   }
 }

@@ -183,3 +183,42 @@ test "the ants walk past a buried seed" {
   for _ in 0..60 * 150 { _ = meadow.tick(no_sun) }
   expect meadow.seeds[1].drill.is_buried() and meadow.taken == 0
 }
+
+fn mist_first_seed(edit meadow: Meadow, ticks: Int) {
+  weather = Weather { ..no_sun, mist: meadow.seeds[1].body.points[0] }
+  for _ in 0..ticks {
+    _ = meadow.tick(weather)
+    meadow.sprout()
+  }
+}
+
+test "a sown seed sprouts where it is, after two seconds of mist" {
+  var meadow = drilled_to(8)
+  x = meadow.seeds[1].body.points[0].x
+  for _ in 0..300 { _ = meadow.tick(Weather { sun_x: x }) }
+  mist_first_seed(edit meadow, 118)
+  expect meadow.plants.is_empty()
+  mist_first_seed(edit meadow, 2)
+  expect meadow.seeds.is_empty() and meadow.sprouted == 1 and meadow.plants[0].foot().x == x
+}
+
+test "a sown seed doesn't sprout out of the player's fingers" {
+  var meadow = drilled_to(8)
+  tip = meadow.seeds[1].body.points[0]
+  meadow.take_hold(tip)
+  mist_first_seed(edit meadow, 200)
+  meadow.move_hand(Vector { x: tip.x, y: 50.0 })
+  expect meadow.plants.is_empty() and meadow.seeds[1].drill.notches == 0
+}
+
+test "a ripe plant waits for the sun, and then flings two seeds, once" {
+  var meadow = drilled_to(8)
+  mist_first_seed(edit meadow, 120)
+  x = meadow.plants[0].foot().x
+  for _ in 0..6000 { meadow.grow(no_sun) }
+  expect meadow.seeds.is_empty()
+  for _ in 0..6000 { meadow.grow(Weather { sun_x: x }) }
+  for _ in 0..120 { _ = meadow.tick(no_sun) }
+  expect meadow.seeds.keys() == [2, 3]
+  expect meadow.seeds[2].body.center().x < x < meadow.seeds[3].body.center().x
+}

@@ -70,4 +70,8 @@ task run_clock {
   }
 }
 
-fn tick() { _ = @meadow.tick(@air) }
+fn tick() {
+  _ = @meadow.tick(@air)
+  @meadow.sprout()
+  @meadow.grow(@air)
+}

@@ -15,6 +15,8 @@ pub const notch_depth = 6.0
 const least_pitch = 0.25
 const sown_pitch = 1.0
 
+const ticks_to_sprout = 120
+
 // Where a tip went in. `side` is 1 if the bristle leans right and -1 if it leans left.
 data Hole { x: F64 = 0.0, side: F64 = 1.0, pitch: F64 = 0.0 }
 
@@ -27,6 +29,7 @@ pub type Seed {
   // What the tail was touching at the start of the latest tick.
   pub readonly brace: Brace? = none,
   hole: Hole = Hole {},
+  watered_ticks: Int = 0,
   wedge: Wedge = 0,
 }
 
@@ -44,6 +47,11 @@ pub fn Seed.section_middle(self, section: Int) -> Vector {
 }
 
 pub fn Seed.tail(self) -> [Vector] { @body.points[tail_start..] }
+
+// A sown seed sprouts once the ground above it has had two seconds of mist.
+pub fn Seed.is_ready_to_sprout(self) -> Bool {
+  @drill.is_sown() and @watered_ticks >= ticks_to_sprout
+}
 
 pub fn Seed.sticks(self) -> List<Stick> {
   points = @body.points
@@ -86,6 +94,10 @@ pub fn Seed.tick(
   if outcome != :nothing { @wedge = Wedge(rng.between(0, 300)) }
   if outcome == :spring { @hop(rng.float()) }
 
+  if @drill.is_sown() and weather.air_at(terrain.on_ground(@hole.x)) == :mist {
+    @watered_ticks += 1
+  }
+
   surfaces = @body.points.map(point => obstacles.surfaces_near(point, @id))
   rest = rest_shape(@bristle, @drill.swung)
   @body.tick(Forces { rest, surfaces, anchor: @anchor(), tether })
@@ -118,6 +130,7 @@ pub fn Seed.pull(edit self) {
   claim @id == old @id and @drill.notches == max(old @drill.notches - 1, 0)
 
   @drill.pull()
+  @watered_ticks = 0
 }
 
 // Where the soil holds a buried head. Its depth comes from the notches and nothing else.

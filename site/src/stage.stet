@@ -2,6 +2,7 @@
 import ./hands
 import ./picture/ant_picture { AntPicture, Granary }
 import ./picture/pebble_picture { PebblePicture, PebbleShading }
+import ./picture/plant_picture { PlantPicture }
 import ./picture/scenery { Scenery }
 import ./picture/seed_picture { SeedPicture }
 import ./picture/weather_picture { Cloud, Sprayer, Sunbeam, WeatherShading }
@@ -32,6 +33,7 @@ pub view Stage() {
     >
       <defs><PebbleShading/><WeatherShading/></defs>
       <Sunbeam x={play.air.sun_x}/>
+      for plant in play.meadow.plants key plant.id { <PlantPicture plant={plant}/> }
       for i, pebble in play.meadow.pebbles key i { <PebblePicture pebble={pebble} index={i}/> }
       for id, seed in play.meadow.seeds key id { <SeedPicture seed={seed}/> }
       <Granary seeds={play.meadow.taken}/>
