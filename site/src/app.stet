@@ -1,5 +1,7 @@
+import icons { Icon }
 import widgets/toasts
 import ./drill
+import ./effects
 import ./meadow
 import ./stage { Stage }
 import ./toolbox { Toolbox }
@@ -9,7 +11,13 @@ claim never uses drill.Drill.pull except [meadow.Meadow.move_hand]
 
 view Page() {
   <main class="dark">
-    <header><h1>"Seeds That Wind Themselves"</h1></header>
+    <header>
+      <h1>"Seeds That Wind Themselves"</h1>
+      <button class="ghost" aria-pressed={effects.is_sound_on} on.click={effects.toggle_sound()}>
+        <Icon name={if effects.is_sound_on { icons.volume_2 } else { icons.volume_x }}/>
+        "Sound"
+      </button>
+    </header>
     <Stage/>
     <Toolbox/>
     <toasts.ToastList/>

@@ -1,4 +1,4 @@
-import test_tabs { css, open_tab, wait }
+import test_tabs { becomes_true, css, open_tab, wait }
 import ./helpers { dry_sections, soaked_sections }
 
 with test_tabs
@@ -9,4 +9,14 @@ test "the page opens with four seeds among four pebbles, and the sunlit ones dry
   expect soaked_sections(tab, 2) == 10
   wait(10s)
   expect dry_sections(tab, 2) > 0 and dry_sections(tab, 4) == 0
+}
+
+test "a notch is marked with its number for a moment, with the sound on" {
+  tab = open_tab("/")
+  tab.click("Sound")
+  expect tab.attribute("Sound", "aria-pressed") == some("true")
+  expect becomes_true(10s, () => tab.count(css(".notch")) > 0)
+  expect tab.texts(css(".notch text")) == ["1"]
+  wait(1300ms)
+  expect tab.count(css(".notch text", text: "1")) == 0
 }

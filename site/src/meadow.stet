@@ -4,7 +4,6 @@ import ./ant { Ant, Morsel }
 import ./body { Tether }
 import ./grasp { Grasp, Pinch, grasp_at, rise_per_notch }
 import ./bristle { Moisture, soaked }
-import ./drill { Outcome }
 import ./plant { Plant }
 import ./seed { Seed }
 import ./shape
@@ -21,8 +20,10 @@ const most_plants = 12
 // A tail that springs loose kicks the seeds that are this close to it.
 const kick_reach = 22.0
 
-// Something that a seed did in a tick.
-pub data Happening { seed: Int, outcome: Outcome, at: Vector }
+pub type Kind = notch | spring | taken | sprouted
+
+// Something that has just happened to a seed, with the seed as it was then.
+pub data Happening { kind: Kind, seed: Seed }
 
 pub type Meadow {
   pub readonly seeds: Map<Int, Seed> = Map(),
@@ -125,28 +126,32 @@ pub fn Meadow.tick(edit self, weather: Weather) -> List<Happening> {
   var happenings = List<Happening>()
   for _, edit seed in @seeds {
     outcome = seed.tick(weather, obstacles, tether_for(seed, @grasp, @ants), edit @rng)
-    if outcome != :nothing { happenings.push(happening(seed, outcome)) }
+    if outcome == :notch { happenings.push(Happening { kind: :notch, seed }) }
+    if outcome == :spring { happenings.push(Happening { kind: :spring, seed }) }
   }
 
   for it in happenings {
-    if it.outcome == :spring { @kick_neighbors(it.seed) }
+    if it.kind == :spring { @kick_neighbors(it.seed.id) }
   }
 
-  for i in 0..@ants.size { @move_ant(i, weather) }
+  for i in 0..@ants.size {
+    if @move_ant(i, weather) is some(seed) { happenings.push(Happening { kind: :taken, seed }) }
+  }
+
   happenings
 }
 
-fn Meadow.move_ant(edit self, index: Int, weather: Weather) {
+// Returns the seed that the ant has taken into the nest, if any.
+fn Meadow.move_ant(edit self, index: Int, weather: Weather) -> Seed? {
   claim @has_held_since(old self)
 
   morsels = @morsels_for(index)
-  delivered = @ants[index].tick(morsels, @pebbles, weather, edit @rng) else return
+  delivered = try @ants[index].tick(morsels, @pebbles, weather, edit @rng)
 
   // The ant was only shown loose seeds, but the rule shouldn't have to rest on that.
-  if @seeds.get(delivered) is some(seed) and not seed.drill.is_buried() {
-    @seeds.swap_remove(delivered)
-    @taken += 1
-  }
+  if @seeds[delivered].drill.is_buried() { return none }
+  @taken += 1
+  @seeds.swap_remove(delivered)
 }
 
 // The seeds that aren't buried, in the player's fingers or in another ant's jaws.
@@ -175,11 +180,6 @@ fn Meadow.sticks(self) -> List<terrain.Stick> {
   sticks
 }
 
-fn happening(seed: Seed, outcome: Outcome) -> Happening {
-  at = if outcome == :notch { seed.body.points[shape.tip] } else { seed.tail()[2] }
-  Happening { seed: seed.id, outcome, at }
-}
-
 fn Meadow.kick_neighbors(edit self, kicker: Int) {
   tail = @seeds[kicker].tail().list()
   for id, edit seed in @seeds {
@@ -191,7 +191,7 @@ fn Meadow.kick_neighbors(edit self, kicker: Int) {
 }
 
 // Turns a seed that's ready into a plant. One that's being held has to wait.
-pub fn Meadow.sprout(edit self) {
+pub fn Meadow.sprout(edit self) -> Happening? {
   // A seed stays as it was, unless it's at full depth and becomes a plant on the same spot.
   claim every id, was in old @seeds {
     identical(@seeds.get(id), some(was))
@@ -206,10 +206,11 @@ pub fn Meadow.sprout(edit self) {
     if not @seeds[id].is_ready_to_sprout() or @grasp.holds_seed(id) { continue }
     if @plants.size == most_plants { _ = @plants.remove(0) }
     @plants.push(Plant { id, husk })
-    @seeds.swap_remove(id)
     @sprouted += 1
-    return
+    return @seeds.swap_remove(id).map(seed => Happening { kind: :sprouted, seed })
   }
+
+  none
 }
 
 // A ripe plant flings a seed to either side.

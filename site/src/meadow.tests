@@ -64,7 +64,7 @@ test "lone seeds on bare soil hop about, and each digs in" {
   for luck in 0..6 {
     var meadow = meadow_with([500.0], [], luck)
     for tick in 0..3600 {
-      springs += meadow.tick(tending(meadow, tick)).count(it => it.outcome == :spring)
+      springs += meadow.tick(tending(meadow, tick)).count(it => it.kind == :spring)
     }
 
     expect meadow.seeds[1].drill.notches >= 2
@@ -188,7 +188,7 @@ fn mist_first_seed(edit meadow: Meadow, ticks: Int) {
   weather = Weather { ..no_sun, mist: meadow.seeds[1].body.points[0] }
   for _ in 0..ticks {
     _ = meadow.tick(weather)
-    meadow.sprout()
+    _ = meadow.sprout()
   }
 }
 

@@ -1,5 +1,6 @@
 // The page's state, and the clock that moves it on.
 import widgets/toasts
+import ./effects
 import ./meadow { Meadow }
 import ./terrain { Pebble, ticks_a_second }
 import ./vector { Vector }
@@ -71,7 +72,7 @@ task run_clock {
 }
 
 fn tick() {
-  _ = @meadow.tick(@air)
-  @meadow.sprout()
+  for happening in @meadow.tick(@air) { effects.mark(happening) }
+  if @meadow.sprout() is some(happening) { effects.mark(happening) }
   @meadow.grow(@air)
 }

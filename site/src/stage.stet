@@ -1,6 +1,8 @@
 // The picture of the meadow, which passes what the pointer does on to the player's hands.
+import ./effects
 import ./hands
 import ./picture/ant_picture { AntPicture, Granary }
+import ./picture/effect_picture { EffectPicture }
 import ./picture/pebble_picture { PebblePicture, PebbleShading }
 import ./picture/plant_picture { PlantPicture }
 import ./picture/scenery { Scenery }
@@ -35,7 +37,10 @@ pub view Stage() {
       <Sunbeam x={play.air.sun_x}/>
       for plant in play.meadow.plants key plant.id { <PlantPicture plant={plant}/> }
       for i, pebble in play.meadow.pebbles key i { <PebblePicture pebble={pebble} index={i}/> }
-      for id, seed in play.meadow.seeds key id { <SeedPicture seed={seed}/> }
+      for id, seed in play.meadow.seeds key id {
+        <g class="seed" id="seed-{id}"><SeedPicture seed={seed}/></g>
+      }
+      for effect in effects.showing { <EffectPicture happening={effect.happening}/> }
       <Granary seeds={play.meadow.taken}/>
       for i, ant in play.meadow.ants key i {
         if ant.errand is not :indoors(_) { <AntPicture ant={ant}/> }

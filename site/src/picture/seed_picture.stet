@@ -1,15 +1,18 @@
 // A seed: its barbed head, its corkscrew and its feathery tail.
 import ../bristle { screw_sections, section_count }
 import ../seed { Seed }
-import ../shape { neck, tip }
+import ../shape { neck, tail_start, tip }
 import ../vector { Vector }
-import ./path { placed, xy }
+import ./path { line_through, placed, xy }
 import ./strand { on_axis, strand_of, tint_of }
 
 pub view SeedPicture(seed: Seed) {
   live points = seed.body.points
+  live strain = F64(min(seed.drill.stored.abs(), 500) / 20) / 100.0
 
-  <g class="seed" id="seed-{seed.id}">
+  <g>
+    // The screw glows as twist builds up in it.
+    <path class="strain" d={line_through(@points[neck + 1..tail_start])} opacity={@strain}/>
     <path class="plume" d={plume(@points)}/>
     for i, section in seed.bristle.sections key i {
       strand = strand_of(seed, i)
