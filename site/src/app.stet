@@ -2,6 +2,7 @@ import icons { Icon }
 import widgets/toasts
 import ./drill
 import ./effects
+import ./lens { Lens }
 import ./meadow
 import ./stage { Stage }
 import ./toolbox { Toolbox }
@@ -19,7 +20,7 @@ view Page() {
       </button>
     </header>
     <Stage/>
-    <Toolbox/>
+    <div class="bench"><Toolbox/><Lens/></div>
     <toasts.ToastList/>
   </main>
 }

@@ -27,6 +27,7 @@ pub fn choose(chosen: Tool) {
 pub fn press(by: Presser, at: Vector) {
   if @is_pressed { return }
   @presser = by
+  play.watch_near(at)
   if @tool == :seeds { play.drop_seed(at) }
   if @tool == :fingers { play.take_hold(at) }
   move(by, at)

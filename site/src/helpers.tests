@@ -1,5 +1,6 @@
 // Ways for page tests to work the meadow, and to read its picture back.
 import test_tabs { BrowserTab, css }
+import ./terrain
 import ./vector { Vector }
 
 // Moves the pointer to a place in the picture's own units.
@@ -29,4 +30,10 @@ pub fn soaked_sections(tab: BrowserTab, seed: Int) -> Int {
 
 pub fn dry_sections(tab: BrowserTab, seed: Int) -> Int {
   tab.count(css("#seed-{seed} .section[stroke='rgb(255 200 95)']"))
+}
+
+// How deep the tip is drawn, where a notch is six units.
+pub fn drawn_notches(tab: BrowserTab, seed: Int) -> Int {
+  tip = position_of(tab, "#seed-{seed} .head")
+  ((tip.y - terrain.ground_y(tip.x)) / 6.0).round().to_int_clamped(0, 99)
 }

@@ -2,8 +2,10 @@
 import widgets/toasts
 import ./effects
 import ./meadow { Meadow }
+import ./seed { Seed }
 import ./terrain { Pebble, ticks_a_second }
 import ./vector { Vector }
+import ./watching { nearest_seed, seed_after }
 import ./weather { Weather, sun_x_through }
 
 const tick_ms = 1000.0 / F64(ticks_a_second)
@@ -11,13 +13,20 @@ const tick_ms = 1000.0 / F64(ticks_a_second)
 // A hidden tab gets no frames, so a longer gap than this isn't caught up on.
 const longest_gap_ms = 100.0
 
-pub var meadow = opening_meadow()
+// With this luck, the first thing that a visitor sees is a seed that hops and then digs in.
+const opening_luck = 3
+
+pub var meadow = opening_meadow(opening_luck)
 pub var air = Weather { sun_x: 460.0 }
 
-fn opening_meadow() -> Meadow {
+// The lens starts on a seed in the sun, and passes to the next whenever its seed has gone.
+var chosen = 2
+live watched_id = seed_after(@meadow.seeds.keys(), @chosen - 1)
+pub live watched: Seed? = if @watched_id is some(id) { @meadow.seeds[id] } else { none }
+
+fn opening_meadow(luck: Int) -> Meadow {
   stones = [(62.0, 36.0), (318.0, 26.0), (600.0, 34.0), (645.0, 20.0)]
-  var fresh =
-    Meadow(stones.map(((x, radius)) => Pebble.resting_at(x, radius)), Random.below(1_000_000))
+  var fresh = Meadow(stones.map(((x, radius)) => Pebble.resting_at(x, radius)), luck)
   for (x, y) in [(180.0, 150.0), (450.0, 220.0), (480.0, 60.0), (770.0, 190.0)] {
     fresh.drop_seed(Vector { x, y })
   }
@@ -47,9 +56,17 @@ pub fn shine_on(point: Vector) { @air.sun_x = sun_x_through(point).clamp(0.0, te
 pub fn drop_seed(at: Vector) {
   if @meadow.has_room() {
     @meadow.drop_seed(at)
+    @chosen = @meadow.scattered
   } else {
     toasts.show("There's no room for another seed yet.")
   }
+}
+
+pub fn watch_near(point: Vector) { @chosen = nearest_seed(@meadow.seeds, point) else @chosen }
+
+pub fn watch_next() {
+  current = @watched_id else return
+  @chosen = seed_after(@meadow.seeds.keys(), current) else current
 }
 
 pub fn take_hold(at: Vector) { @meadow.take_hold(at) }

@@ -7,3 +7,4 @@ svg { display: block; width: 100%; height: auto }
 .using-seeds { cursor: copy }
 .using-fingers { cursor: grab }
 .using-fingers:active { cursor: grabbing }
+.watched { fill: none; stroke: #e2b866; stroke-width: 1.2; opacity: 0.55 }

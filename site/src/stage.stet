@@ -3,12 +3,14 @@ import ./effects
 import ./hands
 import ./picture/ant_picture { AntPicture, Granary }
 import ./picture/effect_picture { EffectPicture }
+import ./picture/path { xy }
 import ./picture/pebble_picture { PebblePicture, PebbleShading }
 import ./picture/plant_picture { PlantPicture }
 import ./picture/scenery { Scenery }
 import ./picture/seed_picture { SeedPicture }
 import ./picture/weather_picture { Cloud, Sprayer, Sunbeam, WeatherShading }
 import ./play
+import ./shape { neck, tip }
 import ./terrain
 import ./vector { Vector }
 
@@ -39,6 +41,10 @@ pub view Stage() {
       for i, pebble in play.meadow.pebbles key i { <PebblePicture pebble={pebble} index={i}/> }
       for id, seed in play.meadow.seeds key id {
         <g class="seed" id="seed-{id}"><SeedPicture seed={seed}/></g>
+      }
+      if play.watched is some(seed) {
+        middle = seed.body.points[tip].toward(seed.body.points[neck], 0.5)
+        <circle class="watched" r="33" transform="translate({xy(middle)})"/>
       }
       for effect in effects.showing { <EffectPicture happening={effect.happening}/> }
       <Granary seeds={play.meadow.taken}/>

@@ -1,0 +1,45 @@
+.lens {
+  display: grid;
+  grid-template-columns: 124px minmax(0, 1fr);
+  gap: 6px 18px;
+  align-content: center;
+  min-height: 142px;
+  padding: 8px 16px 8px 10px;
+  border: 1px solid var(--line);
+  border-radius: 12px;
+  background: var(--panel);
+}
+
+.glass {
+  grid-row: span 2;
+  width: 100%;
+  aspect-ratio: 1;
+  border: 3px solid #b98c3e;
+  border-radius: 50%;
+  background: #24443a;
+  overflow: hidden;
+}
+
+.earth { fill: #553925 }
+.rung { stroke: #d8b184; stroke-width: 0.8; opacity: 0.6 }
+.nothing { grid-column: 1 / -1; color: var(--faint); text-align: center }
+
+header { display: flex; align-items: center; gap: 0 14px }
+header button { margin-inline: auto -8px }
+h2 { margin: 0; color: var(--ink); font-size: 1.3rem; font-weight: 500; white-space: nowrap }
+.tail { margin: 0; color: var(--faint); font-size: 0.85rem }
+.braced { color: #ffab7a }
+
+dl { display: grid; grid-template-columns: 1.2fr 1fr 1fr; gap: 8px 22px; margin: 0 }
+dl > div { display: block }
+dt { margin-bottom: 6px; color: var(--faint); font-size: 0.78rem }
+dd { height: 38px; margin: 0; color: var(--ink); font-size: 0.85rem; font-variant-numeric: tabular-nums }
+
+.moistures { display: flex; align-items: end; gap: 3px; background: linear-gradient(var(--line) 1px, transparent 0) }
+.moistures span { flex: 1; border-radius: 3px }
+
+.track, .pips { display: flex; gap: 3px; height: 12px; margin-bottom: 6px }
+.track, .pips span { border-radius: 3px; background: var(--line) }
+.track span { border-radius: inherit; background: #ff8a4c }
+.pips span { flex: 1 }
+.pips .reached { background: #8fc46f }

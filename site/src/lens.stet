@@ -1,0 +1,113 @@
+// The hand lens, which shows one seed close up, with what's going on inside it.
+import icons { Icon }
+import ./bristle { Section, soaked }
+import ./drill { Brace, Drill, full_depth }
+import ./picture/path { line_through }
+import ./picture/seed_picture { SeedPicture }
+import ./picture/strand { tint_of }
+import ./play
+import ./seed { Seed, notch_depth }
+import ./shape { neck, tip }
+import ./terrain { on_ground }
+import ./vector { Vector }
+
+// How much of the meadow the glass shows, across.
+const field = 76.0
+
+fn describe(brace: Brace?) -> Str {
+  match brace {
+    none => "Tail swinging free"
+    some(:soil) => "Tail braced on the soil"
+    some(:neighbor) => "Tail braced on a neighbor"
+    some(:pebble) => "Tail braced on a pebble"
+  }
+}
+
+pub view Lens() {
+  <section class="lens" aria-label="Hand lens">
+    if play.watched is some(seed) {
+      <Glass seed={seed}/>
+      <header>
+        <h2>"Seed {seed.id}"</h2>
+        <p class="tail" class.braced={seed.brace is not none}>{describe(seed.brace)}</p>
+        <button
+          class="ghost small"
+          disabled={play.meadow.seeds.size < 2}
+          on.click={play.watch_next()}
+        >
+          "Next seed"
+          <Icon name={icons.chevron_right}/>
+        </button>
+      </header>
+      <dl>
+        <Moistures sections={seed.bristle.sections}/>
+        <Twist drill={seed.drill}/>
+        <Depth notches={seed.drill.notches}/>
+      </dl>
+    } else {
+      <p class="nothing">"There's no seed to put under the lens."</p>
+    }
+  </section>
+}
+
+view Glass(seed: Seed) {
+  live middle = seed.body.points[tip].toward(seed.body.points[neck], 0.7)
+  live corner = @middle - Vector { x: field, y: field } / 2.0
+  live ground = line_through(List.filled_by(9, i => on_ground(@corner.x + field * F64(i) / 8.0)))
+
+  <svg class="glass" viewBox="{@corner.x} {@corner.y} {field} {field}" aria-hidden="true">
+    <path class="earth" d="{@ground}v{field}h{-field}Z"/>
+    if seed.drill.is_buried() {
+      mouth = on_ground(seed.body.points[tip].x)
+      for notch in 1..=full_depth {
+        <path class="rung" d="M{mouth.x - 7.0} {mouth.y + F64(notch) * notch_depth}h14"/>
+      }
+    }
+    <SeedPicture seed={seed}/>
+  </svg>
+}
+
+view Moistures(sections: [Section]) {
+  <div>
+    <dt>"Moisture, head to tail"</dt>
+    <dd class="moistures">
+      for i, section in sections key i {
+        percent = section.moisture * 100 / soaked
+        tint = tint_of(section)
+        <span
+          role="img"
+          aria-label="Section {i + 1}: {percent}%"
+          style.height="{12 + percent * 88 / 100}%"
+          style.background-color="rgb({tint.red} {tint.green} {tint.blue})"
+        ></span>
+      }
+    </dd>
+  </div>
+}
+
+// The bar is full when there's enough twist for the next notch.
+view Twist(drill: Drill) {
+  live degrees = drill.stored.abs()
+
+  <div>
+    <dt>"Stored twist"</dt>
+    <dd class="twist">
+      <span class="track">
+        <span style.width="{min(@degrees * 100 / drill.notch_cost(), 100)}%"></span>
+      </span>
+      if drill.is_sown() { "{@degrees}°" } else { "{@degrees}° of {drill.notch_cost()}°" }
+    </dd>
+  </div>
+}
+
+view Depth(notches: Int) {
+  <div>
+    <dt>"Depth"</dt>
+    <dd class="depth">
+      <span class="pips">
+        for notch in 1..=full_depth { <span class.reached={notch <= notches}></span> }
+      </span>
+      "{notches} of {full_depth} notches"
+    </dd>
+  </div>
+}
