@@ -24,6 +24,4 @@ main {
   background: none;
 }
 
-h1 { margin: 0; font-size: 1.9rem; font-weight: 500; letter-spacing: 0; color: var(--ink) }
-
 .bench { display: grid; grid-template-columns: 320px minmax(0, 1fr); gap: 8px }

@@ -1,8 +1,9 @@
-import icons { Icon }
+import widgets/dialog
 import widgets/toasts
+import widgets/tooltips
 import ./drill
-import ./effects
 import ./lens { Lens }
+import ./masthead { Masthead }
 import ./meadow
 import ./stage { Stage }
 import ./toolbox { Toolbox }
@@ -12,15 +13,11 @@ claim never uses drill.Drill.pull except [meadow.Meadow.move_hand]
 
 view Page() {
   <main class="dark">
-    <header>
-      <h1>"Seeds That Wind Themselves"</h1>
-      <button class="ghost" aria-pressed={effects.is_sound_on} on.click={effects.toggle_sound()}>
-        <Icon name={if effects.is_sound_on { icons.volume_2 } else { icons.volume_x }}/>
-        "Sound"
-      </button>
-    </header>
+    <Masthead/>
     <Stage/>
     <div class="bench"><Toolbox/><Lens/></div>
+    <dialog.ConfirmDialog/>
     <toasts.ToastList/>
+    <tooltips.Tooltips/>
   </main>
 }

@@ -1,5 +1,5 @@
-import test_tabs { becomes_true, css, open_tab, wait }
-import ./helpers { dry_sections, soaked_sections }
+import test_tabs { BrowserTab, becomes_true, css, open_tab, wait }
+import ./helpers { aim_at, click_at, drawn_notches, dry_sections, position_of, soaked_sections }
 
 with test_tabs
 
@@ -19,4 +19,64 @@ test "a notch is marked with its number for a moment, with the sound on" {
   expect tab.texts(css(".notch text")) == ["1"]
   wait(1300ms)
   expect tab.count(css(".notch text", text: "1")) == 0
+}
+
+fn tally(tab: BrowserTab) -> List<Text> { tab.texts(css(".tally dd")) }
+fn hint(tab: BrowserTab) -> Text { tab.texts(css(".hint")).join("") }
+
+test "the tally counts the seeds that the picture shows loose, buried and in the nest" {
+  set_time_limit(2m)
+  tab = open_tab("/")
+  tab.set_frame_rate(10)
+  expect tab.texts(css(".tally dt")) == ["Loose", "Buried", "Sprouted", "Lost to ants"]
+  expect tally(tab) == ["4", "0", "0", "0"]
+  wait(10s)
+  expect [1, 2, 3, 4].count(seed => drawn_notches(tab, seed) > 0) == 1
+  expect tally(tab) == ["3", "1", "0", "0"]
+  expect becomes_true(60s, () => tab.count(css(".stored")) == 1)
+  expect tally(tab) == ["2", "1", "0", "1"] and tab.count(css(".seed")) == 3
+}
+
+test "misting a sunlit seed again and again sows it, and then it sprouts" {
+  set_time_limit(2m)
+  tab = open_tab("/")
+  tab.set_frame_rate(10)
+  expect hint(tab).starts_with("Sunlight winds a bristle up")
+  aim_at(tab, 500.0, 290.0)
+  for _ in 0..8 {
+    if tab.count(css(".plant")) > 0 { break }
+    wait(6s)
+    tab.pointer_down()
+    wait(4s)
+    tab.pointer_up()
+  }
+
+  expect tab.count(css(".plant")) == 1 and tally(tab)[2] == "1"
+  expect not hint(tab).starts_with("Sunlight winds a bristle up")
+}
+
+test "a puff of mist makes an ant let go, as the hint says" {
+  set_time_limit(2m)
+  tab = open_tab("/")
+  tab.set_frame_rate(10)
+  click_at(tab, 100.0, 100.0)
+  expect becomes_true(40s, () => hint(tab).starts_with("An ant is making off"))
+  ant = position_of(tab, ".ant")
+  click_at(tab, ant.x, ant.y)
+  wait(200ms)
+  expect not hint(tab).starts_with("An ant is making off")
+  expect becomes_true(5s, () => tab.count(css(".ant")) == 0)
+  expect tally(tab)[3] == "0"
+}
+
+test "starting over asks first, and then scatters a fresh handful" {
+  tab = open_tab("/")
+  tab.click("Seeds")
+  click_at(tab, 300.0, 100.0)
+  tab.click("Start over")
+  tab.click("Cancel")
+  expect tab.count(css(".seed")) == 5
+  tab.click("Start over")
+  tab.click("Clear the ground")
+  expect tally(tab) == ["4", "0", "0", "0"] and tab.texts(css(".lens h2")) == ["Seed 2"]
 }

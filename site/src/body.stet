@@ -109,6 +109,8 @@ fn keep_shape(edit points: List<Vector>, forces: Forces) {
 
   var fit = Vector {}
   for i, rest in forces.rest {
+    // A buried tip is pinned, so if it had a say the bristle could never droop.
+    if i == tip and forces.anchor is not none { continue }
     (from, to) = (rest - rest_pivot, points[i] - pivot)
     fit += Vector { x: from.dot(to), y: from.cross(to) } * weight_of(i)
   }

@@ -6,9 +6,10 @@ fn meadow_with(places: [F64], pebbles: List<Pebble>, luck: Int) -> Meadow {
   meadow
 }
 
-// What a patient player does to the first seed: six seconds of sun, then six of mist, and so on.
+// What a patient player does to the first seed left: six seconds of sun, then six of mist, and so
+// on.
 fn tending(meadow: Meadow, tick: Int) -> Weather {
-  screw = meadow.seeds[1].body.points[4]
+  screw = meadow.seeds.value_at(0).body.points[4]
   Weather { sun_x: screw.x, mist: if tick / 360 % 2 == 1 { screw } else { none } }
 }
 

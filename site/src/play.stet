@@ -2,6 +2,7 @@
 import widgets/toasts
 import ./effects
 import ./meadow { Meadow }
+import ./progress { hint_for }
 import ./seed { Seed }
 import ./terrain { Pebble, ticks_a_second }
 import ./vector { Vector }
@@ -15,12 +16,17 @@ const longest_gap_ms = 100.0
 
 // With this luck, the first thing that a visitor sees is a seed that hops and then digs in.
 const opening_luck = 3
+const opening_weather = Weather { sun_x: 460.0 }
 
 pub var meadow = opening_meadow(opening_luck)
-pub var air = Weather { sun_x: 460.0 }
+pub var air = opening_weather
+var has_misted = false
+
+pub live hint = hint_for(@meadow, @has_misted)
 
 // The lens starts on a seed in the sun, and passes to the next whenever its seed has gone.
-var chosen = 2
+const sunlit_seed = 2
+var chosen = sunlit_seed
 live watched_id = seed_after(@meadow.seeds.keys(), @chosen - 1)
 pub live watched: Seed? = if @watched_id is some(id) { @meadow.seeds[id] } else { none }
 
@@ -34,7 +40,14 @@ fn opening_meadow(luck: Int) -> Meadow {
   fresh
 }
 
+pub fn start_over() {
+  @meadow = opening_meadow(Random.below(1_000_000))
+  @air = opening_weather
+  @chosen = sunlit_seed
+}
+
 pub fn spray(at: Vector) {
+  @has_misted = true
   clear_mist.stop()
   @air.mist = at
 }

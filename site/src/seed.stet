@@ -144,6 +144,6 @@ pub fn Seed.anchor(self) -> Anchor? {
     lean: Vector { x: @hole.side * pitch.cos(), y: -pitch.sin() },
 
     // A damp bristle is limp, and droops.
-    firmness: 0.003 + 0.002 * @bristle.sections[0].tightness(),
+    firmness: 0.005 + 0.003 * @bristle.sections[0].tightness(),
   }
 }

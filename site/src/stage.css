@@ -8,3 +8,15 @@ svg { display: block; width: 100%; height: auto }
 .using-fingers { cursor: grab }
 .using-fingers:active { cursor: grabbing }
 .watched { fill: none; stroke: #e2b866; stroke-width: 1.2; opacity: 0.55 }
+
+.hint {
+  position: absolute;
+  inset: 14px 16px auto;
+  margin: 0;
+  color: var(--ink);
+  font: italic 1.15rem / 1.3 var(--font-heading);
+  text-align: center;
+  text-wrap: balance;
+  text-shadow: 0 1px 6px #061312;
+  pointer-events: none;
+}

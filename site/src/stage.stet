@@ -56,5 +56,6 @@ pub view Stage() {
         <Sprayer at={aim} is_squeezed={hands.is_pressed}/>
       }
     </svg>
+    <p class="hint" role="status">{play.hint.words}</p>
   </div>
 }
