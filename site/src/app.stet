@@ -1,21 +1,48 @@
+// A page on which to mist and sun stork's-bill seeds, until they drill themselves into the soil.
 import widgets/dialog
+import widgets/shortcuts { Command }
 import widgets/toasts
 import widgets/tooltips
 import ./drill
+import ./guide { Guide }
+import ./hands { Tool }
 import ./lens { Lens }
 import ./masthead { Masthead }
 import ./meadow
+import ./play
 import ./stage { Stage }
 import ./toolbox { Toolbox }
 
 // Nothing on the page can back a tip out, except by moving the player's fingers.
 claim never uses drill.Drill.pull except [meadow.Meadow.move_hand]
 
+type Shortcut = choose(Tool) | next_seed
+
+const commands: List<Command<Shortcut>> = [
+  Command { id: :choose(:mist), label: "Mist", keys: "1" },
+  Command { id: :choose(:sun), label: "Sunlight", keys: "2" },
+  Command { id: :choose(:seeds), label: "Seeds", keys: "3" },
+  Command { id: :choose(:fingers), label: "Fingers", keys: "4" },
+  Command { id: :next_seed, label: "Next seed", keys: "n" },
+]
+
 view Page() {
-  <main class="dark">
-    <Masthead/>
+  var listener = shortcuts.Listener()
+
+  <main
+    class="dark"
+    on.keydown={match @listener.press(event, commands) {
+      some(:choose(tool)) => hands.choose(tool)
+      some(:next_seed) => play.watch_next()
+      none => {}
+    }}
+  >
+    <Masthead on.help={play.set_reading(true)}/>
     <Stage/>
     <div class="bench"><Toolbox/><Lens/></div>
+    if play.is_reading {
+      <Guide on.close={play.set_reading(false)}><shortcuts.Sheet commands={commands}/></Guide>
+    }
     <dialog.ConfirmDialog/>
     <toasts.ToastList/>
     <tooltips.Tooltips/>

@@ -80,3 +80,23 @@ test "starting over asks first, and then scatters a fresh handful" {
   tab.click("Clear the ground")
   expect tally(tab) == ["4", "0", "0", "0"] and tab.texts(css(".lens h2")) == ["Seed 2"]
 }
+
+test "the field notes pause the meadow, and the keys that they list work" {
+  tab = open_tab("/")
+  tab.click("Field notes")
+  expect tab.texts(css(".shortcuts dt")) == ["Mist", "Sunlight", "Seeds", "Fingers", "Next seed"]
+  wait(10s)
+  expect soaked_sections(tab, 2) == 10
+  tab.click("Back to the seeds")
+  wait(1s)
+  expect soaked_sections(tab, 2) == 0
+  for (key, tool) in [("4", "Fingers"), ("3", "Seeds"), ("2", "Sunlight"), ("1", "Mist")] {
+    tab.press(key)
+    expect tab.texts(css(".tool[aria-pressed=true] strong")) == [tool]
+  }
+
+  tab.press("n")
+  expect tab.texts(css(".lens h2")) == ["Seed 3"]
+}
+
+test "random clicks and keys break nothing" { open_tab("/").run_random_steps(40) }

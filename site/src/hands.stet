@@ -20,7 +20,7 @@ var presser: Presser? = none
 pub live is_pressed = @presser is not none
 
 pub fn choose(chosen: Tool) {
-  let_go()
+  if chosen != @tool { let_go() }
   @tool = chosen
 }
 
@@ -45,6 +45,12 @@ pub fn move(by: Presser, to: Vector) {
     :fingers => play.move_hand(point)
   }
 }
+
+// The keyboard starts in the middle of the meadow, just above the seeds.
+live keyboard_aim = @aim else Vector { x: terrain.width / 2.0, y: terrain.ground_level - 30.0 }
+
+pub fn nudge(step: Vector) { move(:keyboard, @keyboard_aim + step) }
+pub fn press_key() { press(:keyboard, @keyboard_aim) }
 
 pub fn release(by: Presser) {
   if @presser == some(by) { let_go() }

@@ -105,3 +105,40 @@ test "fingers move a pebble, which can't be pushed into the soil" {
   aim_at(tab, 408.0, 450.0)
   expect position_of(tab, "#pebble-0").distance_to(Vector { x: 408.0, y: 309.2 }) < 2.0
 }
+
+test "the keyboard can aim and hold the sprayer, and moving the focus lets go" {
+  tab = open_tab("/")
+  tab.focus(css(".meadow"))
+  tab.press("right")
+  tab.key_down("space")
+  tab.press("up")
+  wait(1s)
+  expect position_of(tab, ".cloud") == Vector { x: 515.0, y: 275.0 }
+  tab.focus("Fingers")
+  wait(1s)
+  expect tab.count(css(".cloud")) == 0
+}
+
+test "a held Space scatters only one seed" {
+  tab = open_tab("/")
+  tab.focus(css(".meadow"))
+  tab.press("3")
+  tab.key_down("space")
+  tab.key_repeat("space")
+  tab.key_up("space")
+  expect tab.count(css(".seed")) == 5
+  tab.press("space")
+  expect tab.count(css(".seed")) == 6
+}
+
+test "changing tools in the middle of a drag drops what was held" {
+  tab = open_tab("/")
+  tab.press("4")
+  press_at(tab, 62.0, 310.0)
+  aim_at(tab, 408.0, 60.0)
+  tab.press("2")
+  aim_at(tab, 800.0, 60.0)
+  wait(1s)
+  expect position_of(tab, "#pebble-0").distance_to(Vector { x: 408.0, y: 309.2 }) < 2.0
+  expect position_of(tab, ".sunbeam").x == 460.0
+}

@@ -12,7 +12,7 @@ action ask_to_start_over() {
   if await dialog.confirm("Start over?", detail, accept: "Clear the ground") { play.start_over() }
 }
 
-pub view Masthead() {
+pub view Masthead(on.help) {
   live tally = tally_of(play.meadow)
 
   <header>
@@ -24,6 +24,14 @@ pub view Masthead() {
       <Count label="Lost to ants" count={@tally.taken}/>
     </dl>
     <div class="actions">
+      <button
+        class="ghost icon"
+        aria-label="Field notes"
+        data-tip="Field notes"
+        on.click={on.help()}
+      >
+        <Icon name={icons.book_open}/>
+      </button>
       <button
         class="ghost icon"
         aria-label="Sound"

@@ -22,6 +22,9 @@ pub var meadow = opening_meadow(opening_luck)
 pub var air = opening_weather
 var has_misted = false
 
+// The meadow waits while the field notes are open, so that reading them costs no seeds.
+pub var is_reading = false
+
 pub live hint = hint_for(@meadow, @has_misted)
 
 // The lens starts on a seed in the sun, and passes to the next whenever its seed has gone.
@@ -86,7 +89,11 @@ pub fn take_hold(at: Vector) { @meadow.take_hold(at) }
 pub fn move_hand(to: Vector) { @meadow.move_hand(to) }
 pub fn open_hand() { @meadow.let_go() }
 
+pub fn set_reading(is_open: Bool) { @is_reading = is_open }
+
 task run_clock {
+  run while not @is_reading
+
   var last_frame = await Window.next_frame(), owed_ms = 0.0
   loop {
     now = await Window.next_frame()

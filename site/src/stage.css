@@ -20,3 +20,9 @@ svg { display: block; width: 100%; height: auto }
   text-shadow: 0 1px 6px #061312;
   pointer-events: none;
 }
+
+/* The keyboard has no cursor of its own, so it gets these sights. */
+.sights { display: none; stroke: white; stroke-width: 1.5 }
+.meadow:focus-visible .sights { display: inline }
+.meadow { border-radius: inherit; outline: none }
+.meadow:focus-visible { outline: 2px solid var(--dry); outline-offset: -2px }

@@ -18,6 +18,22 @@ fn place_of(event: PointerEvent) -> Vector {
   Vector { x: event.x, y: event.y } * (terrain.width / max(event.width, 1.0))
 }
 
+const key_step = 15.0
+
+fn use_key(event: KeyEvent) {
+  if event.alt or event.ctrl or event.meta { return }
+  match event.key {
+    "ArrowLeft" => hands.nudge(Vector { x: -key_step })
+    "ArrowRight" => hands.nudge(Vector { x: key_step })
+    "ArrowUp" => hands.nudge(Vector { y: -key_step })
+    "ArrowDown" => hands.nudge(Vector { y: key_step })
+    " " => if not event.repeat { hands.press_key() }
+    else => return
+  }
+
+  event.prevent_default()
+}
+
 pub view Stage() {
   live view_box = "0 0 {terrain.width} {terrain.height}"
 
@@ -27,12 +43,16 @@ pub view Stage() {
     <svg
       class="meadow using-{hands.tool.name}"
       viewBox={@view_box}
-      role="img"
-      aria-label="The meadow"
+      role="application"
+      tabindex="0"
+      aria-label="The meadow. Aim with the arrow keys, and hold Space to use the tool."
       on.pointerdown={if event.button == 0 { hands.press(:pointer(event.id), place_of(event)) }}
       on.pointermove={hands.move(:pointer(event.id), place_of(event))}
       on.pointerup={hands.release(:pointer(event.id))}
       on.pointercancel={hands.release(:pointer(event.id))}
+      on.keydown={use_key(event)}
+      on.keyup={if event.key == " " { hands.release(:keyboard) }}
+      on.blur={hands.release(:keyboard)}
       on.pointerleave={hands.look_away()}
     >
       <defs><PebbleShading/><WeatherShading/></defs>
@@ -52,8 +72,9 @@ pub view Stage() {
         if ant.errand is not :indoors(_) { <AntPicture ant={ant}/> }
       }
       if play.air.mist is some(cloud) { <g clip-path="url(#open-air)"><Cloud at={cloud}/></g> }
-      if hands.tool == :mist and hands.aim is some(aim) {
-        <Sprayer at={aim} is_squeezed={hands.is_pressed}/>
+      if hands.aim is some(aim) {
+        if hands.tool == :mist { <Sprayer at={aim} is_squeezed={hands.is_pressed}/> }
+        <path class="sights" d="M{xy(aim)}m-9 0h18m-9 -9v18"/>
       }
     </svg>
     <p class="hint" role="status">{play.hint.words}</p>
