@@ -12,16 +12,35 @@
   --dry: rgb(255 200 95);
 }
 
-body { background: #14120e }
+:root, body { background: #14120e }
 
 /* The page is as wide as it can be while the picture and its controls still fit the window. */
 main {
   display: grid;
+  grid-template-columns: minmax(0, 1fr);
+  align-content: center;
   gap: 12px;
-  width: min(100%, max(960px, (100dvh - 270px) * 1000 / 460));
+  min-height: 100dvh;
+  width: min(100%, max(960px, (100dvh - 240px) * 1000 / 460));
   margin-inline: auto;
   padding: 14px 18px;
   background: none;
 }
 
 .bench { display: grid; grid-template-columns: 320px minmax(0, 1fr); gap: 8px }
+
+@media (width < 900px) {
+  main { align-content: start; gap: 8px; padding: 8px 10px }
+  .bench { grid-template-columns: minmax(0, 1fr) }
+}
+
+/* On a phone that's on its side, the tools stand beside the picture. */
+@media (height < 500px) and (width >= 560px) {
+  main {
+    grid-template-columns: minmax(0, calc((100dvh - 70px) * 1000 / 460)) 96px;
+    justify-content: center;
+  }
+
+  .bench { display: contents }
+  main > header, .bench > section { grid-column: 1 / -1 }
+}

@@ -1,10 +1,11 @@
 // What the player is doing: which tool is in hand, where it's aimed and whether it's pressed.
+import ./camera
 import ./play
 import ./terrain
 import ./vector { Vector }
 
 pub table Tool | label: Str | advice: Str {
-  mist         | "Mist"     | "Hold to dampen"
+  mist         | "Mist"     | "Hold to wet"
   sun          | "Sunlight" | "Drag to dry"
   seeds        | "Seeds"    | "Tap to scatter"
   fingers      | "Fingers"  | "Move or pull"
@@ -46,10 +47,15 @@ pub fn move(by: Presser, to: Vector) {
   }
 }
 
-// The keyboard starts in the middle of the meadow, just above the seeds.
-live keyboard_aim = @aim else Vector { x: terrain.width / 2.0, y: terrain.ground_level - 30.0 }
+// The keyboard starts in the middle of the view, just above the seeds.
+live keyboard_aim = @aim
+  else Vector { x: camera.left + camera.width / 2.0, y: terrain.ground_level - 30.0 }
 
-pub fn nudge(step: Vector) { move(:keyboard, @keyboard_aim + step) }
+pub fn nudge(step: Vector) {
+  move(:keyboard, @keyboard_aim + step)
+  camera.reveal_x(@keyboard_aim.x)
+}
+
 pub fn press_key() { press(:keyboard, @keyboard_aim) }
 
 pub fn release(by: Presser) {

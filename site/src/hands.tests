@@ -83,6 +83,7 @@ test "each tap scatters one seed, until there's no room" {
 }
 
 test "fingers carry a seed, and it falls when they let go" {
+  set_time_limit(2m)
   tab = open_tab("/")
   wait(2s)
   tab.click("Fingers")

@@ -26,7 +26,7 @@
 
 header { display: flex; align-items: center; gap: 0 14px }
 header button { margin-inline: auto -8px }
-h2 { margin: 0; color: var(--ink); font-size: 1.3rem; font-weight: 500; white-space: nowrap }
+h2 { margin: 0; color: var(--ink); font: 500 1.4rem var(--font-heading); white-space: nowrap }
 .tail { margin: 0; color: var(--faint); font-size: 0.85rem }
 .braced { color: #ffab7a }
 
@@ -43,3 +43,13 @@ dd { height: 38px; margin: 0; color: var(--ink); font-size: 0.85rem; font-varian
 .track span { border-radius: inherit; background: #ff8a4c }
 .pips span { flex: 1 }
 .pips .reached { background: #8fc46f }
+
+@media (width < 700px) {
+  .lens { grid-template-columns: 92px minmax(0, 1fr); gap: 10px 12px; padding: 10px 12px }
+  .glass { grid-row: auto }
+  header { flex-wrap: wrap; align-content: center }
+  .tail { order: 1; width: 100% }
+  dl { grid-column: 1 / -1; grid-template-columns: 1.3fr 1fr 1fr; gap: 12px }
+  dt { font-size: 0.72rem }
+  dd { font-size: 0.78rem }
+}

@@ -13,3 +13,13 @@ h1 {
 dt { color: var(--faint); font-size: 0.82rem; white-space: nowrap }
 dd { margin: 0; color: var(--dry); font: 1.35rem var(--font-heading); font-variant-numeric: lining-nums }
 .actions { display: flex }
+
+@media (width < 900px) {
+  header { column-gap: 4px }
+  .tally { order: 1; justify-content: space-between; gap: 8px; width: 100% }
+}
+
+@media (height < 500px) and (width >= 560px) {
+  h1 { font-size: 1.2rem }
+  .tally { order: 0; width: auto }
+}

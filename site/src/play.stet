@@ -1,5 +1,6 @@
 // The page's state, and the clock that moves it on.
 import widgets/toasts
+import ./camera
 import ./effects
 import ./meadow { Meadow }
 import ./progress { hint_for }
@@ -15,7 +16,7 @@ const tick_ms = 1000.0 / F64(ticks_a_second)
 const longest_gap_ms = 100.0
 
 // With this luck, the first thing that a visitor sees is a seed that hops and then digs in.
-const opening_luck = 3
+const opening_luck = 94
 const opening_weather = Weather { sun_x: 460.0 }
 
 pub var meadow = opening_meadow(opening_luck)
@@ -83,6 +84,7 @@ pub fn watch_near(point: Vector) { @chosen = nearest_seed(@meadow.seeds, point) 
 pub fn watch_next() {
   current = @watched_id else return
   @chosen = seed_after(@meadow.seeds.keys(), current) else current
+  camera.reveal_x(@meadow.seeds[@chosen].body.center().x)
 }
 
 pub fn take_hold(at: Vector) { @meadow.take_hold(at) }

@@ -1,4 +1,4 @@
-.stage { position: relative; overflow: hidden; border-radius: 14px }
+.stage { position: relative; align-self: start; overflow: hidden; border-radius: 14px }
 svg { display: block; width: 100%; height: auto }
 .meadow { position: absolute; inset: 0; will-change: transform }
 .meadow { touch-action: none; user-select: none; -webkit-user-select: none }
@@ -26,3 +26,9 @@ svg { display: block; width: 100%; height: auto }
 .meadow:focus-visible .sights { display: inline }
 .meadow { border-radius: inherit; outline: none }
 .meadow:focus-visible { outline: 2px solid var(--dry); outline-offset: -2px }
+
+.pan { position: absolute; inset: auto 16px 2px; width: calc(100% - 32px); margin: 0 }
+
+@media (width < 700px), (height < 500px) {
+  .hint { inset: 10px 12px auto; font-size: 1rem }
+}

@@ -1,4 +1,5 @@
 // The picture of the meadow, which passes what the pointer does on to the player's hands.
+import ./camera
 import ./effects
 import ./hands
 import ./picture/ant_picture { AntPicture, Granary }
@@ -15,7 +16,8 @@ import ./terrain
 import ./vector { Vector }
 
 fn place_of(event: PointerEvent) -> Vector {
-  Vector { x: event.x, y: event.y } * (terrain.width / max(event.width, 1.0))
+  scale = camera.width / max(event.width, 1.0)
+  Vector { x: camera.left + event.x * scale, y: event.y * scale }
 }
 
 const key_step = 15.0
@@ -35,7 +37,7 @@ fn use_key(event: KeyEvent) {
 }
 
 pub view Stage() {
-  live view_box = "0 0 {terrain.width} {terrain.height}"
+  live view_box = "{camera.left} 0 {camera.width} {terrain.height}"
 
   <div class="stage">
     // The scenery has a layer to itself, so that it isn't painted again for each frame.
@@ -78,5 +80,16 @@ pub view Stage() {
       }
     </svg>
     <p class="hint" role="status">{play.hint.words}</p>
+    if camera.is_narrow {
+      <input
+        class="pan"
+        type="range"
+        aria-label="Look along the ground"
+        min="0"
+        max={terrain.width - camera.width}
+        value={camera.left}
+        on.input={camera.pan_to(value)}
+      />
+    }
   </div>
 }

@@ -27,3 +27,16 @@
 .emblem { grid-row: span 2; width: 26px; height: 26px; color: var(--hue) }
 strong { color: var(--ink); font-weight: 600 }
 small { color: var(--faint); font-size: 0.78rem; font-weight: 400 }
+
+@media (width < 900px) {
+  .toolbox { grid-template-columns: repeat(4, 1fr); gap: 6px }
+  .tool { grid-template-columns: 1fr; justify-items: center; padding: 8px 2px; text-align: center }
+  .emblem { grid-row: auto }
+  small { font-size: 0.7rem; white-space: normal }
+}
+
+@media (height < 500px) and (width >= 560px) {
+  .toolbox { grid-template-columns: 1fr }
+  .tool { grid-template-columns: 1fr; justify-items: center; padding: 2px }
+  small { display: none }
+}
