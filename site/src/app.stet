@@ -16,6 +16,9 @@ import ./toolbox { Toolbox }
 // Nothing on the page can back a tip out, except by moving the player's fingers.
 claim never uses drill.Drill.pull except [meadow.Meadow.move_hand]
 
+// Nor can anything drive one down, except the meadow's own tick.
+claim never uses drill.Drill.wind except [meadow.Meadow.tick]
+
 type Shortcut = choose(Tool) | next_seed
 
 const commands: List<Command<Shortcut>> = [

@@ -4,15 +4,19 @@ import ./helpers { aim_at, click_at, drawn_notches, dry_sections, position_of, s
 with test_tabs
 
 test "the page opens with four seeds among four pebbles, and the sunlit ones dry" {
+  set_time_limit(2m)
   tab = open_tab("/")
   expect tab.count(css(".seed")) == 4 and tab.count(css(".pebble")) == 4
   expect soaked_sections(tab, 2) == 10
+  tab.set_frame_rate(10)
   wait(10s)
   expect dry_sections(tab, 2) > 0 and dry_sections(tab, 4) == 0
 }
 
 test "a notch is marked with its number for a moment, with the sound on" {
+  set_time_limit(2m)
   tab = open_tab("/")
+  tab.set_frame_rate(10)
   tab.click("Sound")
   expect tab.attribute("Sound", "aria-pressed") == some("true")
   expect becomes_true(10s, () => tab.count(css(".notch")) > 0)
@@ -99,4 +103,7 @@ test "the field notes pause the meadow, and the keys that they list work" {
   expect tab.texts(css(".lens h2")) == ["Seed 3"]
 }
 
-test "random clicks and keys break nothing" { open_tab("/").run_random_steps(40) }
+test "random clicks and keys break nothing" {
+  set_time_limit(3m)
+  open_tab("/").run_random_steps(40)
+}

@@ -5,6 +5,7 @@ with test_tabs
 
 test "mist soaks the sections that are under it, and leaves the others" {
   tab = open_tab("/")
+  tab.set_frame_rate(10)
   wait(3s)
   expect soaked_sections(tab, 4) == 0
   head = position_of(tab, "#seed-4 .head")
@@ -85,6 +86,7 @@ test "each tap scatters one seed, until there's no room" {
 test "fingers carry a seed, and it falls when they let go" {
   set_time_limit(2m)
   tab = open_tab("/")
+  tab.set_frame_rate(10)
   wait(2s)
   tab.click("Fingers")
   head = position_of(tab, "#seed-4 .head")

@@ -7,6 +7,7 @@ fn heading(tab: BrowserTab) -> Text { tab.texts(css(".lens h2")).join("") }
 
 test "the lens goes round the seeds, and to the one that's pressed" {
   tab = open_tab("/")
+  tab.set_frame_rate(10)
   wait(2s)
   for id in [2, 3, 4, 1] {
     expect heading(tab) == "Seed {id}"
@@ -30,6 +31,7 @@ test "a falling seed reads as soaked, slack and loose" {
 
 test "each moisture bar agrees with the color of its section" {
   tab = open_tab("/")
+  tab.set_frame_rate(10)
   wait(3s)
   var percents = Set<Int>()
   for i in 1..=10 {
@@ -44,6 +46,7 @@ test "each moisture bar agrees with the color of its section" {
 }
 
 test "the depth agrees with the picture as a seed drills, and as it's pulled out" {
+  set_time_limit(2m)
   tab = open_tab("/")
   tab.set_frame_rate(10)
   expect becomes_true(10s, () => tab.texts(css(".depth")) == ["2 of 8 notches"])

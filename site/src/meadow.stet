@@ -2,8 +2,8 @@
 import random { Rng }
 import ./ant { Ant, Morsel }
 import ./body { Tether }
-import ./grasp { Grasp, Pinch, grasp_at, rise_per_notch }
 import ./bristle { Moisture, soaked }
+import ./grasp { Grasp, Pinch, grasp_at, rise_per_notch }
 import ./plant { Plant }
 import ./seed { Seed }
 import ./shape
@@ -117,6 +117,13 @@ fn draw_out(edit seed: Seed, pinch: Pinch, to: Vector) -> Pinch {
 
 pub fn Meadow.tick(edit self, weather: Weather) -> List<Happening> {
   claim @has_held_since(old self)
+
+  // No tip goes down by more than a notch, or at all unless its tail is braced.
+  claim every id, was in old @seeds {
+    if @seeds.get(id) is some(seed) and seed.drill.notches != was.drill.notches {
+      seed.drill.notches == was.drill.notches + 1 and seed.brace is not none
+    }
+  }
 
   for i, edit pebble in @pebbles {
     if not @grasp.holds_pebble(i) { pebble.fall() }
