@@ -107,3 +107,11 @@ test "random clicks and keys break nothing" {
   set_time_limit(3m)
   open_tab("/").run_random_steps(40)
 }
+
+test "the welcome is about the sprayer, so it goes when another tool is chosen" {
+  tab = open_tab("/")
+  tab.click("Mist")
+  expect hint(tab).ends_with("Press and hold on a seed to mist it.")
+  tab.click("Fingers")
+  expect hint(tab).starts_with("A loose seed hops")
+}

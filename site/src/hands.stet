@@ -21,13 +21,16 @@ var presser: Presser? = none
 pub live is_pressed = @presser is not none
 
 pub fn choose(chosen: Tool) {
-  if chosen != @tool { let_go() }
+  if chosen == @tool { return }
+  let_go()
+  play.dismiss_welcome()
   @tool = chosen
 }
 
 pub fn press(by: Presser, at: Vector) {
   if @is_pressed { return }
   @presser = by
+  play.dismiss_welcome()
   play.watch_near(at)
   if @tool == :seeds { play.drop_seed(at) }
   if @tool == :fingers { play.take_hold(at) }

@@ -21,12 +21,12 @@ const opening_weather = Weather { sun_x: 460.0 }
 
 pub var meadow = opening_meadow(opening_luck)
 pub var air = opening_weather
-var has_misted = false
+var has_begun = false
 
 // The meadow waits while the field notes are open, so that reading them costs no seeds.
 pub var is_reading = false
 
-pub live hint = hint_for(@meadow, @has_misted)
+pub live hint = hint_for(@meadow, @has_begun)
 
 // The lens starts on a seed in the sun, and passes to the next whenever its seed has gone.
 const sunlit_seed = 2
@@ -50,8 +50,9 @@ pub fn start_over() {
   @chosen = sunlit_seed
 }
 
+pub fn dismiss_welcome() { @has_begun = true }
+
 pub fn spray(at: Vector) {
-  @has_misted = true
   clear_mist.stop()
   @air.mist = at
 }

@@ -35,8 +35,8 @@ pub table Hint | words: Str {
 // From about this deep, a tail has trouble reaching the ground.
 const deep_notches = 5
 
-pub fn hint_for(meadow: Meadow, has_misted: Bool) -> Hint {
-  if not has_misted and not meadow.seeds.is_empty() { return :welcome }
+pub fn hint_for(meadow: Meadow, has_begun: Bool) -> Hint {
+  if not has_begun and not meadow.seeds.is_empty() { return :welcome }
   deepest = meadow.seeds.map((_, seed) => seed.drill.notches).max() else 0
   if meadow.ants.any(ant => ant.load() is not none) { return :theft }
   if deepest == drill.full_depth { return :sown }
