@@ -26,7 +26,8 @@ pub fn grasp_at(at: Vector, seeds: Map<Int, Seed>, pebbles: [Pebble]) -> Grasp {
   if pinch_within(seed_reach, at, seeds) is some(pinch) { :seed(pinch) } else { :nothing }
 }
 
-fn pinch_within(reach: F64, at: Vector, seeds: Map<Int, Seed>) -> Pinch? {
+// A hold on the nearest point of any seed, if one is within reach.
+pub fn pinch_within(reach: F64, at: Vector, seeds: Map<Int, Seed>) -> Pinch? {
   var nearest: Pinch? = none, least = reach
   for id, seed in seeds {
     for index, point in seed.body.points {

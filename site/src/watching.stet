@@ -1,4 +1,5 @@
 // Which seed is under the hand lens.
+import ./grasp { pinch_within }
 import ./seed { Seed }
 import ./vector { Vector }
 
@@ -6,16 +7,7 @@ import ./vector { Vector }
 const reach = 90.0
 
 pub fn nearest_seed(seeds: Map<Int, Seed>, at: Vector) -> Int? {
-  var nearest: Int? = none, least = reach
-  for id, seed in seeds {
-    for point in seed.body.points {
-      if point.distance_to(at) >= least { continue }
-      least = point.distance_to(at)
-      nearest = id
-    }
-  }
-
-  nearest
+  pinch_within(reach, at, seeds)?.seed
 }
 
 // The seed with the next number after `id`, going round to the lowest.
