@@ -6,7 +6,7 @@ with test_tabs
 test "the page opens with four seeds among four pebbles, and the sunlit ones dry" {
   set_time_limit(2m)
   tab = open_tab("/")
-  expect tab.count(css(".seed")) == 4 and tab.count(css(".pebble")) == 4
+  expect tab.count(css(".seed")) == 4 and tab.count(css(".meadow .pebble")) == 4
   expect soaked_sections(tab, 2) == 10
   tab.set_frame_rate(10)
   wait(10s)

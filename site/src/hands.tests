@@ -106,7 +106,7 @@ test "fingers move a pebble, which can't be pushed into the soil" {
   tab.click("Fingers")
   press_at(tab, 62.0, 310.0)
   aim_at(tab, 408.0, 450.0)
-  expect position_of(tab, "#pebble-0").distance_to(Vector { x: 408.0, y: 309.2 }) < 2.0
+  expect position_of(tab, "#pebble-0 .pebble").distance_to(Vector { x: 408.0, y: 309.2 }) < 2.0
 }
 
 test "the keyboard can aim and hold the sprayer, and moving the focus lets go" {
@@ -142,6 +142,6 @@ test "changing tools in the middle of a drag drops what was held" {
   tab.press("2")
   aim_at(tab, 800.0, 60.0)
   wait(1s)
-  expect position_of(tab, "#pebble-0").distance_to(Vector { x: 408.0, y: 309.2 }) < 2.0
+  expect position_of(tab, "#pebble-0 .pebble").distance_to(Vector { x: 408.0, y: 309.2 }) < 2.0
   expect position_of(tab, ".sunbeam").x == 460.0
 }

@@ -3,6 +3,7 @@ import icons { Icon }
 import ./bristle { Section, soaked }
 import ./drill { Brace, Drill, full_depth }
 import ./picture/path { line_through }
+import ./picture/pebble_picture { PebblePicture }
 import ./picture/seed_picture { SeedPicture }
 import ./picture/strand { tint_of }
 import ./play
@@ -63,6 +64,7 @@ view Glass(seed: Seed) {
         <path class="rung" d="M{mouth.x - 7.0} {mouth.y + F64(notch) * notch_depth}h14"/>
       }
     }
+    for i, pebble in play.meadow.pebbles key i { <PebblePicture pebble={pebble}/> }
     <SeedPicture seed={seed}/>
   </svg>
 }

@@ -5,6 +5,19 @@ with test_tabs
 
 fn heading(tab: BrowserTab) -> Text { tab.texts(css(".lens h2")).join("") }
 
+fn wetness(tab: BrowserTab, section: Int) -> Int {
+  label = tab.attribute(css(".moistures span:nth-child({section})"), "aria-label") else ""
+  label["Section {section}: ".size..label.size - 1].to_int() else panic("there's no percentage")
+}
+
+fn screw_wetness(tab: BrowserTab) -> Int {
+  [1, 2, 3, 4, 5, 6].sum(section => wetness(tab, section))
+}
+
+fn twist(tab: BrowserTab) -> Int {
+  tab.texts(css(".twist"))[0].cut_text("°").0.to_int() else panic("there's no twist")
+}
+
 test "the lens goes round the seeds, and to the one that's pressed" {
   tab = open_tab("/")
   tab.set_frame_rate(10)
@@ -35,8 +48,7 @@ test "each moisture bar agrees with the color of its section" {
   wait(3s)
   var percents = Set<Int>()
   for i in 1..=10 {
-    label = tab.attribute(css(".moistures span:nth-child({i})"), "aria-label") else ""
-    percent = label["Section {i}: ".size..label.size - 1].to_int() else panic("no percentage")
+    percent = wetness(tab, i)
     stroke = tab.attribute(css("#seed-2 .section:nth-of-type({i})"), "stroke")
     expect stroke == "rgb({255 - percent * 3 / 2} 200 {95 + percent * 7 / 5})"
     percents.add(percent)
@@ -64,3 +76,21 @@ test "the depth agrees with the picture as a seed drills, and as it's pulled out
   expect tab.texts(css(".depth")) == ["0 of 8 notches"]
   expect position_of(tab, "#seed-2 .head").y < 50.0
 }
+
+test "a seed that lies in the shade reads as braced, and its twist is what its screw has wound" {
+  tab = open_tab("/")
+  tab.set_frame_rate(10)
+  for _ in 0..2 { tab.click("Next seed") }
+  wait(2s)
+  (earlier_twist, earlier_wetness) = (twist(tab), screw_wetness(tab))
+  wait(3s)
+  expect tab.texts(css(".tail")) == ["Tail braced on the soil"]
+
+  // A section winds three degrees for each percent that it dries, and the percents are rounded.
+  wound = 3 * (earlier_wetness - screw_wetness(tab))
+  expect wound > 60 and (twist(tab) - earlier_twist - wound).abs() <= 18
+  expect tab.attribute(css(".track span"), "style") == "width: {twist(tab) / 4}%;"
+}
+
+expect describe(:pebble) == "Tail braced on a pebble"
+expect describe(:neighbor) == "Tail braced on a neighbor"

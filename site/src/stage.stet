@@ -60,7 +60,9 @@ pub view Stage() {
       <defs><PebbleShading/><WeatherShading/></defs>
       <Sunbeam x={play.air.sun_x}/>
       for plant in play.meadow.plants key plant.id { <PlantPicture plant={plant}/> }
-      for i, pebble in play.meadow.pebbles key i { <PebblePicture pebble={pebble} index={i}/> }
+      for i, pebble in play.meadow.pebbles key i {
+        <g id="pebble-{i}"><PebblePicture pebble={pebble}/></g>
+      }
       for id, seed in play.meadow.seeds key id {
         <g class="seed" id="seed-{id}"><SeedPicture seed={seed}/></g>
       }

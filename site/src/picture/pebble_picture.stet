@@ -10,12 +10,8 @@ pub view PebbleShading() {
 }
 
 // The top is as round as the circle that seeds feel, and the underside is worn flat.
-pub view PebblePicture(pebble: Pebble, index: Int) {
-  <g
-    class="pebble"
-    id="pebble-{index}"
-    transform="translate({xy(pebble.center)}) scale({pebble.radius / 100.0})"
-  >
+pub view PebblePicture(pebble: Pebble) {
+  <g class="pebble" transform="translate({xy(pebble.center)}) scale({pebble.radius / 100.0})">
     <path
       fill="url(#stone)"
       d="M-101 2C-99 -48 -66 -94 -12 -100C44 -104 92 -62 100 -8C105 36 74 56 10 58C-62 60 -102 44 -101 2Z"

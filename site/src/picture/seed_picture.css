@@ -5,4 +5,4 @@ path { stroke-linecap: round; stroke-linejoin: round }
 .barbs { stroke: #f6e3b8; stroke-width: 1 }
 .husk { fill: #c9793a; stroke: #4a2410; stroke-width: 0.8 }
 .sheen { fill: none; stroke: #f6c389; stroke-width: 1.5 }
-.strain { fill: none; stroke: #ff8a4c; stroke-width: 24 }
+.strain { fill: none; stroke: #ff8a4c }

@@ -8,11 +8,16 @@ import ./strand { on_axis, strand_of, tint_of }
 
 pub view SeedPicture(seed: Seed) {
   live points = seed.body.points
-  live strain = F64(min(seed.drill.stored.abs(), 500) / 20) / 100.0
+  live strain = F64(min(seed.drill.stored.abs(), 500)) / 500.0
 
   <g>
     // The screw glows as twist builds up in it.
-    <path class="strain" d={line_through(@points[neck + 1..tail_start])} opacity={@strain}/>
+    <path
+      class="strain"
+      d={line_through(@points[neck..=tail_start])}
+      stroke-width={7.0 + F64(seed.bristle.winding() / 150)}
+      opacity={(0.45 * @strain * @strain).round_to(2)}
+    />
     <path class="plume" d={plume(@points)}/>
     for i, section in seed.bristle.sections key i {
       strand = strand_of(seed, i)
