@@ -51,6 +51,8 @@ test "each moisture bar agrees with the color of its section" {
     percent = wetness(tab, i)
     stroke = tab.attribute(css("#seed-2 .section:nth-of-type({i})"), "stroke")
     expect stroke == "rgb({255 - percent * 3 / 2} 200 {95 + percent * 7 / 5})"
+    style = tab.attribute(css(".moistures span:nth-child({i})"), "style") else ""
+    expect style.contains("height: {12 + percent * 88 / 100}%")
     percents.add(percent)
   }
 

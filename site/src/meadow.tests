@@ -90,6 +90,19 @@ test "a spring kicks a seed that's within reach of the tail, and no other" {
   expect meadow.seeds[3].body.center() == quiet.seeds[3].body.center()
 }
 
+test "the first of two tangled seeds to spring knocks the other into the air" {
+  var meadow = meadow_with([500.0, 500.0], [], 3), springs = List<Happening>()
+  for _ in 0..90 { _ = meadow.tick(no_sun) }
+  while springs.is_empty() {
+    springs = meadow.tick(Weather { sun_x: 500.0 }).filter(it => it.kind == :spring)
+  }
+
+  other = 3 - springs[0].seed.id
+  start = meadow.seeds[other].body.center()
+  _ = meadow.tick(no_sun)
+  expect springs.size == 1 and meadow.seeds[other].body.center().y < start.y - 2.0
+}
+
 test "there's room for eight seeds" {
   expect meadow_with(List.filled(12, 500.0), [], 0).seeds.size == 8
 }
