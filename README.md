@@ -44,6 +44,7 @@ checks that nothing else on the page winds or pulls a tip. That the tip is drawn
 depth is only tested.
 
 It's also proved that the tally's four figures add up to the seeds that have been scattered.
+These proofs are about steps that finish. That none of them panics is only tested.
 
 Everything else is only tested: how seeds fall, lever and kick, the ants, the plants, the hints, the
 lens's readings, and the pointer, touch and keys. No test listens to the sound.
