@@ -23,7 +23,11 @@ fn tail_clearance(meadow: Meadow, id: Int) -> F64 {
   var least = 1000.0
   for point in meadow.seeds[id].body.points[7..] {
     least = min(least, terrain.ground_y(point.x) - point.y)
-    for it in meadow.pebbles { least = min(least, point.distance_to(it.center) - it.radius) }
+    for it in meadow.pebbles {
+      below = point.y - (it.center.y + 0.58 * it.radius)
+      least = min(least, max(point.distance_to(it.center) - it.radius, below))
+    }
+
     for other, seed in meadow.seeds {
       if other == id { continue }
       for i in 0..11 {
@@ -145,6 +149,26 @@ test "a pebble that's dropped on a buried seed doesn't shift its tip" {
   for _ in 0..120 { _ = meadow.tick(no_sun) }
   expect meadow.pebbles[0] == Pebble.resting_at(tip.x, 36.0)
   expect meadow.seeds[1].body.points[0].x == tip.x and meadow.seeds[1].body.points[0].y >= tip.y
+}
+
+test "a pebble that's held just above a tail doesn't brace it" {
+  var meadow = drilled_to(5), ticks_clear = 0
+  meadow.pebbles.push(Pebble.resting_at(50.0, 36.0))
+  meadow.take_hold(meadow.pebbles[0].center)
+  for tick in 0..3000 {
+    if tick % 30 == 0 {
+      meadow.move_hand(meadow.seeds[1].tail()[0] - Vector { y: 51.0 })
+    }
+
+    earlier = copy meadow
+    _ = meadow.tick(tending(meadow, tick))
+    if tail_clearance(earlier, 1) < 2.5 { continue }
+    ticks_clear += 1
+    expect meadow.seeds[1].brace is none
+    expect meadow.seeds[1].drill.notches == earlier.seeds[1].drill.notches
+  }
+
+  expect ticks_clear > 500
 }
 
 type Spot { x: u8, y: u8 }

@@ -13,8 +13,14 @@ pub const gravity = 1000.0
 // A pebble's middle rests this fraction of its radius above the ground.
 const pebble_lift = 0.3
 
+// Its underside is worn flat, this fraction of its radius below its middle.
+const pebble_underside = 0.58
+
 // Bristles keep this far apart.
 const bristle_width = 6.0
+
+// Things that are closer than this are touching.
+const touching_gap = 2.0
 
 // Nothing moves further than this in one tick, so anything further off can be ignored.
 const lookahead = 18.0
@@ -59,14 +65,33 @@ pub fn Pebble.fall(edit self) {
   if @is_resting() { self = Pebble.resting_at(@center.x, @radius) }
 }
 
+pub fn Pebble.touches(self, point: Vector) -> Bool {
+  point.distance_to(@center) < @radius + touching_gap
+    and point.y < @center.y + pebble_underside * @radius + touching_gap
+}
+
 // One straight stretch of a seed, as its neighbors feel it.
 pub data Stick { owner: Int, from: Vector, to: Vector }
+
+// A quick way to pass over most sticks. None is long enough to reach a point from this far off.
+fn Stick.is_far_from(self, point: Vector) -> Bool { (@from.x - point.x).abs() > 60.0 }
+
+pub fn Stick.touches(self, point: Vector) -> Bool {
+  not @is_far_from(point)
+    and point.distance_to(point.nearest_between(@from, @to)) < bristle_width + touching_gap
+}
 
 // A flat face that stands in for whatever is near a point. `outward` has length 1.
 pub data Surface { kind: Brace, point: Vector, outward: Vector }
 
 // How far a point is outside the surface. It's negative for one that has sunk in.
 pub fn Surface.gap(self, point: Vector) -> F64 { (point - @point).dot(@outward) }
+
+fn soil_under(point: Vector) -> Surface {
+  Surface { kind: :soil, point: on_ground(point.x), outward: -slope(point.x).sideways() }
+}
+
+pub fn touches_soil(point: Vector) -> Bool { soil_under(point).gap(point) < touching_gap }
 
 pub data Obstacles { pebbles: List<Pebble> = [], sticks: List<Stick> = [] }
 
@@ -85,19 +110,14 @@ pub fn Obstacles.surfaces_near(self, point: Vector, owner: Int) -> List<Surface>
   }
 
   // The soil comes last so that it has the last word, and nothing gets pushed into it.
-  surfaces.push(Surface {
-    kind: :soil,
-    point: on_ground(point.x),
-    outward: -slope(point.x).sideways(),
-  })
-
+  surfaces.push(soil_under(point))
   surfaces
 }
 
 fn Obstacles.nearest_neighbor(self, point: Vector, owner: Int) -> Vector? {
   var nearest: Vector? = none, least = 2.0 * bristle_width
   for stick in @sticks {
-    if stick.owner == owner or (stick.from.x - point.x).abs() > 60.0 { continue }
+    if stick.owner == owner or stick.is_far_from(point) { continue }
     candidate = point.nearest_between(stick.from, stick.to)
     distance = point.distance_to(candidate)
     if distance < least {
@@ -117,9 +137,13 @@ fn Pebble.face_toward(self, point: Vector) -> Surface {
 
 // The firmest thing that any of these points is touching.
 pub fn Obstacles.brace_for(self, points: [Vector], owner: Int) -> Brace? {
-  touched = points.flat_map(point => {
-    @surfaces_near(point, owner).filter(surface => surface.gap(point) < 2.0)
-  })
+  for point in points {
+    if @pebbles.any(pebble => pebble.touches(point)) { return :pebble }
+  }
 
-  touched.map(surface => surface.kind).max_by(kind => kind.grip)
+  for point in points {
+    if @sticks.any(stick => stick.owner != owner and stick.touches(point)) { return :neighbor }
+  }
+
+  if points.any(touches_soil) { :soil } else { none }
 }
