@@ -1,6 +1,6 @@
 // How a seed moves. Its points fall freely, and are then drawn back toward its rest shape and
 // pushed out of whatever they've hit. Levering and hopping both come out of that.
-import ./shape { neck, tip }
+import ./shape { neck, point_count, tip }
 import ./terrain { Surface, gravity, ticks_a_second }
 import ./vector { Vector }
 
@@ -35,8 +35,11 @@ pub data Forces {
 }
 
 pub type Body { pub readonly points: List<Vector>, velocities: List<Vector> }
+  claim @points.size == point_count and @velocities.size == point_count
 
 pub fn Body.new(rest: [Vector], at: Vector, heading: Vector) -> Body {
+  require rest.size == point_count
+
   Body {
     points: rest.map(point => at + point.turned(heading)),
     velocities: List.filled(rest.size, Vector {}),
@@ -63,6 +66,8 @@ fn middle_of(points: [Vector]) -> Vector {
 
 // Adds a velocity, and a spin in radians a second.
 pub fn Body.fling(edit self, velocity: Vector, spin: F64) {
+  claim identical(@points, old @points)
+
   center = @center()
   for i, point in @points {
     @velocities[i] += velocity + (point - center).sideways() * spin

@@ -3,6 +3,7 @@ import random { Rng }
 import ./ant { Ant, Morsel }
 import ./body { Tether }
 import ./bristle { Moisture, soaked }
+import ./drill { Brace }
 import ./grasp { Grasp, Pinch, grasp_at, rise_per_notch }
 import ./plant { Plant }
 import ./seed { Seed }
@@ -115,19 +116,59 @@ fn draw_out(edit seed: Seed, pinch: Pinch, to: Vector) -> Pinch {
   Pinch { ..pinch, at: terrain.in_open_air(to), gives_at }
 }
 
-pub fn Meadow.tick(edit self, weather: Weather) -> List<Happening> {
-  claim @has_held_since(old self)
+// The firmest thing that a seed's tail touches, of these pebbles, the other seeds and the soil.
+spec fn brace_among(seed: Seed, seeds: Map<Int, Seed>, pebbles: [Pebble]) -> Brace? {
+  terrain.firmest_of(
+    any point in seed.tail() {
+      any pebble in pebbles { pebble.touches(point) }
+    },
+    any point in seed.tail() {
+      any id, other in seeds {
+        id != seed.id and any stick in other.sticks() { stick.touches(point) }
+      }
+    },
+    any point in seed.tail() { terrain.touches_soil(point) },
+  )
+}
 
-  // No tip goes down by more than a notch, or at all unless its tail is braced.
-  claim every id, was in old @seeds {
+// Has each seed had one tick since `earlier`, with none skipped and none added?
+spec fn Meadow.has_ticked_since(self, earlier: Meadow, weather: Weather) -> Bool {
+  every id, seed in @seeds {
+    earlier.seeds.get(id) is some(was)
+      and seed.has_breathed_since(was, weather)
+      and seed.brace == brace_among(was, earlier.seeds, @pebbles)
+  }
+}
+
+// Has no tip gone down by more than a notch, or at all unless its tail is braced?
+spec fn Meadow.has_kept_to_notches_since(self, earlier: Meadow) -> Bool {
+  every id, was in earlier.seeds {
     if @seeds.get(id) is some(seed) and seed.drill.notches != was.drill.notches {
       seed.drill.notches == was.drill.notches + 1 and seed.brace is not none
     }
   }
+}
+
+pub fn Meadow.tick(edit self, weather: Weather) -> List<Happening> {
+  claim @has_ticked_since(old self, weather)
+  claim @has_kept_to_notches_since(old self)
+  claim @has_held_since(old self)
 
   for i, edit pebble in @pebbles {
     if not @grasp.holds_pebble(i) { pebble.fall() }
   }
+
+  var happenings = @tick_seeds(weather)
+  @jostle(edit happenings, weather)
+  happenings
+}
+
+fn Meadow.tick_seeds(edit self, weather: Weather) -> List<Happening> {
+  claim identical(self, Meadow { ..old self, seeds: @seeds, rng: @rng })
+  claim every id, _ in old @seeds { @seeds.has(id) }
+  claim @has_ticked_since(old self, weather)
+  claim @has_kept_to_notches_since(old self)
+  claim @has_held_since(old self)
 
   obstacles = Obstacles { pebbles: @pebbles, sticks: @sticks() }
   var happenings = List<Happening>()
@@ -137,20 +178,37 @@ pub fn Meadow.tick(edit self, weather: Weather) -> List<Happening> {
     if outcome == :spring { happenings.push(Happening { kind: :spring, seed }) }
   }
 
+  happenings
+}
+
+// Have the seeds only been jostled since `earlier`? Any may have been kicked, and a loose one may
+// have been carried off.
+spec fn Meadow.is_only_jostled_since(self, earlier: Meadow) -> Bool {
+  (every id, seed in @seeds { earlier.seeds.get(id) is some(was) and seed.lies_as(was) })
+    and (every id, was in earlier.seeds { @seeds.has(id) or not was.drill.is_buried() })
+    and identical(@pebbles, earlier.pebbles)
+}
+
+// The tails that have sprung kick their neighbors, and then the ants move.
+fn Meadow.jostle(edit self, edit happenings: List<Happening>, weather: Weather) {
+  claim @is_only_jostled_since(old self)
+
   for it in happenings {
+    invariant @is_only_jostled_since(old self)
+
     if it.kind == :spring { @kick_neighbors(it.seed.id) }
   }
 
   for i in 0..@ants.size {
+    invariant @is_only_jostled_since(old self)
+
     if @move_ant(i, weather) is some(seed) { happenings.push(Happening { kind: :taken, seed }) }
   }
-
-  happenings
 }
 
 // Returns the seed that the ant has taken into the nest, if any.
 fn Meadow.move_ant(edit self, index: Int, weather: Weather) -> Seed? {
-  claim @has_held_since(old self)
+  claim @is_only_jostled_since(old self)
 
   morsels = @morsels_for(index)
   delivered = try @ants[index].tick(morsels, @pebbles, weather, edit @rng)
@@ -182,12 +240,27 @@ fn tether_for(seed: Seed, grasp: Grasp, ants: [Ant]) -> Tether? {
 }
 
 fn Meadow.sticks(self) -> List<terrain.Stick> {
+  // These are all of the seeds' sticks and no others, each marked with its own seed.
+  claim every stick in result {
+    any id, seed in @seeds {
+      stick.owner == id and any it in seed.sticks() { identical(it, stick) }
+    }
+  }
+
+  claim every id, seed in @seeds {
+    every stick in seed.sticks() {
+      stick.owner == id and any it in result { identical(it, stick) }
+    }
+  }
+
   var sticks = List<terrain.Stick>()
   for _, seed in @seeds { sticks.append(seed.sticks()) }
   sticks
 }
 
 fn Meadow.kick_neighbors(edit self, kicker: Int) {
+  claim @is_only_jostled_since(old self)
+
   tail = @seeds[kicker].tail().list()
   for id, edit seed in @seeds {
     is_in_reach = seed.body.points.any(point => tail.any(it => it.distance_to(point) < kick_reach))

@@ -65,6 +65,14 @@ pub fn Seed.has_held_since(self, earlier: Seed) -> Bool {
     and (not earlier.drill.is_buried() or @hole.x.bits() == earlier.hole.x.bits())
 }
 
+// Has each section had one tick of the air at its own place?
+pub spec fn Seed.has_breathed_since(self, earlier: Seed, weather: Weather) -> Bool {
+  every i in 0..section_count {
+    air = weather.air_at(earlier.section_middle(i))
+    @bristle.sections[i] == earlier.bristle.sections[i].after(air)
+  }
+}
+
 pub fn Seed.tick(
   edit self,
   weather: Weather,
@@ -72,10 +80,7 @@ pub fn Seed.tick(
   tether: Tether?,
   edit rng: Rng,
 ) -> Outcome {
-  // Each section answers to the air at its own place.
-  claim every i in 0..section_count {
-    @bristle.sections[i] == (old @bristle.sections[i]).after(weather.air_at(old @section_middle(i)))
-  }
+  claim @has_breathed_since(old self, weather)
 
   // The tip goes down a whole notch at a time, and only while the tail is touching something.
   claim @drill.notches == old @drill.notches + (if result == :notch { 1 } else { 0 })
@@ -120,8 +125,13 @@ fn Seed.hop(edit self, luck: F64) {
   @body.fling(push, -@hole.side * 2.0 * luck)
 }
 
+// Is this seed just as `earlier` was, apart from how fast it's moving?
+pub spec fn Seed.lies_as(self, earlier: Seed) -> Bool {
+  identical(self, Seed { ..earlier, body: @body }) and identical(@body.points, earlier.body.points)
+}
+
 pub fn Seed.fling(edit self, velocity: Vector, spin: F64) {
-  claim identical(self, Seed { ..old self, body: @body })
+  claim @lies_as(old self)
 
   @body.fling(velocity, spin)
 }

@@ -135,8 +135,25 @@ fn Pebble.face_toward(self, point: Vector) -> Surface {
   Surface { kind: :pebble, point: @center + outward * @radius, outward }
 }
 
+// A pebble holds a tail best, then a neighbor, then bare soil.
+pub spec fn firmest_of(has_pebble: Bool, has_neighbor: Bool, has_soil: Bool) -> Brace? {
+  if has_pebble { return :pebble }
+  if has_neighbor { return :neighbor }
+  if has_soil { :soil } else { none }
+}
+
 // The firmest thing that any of these points is touching.
 pub fn Obstacles.brace_for(self, points: [Vector], owner: Int) -> Brace? {
+  claim result == firmest_of(
+    any point in points {
+      any pebble in @pebbles { pebble.touches(point) }
+    },
+    any point in points {
+      any stick in @sticks { stick.owner != owner and stick.touches(point) }
+    },
+    any point in points { touches_soil(point) },
+  )
+
   for point in points {
     if @pebbles.any(pebble => pebble.touches(point)) { return :pebble }
   }
