@@ -41,6 +41,9 @@ pub fn Drill.is_sown(self) -> Bool { @notches == full_depth }
 
 // The twist that the next notch takes. The crust is hardest, and below it the soil firms up again.
 pub fn Drill.notch_cost(self) -> Int {
+  // No notch is free, and none is beyond what a pebble is sure to hold.
+  claim 0 < result <= Brace.pebble.grip
+
   if @is_buried() { 220 + 20 * @notches } else { 400 }
 }
 
@@ -61,6 +64,14 @@ pub fn Drill.wind(edit self, turned: Int, footing: Footing) -> Outcome {
   // A notch uses up the twist, and nothing else loses any or makes any.
   claim if result == :notch { @stored == 0 and @swung == old @swung }
   claim if result != :notch { @stored + @swung == old @stored + old @swung + turned }
+
+  // A braced tail stores all of it, and springs loose just when that's more than its brace can
+  // hold.
+  claim if footing.brace is some(brace) and not old @is_springing and result != :notch {
+    @swung == old @swung and @is_springing == (@stored.abs() > brace.grip + footing.wedge)
+  }
+
+  claim (result == :spring) == (@is_springing and not old @is_springing)
 
   @stored += turned
   brace = footing.brace else return @swing()

@@ -131,12 +131,18 @@ spec fn brace_among(seed: Seed, seeds: Map<Int, Seed>, pebbles: [Pebble]) -> Bra
   )
 }
 
+// Is this seed in the player's fingers or an ant's jaws?
+spec fn Meadow.is_tethered(self, id: Int) -> Bool {
+  @grasp.holds_seed(id) or any hauler in @ants { hauler.load() == some(id) }
+}
+
 // Has each seed had one tick since `earlier`, with none skipped and none added?
 spec fn Meadow.has_ticked_since(self, earlier: Meadow, weather: Weather) -> Bool {
   every id, seed in @seeds {
     earlier.seeds.get(id) is some(was)
       and seed.has_breathed_since(was, weather)
       and seed.brace == brace_among(was, earlier.seeds, @pebbles)
+      and seed.has_drilled_since(was, earlier.is_tethered(id))
   }
 }
 

@@ -1,7 +1,7 @@
 // One seed. Its bristle feeds its drill, and the two of them shape and pin its body.
 import random { Rng }
 import ./body { Anchor, Body, Forces, Tether }
-import ./bristle { Bristle, Moisture, Pace, section_count }
+import ./bristle { Bristle, Moisture, Pace, screw_sections, section_count }
 import ./drill { Brace, Drill, Footing, Outcome, Wedge, full_depth }
 import ./shape { neck, rest_shape, tail_start, tip }
 import ./terrain { Obstacles, Stick }
@@ -73,6 +73,35 @@ pub spec fn Seed.has_breathed_since(self, earlier: Seed, weather: Weather) -> Bo
   }
 }
 
+// How far the corkscrew's sections have coiled between them. The tail's don't count.
+spec fn Seed.screw_coil(self) -> Int {
+  @bristle.sections[..screw_sections].sum(section => section.coil())
+}
+
+// Is the tip on the soil, with the head dipping steeply enough to catch?
+spec fn Seed.is_poised(self) -> Bool {
+  point = @body.points[tip]
+  hole_under(@body).pitch >= least_pitch and terrain.ground_y(point.x) - point.y < 2.0
+}
+
+// Has the change in the corkscrew's coil gone into the drill? It gives one notch just when the tail
+// is braced, the tip is in the soil and enough is stored. Otherwise the tip stays where it is.
+pub spec fn Seed.has_drilled_since(self, earlier: Seed, is_tethered: Bool) -> Bool {
+  opaque
+
+  was = earlier.drill
+  twist = was.stored + @screw_coil() - earlier.screw_coil()
+  is_straining = @brace is not none and not was.is_springing
+  is_in_soil = was.is_buried() or (earlier.is_poised() and not is_tethered)
+  if is_straining and is_in_soil and was.notches < full_depth and twist.abs() >= was.notch_cost() {
+    @drill.notches == was.notches + 1 and @drill.stored == 0
+  } else {
+    @drill.notches == was.notches
+      and @drill.stored + @drill.swung == twist + was.swung
+      and (not is_straining or @drill.stored == twist)
+  }
+}
+
 pub fn Seed.tick(
   edit self,
   weather: Weather,
@@ -81,6 +110,7 @@ pub fn Seed.tick(
   edit rng: Rng,
 ) -> Outcome {
   claim @has_breathed_since(old self, weather)
+  claim @has_drilled_since(old self, tether is not none)
 
   // The tip goes down a whole notch at a time, and only while the tail is touching something.
   claim @drill.notches == old @drill.notches + (if result == :notch { 1 } else { 0 })
