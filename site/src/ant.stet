@@ -48,6 +48,11 @@ pub fn Ant.tick(
   weather: Weather,
   edit rng: Rng,
 ) -> Int? {
+  // It can only bring home a seed that it was offered.
+  claim if result is some(seed) {
+    any morsel in morsels { morsel.seed == seed }
+  }
+
   if @errand is not :indoors(_) and weather.air_at(@at) == :mist { @errand = :fleeing }
   match copy @errand {
     :indoors(0) => @errand = :foraging(60.0 + 600.0 * rng.float())

@@ -1,5 +1,6 @@
 // What the player's fingers can take hold of.
 import ./seed { Seed }
+import ./shape { point_count }
 import ./terrain { Pebble }
 import ./vector { Vector }
 
@@ -16,8 +17,19 @@ pub data Pinch { seed: Int, point: Int, at: Vector, gives_at: F64 }
 // `offset` goes from the fingers to the pebble's middle.
 pub type Grasp = nothing | seed(Pinch) | pebble(index: Int, offset: Vector)
 
+// Is whatever the fingers hold among these seeds and pebbles?
+pub spec fn Grasp.is_among(self, seeds: Map<Int, Seed>, pebbles: [Pebble]) -> Bool {
+  match self {
+    :nothing => true
+    :seed(pinch) => seeds.has(pinch.seed) and 0 <= pinch.point < point_count
+    :pebble(index, _) => 0 <= index < pebbles.size
+  }
+}
+
 // A seed that's right under the fingers comes first, then a pebble, and then a seed that's nearby.
 pub fn grasp_at(at: Vector, seeds: Map<Int, Seed>, pebbles: [Pebble]) -> Grasp {
+  claim result.is_among(seeds, pebbles)
+
   if pinch_within(12.0, at, seeds) is some(pinch) { return :seed(pinch) }
   if pebbles.find_last_where(it => it.center.distance_to(at) <= it.radius + 4.0) is some(index) {
     return :pebble(index, pebbles[index].center - at)

@@ -43,6 +43,8 @@ pub type Meadow {
   claim @seeds.size <= most_seeds
   // Every seed is accounted for.
   claim @scattered == @seeds.size + @taken + @sprouted
+  // Nothing goes missing from the player's fingers.
+  claim @grasp.is_among(@seeds, @pebbles)
 
 pub fn Meadow.new(pebbles: List<Pebble>, luck: Int) -> Meadow {
   // The ants stay in at first, to give the player a start.
@@ -93,6 +95,7 @@ pub fn Meadow.let_go(edit self) {
 
 // This is the only way that a tip comes back up, and it's only the one in the player's fingers.
 pub fn Meadow.move_hand(edit self, to: Vector) {
+  claim never panics
   claim every id, was in old @seeds {
     (old @grasp).holds_seed(id) or (@seeds.get(id) is some(seed) and seed.has_held_since(was))
   }
@@ -218,15 +221,18 @@ fn Meadow.move_ant(edit self, index: Int, weather: Weather) -> Seed? {
 
   morsels = @morsels_for(index)
   delivered = try @ants[index].tick(morsels, @pebbles, weather, edit @rng)
-
-  // The ant was only shown loose seeds, but the rule shouldn't have to rest on that.
-  if @seeds[delivered].drill.is_buried() { return none }
   @taken += 1
   @seeds.swap_remove(delivered)
 }
 
 // The seeds that aren't buried, in the player's fingers or in another ant's jaws.
 fn Meadow.morsels_for(self, index: Int) -> List<Morsel> {
+  claim every morsel in result {
+    @seeds.get(morsel.seed) is some(seed)
+      and not seed.drill.is_buried()
+      and not @grasp.holds_seed(morsel.seed)
+  }
+
   @seeds.filter_map((id, seed) => {
     is_hauled = @ants[index].load() != some(id) and @ants.any(other => other.load() == some(id))
     if seed.drill.is_buried() or @grasp.holds_seed(id) or is_hauled { return none }
