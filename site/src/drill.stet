@@ -98,6 +98,7 @@ fn Drill.swing(edit self) -> Outcome {
 
 // The player draws the tip back by a notch. Nothing else can.
 pub fn Drill.pull(edit self) {
+  claim identical(self, Drill { ..old self, notches: @notches })
   claim @notches == max(old @notches - 1, 0)
 
   if @is_buried() { @notches -= 1 }

@@ -7,12 +7,16 @@ import ./vector { Vector }
 const seed_reach = 26.0
 
 // Fingers rise this far before a buried seed gives its first notch, and then each further one.
-const slack = 24.0
+pub const slack = 24.0
 pub const rise_per_notch = 9.0
 
 // The fingers are at `at`, and hold one of the seed's points. A notch gives when they rise past
-// `gives_at`.
-pub data Pinch { seed: Int, point: Int, at: Vector, gives_at: F64 }
+// `gives_at`, and they first took hold at `start`.
+pub data Pinch { seed: Int, point: Int, at: Vector, gives_at: F64, start: ProofOnly<Vector> }
+
+// Would the fingers have to rise by more than the slack, from where they took hold, to gain a
+// notch?
+pub spec fn Pinch.has_slack(self) -> Bool { @gives_at.is_nan() or @gives_at <= @start.y - slack }
 
 // `offset` goes from the fingers to the pebble's middle.
 pub type Grasp = nothing | seed(Pinch) | pebble(index: Int, offset: Vector)
@@ -29,6 +33,7 @@ pub spec fn Grasp.is_among(self, seeds: Map<Int, Seed>, pebbles: [Pebble]) -> Bo
 // A seed that's right under the fingers comes first, then a pebble, and then a seed that's nearby.
 pub fn grasp_at(at: Vector, seeds: Map<Int, Seed>, pebbles: [Pebble]) -> Grasp {
   claim result.is_among(seeds, pebbles)
+  claim if result is :seed(pinch) { identical(pinch.start, at) and pinch.has_slack() }
 
   if pinch_within(12.0, at, seeds) is some(pinch) { return :seed(pinch) }
   if pebbles.find_last_where(it => it.center.distance_to(at) <= it.radius + 4.0) is some(index) {
@@ -45,7 +50,7 @@ pub fn pinch_within(reach: F64, at: Vector, seeds: Map<Int, Seed>) -> Pinch? {
     for index, point in seed.body.points {
       if point.distance_to(at) >= least { continue }
       least = point.distance_to(at)
-      nearest = Pinch { seed: id, point: index, at, gives_at: at.y - slack }
+      nearest = Pinch { seed: id, point: index, at, gives_at: at.y - slack, start: proof_only(at) }
     }
   }
 

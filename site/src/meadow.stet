@@ -4,7 +4,7 @@ import ./ant { Ant, Morsel }
 import ./body { Tether }
 import ./bristle { Moisture, soaked }
 import ./drill { Brace }
-import ./grasp { Grasp, Pinch, grasp_at, rise_per_notch }
+import ./grasp { Grasp, Pinch, grasp_at, rise_per_notch, slack }
 import ./plant { Plant }
 import ./seed { Seed }
 import ./shape
@@ -45,6 +45,7 @@ pub type Meadow {
   claim @scattered == @seeds.size + @taken + @sprouted
   // Nothing goes missing from the player's fingers.
   claim @grasp.is_among(@seeds, @pebbles)
+  claim if @grasp is :seed(pinch) { pinch.has_slack() }
 
 pub fn Meadow.new(pebbles: List<Pebble>, luck: Int) -> Meadow {
   // The ants stay in at first, to give the player a start.
@@ -82,23 +83,47 @@ fn Meadow.add_seed(edit self, tip: Vector, heading: Vector, moisture: Moisture, 
 }
 
 pub fn Meadow.take_hold(edit self, at: Vector) {
-  claim @has_held_since(old self)
+  claim identical(self, Meadow { ..old self, grasp: @grasp })
+  claim if @grasp is :seed(pinch) { identical(pinch.start, at) }
 
   @grasp = grasp_at(at, @seeds, @pebbles)
 }
 
 pub fn Meadow.let_go(edit self) {
-  claim @has_held_since(old self)
+  claim identical(self, Meadow { ..old self, grasp: :nothing })
 
   @grasp = :nothing
 }
 
-// This is the only way that a tip comes back up, and it's only the one in the player's fingers.
+// This is the only way that a tip comes back up.
 pub fn Meadow.move_hand(edit self, to: Vector) {
   claim never panics
+  claim @seeds.size == old @seeds.size
+
+  // A seed that isn't held stays just as it was, and one that is can only come up.
   claim every id, was in old @seeds {
-    (old @grasp).holds_seed(id) or (@seeds.get(id) is some(seed) and seed.has_held_since(was))
+    @seeds.get(id) is some(seed)
+      and if (old @grasp).holds_seed(id) {
+        seed.is_only_pulled_since(was)
+      } else {
+        identical(seed, was)
+      }
   }
+
+  claim if old @grasp is :seed(pinch) {
+    was = (old @seeds)[pinch.seed]
+    gave = @seeds[pinch.seed].drill.notches < was.drill.notches
+
+    // It gives just when the fingers rise far enough, which a sideways or downward drag never does.
+    gave == (was.drill.is_buried() and to.y < pinch.gives_at)
+      and (not gave or to.y < pinch.start.y - slack)
+      and @grasp is :seed(moved)
+      and moved.seed == pinch.seed
+      and identical(moved.start, pinch.start)
+  }
+
+  // Fingers don't pick up a seed just by moving.
+  claim (@grasp is :seed(_)) == (old @grasp is :seed(_))
 
   match copy @grasp {
     :nothing => {}
@@ -108,10 +133,17 @@ pub fn Meadow.move_hand(edit self, to: Vector) {
 }
 
 fn draw_out(edit seed: Seed, pinch: Pinch, to: Vector) -> Pinch {
-  claim seed.id == old seed.id
+  claim (seed.drill.notches < old seed.drill.notches)
+    == (old seed.drill.is_buried() and to.y < pinch.gives_at)
 
   var gives_at = pinch.gives_at
   while seed.drill.is_buried() and to.y < gives_at {
+    invariant if seed.drill.notches == old seed.drill.notches {
+      identical(gives_at, pinch.gives_at)
+    } else {
+      to.y < pinch.gives_at
+    }
+
     seed.pull()
     gives_at -= rise_per_notch
   }

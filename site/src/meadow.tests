@@ -137,6 +137,18 @@ test "pulling upward gives one notch at a time, and then the seed comes free" {
   expect meadow.seeds[1].body.points[1].distance_to(neck - Vector { y: 200.0 }) < 3.0
 }
 
+test "fingers that drag a buried seed sideways or down, wherever they hold it, gain nothing" {
+  var meadow = drilled_to(3)
+  (tip, start) = (meadow.seeds[1].body.points[0], meadow.seeds[1].body.points[each(0, 1, 6, 11)])
+  meadow.take_hold(start)
+  expect meadow.grasp.holds_seed(1)
+  for (x, y) in [(400.0, 0.0), (-400.0, -23.0), (0.0, 100.0), (300.0, -23.0)] {
+    meadow.move_hand(start + Vector { x, y })
+    for _ in 0..30 { _ = meadow.tick(no_sun) }
+    expect meadow.seeds[1].body.points[0].x == tip.x and meadow.seeds[1].body.points[0].y >= tip.y
+  }
+}
+
 test "a pebble that's dropped on a buried seed doesn't shift its tip" {
   var meadow = drilled_to(2)
   tip = meadow.seeds[1].body.points[0]

@@ -59,10 +59,10 @@ pub fn Seed.sticks(self) -> List<Stick> {
 }
 
 // Is this the same seed as `earlier`, still in any hole that it had, and at least as deep?
-pub fn Seed.has_held_since(self, earlier: Seed) -> Bool {
+pub spec fn Seed.has_held_since(self, earlier: Seed) -> Bool {
   @id == earlier.id
     and @drill.notches >= earlier.drill.notches
-    and (not earlier.drill.is_buried() or @hole.x.bits() == earlier.hole.x.bits())
+    and (not earlier.drill.is_buried() or identical(@hole, earlier.hole))
 }
 
 // Has each section had one tick of the air at its own place?
@@ -166,8 +166,18 @@ pub fn Seed.fling(edit self, velocity: Vector, spin: F64) {
   @body.fling(velocity, spin)
 }
 
+// Is this the same seed as `earlier`, with the same bristle, twist and hole, and no deeper?
+pub spec fn Seed.is_only_pulled_since(self, earlier: Seed) -> Bool {
+  @id == earlier.id
+    and identical(@bristle, earlier.bristle)
+    and identical(@hole, earlier.hole)
+    and @drill.stored == earlier.drill.stored
+    and @drill.notches <= earlier.drill.notches
+}
+
 pub fn Seed.pull(edit self) {
-  claim @id == old @id and @drill.notches == max(old @drill.notches - 1, 0)
+  claim @is_only_pulled_since(old self)
+  claim @drill.notches == max(old @drill.notches - 1, 0)
 
   @drill.pull()
   @watered_ticks = 0
