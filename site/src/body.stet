@@ -74,7 +74,18 @@ pub fn Body.fling(edit self, velocity: Vector, spin: F64) {
   }
 }
 
+// Puts the head where the soil holds it.
+pub fn Body.pin(edit self, anchor: Anchor) { pin_head(edit @points, anchor) }
+
+fn pin_head(edit points: List<Vector>, anchor: Anchor) {
+  points[tip] = anchor.tip
+  points[neck] = anchor.tip + anchor.lean * shape.head_length
+}
+
 pub fn Body.tick(edit self, forces: Forces) {
+  // Nothing else that acts on a buried seed can shift its tip.
+  claim if forces.anchor is some(anchor) { identical(@points[tip], anchor.tip) }
+
   for _ in 0..substeps {
     var next = List<Vector>()
     for i, point in @points {
@@ -93,10 +104,7 @@ pub fn Body.tick(edit self, forces: Forces) {
     // A bristle may stick out of the picture, but the head stays where it can be reached.
     next[neck].x = next[neck].x.clamp(10.0, terrain.width - 10.0)
     next[tip].x = next[tip].x.clamp(10.0, terrain.width - 10.0)
-    if forces.anchor is some(anchor) {
-      next[tip] = anchor.tip
-      next[neck] = anchor.tip + anchor.lean * shape.head_length
-    }
+    if forces.anchor is some(anchor) { pin_head(edit next, anchor) }
 
     for i, point in @points { @velocities[i] = (next[i] - point) / substep_seconds }
     @points = next

@@ -42,6 +42,10 @@ fn tail_clearance(meadow: Meadow, id: Int) -> F64 {
   least
 }
 
+fn depth_of(seed: Seed) -> F64 {
+  seed.body.points[0].y - terrain.ground_y(seed.body.points[0].x)
+}
+
 test "a tip is pinned at its notches' depth, and gains one only while its tail touches something" {
   for luck in 0..4 {
     var meadow = three_seeds_among_pebbles(luck), notches = 0
@@ -50,8 +54,7 @@ test "a tip is pinned at its notches' depth, and gains one only while its tail t
       _ = meadow.tick(tending(meadow, tick))
       for id, seed in meadow.seeds {
         if not seed.drill.is_buried() { continue }
-        point = seed.body.points[0]
-        expect (point.y - terrain.ground_y(point.x)).is_near(6.0 * F64(seed.drill.notches), 1e-6)
+        expect depth_of(seed).is_near(6.0 * F64(seed.drill.notches), 1e-6)
         if seed.drill.notches > earlier.seeds[id].drill.notches {
           expect tail_clearance(earlier, id) < 2.5
           notches += 1
@@ -131,6 +134,9 @@ test "pulling upward gives one notch at a time, and then the seed comes free" {
   ] {
     meadow.move_hand(neck - Vector { y: rise })
     expect meadow.seeds[1].drill.notches == notches
+    if notches > 0 {
+      expect depth_of(meadow.seeds[1]).is_near(6.0 * F64(notches), 1e-6)
+    }
   }
 
   for _ in 0..60 { _ = meadow.tick(no_sun) }
@@ -202,7 +208,7 @@ fn make_move(edit meadow: Meadow, edit weather: Weather, move: Move) {
   }
 }
 
-test "whatever the player does, loose seeds stay whole, within reach and out of the soil" (
+test "whatever the player does, seeds stay whole, within reach and no deeper than their notches" (
   moves: List<Move>,
 ) {
   set_time_limit(5m)
@@ -212,7 +218,11 @@ test "whatever the player does, loose seeds stay whole, within reach and out of 
     for _ in 0..12 { _ = meadow.tick(weather) }
     for _, seed in meadow.seeds {
       expect seed.sticks().all(stick => stick.from.distance_to(stick.to) < 70.0)
-      if seed.drill.is_buried() { continue }
+      if seed.drill.is_buried() {
+        expect depth_of(seed).is_near(6.0 * F64(seed.drill.notches), 1e-6)
+        continue
+      }
+
       expect seed.body.points.all(it => it.y < terrain.ground_y(it.x) + 3.0)
       expect seed.body.points[..2].all(it => 0.0 < it.x < 1000.0)
     }

@@ -32,6 +32,14 @@ pub type Seed {
   watered_ticks: Int = 0,
   wedge: Wedge = 0,
 }
+  // A buried tip lies straight below the mouth of its hole, by a fixed depth for each notch.
+  claim if @drill.notches > 0 {
+    identical(@body.points[tip].x, @hole.x)
+      and identical(
+        @body.points[tip].y,
+        terrain.ground_y(@hole.x) + F64(@drill.notches) * notch_depth,
+      )
+  }
 
 pub fn Seed.new(id: Int, at: Vector, heading: Vector, moisture: Moisture, edit rng: Rng) -> Seed {
   claim result.id == id and not result.drill.is_buried()
@@ -118,6 +126,9 @@ pub fn Seed.tick(
   claim @brace == obstacles.brace_for(old @tail(), @id)
   claim @has_held_since(old self)
 
+  // Drilling never moves a tip sideways, even at its first notch.
+  claim if @drill.is_buried() { identical(@body.points[tip].x, old @body.points[tip].x) }
+
   @brace = obstacles.brace_for(@tail(), @id)
   winding = @bristle.winding()
   @bristle.breathe(List.filled_by(section_count, i => weather.air_at(@section_middle(i))))
@@ -127,7 +138,7 @@ pub fn Seed.tick(
   footing = Footing { brace: @brace, is_tip_in_soil, wedge: @wedge }
   outcome = @drill.wind(@bristle.winding() - winding, footing)
   if outcome != :nothing { @wedge = Wedge(rng.between(0, 300)) }
-  if outcome == :spring { @hop(rng.float()) }
+  if outcome == :spring { hop(edit @body, @hole.side, rng.float()) }
 
   if @drill.is_sown() and weather.air_at(terrain.on_ground(@hole.x)) == :mist {
     @watered_ticks += 1
@@ -135,7 +146,7 @@ pub fn Seed.tick(
 
   surfaces = @body.points.map(point => obstacles.surfaces_near(point, @id))
   rest = rest_shape(@bristle, @drill.swung)
-  @body.tick(Forces { rest, surfaces, anchor: @anchor(), tether })
+  @body.tick(Forces { rest, surfaces, anchor: anchor_in(@hole, @drill, @bristle), tether })
   outcome
 }
 
@@ -150,9 +161,9 @@ fn Seed.can_catch_soil(self) -> Bool {
 }
 
 // A tail that springs loose throws its seed up and forward, tip first. `luck` is from 0 to 1.
-fn Seed.hop(edit self, luck: F64) {
-  push = Vector { x: -@hole.side * (260.0 * luck - 90.0), y: -180.0 - 170.0 * luck }
-  @body.fling(push, -@hole.side * 2.0 * luck)
+fn hop(edit body: Body, side: F64, luck: F64) {
+  push = Vector { x: -side * (260.0 * luck - 90.0), y: -180.0 - 170.0 * luck }
+  body.fling(push, -side * 2.0 * luck)
 }
 
 // Is this seed just as `earlier` was, apart from how fast it's moving?
@@ -181,19 +192,22 @@ pub fn Seed.pull(edit self) {
 
   @drill.pull()
   @watered_ticks = 0
+  if anchor_in(@hole, @drill, @bristle) is some(anchor) { @body.pin(anchor) }
 }
 
 // Where the soil holds a buried head. Its depth comes from the notches and nothing else.
-pub fn Seed.anchor(self) -> Anchor? {
-  if not @drill.is_buried() { return none }
-  depth = F64(@drill.notches) * notch_depth
-  progress = F64(@drill.notches - 1) / F64(full_depth - 1)
-  pitch = @hole.pitch + (sown_pitch - @hole.pitch) * progress
+pub fn Seed.anchor(self) -> Anchor? { anchor_in(@hole, @drill, @bristle) }
+
+fn anchor_in(hole: Hole, drill: Drill, bristle: Bristle) -> Anchor? {
+  if not drill.is_buried() { return none }
+  depth = F64(drill.notches) * notch_depth
+  progress = F64(drill.notches - 1) / F64(full_depth - 1)
+  pitch = hole.pitch + (sown_pitch - hole.pitch) * progress
   Anchor {
-    tip: terrain.on_ground(@hole.x) + Vector { y: depth },
-    lean: Vector { x: @hole.side * pitch.cos(), y: -pitch.sin() },
+    tip: Vector { x: hole.x, y: terrain.ground_y(hole.x) + depth },
+    lean: Vector { x: hole.side * pitch.cos(), y: -pitch.sin() },
 
     // A damp bristle is limp, and droops.
-    firmness: 0.005 + 0.003 * @bristle.sections[0].tightness(),
+    firmness: 0.005 + 0.003 * bristle.sections[0].tightness(),
   }
 }
