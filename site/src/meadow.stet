@@ -3,7 +3,7 @@ import random { Rng }
 import ./ant { Ant, Morsel }
 import ./body { Tether }
 import ./bristle { Moisture, soaked }
-import ./drill { Brace }
+import ./drill { Brace, full_depth }
 import ./grasp { Grasp, Pinch, grasp_at, rise_per_notch, slack }
 import ./plant { Plant }
 import ./seed { Seed }
@@ -40,7 +40,7 @@ pub type Meadow {
   rng: Rng,
 }
   claim every id, seed in @seeds { seed.id == id and id <= @scattered }
-  claim @seeds.size <= most_seeds
+  claim @seeds.size <= most_seeds and @plants.size <= most_plants
   // Every seed is accounted for.
   claim @scattered == @seeds.size + @taken + @sprouted
   // Nothing goes missing from the player's fingers.
@@ -60,11 +60,19 @@ pub spec fn Meadow.has_held_since(self, earlier: Meadow) -> Bool {
   }
 }
 
+// Is every seed of `earlier` just as it was, and any new one loose?
+spec fn Meadow.has_only_gained_seeds_since(self, earlier: Meadow) -> Bool {
+  (every id, was in earlier.seeds { identical(@seeds.get(id), some(was)) })
+    and (every id, seed in @seeds { earlier.seeds.has(id) or seed.drill.notches == 0 })
+    and identical(@grasp, earlier.grasp)
+}
+
 pub fn Meadow.has_room(self) -> Bool { @seeds.size < most_seeds }
 
 // Lets a dewy seed fall with its middle at this place, if there's room for one.
 pub fn Meadow.drop_seed(edit self, at: Vector) {
-  claim @has_held_since(old self)
+  claim @has_only_gained_seeds_since(old self)
+  claim @seeds.size == min(old @seeds.size + 1, most_seeds)
 
   side = if @rng.chance(0.5) { 1.0 } else { -1.0 }
   heading = Vector { x: side, y: -0.3 * @rng.float() }.unit()
@@ -73,7 +81,7 @@ pub fn Meadow.drop_seed(edit self, at: Vector) {
 }
 
 fn Meadow.add_seed(edit self, tip: Vector, heading: Vector, moisture: Moisture, velocity: Vector) {
-  claim @has_held_since(old self)
+  claim @has_only_gained_seeds_since(old self)
 
   if not @has_room() { return }
   @scattered += 1
@@ -195,6 +203,10 @@ pub fn Meadow.tick(edit self, weather: Weather) -> List<Happening> {
   claim @has_kept_to_notches_since(old self)
   claim @has_held_since(old self)
 
+  // The fingers keep their hold, and any seed that has gone is counted as lost to the ants.
+  claim identical(@grasp, old @grasp)
+  claim @taken - old @taken == old @seeds.size - @seeds.size
+
   for i, edit pebble in @pebbles {
     if not @grasp.holds_pebble(i) { pebble.fall() }
   }
@@ -228,6 +240,7 @@ spec fn Meadow.is_only_jostled_since(self, earlier: Meadow) -> Bool {
   (every id, seed in @seeds { earlier.seeds.get(id) is some(was) and seed.lies_as(was) })
     and (every id, was in earlier.seeds { @seeds.has(id) or not was.drill.is_buried() })
     and identical(@pebbles, earlier.pebbles)
+    and @taken + @seeds.size == earlier.taken + earlier.seeds.size
 }
 
 // The tails that have sprung kick their neighbors, and then the ants move.
@@ -319,11 +332,19 @@ pub fn Meadow.sprout(edit self) -> Happening? {
   // A seed stays as it was, unless it's at full depth and becomes a plant on the same spot.
   claim every id, was in old @seeds {
     identical(@seeds.get(id), some(was))
-      or (was.drill.is_sown()
+      or (was.drill.notches == full_depth
+        and not @seeds.has(id)
         and @plants.last() is some(plant)
         and plant.id == id
         and identical(some(plant.husk), was.anchor()))
   }
+
+  // No seed is added, and one sprouts whenever one is ready and isn't held.
+  claim every id, _ in @seeds { (old @seeds).has(id) }
+  claim (result is not none)
+    == any id, was in old @seeds { was.is_ready_to_sprout() and not @grasp.holds_seed(id) }
+  claim @sprouted == old @sprouted + (if result is none { 0 } else { 1 })
+  claim @taken == old @taken and identical(@grasp, old @grasp)
 
   for id in @seeds.keys() {
     husk = @seeds[id].anchor() else continue
@@ -339,7 +360,7 @@ pub fn Meadow.sprout(edit self) -> Happening? {
 
 // A ripe plant flings a seed to either side.
 pub fn Meadow.grow(edit self, weather: Weather) {
-  claim @has_held_since(old self)
+  claim @has_only_gained_seeds_since(old self)
 
   for i in 0..@plants.size {
     if not @plants[i].grow(weather.air_at(@plants[i].heart()), @has_room()) { continue }

@@ -271,6 +271,14 @@ test "a sown seed doesn't sprout out of the player's fingers" {
   expect meadow.plants.is_empty() and meadow.seeds[1].drill.notches == 0
 }
 
+test "beyond twelve plants, the oldest makes way" {
+  var meadow = drilled_to(8)
+  husk = meadow.seeds[1].anchor() else panic("it isn't buried")
+  meadow.plants = List.filled_by(12, i => Plant { id: 100 + i, husk })
+  mist_first_seed(edit meadow, 120)
+  expect meadow.plants.map(it => it.id) == List.filled_by(11, i => 101 + i) + [1]
+}
+
 test "a ripe plant waits for the sun, and then flings two seeds, once" {
   var meadow = drilled_to(8)
   mist_first_seed(edit meadow, 120)
