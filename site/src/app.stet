@@ -3,6 +3,7 @@ import widgets/dialog
 import widgets/shortcuts { Command }
 import widgets/toasts
 import widgets/tooltips
+import ./bristle
 import ./drill
 import ./guide { Guide }
 import ./hands { Tool }
@@ -10,14 +11,27 @@ import ./lens { Lens }
 import ./masthead { Masthead }
 import ./meadow
 import ./play
+import ./seed
 import ./stage { Stage }
 import ./toolbox { Toolbox }
 
-// Nothing on the page can back a tip out, except by moving the player's fingers.
+// Nothing on the page can back a tip out, except by moving the player's fingers. Only the stage can
+// move them, so the clock, a button or an effect can't.
 claim never uses drill.Drill.pull except [meadow.Meadow.move_hand]
+claim never uses meadow.Meadow.take_hold except [hands.press]
+claim never uses meadow.Meadow.move_hand except [hands.move]
+claim never uses hands.press except [Stage]
+claim never uses hands.move except [Stage]
 
-// Nor can anything drive one down, except the meadow's own tick.
+// Nor can anything drive one down or change a section's moisture, except the meadow's own tick.
 claim never uses drill.Drill.wind except [meadow.Meadow.tick]
+claim never uses bristle.Bristle.breathe except [meadow.Meadow.tick]
+
+// Nor can it get round those rules by making a seed or the whole meadow afresh, unless the player
+// has agreed to start over.
+claim never uses seed.Seed.new except [meadow.Meadow.add_seed]
+claim never uses meadow.Meadow.new except [play.start_over]
+claim before play.start_over() { dialog.confirm returned true }
 
 type Shortcut = choose(Tool) | next_seed
 

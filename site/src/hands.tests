@@ -1,5 +1,5 @@
-import test_tabs { css, open_blank_tab, open_tab, wait }
-import ./helpers { aim_at, click_at, position_of, press_at, soaked_sections }
+import test_tabs { becomes_true, css, open_blank_tab, open_tab, wait }
+import ./helpers { aim_at, click_at, drawn_notches, position_of, press_at, soaked_sections }
 
 with test_tabs
 
@@ -144,4 +144,48 @@ test "changing tools in the middle of a drag drops what was held" {
   wait(1s)
   expect position_of(tab, "#pebble-0 .pebble").distance_to(Vector { x: 408.0, y: 309.2 }) < 2.0
   expect position_of(tab, ".sunbeam").x == 460.0
+}
+
+test "no other tool, button or key lifts a buried tip, and nor do fingers that drag sideways" {
+  set_time_limit(2m)
+  tab = open_tab("/")
+  tab.set_frame_rate(10)
+  expect becomes_true(10s, () => drawn_notches(tab, 2) == 2)
+  head = position_of(tab, "#seed-2 .head")
+  always(
+    () => {
+      now = position_of(tab, "#seed-2 .head")
+      now.x == head.x and now.y >= head.y
+    },
+    () => {
+      for (tool, x, y) in [
+        ("Fingers", 900.0, head.y),
+        ("Mist", head.x, 40.0),
+        ("Sunlight", head.x, 40.0),
+        ("Seeds", head.x, 40.0),
+      ] {
+        tab.click(tool)
+        press_at(tab, head.x, head.y)
+        aim_at(tab, x, y)
+        wait(300ms)
+        tab.pointer_up()
+      }
+
+      // Fingers that have let go pull nothing.
+      tab.click("Fingers")
+      click_at(tab, head.x, head.y)
+      aim_at(tab, head.x, 40.0)
+      for button in [
+        "Next seed", "Sound", "Field notes", "Back to the seeds", "Start over", "Cancel",
+      ] {
+        tab.click(button)
+      }
+
+      for key in ["1", "2", "3", "4", "n"] { tab.press(key) }
+      tab.hide()
+      tab.show()
+      tab.resize(390, 800)
+      wait(300ms)
+    },
+  )
 }

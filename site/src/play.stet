@@ -18,8 +18,10 @@ const longest_gap_ms = 100.0
 // With this luck, the first thing that a visitor sees is a seed that hops and then digs in.
 const opening_luck = 94
 const opening_weather = Weather { sun_x: 460.0 }
+const first_meadow = opening_meadow(opening_luck)
 
-pub var meadow = opening_meadow(opening_luck)
+// Only start_over may replace this. No claim would notice first_meadow or a copy being put back.
+pub var meadow = first_meadow
 pub var air = opening_weather
 var has_begun = false
 
