@@ -1,4 +1,4 @@
-import ./bristle { Bristle, Moisture, Pace }
+import ./bristle { Bristle, Moisture, Pace, bristle_with }
 import ./terrain { Obstacles, Pebble }
 
 fn shape_at(moisture: Moisture, swung: Int) -> List<Vector> {
@@ -20,6 +20,26 @@ fn height_of(point: Vector) -> F64 { terrain.ground_y(point.x) - point.y }
 test "a soaked seed is straight" {
   expect shape_at(10_000, 77).all(point => point.y == 0.0)
   expect shape_at(10_000, 77)[11].x == 44.0 + 6.0 * 18.0 + 4.0 * 23.0
+}
+
+test "each section of the screw shortens by its own moisture" (
+  moistures: [Moisture; 10],
+  swung: i16,
+) {
+  points = shape.rest_shape(bristle_with(moistures), swung)
+  for i in 0..6 {
+    length = points[i + 1].distance_to(points[i + 2])
+    expect length.is_near(11.0 + 7.0 * F64(moistures[i]) / 10_000.0, 0.03)
+  }
+}
+
+test "each section of the tail bends by its own moisture" (moistures: [Moisture; 10]) {
+  points = shape.rest_shape(bristle_with(moistures), 0)
+  for (i, when_dry) in [(6, 1.05), (7, 0.35), (8, 0.3), (9, 0.25)] {
+    (before, after) = (points[i + 1] - points[i], points[i + 2] - points[i + 1])
+    bend = before.cross(after).atan2(before.dot(after))
+    expect bend.is_near(when_dry * F64(10_000 - moistures[i]) / 10_000.0, 0.004)
+  }
 }
 
 test "half a turn swings a dry tail to the other side" {

@@ -2,6 +2,10 @@ fn even_bristle(moisture: Moisture) -> Bristle {
   Bristle(moisture, List.filled_by(section_count, _ => Pace(6)))
 }
 
+pub fn bristle_with(moistures: [Moisture]) -> Bristle {
+  Bristle { sections: moistures.map(moisture => Section { moisture, pace: 6 }) }
+}
+
 expect even_bristle(soaked).winding() == 0
 expect even_bristle(5000).winding() == 900
 expect even_bristle(0).winding() == 5 * 360

@@ -1,5 +1,5 @@
 import test_tabs { BrowserTab, becomes_true, css, open_tab, wait }
-import ./helpers { aim_at, click_at, drawn_notches, position_of, press_at }
+import ./helpers { aim_at, click_at, drawn_notches, drawn_turn, points_of, position_of, press_at }
 
 with test_tabs
 
@@ -57,6 +57,37 @@ test "each moisture bar agrees with the color of its section" {
   }
 
   expect percents.size > 3
+}
+
+fn strand_path(tab: BrowserTab, section: Int) -> Text {
+  tab.attribute(css("#seed-2 .section:nth-of-type({section + 1}) .back"), "d")
+    else panic("it isn't drawn")
+}
+
+test "the page draws each section with the coil that its own moisture bar calls for" {
+  set_time_limit(2m)
+  tab = open_tab("/")
+  tab.set_frame_rate(10)
+  wait(6s)
+
+  // The edge of the cloud crosses the screw, so some sections are soaked while others dry.
+  screw = points_of(tab.attribute(css("#seed-2 .strain"), "d") else "")
+  cloud = screw[3] + (screw[0] - screw[3]).unit() * 100.0
+  press_at(tab, cloud.x, cloud.y)
+  wait(2s)
+  expect heading(tab) == "Seed 2"
+
+  var axis = [position_of(tab, "#seed-2 .head")].list(), measured = List<Int>()
+  axis.extend(points_of(tab.attribute(css("#seed-2 .strain"), "d") else ""))
+  axis.push(points_of(strand_path(tab, 7))[0])
+  for section in 0..6 {
+    (turn, percent) =
+      (drawn_turn(strand_path(tab, section), axis, section), wetness(tab, section + 1))
+    expect turn.degrees.is_near(3.0 * F64(100 - percent) * turn.share, 20.0)
+    if turn.share > 0.4 { measured.push(percent) }
+  }
+
+  expect (measured.max() else 0) - (measured.min() else 0) >= 40
 }
 
 test "the depth agrees with the picture as a seed drills, and as it's pulled out" {
