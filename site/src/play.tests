@@ -1,0 +1,109 @@
+// Whole games in meadows other than the first, played by someone who looks at the picture.
+import test_tabs { BrowserTab, css, open_tab, wait }
+import ./helpers { aim_at, points_of, position_of, press_at }
+
+with test_tabs
+
+// A buried tip, as it was last seen.
+data Tip { x: F64, notches: Int }
+
+fn path_of(tab: BrowserTab, selector: Str) -> List<Vector> {
+  points_of(tab.attribute(css(selector), "d") else panic("it isn't drawn"))
+}
+
+fn is_showing(tab: BrowserTab, seed: Int) -> Bool { tab.count(css("#seed-{seed}")) > 0 }
+
+// Reads back every seed's tip, and checks it against the last look and the tally.
+fn look(tab: BrowserTab, edit tips: Map<Int, Tip>) {
+  var buried = 0
+  for id in 1..=4 {
+    if not is_showing(tab, id) { continue }
+    at = position_of(tab, "#seed-{id} .head")
+    depth = at.y - terrain.ground_y(at.x)
+    notches = (depth / 6.0).round().to_int_clamped(0, 99)
+    if tips.get(id) is some(last) { expect at.x == last.x and notches >= last.notches }
+    if tab.texts(css(".lens h2")) == ["Seed {id}"] {
+      expect tab.texts(css(".depth")) == ["{notches} of 8 notches"]
+    }
+
+    if notches == 0 { continue }
+    expect depth.is_near(6.0 * F64(notches), 0.1)
+    tips[id] = Tip { x: at.x, notches }
+    buried += 1
+  }
+
+  expect tab.texts(css(".tally dd"))[1] == "{buried}"
+}
+
+// The deepest seed, or else the first that the ants haven't taken.
+fn favorite(tab: BrowserTab, tips: Map<Int, Tip>) -> Int {
+  left = [1, 2, 3, 4].filter(id => is_showing(tab, id))
+  left.min_by(id => -(tips.get(id)?.notches else 0)) else panic("the ants took every seed")
+}
+
+// Presses a tool on the middle of a seed's corkscrew, and leaves it held down.
+fn press_screw(tab: BrowserTab, tool: Str, seed: Int) {
+  screw = path_of(tab, "#seed-{seed} .strain")[3]
+  tab.click(tool)
+  press_at(tab, screw.x.clamp(1.0, 999.0), screw.y)
+}
+
+// Six seconds of sun and then six of mist. A stalled seed has a pebble held to its tail as it
+// dries.
+fn tend(tab: BrowserTab, seed: Int, is_stalled: Bool, edit tips: Map<Int, Tip>) {
+  press_screw(tab, "Sunlight", seed)
+  if is_stalled {
+    tab.pointer_up()
+    tab.click("Fingers")
+    pebble = position_of(tab, "#pebble-0 .pebble")
+    press_at(tab, pebble.x, pebble.y + 12.0)
+  }
+
+  for _ in 0..3 {
+    if is_stalled {
+      tail = path_of(tab, "#seed-{seed} .section:nth-of-type(8) .back")[0]
+      aim_at(tab, tail.x.clamp(1.0, 999.0), tail.y + 24.0)
+    }
+
+    wait(2s)
+    look(tab, edit tips)
+  }
+
+  tab.pointer_up()
+  if not is_showing(tab, seed) { return }
+  press_screw(tab, "Mist", seed)
+  for _ in 0..3 {
+    wait(2s)
+    look(tab, edit tips)
+  }
+
+  tab.pointer_up()
+}
+
+test "in a fresh meadow, a tended seed drills notch by notch and sprouts where its tip went in" {
+  set_time_limit(5m)
+  tab = open_tab("/")
+  tab.set_frame_rate(10)
+  for _ in 0..each(1..=4) {
+    tab.click("Start over")
+    tab.click("Clear the ground")
+  }
+
+  wait(1s)
+  var tips = Map<Int, Tip>(), last_notches = 0
+  for _ in 0..15 {
+    if tab.count(css(".plant")) > 0 { break }
+    seed = favorite(tab, tips)
+    notches = tips.get(seed)?.notches else 0
+    tend(tab, seed, 0 < notches < 8 and notches == last_notches, edit tips)
+    last_notches = notches
+  }
+
+  expect tab.count(css(".plant")) == 1 and tab.texts(css(".tally dd"))[2] == "1"
+  husk = position_of(tab, ".plant > .husk")
+  expect (husk.y - terrain.ground_y(husk.x)).is_near(48.0, 0.1)
+
+  // A buried seed can leave the picture only as that plant.
+  gone = tips.filter_map((id, tip) => if is_showing(tab, id) { none } else { tip.x })
+  expect gone == [husk.x]
+}
