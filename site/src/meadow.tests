@@ -229,6 +229,57 @@ test "whatever the player does, seeds stay whole, within reach and no deeper tha
   }
 }
 
+// Two of its three seeds are already buried, which a short run from the start would never reach.
+fn half_sown() -> Meadow {
+  var meadow = three_seeds_among_pebbles(1)
+  for tick in 0..3600 {
+    if meadow.seeds.count((_, seed) => seed.drill.notches >= 2) >= 2 { return meadow }
+    _ = meadow.tick(tending(meadow, tick))
+  }
+
+  panic("two seeds never dug in")
+}
+
+// `dangle` holds a pebble somewhere near one of a seed's points.
+type Meddling = play(Move) | dangle(point: u8, x: i8, y: i8)
+type Meddlings = List<Meddling> where it.size <= 12
+
+fn meddle(edit meadow: Meadow, edit weather: Weather, meddling: Meddling) {
+  match meddling {
+    :play(move) => make_move(edit meadow, edit weather, move)
+    :dangle(point, x, y) => {
+      near = meadow.seeds.value_at(0).body.points[point % 12]
+      meadow.grasp = :pebble(0, Vector {})
+      meadow.move_hand(near + Vector { x: F64(x), y: F64(y) } / 2.0)
+    }
+  }
+}
+
+test "whatever the player does, a tail is braced just when it touches, and a tip keeps its place" (
+  meddlings: Meddlings,
+) {
+  set_time_limit(5m)
+  var meadow = half_sown(), weather = Weather { sun_x: 500.0 }
+  for meddling in meddlings {
+    meddle(edit meadow, edit weather, meddling)
+    for _ in 0..30 {
+      var earlier = copy meadow
+      _ = meadow.tick(weather)
+
+      // A tail feels the pebbles where they've just fallen to.
+      earlier.pebbles = meadow.pebbles
+      for id, seed in meadow.seeds {
+        (was, clearance) = (earlier.seeds[id], tail_clearance(earlier, id))
+        if seed.brace is none { expect clearance > 1.5 } else { expect clearance < 2.5 }
+        if seed.drill.is_buried() {
+          expect seed.body.points[0].x == was.body.points[0].x
+          expect depth_of(seed).is_near(6.0 * F64(seed.drill.notches), 1e-6)
+        }
+      }
+    }
+  }
+}
+
 // One that goes tail first can snag on a pebble, and then the ants give up on it.
 test "the ants drag a loose seed into the nest, and over a pebble if it goes head first" {
   var meadow = meadow_with([620.0], [], each(0..6))
