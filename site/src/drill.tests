@@ -10,6 +10,11 @@ test "a braced tail stores twist until there's enough for a notch" {
   expect drill.stored == 0 and drill.notches == 1
 }
 
+test "the first notch is hardest, and the rest grow harder with depth" {
+  costs = List.filled_by(8, depth => Drill { notches: Notches(depth) }.notch_cost())
+  expect costs == [400, 240, 260, 280, 300, 320, 340, 360]
+}
+
 test "unwinding drives the tip down too" {
   var drill = Drill()
   _ = drill.wind(400, on_pebble)
