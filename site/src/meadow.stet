@@ -161,6 +161,8 @@ fn draw_out(edit seed: Seed, pinch: Pinch, to: Vector) -> Pinch {
 
 // The firmest thing that a seed's tail touches, of these pebbles, the other seeds and the soil.
 spec fn brace_among(seed: Seed, seeds: Map<Int, Seed>, pebbles: [Pebble]) -> Brace? {
+  opaque
+
   terrain.firmest_of(
     any point in seed.tail() {
       any pebble in pebbles { pebble.touches(point) }
@@ -224,6 +226,12 @@ fn Meadow.tick_seeds(edit self, weather: Weather) -> List<Happening> {
   claim @has_held_since(old self)
 
   obstacles = Obstacles { pebbles: @pebbles, sticks: @sticks() }
+
+  // The obstacles are the meadow as it was before any seed moved.
+  prove every id, seed in @seeds {
+    obstacles.brace_for(seed.tail(), id) == brace_among(seed, @seeds, @pebbles)
+  }
+
   var happenings = List<Happening>()
   for _, edit seed in @seeds {
     outcome = seed.tick(weather, obstacles, tether_for(seed, @grasp, @ants), edit @rng)
@@ -254,8 +262,6 @@ fn Meadow.jostle(edit self, edit happenings: List<Happening>, weather: Weather) 
   }
 
   for i in 0..@ants.size {
-    invariant @is_only_jostled_since(old self)
-
     if @move_ant(i, weather) is some(seed) { happenings.push(Happening { kind: :taken, seed }) }
   }
 }
@@ -287,6 +293,9 @@ fn Meadow.morsels_for(self, index: Int) -> List<Morsel> {
 
 // Fingers carry a loose seed, but only bend a buried one.
 fn tether_for(seed: Seed, grasp: Grasp, ants: [Ant]) -> Tether? {
+  claim (result is not none)
+    == (grasp.holds_seed(seed.id) or any hauler in ants { hauler.load() == some(seed.id) })
+
   if grasp is :seed(pinch) and pinch.seed == seed.id {
     strength = if seed.drill.is_buried() { 0.1 } else { 5.0 }
     return Tether { index: pinch.point, to: pinch.at, strength }
