@@ -25,35 +25,61 @@ tried only in Chromium.
 
 ## The rules, and what's proved
 
-**Each section coils by its own moisture.** It's proved that in each tick a section's moisture moves
-toward that of the air at its own place, whatever the other sections do. Its coil is none when it's
-soaked and full when it's dry, and a drier section is never looser than a damper one. Where the mist
-and the beam fall, and that the drawing shows that coil, are only tested.
+**Each section coils by its own moisture.** It's proved that in each tick of the meadow, every
+section of every seed moves toward the humidity of the air at its own place, whatever the others do.
+Nothing else changes its moisture. Its coil is none when it's soaked and full when it's dry, and a
+drier section is never looser than a damper one.
 
-**A buried tip advances in whole notches, and only while its tail is braced.** It's proved that a
-tick moves a tip down one notch or not at all, and only if a brace was found for its tail. Given a
-brace and soil to go into, enough stored twist does give a notch, unless the tail is already
-springing loose or the seed is at full depth. Finding the brace is only tested, against a separate
-measurement of the tail's distance from the soil, the pebbles and the other seeds.
+Where a section's middle is, where the mist and the beam fall, and that the page passes them to the
+meadow are only tested. So is the drawing, by measuring each section's turn, length or bend in
+bristles that are unevenly damp.
 
-**A tip never backs out unless the player pulls it.** It's proved that time, kicks, ants, pebbles
-and new seeds leave every buried seed in its hole with at least as many notches, and that the
-fingers can take notches only from the seed that they hold. A buried seed leaves the meadow only by
-becoming a plant on the same spot, at full depth, or when the player starts over. The compiler
-checks that nothing else on the page winds or pulls a tip. That the tip is drawn at its notches'
-depth is only tested.
+**A buried tip advances in whole notches, and only while its tail is braced.** It's proved that:
 
-It's also proved that the tally's four figures add up to the seeds that have been scattered.
-These proofs are about steps that finish. That none of them panics is only tested.
+- A tick moves a tip down one notch or not at all, and nothing else moves one down.
+- A tail is braced just when it touches one of the meadow's pebbles, another of its seeds or the
+  soil.
+- The twist that a braced tail stores is the change in its corkscrew's coil.
+- A tip gains a notch just when its braced tail has stored enough, unless the tail is springing
+  loose or the seed is at full depth. A loose seed also has to be tip down on the soil, and not held
+  by the player or an ant.
+- A buried tip always lies straight below its hole, at a fixed depth for each notch.
+
+The geometry of "touches" and "tip down" is only tested, the first against a separate measurement of
+the tail's distance from everything else. So is the last step, from the tip's place to the picture.
+
+**A tip never backs out unless the player pulls it.** It's proved that:
+
+- Time, kicks, ants, pebbles, plants and new seeds leave every buried seed in its hole, with at
+  least as many notches.
+- A buried seed leaves the meadow only by becoming a plant on the same spot, at full depth.
+- Moving the fingers changes no seed but the one that they hold. That keeps its hole and its
+  bristle, and gives a notch only once they're more than 24 units above where they took hold.
+- Whatever the fingers hold is still in the meadow.
+- The page starts over only after the player has agreed to.
+
+The compiler checks that only the stage can take hold or move the fingers, and that nothing but
+starting over makes a new meadow. That the stage does so only while Fingers is pressed is only
+tested, as is the rise that each further notch takes. Only play.stet can replace the page's meadow,
+and no claim would stop it from putting back an earlier one. A page test works the other controls
+while it watches a buried tip.
+
+It's also proved that the tally's four figures add up to the seeds that have been scattered, and
+that there are never more than eight seeds or twelve plants.
+
+These proofs are about steps that finish. Moving the fingers in the meadow is proved not to panic,
+but elsewhere indexes and sums are checked at run time, and that none fails is only tested. What's
+said of the whole page rests on Stet's experimental model of one.
 
 Everything else is only tested: how seeds fall, lever and kick, the ants, the plants, the hints, the
-lens's readings, and the pointer, touch and keys. No test listens to the sound.
+lens's readings, and the pointer, touch and keys. Whole games are played in the opening meadow and
+in four others. No test listens to the sound.
 
 ## Choices that the brief left open
 
 - A seed is sown at eight notches. Twist in either direction drills, and the first notch is hardest.
-- A pebble holds a tail best, then a neighbor, then bare soil. A seed on bare soil may stall a few
-  notches short, until it's given something to push on.
+- A pebble holds a tail best, then a neighbor, then bare soil. A pebble that's held in the air
+  counts too. A seed may stall at any depth, until it's given something to push on.
 - Mist wins where it overlaps the sunlight. In the shade, a bristle slowly settles at 60% moisture.
 - A sown seed sprouts after two seconds of mist. A plant can't be pulled up.
 - There's room for eight seeds at a time. Beyond twelve plants, the oldest makes way.
