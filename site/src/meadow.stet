@@ -234,6 +234,18 @@ fn Meadow.tick_seeds(edit self, weather: Weather) -> List<Happening> {
 
   var happenings = List<Happening>()
   for _, edit seed in @seeds {
+    // This isn't needed, but it makes the proof much quicker.
+    invariant every id, now in @seeds {
+      (old @seeds).get(id) is some(was)
+        and if _rest.has(id) {
+          identical(now, was)
+        } else {
+          now.has_breathed_since(was, weather)
+            and now.brace == brace_among(was, old @seeds, @pebbles)
+            and now.has_drilled_since(was, (old self).is_tethered(id))
+        }
+    }
+
     outcome = seed.tick(weather, obstacles, tether_for(seed, @grasp, @ants), edit @rng)
     if outcome == :notch { happenings.push(Happening { kind: :notch, seed }) }
     if outcome == :spring { happenings.push(Happening { kind: :spring, seed }) }
