@@ -1,4 +1,4 @@
-import test_tabs { becomes_true, css, open_blank_tab, open_tab, wait }
+import test_tabs { BrowserTab, becomes_true, css, open_blank_tab, open_tab, wait }
 import ./helpers { aim_at, click_at, drawn_notches, position_of, press_at, soaked_sections }
 
 with test_tabs
@@ -188,4 +188,21 @@ test "no other tool, button or key lifts a buried tip, and nor do fingers that d
       wait(300ms)
     },
   )
+}
+
+// The browser's menu swallows the release of a button. All that the page hears is the next move,
+// with no button down. This one is to the middle of the picture.
+fn hover_without_release(tab: BrowserTab) { tab.fire_event(css(".meadow"), "pointermove") }
+
+test "a mouse that has let go pulls nothing, even if its release was never reported" {
+  set_time_limit(2m)
+  tab = open_tab("/")
+  tab.set_frame_rate(10)
+  expect becomes_true(10s, () => drawn_notches(tab, 2) == 2)
+  tab.click("Fingers")
+  head = position_of(tab, "#seed-2 .head")
+  press_at(tab, head.x, head.y)
+  hover_without_release(tab)
+  wait(100ms)
+  expect position_of(tab, "#seed-2 .head") == head
 }
