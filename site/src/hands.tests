@@ -206,3 +206,32 @@ test "a mouse that has let go pulls nothing, even if its release was never repor
   wait(100ms)
   expect position_of(tab, "#seed-2 .head") == head
 }
+
+type Ending = released | canceled | window_left | never_reported
+
+fn end_press(tab: BrowserTab, ending: Ending) {
+  match ending {
+    :released => tab.pointer_up()
+    :canceled => tab.fire_event(css(".meadow"), "pointercancel")
+    :window_left => {
+      tab.hide()
+      tab.show()
+    }
+    :never_reported => {}
+  }
+}
+
+test "however a press ends, no tool goes on working once the button is up" {
+  set_time_limit(2m)
+  tab = open_tab("/")
+  tab.set_frame_rate(10)
+  tab.click(each("Mist", "Sunlight", "Fingers"))
+  press_at(tab, 62.0, 310.0)
+  beam = position_of(tab, ".sunbeam")
+  end_press(tab, each(Ending.all))
+  hover_without_release(tab)
+  wait(500ms)
+  expect tab.count(css(".cloud")) == 0
+  expect position_of(tab, ".sunbeam") == beam
+  expect position_of(tab, "#pebble-0 .pebble").x.is_near(62.0, 0.5)
+}
