@@ -46,6 +46,16 @@ test "the sunbeam passes through the pointer, and stays where it's left" {
   expect tab.count(css(".cloud")) == 0
 }
 
+test "a finger that slides keeps the sprayer going" {
+  tab = open_blank_tab()
+  tab.add_touch_screen()
+  tab.visit("/")
+  tab.finger_down(css(".meadow"), 100.0, 100.0)
+  tab.finger_move(css(".meadow"), 400.0, 200.0)
+  wait(1s)
+  expect position_of(tab, ".cloud").distance_to(Vector { x: 400.0, y: 200.0 }) < 2.0
+}
+
 test "a second finger can't steal the sprayer, and a canceled touch stops it" {
   tab = open_blank_tab()
   tab.add_touch_screen()

@@ -1,4 +1,5 @@
 // The picture of the meadow, which passes what the pointer does on to the player's hands.
+import browser
 import ./camera
 import ./effects
 import ./hands
@@ -18,6 +19,17 @@ import ./vector { Vector }
 fn place_of(event: PointerEvent) -> Vector {
   scale = camera.width / max(event.width, 1.0)
   Vector { x: camera.left + event.x * scale, y: event.y * scale }
+}
+
+fn is_main_button_down(event: PointerEvent) -> Bool {
+  mouse = browser.event_of(event.handle)?.as<MouseEvent>() else panic("a pointer has buttons")
+  mouse.buttons & 1 == 1
+}
+
+fn move_pointer(event: PointerEvent) {
+  // There's no pointerup if a menu swallows the release, or while another button is still down.
+  if not is_main_button_down(event) { hands.release(:pointer(event.id)) }
+  hands.move(:pointer(event.id), place_of(event))
 }
 
 const key_step = 15.0
@@ -49,7 +61,7 @@ pub view Stage() {
       tabindex="0"
       aria-label="The meadow. Aim with the arrow keys, and hold Space to use the tool."
       on.pointerdown={if event.button == 0 { hands.press(:pointer(event.id), place_of(event)) }}
-      on.pointermove={hands.move(:pointer(event.id), place_of(event))}
+      on.pointermove={move_pointer(event)}
       on.pointerup={hands.release(:pointer(event.id))}
       on.pointercancel={hands.release(:pointer(event.id))}
       on.keydown={use_key(event)}
