@@ -245,3 +245,27 @@ test "however a press ends, no tool goes on working once the button is up" {
   expect position_of(tab, ".sunbeam") == beam
   expect position_of(tab, "#pebble-0 .pebble").x.is_near(62.0, 0.5)
 }
+
+// Takes hold of a buried tip, on a page that's scrolled down in a short window. Returns where the
+// pointer is in the window.
+fn hold_buried_tip(tab: BrowserTab) -> Vector {
+  tab.set_frame_rate(10)
+  tab.resize(1000, 520)
+  expect becomes_true(10s, () => drawn_notches(tab, 2) == 2)
+  tab.click("Fingers")
+  tab.scroll_by(css(".meadow"), 0.0, 150.0)
+  head = position_of(tab, "#seed-2 .head")
+  press_at(tab, head.x + 1.0, head.y)
+  aim_at(tab, head.x, head.y)
+  box = tab.bounding_box(css(".meadow"))
+  Vector { x: box.x, y: box.y } + head * box.height / 460.0
+}
+
+test "scrolling the page under fingers that keep still pulls nothing" {
+  set_time_limit(2m)
+  tab = open_tab("/")
+  _ = hold_buried_tip(tab)
+  tab.scroll_by(css(".meadow"), 0.0, -150.0)
+  wait(100ms)
+  expect drawn_notches(tab, 2) >= 2
+}
