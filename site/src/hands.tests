@@ -269,3 +269,36 @@ test "scrolling the page under fingers that keep still pulls nothing" {
   wait(100ms)
   expect drawn_notches(tab, 2) >= 2
 }
+
+// Moves the pointer to a place in the window, wherever the picture has got to.
+fn point_in_window(tab: BrowserTab, place: Vector) {
+  box = tab.bounding_box(css(".meadow"))
+  at = (place - Vector { x: box.x, y: box.y }) * 460.0 / box.height
+  aim_at(tab, at.x, at.y)
+}
+
+type Upset = wheel | home_key | window(width: Int, height: Int)
+
+test "whatever moves the picture, a tip comes up only when the pointer rises in the window" {
+  set_time_limit(2m)
+  tab = open_tab("/")
+  pointer = hold_buried_tip(tab)
+  head = position_of(tab, "#seed-2 .head")
+  match each(Upset.wheel, :home_key, :window(1000, 1000), :window(1600, 900), :window(390, 800)) {
+    :wheel => tab.scroll_by(css(".meadow"), 0.0, -150.0)
+    :home_key => tab.press("home")
+    :window(width, height) => tab.resize(width, height)
+  }
+
+  wait(100ms)
+  point_in_window(tab, Vector { x: 300.0, y: pointer.y })
+  wait(100ms)
+  now = position_of(tab, "#seed-2 .head")
+  expect now.x == head.x and now.y >= head.y
+
+  // A real pull still works, wherever the picture has got to.
+  tab.pointer_up()
+  press_at(tab, now.x, now.y)
+  aim_at(tab, now.x, now.y - 100.0)
+  expect tab.texts(css(".depth")) == ["0 of 8 notches"]
+}
