@@ -26,10 +26,36 @@ fn is_main_button_down(event: PointerEvent) -> Bool {
   mouse.buttons & 1 == 1
 }
 
+// Where the picture's top and bottom edges are in the window, in pixels.
+data Edges { top: F64 = 0.0, bottom: F64 = 0.0 }
+
+var edges_at_press = Edges {}
+
+fn edges_of(event: PointerEvent) -> Edges {
+  top = event.client_y - event.y
+  Edges { top, bottom: top + event.height }
+}
+
+fn has_shifted_since_press(event: PointerEvent) -> Bool {
+  (now, was) = (edges_of(event), @edges_at_press)
+  max((now.top - was.top).abs(), (now.bottom - was.bottom).abs()) > 1.0
+}
+
+fn press_pointer(event: PointerEvent) {
+  if event.button != 0 or hands.is_pressed { return }
+  @edges_at_press = edges_of(event)
+  hands.press(:pointer(event.id), place_of(event))
+}
+
 fn move_pointer(event: PointerEvent) {
+  by = hands.Presser.pointer(event.id)
+
   // There's no pointerup if a menu swallows the release, or while another button is still down.
-  if not is_main_button_down(event) { hands.release(:pointer(event.id)) }
-  hands.move(:pointer(event.id), place_of(event))
+  if not is_main_button_down(event) { hands.release(by) }
+
+  // A scroll or a resize slides the picture under the fingers, which would pass for a pull.
+  if hands.tool == :fingers and has_shifted_since_press(event) { hands.release(by) }
+  hands.move(by, place_of(event))
 }
 
 const key_step = 15.0
@@ -60,7 +86,7 @@ pub view Stage() {
       role="application"
       tabindex="0"
       aria-label="The meadow. Aim with the arrow keys, and hold Space to use the tool."
-      on.pointerdown={if event.button == 0 { hands.press(:pointer(event.id), place_of(event)) }}
+      on.pointerdown={press_pointer(event)}
       on.pointermove={move_pointer(event)}
       on.pointerup={hands.release(:pointer(event.id))}
       on.pointercancel={hands.release(:pointer(event.id))}
