@@ -189,6 +189,23 @@ test "a pebble that's held just above a tail doesn't brace it" {
   expect ticks_clear > 500
 }
 
+// A seed that has come to rest in the shade, with no ants about, and one pebble far from it.
+fn at_rest(take meadow: Meadow) -> Meadow {
+  meadow.ants = []
+  for _ in 0..2400 { _ = meadow.tick(no_sun) }
+  meadow.pebbles.push(Pebble.resting_at(50.0, 36.0))
+  meadow.take_hold(meadow.pebbles[0].center)
+  meadow
+}
+
+test "a pebble that's held well above a seed doesn't disturb it" {
+  var meadow = at_rest(meadow_with([500.0], [], 1))
+  var alone = copy meadow
+  meadow.move_hand(meadow.seeds[1].body.points[11] - Vector { y: 50.0 })
+  for _ in 0..60 { _ = (meadow.tick(no_sun), alone.tick(no_sun)) }
+  expect meadow.seeds[1].body.center() == alone.seeds[1].body.center()
+}
+
 type Spot { x: u8, y: u8 }
 type Move = drop(Spot) | mist(Spot) | sun(u8) | take_hold(Spot) | seize(u8) | drag(Spot) | let_go
 
