@@ -18,16 +18,17 @@ fn three_seeds_among_pebbles(luck: Int) -> Meadow {
   meadow_with([500.0, 400.0, 650.0], pebbles, luck)
 }
 
-// This measures the picture afresh, and shares nothing with the code that finds braces.
+// These two measure the picture afresh, and share nothing with the code that finds what's touching.
+fn gap_to(pebble: Pebble, point: Vector) -> F64 {
+  below = point.y - (pebble.center.y + 0.58 * pebble.radius)
+  max(point.distance_to(pebble.center) - pebble.radius, below)
+}
+
 fn tail_clearance(meadow: Meadow, id: Int) -> F64 {
   var least = 1000.0
   for point in meadow.seeds[id].body.points[7..] {
     least = min(least, terrain.ground_y(point.x) - point.y)
-    for it in meadow.pebbles {
-      below = point.y - (it.center.y + 0.58 * it.radius)
-      least = min(least, max(point.distance_to(it.center) - it.radius, below))
-    }
-
+    for pebble in meadow.pebbles { least = min(least, gap_to(pebble, point)) }
     for other, seed in meadow.seeds {
       if other == id { continue }
       for i in 0..11 {
@@ -204,6 +205,32 @@ test "a pebble that's held well above a seed doesn't disturb it" {
   meadow.move_hand(meadow.seeds[1].body.points[11] - Vector { y: 50.0 })
   for _ in 0..60 { _ = (meadow.tick(no_sun), alone.tick(no_sun)) }
   expect meadow.seeds[1].body.center() == alone.seeds[1].body.center()
+}
+
+test "wherever a pebble is held, it pushes a seed that it overlaps and none that it's clear of" {
+  alone = at_rest(each(meadow_with([500.0], [], 1), drilled_to(5)))
+  (radius, points) = (each(20.0, 36.0), alone.seeds[1].body.points)
+  var undisturbed = copy alone, clear = 0, overlapping = 0
+  _ = undisturbed.tick(no_sun)
+  for x in -60..=60 by 3 {
+    for y in -60..=60 by 3 {
+      var meadow = copy alone
+      meadow.pebbles[0].radius = radius
+      meadow.move_hand(points[11] + Vector { x: F64(x), y: F64(y) })
+      gap = points.map(point => gap_to(meadow.pebbles[0], point)).min() else panic("no points")
+      _ = meadow.tick(no_sun)
+      is_pushed = meadow.seeds[1].body.points != undisturbed.seeds[1].body.points
+      if gap > 2.5 {
+        expect not is_pushed
+        clear += 1
+      } else if gap < -0.5 {
+        expect is_pushed
+        overlapping += 1
+      }
+    }
+  }
+
+  expect clear > 200 and overlapping > 200
 }
 
 type Spot { x: u8, y: u8 }
