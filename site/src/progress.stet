@@ -27,7 +27,7 @@ pub table Hint | words: Str {
   ripe         | "A plant's beak is ripe. Put it in the sunlight, and it will fling new seeds."
   growing      | "Mist or sunlight will hurry the young plant along."
   bare         | "No seeds are left. Choose Seeds, and tap to scatter some more."
-  deep         | "Nearly there. If a tail swings free, use Fingers to set a pebble against it."
+  deep         | "Nearly there. If a tail swings free, use Fingers to hold a pebble against it."
   drilling     | "A tip has caught. Keep changing its air: damp, dry. If it stalls, hold a pebble against its tail."
   loose        | "A loose seed hops until its tip catches. Give it sunlight, then mist, then sunlight."
 }

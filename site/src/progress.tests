@@ -2,25 +2,22 @@ import ./terrain { Pebble }
 import ./vector { Vector }
 import ./weather { Weather }
 
-fn set_pebble_under_tail(edit meadow: Meadow) {
-  pebble = meadow.pebbles[0].center
-  meadow.take_hold(pebble + Vector { y: 12.0 })
-  if meadow.grasp.holds_pebble(0) {
-    meadow.move_hand(Vector { x: meadow.seeds[1].tail()[2].x, y: 400.0 })
-  }
-
-  meadow.let_go()
+// Once a tip has caught, the hints ask for a pebble against any tail that swings free.
+fn hold_pebble_to_tail(edit meadow: Meadow) {
+  seed = meadow.seeds[1]
+  if seed.brace is none { meadow.move_hand(seed.tail()[1] + Vector { y: 30.0 }) }
 }
 
 test "following the hints takes a seed from the surface to a second generation" {
-  var meadow = Meadow([Pebble.resting_at(800.0, 34.0)], each(0..8))
+  var meadow = Meadow([Pebble.resting_at(800.0, 34.0)], each(0..40))
+  meadow.take_hold(meadow.pebbles[0].center)
   var hints: List<Hint> = [hint_for(Meadow([], 1), false)]
   meadow.drop_seed(Vector { x: 400.0, y: 200.0 })
   hints.push(hint_for(meadow, false))
   for tick in 0..20_000 {
     hint = hint_for(meadow, true)
     if hint != :theft and hints.last() != some(hint) { hints.push(hint) }
-    if hint == :deep and tick % 720 == 0 { set_pebble_under_tail(edit meadow) }
+    if hint is :drilling | :deep and tick % 120 == 0 { hold_pebble_to_tail(edit meadow) }
     if meadow.scattered > 1 { break }
     weather = if meadow.seeds.get(1) is some(seed) {
       screw = seed.body.points[4]
