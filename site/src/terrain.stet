@@ -65,9 +65,12 @@ pub fn Pebble.fall(edit self) {
   if @is_resting() { self = Pebble.resting_at(@center.x, @radius) }
 }
 
+fn Pebble.is_clear_above(self, point: Vector) -> Bool {
+  point.y >= @center.y + pebble_underside * @radius + touching_gap
+}
+
 pub fn Pebble.touches(self, point: Vector) -> Bool {
-  point.distance_to(@center) < @radius + touching_gap
-    and point.y < @center.y + pebble_underside * @radius + touching_gap
+  point.distance_to(@center) < @radius + touching_gap and not @is_clear_above(point)
 }
 
 // One straight stretch of a seed, as its neighbors feel it.
@@ -104,9 +107,8 @@ pub fn Obstacles.surfaces_near(self, point: Vector, owner: Int) -> List<Surface>
   }
 
   for pebble in @pebbles {
-    if point.distance_to(pebble.center) < pebble.radius + lookahead {
-      surfaces.push(pebble.face_toward(point))
-    }
+    is_near = point.distance_to(pebble.center) < pebble.radius + lookahead
+    if is_near and not pebble.is_clear_above(point) { surfaces.push(pebble.face_toward(point)) }
   }
 
   // The soil comes last so that it has the last word, and nothing gets pushed into it.
@@ -132,7 +134,11 @@ fn Obstacles.nearest_neighbor(self, point: Vector, owner: Int) -> Vector? {
 // A pebble never pushes downward, so whatever it's dropped on works its way out on top.
 fn Pebble.face_toward(self, point: Vector) -> Surface {
   outward = Vector { x: point.x - @center.x, y: min(point.y - @center.y, -1.0) }.unit()
-  Surface { kind: :pebble, point: @center + outward * @radius, outward }
+
+  // Below its middle, the face is only as far out as the pebble is wide there.
+  drop = max(point.y - @center.y, 0.0)
+  reach = (@radius * @radius - drop * drop).sqrt()
+  Surface { kind: :pebble, point: @center + outward * reach, outward }
 }
 
 // A pebble holds a tail best, then a neighbor, then bare soil.
