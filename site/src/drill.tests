@@ -28,6 +28,13 @@ test "a free tail swings round, and the tip stays put" {
   expect drill.notches == 0 and drill.stored == 0 and drill.swung == 1800
 }
 
+// Mist unwinds the quickest corkscrew by about 14 degrees a tick.
+test "a free tail stores nothing in mist, so its first touch gains no notch" {
+  var drill = Drill { notches: 1 }
+  for _ in 0..120 { _ = drill.wind(-14, in_the_air) }
+  expect drill.wind(0, on_soil) == :nothing and drill.stored == 0
+}
+
 test "a tail slips on bare soil unless it's well wedged" {
   var slipping = Drill(), wedged = Drill()
   expect slipping.wind(251, on_soil) == :spring
