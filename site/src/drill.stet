@@ -71,6 +71,9 @@ pub fn Drill.wind(edit self, turned: Int, footing: Footing) -> Outcome {
     @swung == old @swung and @is_springing == (@stored.abs() > brace.grip + footing.wedge)
   }
 
+  // Twist builds up only against a brace. A free tail can keep some of what it had, but no more.
+  claim if footing.brace is none { @stored.abs() <= (old @stored).abs() }
+
   claim (result == :spring) == (@is_springing and not old @is_springing)
 
   @stored += turned

@@ -93,7 +93,8 @@ spec fn Seed.is_poised(self) -> Bool {
 }
 
 // Has the change in the corkscrew's coil gone into the drill? It gives one notch just when the tail
-// is braced, the tip is in the soil and enough is stored. Otherwise the tip stays where it is.
+// is braced, the tip is in the soil and enough is stored. Otherwise the tip stays where it is,
+// and a free tail stores no more than it had.
 pub spec fn Seed.has_drilled_since(self, earlier: Seed, is_tethered: Bool) -> Bool {
   opaque
 
@@ -107,6 +108,7 @@ pub spec fn Seed.has_drilled_since(self, earlier: Seed, is_tethered: Bool) -> Bo
     @drill.notches == was.notches
       and @drill.stored + @drill.swung == twist + was.swung
       and (not is_straining or @drill.stored == twist)
+      and (@brace is not none or @drill.stored.abs() <= was.stored.abs())
   }
 }
 
