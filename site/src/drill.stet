@@ -4,7 +4,7 @@
 // A seed that's this many notches deep is sown.
 pub const full_depth = 8
 
-// How fast a free tail swings, in degrees a tick.
+// How fast a free tail swings off its stored twist, in degrees a tick.
 const swing_speed = 9
 const spring_speed = 30
 
@@ -77,8 +77,8 @@ pub fn Drill.wind(edit self, turned: Int, footing: Footing) -> Outcome {
   claim (result == :spring) == (@is_springing and not old @is_springing)
 
   @stored += turned
-  brace = footing.brace else return @swing()
-  if @is_springing { return @swing() }
+  brace = footing.brace else return @swing(turned)
+  if @is_springing { return @swing(turned) }
 
   if footing.is_tip_in_soil and not @is_sown() and @stored.abs() >= @notch_cost() {
     @notches += 1
@@ -90,8 +90,9 @@ pub fn Drill.wind(edit self, turned: Int, footing: Footing) -> Outcome {
   if @is_springing { :spring } else { :nothing }
 }
 
-fn Drill.swing(edit self) -> Outcome {
-  speed = if @is_springing { spring_speed } else { swing_speed }
+// The tail always keeps up with the corkscrew, however fast that has just turned.
+fn Drill.swing(edit self, turned: Int) -> Outcome {
+  speed = max(if @is_springing { spring_speed } else { swing_speed }, turned.abs())
   angle = @stored.clamp(-speed, speed)
   @stored -= angle
   @swung += angle
