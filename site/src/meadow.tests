@@ -111,6 +111,19 @@ test "the first of two tangled seeds to spring knocks the other into the air" {
   expect springs.size == 1 and meadow.seeds[other].body.center().y < start.y - 2.0
 }
 
+// The moisture at which a bristle keeps still in the shade.
+const settled = 6000
+
+test "two seeds that tangle in the air come down" {
+  var meadow = Meadow([], 17)
+  for x in [400.0, 420.0] {
+    meadow.add_seed(Vector { x }, Vector { x: 1.0 }, settled, Vector {})
+  }
+
+  for _ in 0..300 { _ = meadow.tick(no_sun) }
+  expect meadow.seeds.all((_, seed) => seed.body.center().y > 250.0)
+}
+
 test "there's room for eight seeds" {
   expect meadow_with(List.filled(12, 500.0), [], 0).seeds.size == 8
 }
