@@ -124,6 +124,36 @@ test "two seeds that tangle in the air come down" {
   expect meadow.seeds.all((_, seed) => seed.body.center().y > 250.0)
 }
 
+type Toss { x: i8, y: i8, angle: u8 }
+type Tangle = List<Toss> where 2 <= it.size <= 4
+
+fn mean_height(seeds: [Seed]) -> F64 { -seeds.sum(seed => seed.body.center().y) / F64(seeds.size) }
+
+// Seeds may push each other about, but between them they can't push against gravity.
+test "however seeds are tangled in the air, they fall as fast as they would apart" (
+  tangle: Tangle,
+  luck: u8,
+) {
+  var together = Meadow([], luck)
+  for toss in tangle {
+    heading = Vector.heading(F64(toss.angle) / 40.0)
+    middle = Vector { x: 500.0 + F64(toss.x) / 4.0, y: -100.0 + F64(toss.y) / 4.0 }
+    together.add_seed(middle - heading * 100.0, heading, settled, Vector {})
+  }
+
+  var apart = together.seeds.map((id, seed) => {
+    Meadow { ..together, seeds: Map.of([seed], it => (id, it)), taken: tangle.size - 1 }
+  })
+
+  for _ in 0..30 {
+    _ = together.tick(no_sun)
+    for edit alone in apart { _ = alone.tick(no_sun) }
+  }
+
+  expected = mean_height(apart.flat_map(alone => alone.seeds.values()))
+  expect mean_height(together.seeds.values()).is_near(expected, 2.0)
+}
+
 test "there's room for eight seeds" {
   expect meadow_with(List.filled(12, 500.0), [], 0).seeds.size == 8
 }
