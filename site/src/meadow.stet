@@ -225,7 +225,7 @@ fn Meadow.tick_seeds(edit self, weather: Weather) -> List<Happening> {
   claim @has_kept_to_notches_since(old self)
   claim @has_held_since(old self)
 
-  obstacles = Obstacles { pebbles: @pebbles, sticks: @sticks() }
+  obstacles = Obstacles { pebbles: @pebbles, sticks: @sticks(), airborne: @airborne() }
 
   // The obstacles are the meadow as it was before any seed moved.
   prove every id, seed in @seeds {
@@ -334,6 +334,17 @@ fn Meadow.sticks(self) -> List<terrain.Stick> {
   var sticks = List<terrain.Stick>()
   for _, seed in @seeds { sticks.append(seed.sticks()) }
   sticks
+}
+
+// The seeds that aren't held up by the soil, a pebble or the player's fingers.
+fn Meadow.airborne(self) -> List<Int> {
+  @seeds.filter_map((id, seed) => {
+    is_grounded = seed.body.points.any(point => {
+      terrain.touches_soil(point) or @pebbles.any(pebble => pebble.touches(point))
+    })
+
+    if is_grounded or @grasp.holds_seed(id) { none } else { id }
+  })
 }
 
 fn Meadow.kick_neighbors(edit self, kicker: Int) {

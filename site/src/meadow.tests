@@ -154,6 +154,26 @@ test "however seeds are tangled in the air, they fall as fast as they would apar
   expect mean_height(together.seeds.values()).is_near(expected, 2.0)
 }
 
+test "a falling seed bumps into a neighbor that's on the soil, on a pebble or in the fingers" {
+  var meadow = Meadow([], 1)
+  meadow.add_seed(Vector { x: 400.0, y: 80.0 }, Vector { x: 1.0 }, settled, Vector {})
+  match each("soil", "pebbles", "fingers") {
+    "pebbles" => meadow.pebbles = [410.0, 470.0, 530.0, 590.0].map(x => Pebble.resting_at(x, 36.0))
+    "fingers" => meadow.take_hold(meadow.seeds[1].body.points[2])
+    else => {}
+  }
+
+  for _ in 0..240 { _ = meadow.tick(no_sun) }
+  above = meadow.seeds[1].body.points[2] - Vector { x: 60.0, y: 12.0 }
+  meadow.add_seed(above, Vector { x: 1.0 }, settled, Vector {})
+  var alone = copy meadow
+  alone.grasp = :nothing
+  _ = alone.seeds.swap_remove(1)
+  alone.taken = 1
+  for _ in 0..12 { _ = (meadow.tick(no_sun), alone.tick(no_sun)) }
+  expect meadow.seeds[2].body.center().distance_to(alone.seeds[2].body.center()) > 1.0
+}
+
 test "there's room for eight seeds" {
   expect meadow_with(List.filled(12, 500.0), [], 0).seeds.size == 8
 }

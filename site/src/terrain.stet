@@ -96,7 +96,13 @@ fn soil_under(point: Vector) -> Surface {
 
 pub fn touches_soil(point: Vector) -> Bool { soil_under(point).gap(point) < touching_gap }
 
-pub data Obstacles { pebbles: List<Pebble> = [], sticks: List<Stick> = [] }
+// `airborne` has the seeds that there's no pushing off. A seed takes its neighbor for a fixed wall,
+// so two that did so in mid-air would climb each other into the sky.
+pub data Obstacles {
+  pebbles: List<Pebble> = [],
+  sticks: List<Stick> = [],
+  airborne: List<Int> = [],
+}
 
 // The surfaces that a point on the seed `owner` could meet in the next tick.
 pub fn Obstacles.surfaces_near(self, point: Vector, owner: Int) -> List<Surface> {
@@ -119,7 +125,7 @@ pub fn Obstacles.surfaces_near(self, point: Vector, owner: Int) -> List<Surface>
 fn Obstacles.nearest_neighbor(self, point: Vector, owner: Int) -> Vector? {
   var nearest: Vector? = none, least = 2.0 * bristle_width
   for stick in @sticks {
-    if stick.owner == owner or stick.is_far_from(point) { continue }
+    if stick.owner == owner or stick.is_far_from(point) or @airborne.has(stick.owner) { continue }
     candidate = point.nearest_between(stick.from, stick.to)
     distance = point.distance_to(candidate)
     if distance < least {
