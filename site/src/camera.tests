@@ -31,3 +31,14 @@ test "on a phone, the view follows the keyboard and the lens" {
   edge = view_box(tab).cut(' ').0.to_float() else panic("the view has no left edge")
   expect edge < position_of(tab, "#seed-4 .head").x < edge + 500.0
 }
+
+test "after the slider has panned a phone's view, Space sprays a place that's showing" {
+  tab = open_tab("/")
+  tab.resize(390, 800)
+  tab.focus(css(".meadow"))
+  for _ in 0..20 { tab.press("left") }
+  tab.type("Look along the ground", "500")
+  tab.focus(css(".meadow"))
+  tab.key_down("space")
+  expect view_box(tab) == "500 0 500 460" and position_of(tab, ".cloud").x >= 500.0
+}
