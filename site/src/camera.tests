@@ -1,5 +1,5 @@
 import test_tabs { BrowserTab, css, open_tab }
-import ./helpers { position_of, press_at }
+import ./helpers { points_of, position_of, press_at }
 import ./vector { Vector }
 
 with test_tabs
@@ -41,4 +41,43 @@ test "after the slider has panned a phone's view, Space sprays a place that's sh
   tab.focus(css(".meadow"))
   tab.key_down("space")
   expect view_box(tab) == "500 0 500 460" and position_of(tab, ".cloud").x >= 500.0
+}
+
+type Step = arrow(is_left: Bool) | next_seed | slide(u8) | turn_phone | mouse_passes
+type Steps = List<Step> where it.size <= 5
+
+fn take_step(tab: BrowserTab, step: Step) {
+  has_slider = tab.count(css(".pan")) > 0
+  match step {
+    :arrow(is_left) => for _ in 0..6 {
+      tab.press_in(css(".meadow"), if is_left { "left" } else { "right" })
+    }
+    :next_seed => tab.press("n")
+    :slide(place) => if has_slider {
+      tab.type("Look along the ground", "{min(2 * Int(place), 500)}")
+    }
+    :turn_phone => if has_slider { tab.resize(800, 390) } else { tab.resize(390, 800) }
+    :mouse_passes => {
+      tab.hover(css(".meadow"))
+      tab.hover("Mist")
+    }
+  }
+}
+
+test "whatever came before, the keyboard's sights are in view, and Space acts just there" (
+  steps: Steps,
+) {
+  set_time_limit(2m)
+  tab = open_tab("/")
+  tab.resize(390, 800)
+  for step in steps { take_step(tab, step) }
+  tab.focus(css(".meadow"))
+  expect tab.count(css(".sights")) == 1
+  path = tab.attribute(css(".sights"), "d") else panic("they aren't drawn")
+  sights = points_of(path.cut('m').0)[0]
+  [edge, _, across, _] = view_box(tab).split(' ').list().filter_map(it => it.to_float())
+    else panic("it isn't a view box")
+  expect edge <= sights.x <= edge + across
+  tab.key_down("space")
+  expect position_of(tab, ".cloud") == sights
 }
