@@ -43,19 +43,18 @@ test "after the slider has panned a phone's view, Space sprays a place that's sh
   expect view_box(tab) == "500 0 500 460" and position_of(tab, ".cloud").x >= 500.0
 }
 
-type Step = arrow(is_left: Bool) | next_seed | slide(u8) | turn_phone | mouse_passes
-type Steps = List<Step> where it.size <= 5
+type Step = arrows(key: Text) | next_seed | slide(to: Int) | turn_phone | mouse_passes
+
+const steps: List<Step> = [
+  :arrows("left"), :arrows("right"), :next_seed, :slide(0), :slide(500), :turn_phone, :mouse_passes,
+]
 
 fn take_step(tab: BrowserTab, step: Step) {
   has_slider = tab.count(css(".pan")) > 0
   match step {
-    :arrow(is_left) => for _ in 0..6 {
-      tab.press_in(css(".meadow"), if is_left { "left" } else { "right" })
-    }
+    :arrows(key) => for _ in 0..3 { tab.press_in(css(".meadow"), key) }
     :next_seed => tab.press("n")
-    :slide(place) => if has_slider {
-      tab.type("Look along the ground", "{min(2 * Int(place), 500)}")
-    }
+    :slide(to) => if has_slider { tab.type("Look along the ground", "{to}") }
     :turn_phone => if has_slider { tab.resize(800, 390) } else { tab.resize(390, 800) }
     :mouse_passes => {
       tab.hover(css(".meadow"))
@@ -64,13 +63,7 @@ fn take_step(tab: BrowserTab, step: Step) {
   }
 }
 
-test "whatever came before, the keyboard's sights are in view, and Space acts just there" (
-  steps: Steps,
-) {
-  set_time_limit(2m)
-  tab = open_tab("/")
-  tab.resize(390, 800)
-  for step in steps { take_step(tab, step) }
+fn check_sights(tab: BrowserTab) {
   tab.focus(css(".meadow"))
   expect tab.count(css(".sights")) == 1
   path = tab.attribute(css(".sights"), "d") else panic("they aren't drawn")
@@ -78,6 +71,21 @@ test "whatever came before, the keyboard's sights are in view, and Space acts ju
   [edge, _, across, _] = view_box(tab).split(' ').list().filter_map(it => it.to_float())
     else panic("it isn't a view box")
   expect edge <= sights.x <= edge + across
-  tab.key_down("space")
+  tab.press("space")
   expect position_of(tab, ".cloud") == sights
+}
+
+test "whatever came before, the keyboard's sights are in view, and Space acts just there" {
+  set_time_limit(5m)
+  tab = open_tab("/")
+  tab.set_frame_rate(1)
+  tab.resize(390, 800)
+  check_sights(tab)
+  for first in steps {
+    for second in steps {
+      take_step(tab, first)
+      take_step(tab, second)
+      check_sights(tab)
+    }
+  }
 }

@@ -50,9 +50,11 @@ pub fn move(by: Presser, to: Vector) {
   }
 }
 
-// The keyboard starts in the middle of the view, just above the seeds.
-live keyboard_aim = @aim
-  else Vector { x: camera.left + camera.width / 2.0, y: terrain.ground_level - 30.0 }
+// The keyboard starts in the middle of the view, just above the seeds, and a pan drags it along.
+pub live keyboard_aim = match @aim {
+  some(at) => Vector { x: at.x.clamp(camera.left, camera.left + camera.width), y: at.y }
+  none => Vector { x: camera.left + camera.width / 2.0, y: terrain.ground_level - 30.0 }
+}
 
 pub fn nudge(step: Vector) {
   move(:keyboard, @keyboard_aim + step)

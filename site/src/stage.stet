@@ -114,10 +114,10 @@ pub view Stage() {
         if ant.errand is not :indoors(_) { <AntPicture ant={ant}/> }
       }
       if play.air.mist is some(cloud) { <g clip-path="url(#open-air)"><Cloud at={cloud}/></g> }
-      if hands.aim is some(aim) {
-        if hands.tool == :mist { <Sprayer at={aim} is_squeezed={hands.is_pressed}/> }
-        <path class="sights" d="M{xy(aim)}m-9 0h18m-9 -9v18"/>
+      if hands.tool == :mist and hands.aim is some(aim) {
+        <Sprayer at={aim} is_squeezed={hands.is_pressed}/>
       }
+      <path class="sights" d="M{xy(hands.keyboard_aim)}m-9 0h18m-9 -9v18"/>
     </svg>
     <p class="hint" role="status">{play.hint.words}</p>
     if camera.is_narrow {
