@@ -35,6 +35,34 @@ test "the lens goes round the seeds, and to the one that's pressed" {
   expect position_of(tab, ".watched").distance_to(position_of(tab, "#seed-4 .head")) < 25.0
 }
 
+test "the lens stays on its seed when a plant flings new ones" {
+  set_time_limit(5m)
+  tab = open_tab("/")
+  tab.set_frame_rate(10)
+  aim_at(tab, 500.0, 290.0)
+  for _ in 0..8 {
+    if tab.count(css(".plant")) > 0 { break }
+    wait(6s)
+    tab.pointer_down()
+    wait(4s)
+    tab.pointer_up()
+  }
+
+  // The plant waits in the shade, while the newest seed is watched until the ants have taken it.
+  tab.click("Sunlight")
+  click_at(tab, 990.0, 10.0)
+  tab.click("Seeds")
+  click_at(tab, 760.0, 200.0)
+  expect heading(tab) == "Seed 5"
+  expect becomes_true(90s, () => tab.count(css("#seed-5")) == 0)
+  expect heading(tab) == "Seed 1"
+
+  tab.click("Sunlight")
+  click_at(tab, 460.0, 10.0)
+  expect becomes_true(30s, () => tab.count(css("#seed-6")) == 1)
+  expect heading(tab) == "Seed 1"
+}
+
 test "a falling seed reads as soaked, slack and loose" {
   tab = open_tab("/")
   expect tab.count(css(".moistures [aria-label$=': 100%']")) == 10
