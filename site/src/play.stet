@@ -36,6 +36,9 @@ var chosen = sunlit_seed
 live watched_id = seed_after(@meadow.seeds.keys(), @chosen - 1)
 pub live watched: Seed? = if @watched_id is some(id) { @meadow.seeds[id] } else { none }
 
+// The lens is never waiting on a seed that has gone, so a new one can't take it over.
+tested claim @meadow.seeds.is_empty() or @meadow.seeds.has(@chosen)
+
 fn opening_meadow(luck: Int) -> Meadow {
   stones = [(62.0, 36.0), (318.0, 26.0), (600.0, 34.0), (645.0, 20.0)]
   var fresh = Meadow(stones.map(((x, radius)) => Pebble.resting_at(x, radius)), luck)
