@@ -33,8 +33,7 @@ pub live hint = hint_for(@meadow, @has_begun)
 // The lens starts on a seed in the sun, and passes to the next whenever its seed has gone.
 const sunlit_seed = 2
 var chosen = sunlit_seed
-live watched_id = seed_after(@meadow.seeds.keys(), @chosen - 1)
-pub live watched: Seed? = if @watched_id is some(id) { @meadow.seeds[id] } else { none }
+pub live watched: Seed? = @meadow.seeds.get(@chosen)
 
 // The lens is never waiting on a seed that has gone, so a new one can't take it over.
 tested claim @meadow.seeds.is_empty() or @meadow.seeds.has(@chosen)
@@ -87,10 +86,11 @@ pub fn drop_seed(at: Vector) {
 
 pub fn watch_near(point: Vector) { @chosen = nearest_seed(@meadow.seeds, point) else @chosen }
 
+fn choose_next() { @chosen = seed_after(@meadow.seeds.keys(), @chosen) else @chosen }
+
 pub fn watch_next() {
-  current = @watched_id else return
-  @chosen = seed_after(@meadow.seeds.keys(), current) else current
-  camera.reveal_x(@meadow.seeds[@chosen].body.center().x)
+  choose_next()
+  if @watched is some(seed) { camera.reveal_x(seed.body.center().x) }
 }
 
 pub fn take_hold(at: Vector) { @meadow.take_hold(at) }
@@ -120,4 +120,5 @@ fn tick() {
   for happening in @meadow.tick(@air) { effects.mark(happening) }
   if @meadow.sprout() is some(happening) { effects.mark(happening) }
   @meadow.grow(@air)
+  if not @meadow.seeds.has(@chosen) { choose_next() }
 }
