@@ -48,9 +48,9 @@ pub fn Ant.tick(
   weather: Weather,
   edit rng: Rng,
 ) -> Int? {
-  // It can only bring home a seed that it was offered.
+  // It can only bring home a seed that it was hauling, and that's still on offer.
   claim if result is some(seed) {
-    any morsel in morsels { morsel.seed == seed }
+    old @load() == some(seed) and any morsel in morsels { morsel.seed == seed }
   }
 
   if @errand is not :indoors(_) and weather.air_at(@at) == :mist { @errand = :fleeing }

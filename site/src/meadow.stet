@@ -73,6 +73,7 @@ pub fn Meadow.has_room(self) -> Bool { @seeds.size < most_seeds }
 pub fn Meadow.drop_seed(edit self, at: Vector) {
   claim @has_only_gained_seeds_since(old self)
   claim @seeds.size == min(old @seeds.size + 1, most_seeds)
+  claim identical(@plants, old @plants)
 
   side = if @rng.chance(0.5) { 1.0 } else { -1.0 }
   heading = Vector { x: side, y: -0.3 * @rng.float() }.unit()
@@ -106,7 +107,7 @@ pub fn Meadow.let_go(edit self) {
 // This is the only way that a tip comes back up.
 pub fn Meadow.move_hand(edit self, to: Vector) {
   claim never panics
-  claim @seeds.size == old @seeds.size
+  claim @seeds.size == old @seeds.size and identical(@plants, old @plants)
 
   // A seed that isn't held stays just as it was, and one that is can only come up.
   claim every id, was in old @seeds {
@@ -200,6 +201,13 @@ spec fn Meadow.has_kept_to_notches_since(self, earlier: Meadow) -> Bool {
   }
 }
 
+// Was every seed that has gone since `earlier` in an ant's jaws then?
+spec fn Meadow.has_only_lost_to_ants_since(self, earlier: Meadow) -> Bool {
+  every id, _ in earlier.seeds {
+    @seeds.has(id) or any hauler in earlier.ants { hauler.load() == some(id) }
+  }
+}
+
 pub fn Meadow.tick(edit self, weather: Weather) -> List<Happening> {
   claim @has_ticked_since(old self, weather)
   claim @has_kept_to_notches_since(old self)
@@ -208,6 +216,10 @@ pub fn Meadow.tick(edit self, weather: Weather) -> List<Happening> {
   // The fingers keep their hold, and any seed that has gone is counted as lost to the ants.
   claim identical(@grasp, old @grasp)
   claim @taken - old @taken == old @seeds.size - @seeds.size
+  claim identical(@plants, old @plants)
+
+  // No seed just vanishes. One goes only if an ant was already hauling it.
+  claim @has_only_lost_to_ants_since(old self)
 
   for i, edit pebble in @pebbles {
     if not @grasp.holds_pebble(i) { pebble.fall() }
@@ -266,6 +278,7 @@ spec fn Meadow.is_only_jostled_since(self, earlier: Meadow) -> Bool {
 // The tails that have sprung kick their neighbors, and then the ants move.
 fn Meadow.jostle(edit self, edit happenings: List<Happening>, weather: Weather) {
   claim @is_only_jostled_since(old self)
+  claim @has_only_lost_to_ants_since(old self)
 
   for it in happenings {
     invariant @is_only_jostled_since(old self)
@@ -274,6 +287,10 @@ fn Meadow.jostle(edit self, edit happenings: List<Happening>, weather: Weather) 
   }
 
   for i in 0..@ants.size {
+    invariant @has_only_lost_to_ants_since(old self)
+    invariant @ants.size == old @ants.size
+    invariant every later in i..@ants.size { identical(@ants[later], old @ants[later]) }
+
     if @move_ant(i, weather) is some(seed) { happenings.push(Happening { kind: :taken, seed }) }
   }
 }
@@ -378,6 +395,14 @@ pub fn Meadow.sprout(edit self) -> Happening? {
   claim @sprouted == old @sprouted + (if result is none { 0 } else { 1 })
   claim @taken == old @taken and identical(@grasp, old @grasp)
 
+  // Every plant stays, except that the oldest makes way for a thirteenth.
+  claim if result is none {
+    identical(@plants, old @plants)
+  } else {
+    spare = if old @plants.size == 12 { 1 } else { 0 }
+    identical(@plants[..@plants.size - 1], old @plants[spare..])
+  }
+
   for id in @seeds.keys() {
     husk = @seeds[id].anchor() else continue
     if not @seeds[id].is_ready_to_sprout() or @grasp.holds_seed(id) { continue }
@@ -393,6 +418,14 @@ pub fn Meadow.sprout(edit self) -> Happening? {
 // A ripe plant flings a seed to either side.
 pub fn Meadow.grow(edit self, weather: Weather) {
   claim @has_only_gained_seeds_since(old self)
+
+  // Each plant stays where it is, and never shrinks.
+  claim @plants.size == old @plants.size
+  claim every i, was in old @plants {
+    @plants[i].id == was.id
+      and identical(@plants[i].husk, was.husk)
+      and @plants[i].growth >= was.growth
+  }
 
   for i in 0..@plants.size {
     if not @plants[i].grow(weather.air_at(@plants[i].heart()), @has_room()) { continue }

@@ -86,7 +86,9 @@ pub fn drop_seed(at: Vector) {
 
 pub fn watch_near(point: Vector) { @chosen = nearest_seed(@meadow.seeds, point) else @chosen }
 
-fn choose_next() { @chosen = seed_after(@meadow.seeds.keys(), @chosen) else @chosen }
+fn choose_next() {
+  @chosen = seed_after(@meadow.seeds.keys(), @chosen) else @chosen
+}
 
 pub fn watch_next() {
   choose_next()
