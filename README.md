@@ -3,7 +3,7 @@
 Stork's-bill seeds lie outside an ants' nest. Each has a bristle that winds into a corkscrew as it
 dries and straightens when it's wet. Work them with mist and sunlight, and they hop, kick each other
 and screw themselves into the soil. A sown seed sprouts, flowers and flings seeds of its own. The
-ants carry off any that stay loose.
+ants carry off the loose ones that they can reach.
 
 | Tool | Key | What it does |
 |-|-|-|
@@ -23,6 +23,17 @@ tried only in Chromium.
     stet prove
     stet release        # writes the site to site/dist
 
+## Questions for the owner
+
+- **Should the garden outlast a reload?** Nothing is saved, so a reload loses every seed and plant
+  without a warning. The page could keep the meadow in the browser instead.
+- **Should a plant ever be removed?** A thirteenth replaces the oldest, even one that hasn't flung
+  its seeds. The new seed could wait to sprout instead.
+- **Should a plant wait for room for both its seeds?** With one place left, it flings one and is
+  spent.
+- **Should the ants get every loose seed in the end?** They give up on one that snags on a pebble or
+  lies on top of it, and don't search the far edges. Such a seed stays until the player moves it.
+
 ## The rules, and what's proved
 
 **Each section coils by its own moisture.** It's proved that in each tick of the meadow, every
@@ -39,7 +50,8 @@ bristles that are unevenly damp.
 - A tick moves a tip down one notch or not at all, and nothing else moves one down.
 - A tail is braced just when it touches one of the meadow's pebbles, another of its seeds or the
   soil.
-- The twist that a braced tail stores is the change in its corkscrew's coil.
+- The twist that a braced tail stores is the change in its corkscrew's coil. A free tail never
+  stores more than it had.
 - A tip gains a notch just when its braced tail has stored enough, unless the tail is springing
   loose or the seed is at full depth. A loose seed also has to be tip down on the soil, and not held
   by the player or an ant.
@@ -47,6 +59,7 @@ bristles that are unevenly damp.
 
 The geometry of "touches" and "tip down" is only tested, the first against a separate measurement of
 the tail's distance from everything else. So is the last step, from the tip's place to the picture.
+A tail feels only at its five joints, so a neighbor that crosses it between two may not brace it.
 
 **A tip never backs out unless the player pulls it.** It's proved that:
 
@@ -59,13 +72,14 @@ the tail's distance from everything else. So is the last step, from the tip's pl
 - The page starts over only after the player has agreed to.
 
 The compiler checks that only the stage can take hold or move the fingers, and that nothing but
-starting over makes a new meadow. That the stage does so only while Fingers is pressed is only
-tested, as is the rise that each further notch takes. Only play.stet can replace the page's meadow,
-and no claim would stop it from putting back an earlier one. A page test works the other controls
-while it watches a buried tip.
+starting over makes a new meadow. It's only tested that the stage moves them just while Fingers is
+pressed, that a scroll or a resize doesn't pass for a pull, and how much rise each further notch
+takes. Only play.stet can replace the page's meadow, and no claim would stop it from putting back an
+earlier one. A page test works the other controls while it watches a buried tip.
 
 It's also proved that the tally's four figures add up to the seeds that have been scattered, and
-that there are never more than eight seeds or twelve plants.
+that there are never more than eight seeds or twelve plants. A loose seed goes only if an ant was
+hauling it, and a plant only as the oldest of twelve, to make way for another.
 
 These proofs are about steps that finish. Moving the fingers in the meadow is proved not to panic,
 but elsewhere indexes and sums are checked at run time, and that none fails is only tested. What's
@@ -78,13 +92,15 @@ in four others. No test listens to the sound.
 ## Choices that the brief left open
 
 - A seed is sown at eight notches. Twist in either direction drills, and the first notch is hardest.
+- Fingers drop what they hold if the page is scrolled or resized under them.
 - A pebble holds a tail best, then a neighbor, then bare soil. A pebble that's held in the air
   counts too. A seed may stall at any depth, until it's given something to push on.
 - Mist wins where it overlaps the sunlight. In the shade, a bristle slowly settles at 60% moisture.
 - A sown seed sprouts after two seconds of mist. A plant can't be pulled up.
-- There's room for eight seeds at a time. Beyond twelve plants, the oldest makes way.
+- There's room for eight seeds at a time, and twelve plants.
 - The motion is a flat model of a bristle that really turns in three dimensions, and it's far faster
-  than life. Nothing is saved between visits.
+  than life. Seeds pass through each other in mid-air, and two that lean together on the ground can
+  rear up for a few seconds.
 
 ## The code
 
