@@ -255,6 +255,8 @@ fn hold_buried_tip(tab: BrowserTab) -> Vector {
   tab.click("Fingers")
   tab.scroll_by(css(".meadow"), 0.0, 150.0)
   head = position_of(tab, "#seed-2 .head")
+
+  // The page hears of a scroll under the pointer only once the drag has made a move.
   press_at(tab, head.x + 1.0, head.y)
   aim_at(tab, head.x, head.y)
   box = tab.bounding_box(css(".meadow"))

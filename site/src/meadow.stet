@@ -281,6 +281,7 @@ fn Meadow.jostle(edit self, edit happenings: List<Happening>, weather: Weather) 
   claim @has_only_lost_to_ants_since(old self)
 
   for it in happenings {
+    // This isn't needed, but it keeps the proof steady.
     invariant @is_only_jostled_since(old self)
 
     if it.kind == :spring { @kick_neighbors(it.seed.id) }
@@ -288,8 +289,6 @@ fn Meadow.jostle(edit self, edit happenings: List<Happening>, weather: Weather) 
 
   for i in 0..@ants.size {
     invariant @has_only_lost_to_ants_since(old self)
-    invariant @ants.size == old @ants.size
-    invariant every later in i..@ants.size { identical(@ants[later], old @ants[later]) }
 
     if @move_ant(i, weather) is some(seed) { happenings.push(Happening { kind: :taken, seed }) }
   }

@@ -253,7 +253,8 @@ test "a pebble that's held just above a tail doesn't brace it" {
   expect ticks_clear > 500
 }
 
-// A seed that has come to rest in the shade, with no ants about, and one pebble far from it.
+// Lets the seeds settle in the shade with no ants about, and picks up a pebble that's far from
+// them.
 fn at_rest(take meadow: Meadow) -> Meadow {
   meadow.ants = []
   for _ in 0..2400 { _ = meadow.tick(no_sun) }
