@@ -23,16 +23,23 @@ tried only in Chromium.
     stet prove
     stet release        # writes the site to site/dist
 
-## Questions for the owner
+## Keeping the garden
 
-- **Should the garden outlast a reload?** Nothing is saved, so a reload loses every seed and plant
-  without a warning. The page could keep the meadow in the browser instead.
-- **Should a plant ever be removed?** A thirteenth replaces the oldest, even one that hasn't flung
-  its seeds. The new seed could wait to sprout instead.
-- **Should a plant wait for room for both its seeds?** With one place left, it flings one and is
-  spent.
-- **Should the ants get every loose seed in the end?** They give up on one that snags on a pebble or
-  lies on top of it, and don't search the far edges. Such a seed stays until the player moves it.
+The garden is kept in the browser. A reload, or closing the page and coming back, brings back the
+seeds, pebbles, plants, ants, tally and sunbeam, and the seed under the lens. The welcome stays away
+once it has been dismissed.
+
+- The garden may come back as it stood up to a second earlier, but never from before a notch was
+  gained or pulled, or the tally changed.
+- No time passes while the page is closed. It comes back with the mist off and the fingers empty,
+  the tool Mist and the sound off.
+- Agreeing to Start over replaces the kept garden at once.
+- One tab plays at a time. A new tab takes the garden over, and any other stops and offers "Play
+  here", which takes up the latest garden. A stopped tab never changes what's kept.
+- If what was kept can't be read, or is no garden that the rules allow, the page opens as on a first
+  visit and says so.
+- If the browser won't save, play goes on, and the page says that the garden isn't being kept for as
+  long as that's so.
 
 ## The rules, and what's proved
 
@@ -97,7 +104,10 @@ in four others. No test listens to the sound.
   counts too. A seed may stall at any depth, until it's given something to push on.
 - Mist wins where it overlaps the sunlight. In the shade, a bristle slowly settles at 60% moisture.
 - A sown seed sprouts after two seconds of mist. A plant can't be pulled up.
-- There's room for eight seeds at a time, and twelve plants.
+- There's room for eight seeds at a time, and twelve plants. A thirteenth plant replaces the oldest,
+  even one that hasn't flung its seeds. A plant with one place left flings one seed and is spent.
+- The ants needn't get every loose seed, since pebbles are fair shelter. They give up on one that
+  snags on a pebble or lies on top of it, and don't search the far edges.
 - The motion is a flat model of a bristle that really turns in three dimensions, and it's far faster
   than life. Seeds pass through each other in mid-air, and two that lean together on the ground can
   rear up for a few seconds.
