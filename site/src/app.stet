@@ -5,6 +5,7 @@ import widgets/toasts
 import widgets/tooltips
 import ./bristle
 import ./drill
+import ./garden
 import ./guide { Guide }
 import ./hands { Tool }
 import ./lens { Lens }
@@ -31,6 +32,7 @@ claim never uses bristle.Bristle.breathe except [meadow.Meadow.tick]
 // has agreed to start over.
 claim never uses seed.Seed.new except [meadow.Meadow.add_seed]
 claim never uses meadow.Meadow.new except [play.start_over]
+claim never uses garden.start_over except [play.start_over]
 claim before play.start_over() { dialog.confirm returned true }
 
 type Shortcut = choose(Tool) | next_seed

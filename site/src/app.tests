@@ -1,5 +1,7 @@
-import test_tabs { BrowserTab, becomes_true, css, open_tab, wait }
-import ./helpers { aim_at, click_at, drawn_notches, dry_sections, position_of, soaked_sections }
+import test_tabs { becomes_true, css, open_tab, wait }
+import ./helpers {
+  aim_at, click_at, drawn_notches, dry_sections, hint, position_of, soaked_sections, tally,
+}
 
 with test_tabs
 
@@ -24,9 +26,6 @@ test "a notch is marked with its number for a moment, with the sound on" {
   wait(1300ms)
   expect tab.count(css(".notch text", text: "1")) == 0
 }
-
-fn tally(tab: BrowserTab) -> List<Text> { tab.texts(css(".tally dd")) }
-fn hint(tab: BrowserTab) -> Text { tab.texts(css(".hint")).join("") }
 
 test "the tally counts the seeds that the picture shows loose, buried and in the nest" {
   set_time_limit(2m)

@@ -1,5 +1,6 @@
 // What the player is doing: which tool is in hand, where it's aimed and whether it's pressed.
 import ./camera
+import ./garden
 import ./play
 import ./terrain
 import ./vector { Vector }
@@ -33,7 +34,7 @@ pub fn press(by: Presser, at: Vector) {
   play.dismiss_welcome()
   play.watch_near(at)
   if @tool == :seeds { play.drop_seed(at) }
-  if @tool == :fingers { play.take_hold(at) }
+  if @tool == :fingers { garden.take_hold(at) }
   move(by, at)
 }
 
@@ -46,7 +47,7 @@ pub fn move(by: Presser, to: Vector) {
     :mist => play.spray(point)
     :sun => play.shine_on(point)
     :seeds => {}
-    :fingers => play.move_hand(point)
+    :fingers => garden.move_hand(point)
   }
 }
 
@@ -70,7 +71,7 @@ pub fn release(by: Presser) {
 pub fn let_go() {
   @presser = none
   play.stop_spraying()
-  play.open_hand()
+  garden.let_go()
 }
 
 pub fn look_away() {

@@ -17,6 +17,9 @@ pub fn click_at(tab: BrowserTab, x: F64, y: F64) {
   tab.pointer_up()
 }
 
+pub fn tally(tab: BrowserTab) -> List<Text> { tab.texts(css(".tally dd")) }
+pub fn hint(tab: BrowserTab) -> Text { tab.texts(css(".hint")).join("") }
+
 // Where something is drawn, from a transform that begins "translate(X Y)".
 pub fn position_of(tab: BrowserTab, selector: Str) -> Vector {
   transform = tab.attribute(css(selector), "transform") else panic("it has no transform")

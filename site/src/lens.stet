@@ -2,6 +2,7 @@
 import icons { Icon }
 import ./bristle { Section, soaked }
 import ./drill { Brace, Drill, full_depth }
+import ./garden
 import ./picture/path { line_through }
 import ./picture/pebble_picture { PebblePicture }
 import ./picture/seed_picture { SeedPicture }
@@ -33,7 +34,7 @@ pub view Lens() {
         <p class="tail" class.braced={seed.brace is not none}>{describe(seed.brace)}</p>
         <button
           class="ghost small"
-          disabled={play.meadow.seeds.size < 2}
+          disabled={garden.meadow.seeds.size < 2}
           on.click={play.watch_next()}
         >
           "Next seed"
@@ -64,7 +65,7 @@ view Glass(seed: Seed) {
         <path class="rung" d="M{mouth.x - 7.0} {mouth.y + F64(notch) * notch_depth}h14"/>
       }
     }
-    for i, pebble in play.meadow.pebbles key i { <PebblePicture pebble={pebble}/> }
+    for i, pebble in garden.meadow.pebbles key i { <PebblePicture pebble={pebble}/> }
     <SeedPicture seed={seed}/>
   </svg>
 }

@@ -2,6 +2,7 @@
 import icons { Icon }
 import widgets/dialog
 import ./effects
+import ./garden
 import ./play
 import ./progress { tally_of }
 
@@ -13,7 +14,7 @@ action ask_to_start_over() {
 }
 
 pub view Masthead(on.help) {
-  live tally = tally_of(play.meadow)
+  live tally = tally_of(garden.meadow)
 
   <header>
     <h1>"Seeds That Wind Themselves"</h1>

@@ -60,10 +60,33 @@ pub spec fn Meadow.has_held_since(self, earlier: Meadow) -> Bool {
   }
 }
 
-// Is every seed of `earlier` just as it was, and any new one loose?
+// Has nothing been undone since `earlier`? No count has fallen, and no seed that had gone is back.
+// Each tip that was buried is in the same hole and at least as deep, unless it has sprouted or the
+// player's fingers were on it.
+pub spec fn Meadow.follows(self, earlier: Meadow) -> Bool {
+  @scattered >= earlier.scattered
+    and @taken >= earlier.taken
+    and @sprouted >= earlier.sprouted
+    and (every id, _ in @seeds { earlier.seeds.has(id) or id > earlier.scattered })
+    and every id, was in earlier.seeds {
+      if was.drill.is_buried() {
+        match @seeds.get(id) {
+          some(seed) => seed.has_held_since(was)
+            or (earlier.grasp.holds_seed(id) and seed.is_only_pulled_since(was))
+          none => was.drill.is_sown() and @sprouted > earlier.sprouted
+        }
+      }
+    }
+}
+
+// Is every seed of `earlier` just as it was, and any other one new and loose?
 spec fn Meadow.has_only_gained_seeds_since(self, earlier: Meadow) -> Bool {
   (every id, was in earlier.seeds { identical(@seeds.get(id), some(was)) })
-    and (every id, seed in @seeds { earlier.seeds.has(id) or seed.drill.notches == 0 })
+    and (every id, seed in @seeds {
+      earlier.seeds.has(id) or (id > earlier.scattered and seed.drill.notches == 0)
+    })
+    and @scattered >= earlier.scattered
+    and (@taken, @sprouted) == (earlier.taken, earlier.sprouted)
     and identical(@grasp, earlier.grasp)
 }
 
@@ -215,7 +238,7 @@ pub fn Meadow.tick(edit self, weather: Weather) -> List<Happening> {
 
   // The fingers keep their hold, and any seed that has gone is counted as lost to the ants.
   claim identical(@grasp, old @grasp)
-  claim @taken - old @taken == old @seeds.size - @seeds.size
+  claim @taken - old @taken == old @seeds.size - @seeds.size >= 0
   claim identical(@plants, old @plants)
 
   // No seed just vanishes. One goes only if an ant was already hauling it.
@@ -279,6 +302,7 @@ spec fn Meadow.is_only_jostled_since(self, earlier: Meadow) -> Bool {
 fn Meadow.jostle(edit self, edit happenings: List<Happening>, weather: Weather) {
   claim @is_only_jostled_since(old self)
   claim @has_only_lost_to_ants_since(old self)
+  claim @taken >= old @taken
 
   for it in happenings {
     // This isn't needed, but it keeps the proof steady.
@@ -377,6 +401,8 @@ fn Meadow.kick_neighbors(edit self, kicker: Int) {
 
 // Turns a seed that's ready into a plant. One that's being held has to wait.
 pub fn Meadow.sprout(edit self) -> Happening? {
+  claim @follows(old self)
+
   // A seed stays as it was, unless it's at full depth and becomes a plant on the same spot.
   claim every id, was in old @seeds {
     identical(@seeds.get(id), some(was))

@@ -1,55 +1,38 @@
-// The page's state, and the clock that moves it on.
+// The weather, the lens and the hint, and the clock that moves the meadow on.
 import widgets/toasts
 import ./camera
 import ./effects
-import ./meadow { Meadow }
+import ./garden
+import ./opening { opening_weather, sunlit_seed }
 import ./progress { hint_for }
 import ./seed { Seed }
-import ./terrain { Pebble, ticks_a_second }
+import ./terrain { ticks_a_second }
 import ./vector { Vector }
 import ./watching { nearest_seed, seed_after }
-import ./weather { Weather, sun_x_through }
+import ./weather { sun_x_through }
 
 const tick_ms = 1000.0 / F64(ticks_a_second)
 
 // A hidden tab gets no frames, so a longer gap than this isn't caught up on.
 const longest_gap_ms = 100.0
 
-// With this luck, the first thing that a visitor sees is a seed that hops and then digs in.
-const opening_luck = 94
-const opening_weather = Weather { sun_x: 460.0 }
-const first_meadow = opening_meadow(opening_luck)
-
-// Only start_over may replace this. No claim would notice first_meadow or a copy being put back.
-pub var meadow = first_meadow
 pub var air = opening_weather
 var has_begun = false
 
 // The meadow waits while the field notes are open, so that reading them costs no seeds.
 pub var is_reading = false
 
-pub live hint = hint_for(@meadow, @has_begun)
+pub live hint = hint_for(garden.meadow, @has_begun)
 
 // The lens starts on a seed in the sun, and passes to the next whenever its seed has gone.
-const sunlit_seed = 2
 var chosen = sunlit_seed
-pub live watched: Seed? = @meadow.seeds.get(@chosen)
+pub live watched: Seed? = garden.meadow.seeds.get(@chosen)
 
 // The lens is never waiting on a seed that has gone, so a new one can't take it over.
-tested claim @meadow.seeds.is_empty() or @meadow.seeds.has(@chosen)
-
-fn opening_meadow(luck: Int) -> Meadow {
-  stones = [(62.0, 36.0), (318.0, 26.0), (600.0, 34.0), (645.0, 20.0)]
-  var fresh = Meadow(stones.map(((x, radius)) => Pebble.resting_at(x, radius)), luck)
-  for (x, y) in [(180.0, 150.0), (450.0, 220.0), (480.0, 60.0), (770.0, 190.0)] {
-    fresh.drop_seed(Vector { x, y })
-  }
-
-  fresh
-}
+tested claim garden.meadow.seeds.is_empty() or garden.meadow.seeds.has(@chosen)
 
 pub fn start_over() {
-  @meadow = opening_meadow(Random.below(1_000_000))
+  garden.start_over()
   @air = opening_weather
   @chosen = sunlit_seed
 }
@@ -76,28 +59,26 @@ action clear_mist() {
 pub fn shine_on(point: Vector) { @air.sun_x = sun_x_through(point).clamp(0.0, terrain.width) }
 
 pub fn drop_seed(at: Vector) {
-  if @meadow.has_room() {
-    @meadow.drop_seed(at)
-    @chosen = @meadow.scattered
+  if garden.meadow.has_room() {
+    garden.drop_seed(at)
+    @chosen = garden.meadow.scattered
   } else {
     toasts.show("There's no room for another seed yet.")
   }
 }
 
-pub fn watch_near(point: Vector) { @chosen = nearest_seed(@meadow.seeds, point) else @chosen }
+pub fn watch_near(point: Vector) {
+  @chosen = nearest_seed(garden.meadow.seeds, point) else @chosen
+}
 
 fn choose_next() {
-  @chosen = seed_after(@meadow.seeds.keys(), @chosen) else @chosen
+  @chosen = seed_after(garden.meadow.seeds.keys(), @chosen) else @chosen
 }
 
 pub fn watch_next() {
   choose_next()
   if @watched is some(seed) { camera.reveal_x(seed.body.center().x) }
 }
-
-pub fn take_hold(at: Vector) { @meadow.take_hold(at) }
-pub fn move_hand(to: Vector) { @meadow.move_hand(to) }
-pub fn open_hand() { @meadow.let_go() }
 
 pub fn set_reading(is_open: Bool) { @is_reading = is_open }
 
@@ -119,8 +100,8 @@ task run_clock {
 }
 
 fn tick() {
-  for happening in @meadow.tick(@air) { effects.mark(happening) }
-  if @meadow.sprout() is some(happening) { effects.mark(happening) }
-  @meadow.grow(@air)
-  if not @meadow.seeds.has(@chosen) { choose_next() }
+  for happening in garden.tick(@air) { effects.mark(happening) }
+  if garden.sprout() is some(happening) { effects.mark(happening) }
+  garden.grow(@air)
+  if not garden.meadow.seeds.has(@chosen) { choose_next() }
 }

@@ -2,6 +2,7 @@
 import browser
 import ./camera
 import ./effects
+import ./garden
 import ./hands
 import ./picture/ant_picture { AntPicture, Granary }
 import ./picture/effect_picture { EffectPicture }
@@ -97,11 +98,11 @@ pub view Stage() {
     >
       <defs><PebbleShading/><WeatherShading/></defs>
       <Sunbeam x={play.air.sun_x}/>
-      for plant in play.meadow.plants key plant.id { <PlantPicture plant={plant}/> }
-      for i, pebble in play.meadow.pebbles key i {
+      for plant in garden.meadow.plants key plant.id { <PlantPicture plant={plant}/> }
+      for i, pebble in garden.meadow.pebbles key i {
         <g id="pebble-{i}"><PebblePicture pebble={pebble}/></g>
       }
-      for id, seed in play.meadow.seeds key id {
+      for id, seed in garden.meadow.seeds key id {
         <g class="seed" id="seed-{id}"><SeedPicture seed={seed}/></g>
       }
       if play.watched is some(seed) {
@@ -109,8 +110,8 @@ pub view Stage() {
         <circle class="watched" r="33" transform="translate({xy(middle)})"/>
       }
       for effect in effects.showing { <EffectPicture happening={effect.happening}/> }
-      <Granary seeds={play.meadow.taken}/>
-      for i, ant in play.meadow.ants key i {
+      <Granary seeds={garden.meadow.taken}/>
+      for i, ant in garden.meadow.ants key i {
         if ant.errand is not :indoors(_) { <AntPicture ant={ant}/> }
       }
       if play.air.mist is some(cloud) { <g clip-path="url(#open-air)"><Cloud at={cloud}/></g> }

@@ -1,0 +1,21 @@
+// How things stand on a first visit, or after starting over.
+import ./meadow { Meadow }
+import ./terrain { Pebble }
+import ./vector { Vector }
+import ./weather { Weather }
+
+// With this luck, the first thing that a visitor sees is a seed that hops and then digs in.
+const opening_luck = 94
+pub const first_meadow = opening_meadow(opening_luck)
+pub const opening_weather = Weather { sun_x: 460.0 }
+pub const sunlit_seed = 2
+
+pub fn opening_meadow(luck: Int) -> Meadow {
+  stones = [(62.0, 36.0), (318.0, 26.0), (600.0, 34.0), (645.0, 20.0)]
+  var fresh = Meadow(stones.map(((x, radius)) => Pebble.resting_at(x, radius)), luck)
+  for (x, y) in [(180.0, 150.0), (450.0, 220.0), (480.0, 60.0), (770.0, 190.0)] {
+    fresh.drop_seed(Vector { x, y })
+  }
+
+  fresh
+}

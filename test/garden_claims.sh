@@ -1,0 +1,20 @@
+#!/bin/sh
+# Only garden.stet can change the page's meadow. Its claims stop an older one from being put back,
+# but just in the functions that have them. So this fails if anything there goes without.
+awk '
+  function refuse(line) { print "garden.stet could put back an older meadow in: " line; failed = 1 }
+
+  declared != "" {
+    if ($0 !~ /^  claim @meadow\.follows\(old @meadow\)$/) refuse(declared)
+    declared = ""
+  }
+
+  /^($|[ }]|\/\/|import |pub var meadow = first_meadow$)/ { next }
+
+  # This one replaces the meadow on purpose. It has its own claim, and app.stet limits its callers.
+  /^pub fn start_over\(\) \{$/ { next }
+
+  /^(pub )?fn .*\{$/ { declared = $0; next }
+  { refuse($0) }
+  END { exit failed }
+' site/src/garden.stet
