@@ -1,4 +1,5 @@
 // A harvester ant, which looks for loose seeds and drags them home.
+import json { Json }
 import random { Rng }
 import ./terrain { Pebble, nest_x }
 import ./vector { Vector }
@@ -24,6 +25,8 @@ pub type Errand =
   | going_home
   | fleeing
 
+pub Errand is Json
+
 pub data Ant {
   errand: Errand,
   at: Vector = terrain.on_ground(nest_x),
@@ -31,6 +34,21 @@ pub data Ant {
   // The way that it's going, along the ground or over a pebble.
   heading: Vector = Vector { x: -1.0 },
   walked: F64 = 0.0,
+}
+
+pub Ant is Json
+
+pub fn Ant.is_possible(self) -> Bool {
+  is_errand_possible = match @errand {
+    :indoors(ticks_left) => 0 <= ticks_left <= 60 * terrain.ticks_a_second
+    :foraging(as_far_as) => 0.0 <= as_far_as <= terrain.width
+    :hauling(_) | :going_home | :fleeing => true
+  }
+
+  is_errand_possible
+    and terrain.is_in_picture(@at)
+    and @heading.is_unit()
+    and 0.0 <= @walked < F64(terrain.out_of_reach)
 }
 
 pub fn Ant.load(self) -> Int? {

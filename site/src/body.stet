@@ -1,5 +1,6 @@
 // How a seed moves. Its points fall freely, and are then drawn back toward its rest shape and
 // pushed out of whatever they've hit. Levering and hopping both come out of that.
+import json { Json }
 import ./shape { neck, point_count, tip }
 import ./terrain { Surface, gravity, ticks_a_second }
 import ./vector { Vector }
@@ -21,6 +22,7 @@ const gentlest_push = 0.12
 // The soil's hold on a buried head. `lean` points from the tip up to the neck, and `firmness` is
 // how hard the bristle is held in line with it.
 pub data Anchor { tip: Vector, lean: Vector, firmness: F64 }
+pub Anchor is Json
 
 // A hand or an ant that draws one of the points toward a place, by up to `strength` in a
 // substep.
@@ -37,6 +39,8 @@ pub data Forces {
 pub type Body { pub readonly points: List<Vector>, velocities: List<Vector> }
   claim @points.size == point_count and @velocities.size == point_count
 
+pub Body is Json
+
 pub fn Body.new(rest: [Vector], at: Vector, heading: Vector) -> Body {
   require rest.size == point_count
 
@@ -44,6 +48,10 @@ pub fn Body.new(rest: [Vector], at: Vector, heading: Vector) -> Body {
     points: rest.map(point => at + point.turned(heading)),
     velocities: List.filled(rest.size, Vector {}),
   }
+}
+
+pub fn Body.is_possible(self) -> Bool {
+  @points.all(terrain.is_in_range) and @velocities.all(velocity => velocity.length().is_finite())
 }
 
 pub fn Body.center(self) -> Vector { middle_of(@points) }

@@ -1,4 +1,5 @@
 // The bristle is a row of sections, each of which coils by its own moisture.
+import json { Json }
 
 pub const soaked = 10_000
 
@@ -22,6 +23,7 @@ pub table Air | humidity: Moisture | briskness: Int {
 }
 
 pub data Section { moisture: Moisture, pace: Pace }
+pub Section is Json
 
 // How far the section has wound, in degrees.
 pub fn Section.coil(self) -> Int {
@@ -59,6 +61,8 @@ pub fn Section.after(self, air: Air) -> Section {
 
 pub type Bristle { pub readonly sections: List<Section> }
   claim @sections.size == section_count
+
+pub Bristle is Json
 
 pub fn Bristle.new(moisture: Moisture, paces: [Pace]) -> Bristle {
   require paces.size == section_count

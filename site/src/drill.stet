@@ -1,5 +1,7 @@
 // What becomes of the corkscrew's twist. It swings a free tail round. A braced tail makes it build
 // up, until it either turns the tip a notch deeper or springs the tail loose.
+import json { Json }
+import ./terrain { out_of_reach }
 
 // A seed that's this many notches deep is sown.
 pub const full_depth = 8
@@ -20,6 +22,8 @@ pub table Brace | grip: Int {
   pebble        | 600
 }
 
+pub Brace is Json
+
 // How the seed lies during one tick.
 pub data Footing { brace: Brace?, is_tip_in_soil: Bool, wedge: Wedge = 0 }
 
@@ -34,7 +38,16 @@ pub type Drill {
   pub readonly is_springing: Bool = false,
 }
 
+pub Drill is Json
+
 pub fn Drill.new(swung: Int = 0) -> Drill { Drill { swung } }
+
+// The best brace springs loose before it holds this much twist.
+const impossible_twist = 1000
+
+pub fn Drill.is_possible(self) -> Bool {
+  -impossible_twist < @stored < impossible_twist and -out_of_reach < @swung < out_of_reach
+}
 
 pub fn Drill.is_buried(self) -> Bool { @notches > 0 }
 pub fn Drill.is_sown(self) -> Bool { @notches == full_depth }

@@ -1,8 +1,10 @@
 // Ways for page tests to work the meadow, and to read its picture back.
 import test_tabs { BrowserTab, css }
+import ./meadow { Meadow }
 import ./picture/strand { on_axis }
 import ./terrain
 import ./vector { Vector }
+import ./weather { Weather }
 
 // Moves the pointer to a place in the picture's own units.
 pub fn aim_at(tab: BrowserTab, x: F64, y: F64) { tab.point_at(css(".meadow"), x, y) }
@@ -73,4 +75,11 @@ pub fn drawn_turn(path: Str, axis: [Vector], section: Int) -> Turn {
   }
 
   Turn { degrees, share: F64(last - first) / steps }
+}
+
+// One tick of the page's clock.
+pub fn pass_tick(edit meadow: Meadow, weather: Weather) {
+  _ = meadow.tick(weather)
+  _ = meadow.sprout()
+  meadow.grow(weather)
 }

@@ -1,4 +1,5 @@
 // The patch of ground outside the nest, with everything on it.
+import json { Json }
 import random { Rng }
 import ./ant { Ant, Morsel }
 import ./body { Tether }
@@ -16,7 +17,7 @@ import ./weather { Weather }
 pub const most_seeds = 8
 
 // Beyond this many plants, the oldest makes way.
-const most_plants = 12
+pub const most_plants = 12
 
 // A tail that springs loose kicks the seeds that are this close to it.
 const kick_reach = 22.0
@@ -51,6 +52,42 @@ pub fn Meadow.new(pebbles: List<Pebble>, luck: Int) -> Meadow {
   // The ants stay in at first, to give the player a start.
   ants = [15, 30, 50].map(seconds => Ant { errand: :indoors(seconds * terrain.ticks_a_second) })
   Meadow { pebbles, ants, rng: random.new(luck) }
+}
+
+// All of a meadow but what the fingers hold. One that has been read from text could be anything.
+pub type Snapshot {
+  seeds: Map<Int, Seed>,
+  pebbles: List<Pebble>,
+  ants: List<Ant>,
+  plants: List<Plant>,
+  scattered: Int,
+  taken: Int,
+  sprouted: Int,
+
+  // This is the generator's state, since an Rng itself isn't proved to read back.
+  luck: (u64, u64, u64, u64),
+}
+
+pub Snapshot is Json
+
+pub fn Meadow.snapshot(self) -> Snapshot {
+  Meadow { seeds, pebbles, ants, plants, scattered, taken, sprouted, rng, .. } = self
+  Snapshot { seeds, pebbles, ants, plants, scattered, taken, sprouted, luck: rng.stand_in() }
+}
+
+// Gives none if the seeds are misnumbered, there are too many, or the tally doesn't add up.
+pub fn Snapshot.to_meadow(self) -> Meadow? {
+  Snapshot { seeds, pebbles, ants, plants, scattered, taken, sprouted, luck } = self
+  if seeds.any((id, seed) => seed.id != id or id > scattered) { return none }
+  if seeds.size > most_seeds or plants.size > most_plants { return none }
+  if i128(scattered) != i128(seeds.size) + taken + sprouted { return none }
+  rng = try Rng.from_stand_in(luck)
+  Meadow { seeds, pebbles, ants, plants, scattered, taken, sprouted, rng }
+}
+
+// Is this `earlier` in every detail, but with the fingers empty?
+pub spec fn Meadow.is_let_go_from(self, earlier: Meadow) -> Bool {
+  identical(self, Meadow { ..earlier, grasp: :nothing })
 }
 
 // Is every tip that was buried in `earlier` still in the same hole, and at least as deep?

@@ -1,3 +1,5 @@
+import ./opening { opening_meadow }
+
 const no_sun = Weather { sun_x: -1000.0 }
 
 fn meadow_with(places: [F64], pebbles: List<Pebble>, luck: Int) -> Meadow {
@@ -448,4 +450,27 @@ test "a ripe plant waits for the sun, and then flings two seeds, once" {
   for _ in 0..120 { _ = meadow.tick(no_sun) }
   expect meadow.seeds.keys() == [2, 3]
   expect meadow.seeds[2].body.center().x < x < meadow.seeds[3].body.center().x
+}
+
+// The most that a meadow can hold, for other files' tests. Seed 17 is three notches deep, and the
+// first ant is out foraging.
+pub fn full_meadow() -> Meadow {
+  var meadow = opening_meadow(1)
+  var buried = Meadow { ..Meadow([], 1), scattered: 16, taken: 16 }
+  buried.drop_seed(Vector { x: 500.0, y: 200.0 })
+  for tick in 0..3600 {
+    if buried.seeds[17].drill.notches < 3 { _ = buried.tick(tending(buried, tick)) }
+  }
+
+  husk = buried.seeds[17].anchor() else panic("it isn't buried")
+  plants = List.filled_by(12, i => {
+    tip = terrain.on_ground(F64(60 + 65 * i)) + Vector { y: 48.0 }
+    Plant { id: i + 2, husk: body.Anchor { ..husk, tip }, growth: 300 * (i + 1) }
+  })
+
+  meadow = Meadow { ..meadow, seeds: buried.seeds, plants, scattered: 17, taken: 3, sprouted: 13 }
+  meadow.ants[0].errand = :indoors(0)
+  for i in 0..7 { meadow.drop_seed(Vector { x: F64(130 + 100 * i), y: 200.0 }) }
+  for _ in 0..10 { _ = meadow.tick(no_sun) }
+  meadow
 }

@@ -1,5 +1,6 @@
 // A sown seed that has sprouted. It grows leaves, then flowers, then the long beaks that give the
 // stork's-bill its name.
+import json { Json }
 import ./body { Anchor }
 import ./bristle { Air }
 import ./terrain
@@ -12,11 +13,16 @@ pub type Growth = Int where 0 <= it <= ripe
 
 // `husk` is where the seed's head still lies.
 pub data Plant { id: Int, husk: Anchor, growth: Growth = 0, has_flung: Bool = false }
+pub Plant is Json
 
 table growth_in(air: Air) -> Int {
   :shade    => 1
   :mist     => 4
   :sunlight => 4
+}
+
+pub fn Plant.is_possible(self) -> Bool {
+  terrain.is_in_picture(@husk.tip) and @husk.lean.is_unit() and (@growth == ripe or not @has_flung)
 }
 
 pub fn Plant.foot(self) -> Vector { terrain.on_ground(@husk.tip.x) }

@@ -1,4 +1,5 @@
 // One seed. Its bristle feeds its drill, and the two of them shape and pin its body.
+import json { Json }
 import random { Rng }
 import ./body { Anchor, Body, Forces, Tether }
 import ./bristle { Bristle, Moisture, Pace, screw_sections, section_count }
@@ -19,6 +20,7 @@ const ticks_to_sprout = 120
 
 // Where a tip went in. `side` is 1 if the bristle leans right and -1 if it leans left.
 data Hole { x: F64 = 0.0, side: F64 = 1.0, pitch: F64 = 0.0 }
+pub Hole is Json
 
 pub type Seed {
   pub readonly id: Int,
@@ -32,14 +34,15 @@ pub type Seed {
   watered_ticks: Int = 0,
   wedge: Wedge = 0,
 }
-  // A buried tip lies straight below the mouth of its hole, by a fixed depth for each notch.
+  // A buried tip lies straight below the mouth of its hole, by a fixed depth for each notch. This
+  // compares bits, since `identical` couldn't be tested of a seed that's read from text.
   claim if @drill.notches > 0 {
-    identical(@body.points[tip].x, @hole.x)
-      and identical(
-        @body.points[tip].y,
-        terrain.ground_y(@hole.x) + F64(@drill.notches) * notch_depth,
-      )
+    @body.points[tip].x.bits() == @hole.x.bits()
+      and @body.points[tip].y.bits()
+        == (terrain.ground_y(@hole.x) + F64(@drill.notches) * notch_depth).bits()
   }
+
+pub Seed is Json
 
 pub fn Seed.new(id: Int, at: Vector, heading: Vector, moisture: Moisture, edit rng: Rng) -> Seed {
   claim result.id == id and not result.drill.is_buried()
@@ -47,6 +50,16 @@ pub fn Seed.new(id: Int, at: Vector, heading: Vector, moisture: Moisture, edit r
   bristle = Bristle(moisture, List.filled_by(section_count, _ => Pace(rng.between(4, 10))))
   drill = Drill(swung: rng.below(360))
   Seed { id, bristle, drill, body: Body(rest_shape(bristle, drill.swung), at, heading) }
+}
+
+pub fn Seed.is_possible(self) -> Bool {
+  @drill.is_possible()
+    and @body.is_possible()
+    and (not @drill.is_buried() or terrain.is_in_picture(@body.points[tip]))
+    and @hole.side.abs() == 1.0
+    and @hole.pitch.to_degrees().abs() < 91.0
+    and 0 <= @watered_ticks < terrain.out_of_reach
+    and (@watered_ticks == 0 or @drill.is_sown())
 }
 
 // The middle of each section of the bristle, which is where it feels the air.

@@ -1,4 +1,5 @@
 // The ground and the pebbles, and what a point on a seed can touch.
+import json { Json }
 import ./drill { Brace }
 import ./vector { Vector }
 
@@ -42,7 +43,18 @@ pub fn in_open_air(point: Vector) -> Vector {
   Vector { x, y: point.y.clamp(10.0, ground_y(x)) }
 }
 
+// Could anything have got here? Seeds are thrown out of the picture, but never nearly this far.
+pub fn is_in_range(point: Vector) -> Bool {
+  -width <= point.x <= 2.0 * width and -10.0 * height <= point.y <= height
+}
+
+pub fn is_in_picture(point: Vector) -> Bool { 0.0 <= point.x <= width and 0.0 <= point.y <= height }
+
+// No count that rises with play gets this far in a lifetime, and sums of these can't overflow.
+pub const out_of_reach = 1_000_000_000_000
+
 pub data Pebble { center: Vector, radius: F64, fall_speed: F64 = 0.0 }
+pub Pebble is Json
 
 pub fn Pebble.resting_at(x: F64, radius: F64) -> Pebble {
   Pebble { center: Vector { x, y: ground_y(x) - pebble_lift * radius }, radius }
@@ -52,6 +64,10 @@ pub fn Pebble.resting_at(x: F64, radius: F64) -> Pebble {
 pub fn Pebble.held_at(self, place: Vector) -> Pebble {
   resting = Pebble.resting_at(place.x.clamp(@radius, width - @radius), @radius).center
   Pebble { center: Vector { x: resting.x, y: min(place.y, resting.y) }, radius: @radius }
+}
+
+pub fn Pebble.is_possible(self) -> Bool {
+  is_in_range(@center) and @radius <= @center.x <= width - @radius and @fall_speed >= 0.0
 }
 
 pub fn Pebble.is_resting(self) -> Bool {

@@ -1,12 +1,16 @@
 // A point or a movement in the picture, where y points down.
+import json { Json }
+
 pub data Vector { x: F64 = 0.0, y: F64 = 0.0 }
 pub Vector is vector
+pub Vector is Json
 
 // The vector of length 1 at this angle, in radians clockwise from the right.
 pub fn Vector.heading(angle: F64) -> Vector { Vector { x: angle.cos(), y: angle.sin() } }
 
 pub fn Vector.angle(self) -> F64 { @y.atan2(@x) }
 pub fn Vector.length(self) -> F64 { @dot(self).sqrt() }
+pub fn Vector.is_unit(self) -> Bool { @length().is_near(1.0, 1e-6) }
 pub fn Vector.distance_to(self, other: Vector) -> F64 { (other - self).length() }
 pub fn Vector.dot(self, other: Vector) -> F64 { @x * other.x + @y * other.y }
 pub fn Vector.cross(self, other: Vector) -> F64 { @x * other.y - @y * other.x }
