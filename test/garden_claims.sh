@@ -11,8 +11,8 @@ awk '
 
   /^($|[ }]|\/\/|import |pub var meadow = first_meadow$)/ { next }
 
-  # This one replaces the meadow on purpose. It has its own claim, and app.stet limits its callers.
-  /^pub fn start_over\(\) \{$/ { next }
+  # These replace the meadow on purpose. They have their own claims, and app.stet limits their callers.
+  /^pub fn (start_over|restore)\(.*\{$/ { next }
 
   /^(pub )?fn .*\{$/ { declared = $0; next }
   { refuse($0) }

@@ -13,6 +13,12 @@ pub fn start_over() {
   @meadow = opening_meadow(Random.below(1_000_000))
 }
 
+pub fn restore(kept: Meadow) {
+  claim identical(@meadow, kept)
+
+  @meadow = kept
+}
+
 pub fn drop_seed(at: Vector) {
   claim @meadow.follows(old @meadow)
 

@@ -1,5 +1,6 @@
 // Ways for page tests to work the meadow, and to read its picture back.
-import test_tabs { BrowserTab, css }
+import test_tabs { BrowserTab, css, open_blank_tab }
+import ./kept { Setting }
 import ./meadow { Meadow }
 import ./picture/strand { on_axis }
 import ./terrain
@@ -82,4 +83,18 @@ pub fn pass_tick(edit meadow: Meadow, weather: Weather) {
   _ = meadow.tick(weather)
   _ = meadow.sprout()
   meadow.grow(weather)
+}
+
+// The lens and the sun are on the meadow's first seed.
+pub fn text_to_keep(meadow: Meadow) -> Text {
+  seed = meadow.seeds.value_at(0)
+  kept.write(meadow, Setting { sun_x: seed.body.points[4].x, chosen: seed.id, has_begun: true })
+}
+
+// Opens the page in a browser that has kept this meadow.
+pub fn open_on(meadow: Meadow) -> BrowserTab {
+  tab = open_blank_tab()
+  tab.store(:local, "garden", text_to_keep(meadow))
+  tab.visit("/")
+  tab
 }

@@ -3,7 +3,7 @@
 // bear.
 import json { Json }
 import ./meadow { Meadow, Snapshot, most_plants }
-import ./opening { first_meadow }
+import ./opening { first_meadow, opening_weather, sunlit_seed }
 import ./terrain
 
 // The beam, the seed under the lens, and whether the welcome has been dismissed.
@@ -11,6 +11,11 @@ pub data Setting { sun_x: F64, chosen: Int, has_begun: Bool }
 pub Setting is Json
 
 pub data Garden { meadow: Meadow, setting: Setting }
+
+pub const first_visit = Garden {
+  meadow: first_meadow,
+  setting: Setting { sun_x: opening_weather.sun_x, chosen: sunlit_seed, has_begun: false },
+}
 
 data Saved { meadow: Snapshot, setting: Setting }
 Saved is Json { is_saved = true }

@@ -3,6 +3,7 @@ import icons { Icon }
 import widgets/dialog
 import ./effects
 import ./garden
+import ./keeping
 import ./play
 import ./progress { tally_of }
 
@@ -10,7 +11,10 @@ action ask_to_start_over() {
   skip if running
 
   detail = "This clears away the seeds and plants, and scatters a fresh handful."
-  if await dialog.confirm("Start over?", detail, accept: "Clear the ground") { play.start_over() }
+  if await dialog.confirm("Start over?", detail, accept: "Clear the ground") {
+    play.start_over()
+    keeping.save()
+  }
 }
 
 pub view Masthead(on.help) {

@@ -452,6 +452,12 @@ test "a ripe plant waits for the sun, and then flings two seeds, once" {
   expect meadow.seeds[2].body.center().x < x < meadow.seeds[3].body.center().x
 }
 
+// A lone seed that has just gained this notch, among the page's pebbles. It's for other files'
+// tests.
+pub fn drilled_among_pebbles(notches: Int) -> Meadow {
+  Meadow { ..drilled_to(notches), pebbles: opening_meadow(1).pebbles }
+}
+
 // The most that a meadow can hold, for other files' tests. Seed 17 is three notches deep, and the
 // first ant is out foraging.
 pub fn full_meadow() -> Meadow {

@@ -3,13 +3,14 @@ import widgets/toasts
 import ./camera
 import ./effects
 import ./garden
+import ./kept { Setting }
 import ./opening { opening_weather, sunlit_seed }
 import ./progress { hint_for }
 import ./seed { Seed }
 import ./terrain { ticks_a_second }
 import ./vector { Vector }
 import ./watching { nearest_seed, seed_after }
-import ./weather { sun_x_through }
+import ./weather { Weather, sun_x_through }
 
 const tick_ms = 1000.0 / F64(ticks_a_second)
 
@@ -30,6 +31,14 @@ pub live watched: Seed? = garden.meadow.seeds.get(@chosen)
 
 // The lens is never waiting on a seed that has gone, so a new one can't take it over.
 tested claim garden.meadow.seeds.is_empty() or garden.meadow.seeds.has(@chosen)
+
+pub live setting = Setting { sun_x: @air.sun_x, chosen: @chosen, has_begun: @has_begun }
+
+pub fn restore(setting: Setting) {
+  @air = Weather { sun_x: setting.sun_x }
+  @chosen = setting.chosen
+  @has_begun = setting.has_begun
+}
 
 pub fn start_over() {
   garden.start_over()

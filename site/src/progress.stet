@@ -20,6 +20,11 @@ pub fn tally_of(meadow: Meadow) -> Tally {
   }
 }
 
+// The tally, and each seed's notches. The garden is never to come back from before these changed.
+pub fn milestones_of(meadow: Meadow) -> (Tally, List<(Int, Int)>) {
+  (tally_of(meadow), meadow.seeds.map((id, seed) => (id, Int(seed.drill.notches))))
+}
+
 pub table Hint | words: Str {
   welcome      | "Sunlight winds a bristle up, and mist unwinds it. Press and hold on a seed to mist it."
   theft        | "An ant is making off with a seed. A puff of mist will send it home."
