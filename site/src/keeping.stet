@@ -8,6 +8,9 @@ import ./progress { milestones_of }
 
 const key = "garden"
 
+// Did the browser refuse the latest save?
+pub var is_failing = false
+
 task open_garden { take_up() }
 
 fn take_up() {
@@ -40,5 +43,5 @@ task keep_garden {
 }
 
 pub fn save() {
-  _ = Storage.set(:local, key, kept.write(garden.meadow, play.setting))
+  @is_failing = not Storage.set(:local, key, kept.write(garden.meadow, play.setting))
 }

@@ -210,3 +210,24 @@ test "the page reads back every digit of what it kept" {
   wait(1s)
   expect tab.stored(:local, key) == some(text)
 }
+
+const not_kept = "The garden isn't being kept, because this browser won't save it."
+
+test "while the browser won't save, play goes on and the page says so" {
+  set_time_limit(2m)
+  tab = open_blank_tab()
+  tab.set_storage_full(true)
+  tab.visit("/")
+  tab.set_frame_rate(10)
+  expect tab.is_visible(not_kept)
+  wait(9s)
+  expect tab.is_visible(not_kept) and tally(tab) == ["3", "1", "0", "0"]
+  tab.set_storage_full(false)
+  wait(1s)
+  expect not tab.is_visible(not_kept)
+  tab.reload()
+  expect not tab.is_visible(not_kept) and tally(tab) == ["3", "1", "0", "0"]
+  tab.set_storage_full(true)
+  wait(1s)
+  expect tab.is_visible(not_kept)
+}

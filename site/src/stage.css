@@ -21,6 +21,21 @@ svg { display: block; width: 100%; height: auto }
   pointer-events: none;
 }
 
+.not-kept {
+  position: absolute;
+  inset: auto 16px 28px;
+  width: fit-content;
+  margin: 0 auto;
+  padding: 4px 12px;
+  border: 1px solid var(--dry);
+  border-radius: 8px;
+  background: var(--panel);
+  color: var(--ink);
+  font-size: 0.9rem;
+  text-align: center;
+  pointer-events: none;
+}
+
 /* The keyboard has no cursor of its own, so it gets these sights. */
 .sights { display: none; stroke: white; stroke-width: 1.5 }
 .meadow:focus-visible .sights { display: inline }

@@ -4,6 +4,7 @@ import ./camera
 import ./effects
 import ./garden
 import ./hands
+import ./keeping
 import ./picture/ant_picture { AntPicture, Granary }
 import ./picture/effect_picture { EffectPicture }
 import ./picture/path { xy }
@@ -121,6 +122,10 @@ pub view Stage() {
       <path class="sights" d="M{xy(hands.keyboard_aim)}m-9 0h18m-9 -9v18"/>
     </svg>
     <p class="hint" role="status">{play.hint.words}</p>
+    // This lies over the picture, since a shift in the layout would make the fingers let go.
+    if keeping.is_failing {
+      <p class="not-kept" role="alert">"The garden isn't being kept, because this browser won't save it."</p>
+    }
     if camera.is_narrow {
       <input
         class="pan"
