@@ -14,7 +14,9 @@ import ./meadow
 import ./play
 import ./seed
 import ./stage { Stage }
+import ./stopped { Stopped }
 import ./toolbox { Toolbox }
+import ./turn
 
 // Nothing on the page can back a tip out, except by moving the player's fingers. Only the stage can
 // move them, so the clock, a button or an effect can't.
@@ -63,6 +65,7 @@ view Page() {
       <Guide on.close={play.set_reading(false)}><shortcuts.Sheet commands={commands}/></Guide>
     }
     <dialog.ConfirmDialog/>
+    if not turn.is_ours { <Stopped/> }
     <toasts.ToastList/>
     <tooltips.Tooltips/>
   </main>

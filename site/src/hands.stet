@@ -3,6 +3,7 @@ import ./camera
 import ./garden
 import ./play
 import ./terrain
+import ./turn
 import ./vector { Vector }
 
 pub table Tool | label: Str | advice: Str {
@@ -84,4 +85,10 @@ task let_go_on_blur {
     await Window.wait_for(["blur"])
     let_go()
   }
+}
+
+task let_go_when_stopped {
+  run while not turn.is_ours
+
+  let_go()
 }

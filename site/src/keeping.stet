@@ -2,28 +2,41 @@
 import widgets/toasts
 import ./garden
 import ./hands
-import ./kept
+import ./kept { Garden }
 import ./play
 import ./progress { milestones_of }
+import ./turn
 
 const key = "garden"
+const not_restored = "The old garden couldn't be restored, so this is a new one."
 
 // Did the browser refuse the latest save?
-pub var is_failing = false
+var was_refused = false
+pub live is_failing = @was_refused and turn.is_ours
 
-task open_garden { take_up() }
+// What this tab last took up or saved. Any other text is a later garden, from another tab.
+var last_seen: Text? = none
 
-fn take_up() {
-  text = Storage.get(:local, key) else return
-  found = kept.read(text) else {
-    toasts.show(
-      "The old garden couldn't be restored, so this is a new one.",
-      kind: :warning,
-      duration: 0s,
-    )
-    kept.first_visit
+task open_garden { play_here() }
+
+pub fn play_here() {
+  turn.take_over()
+  text = unseen_text() else return
+  @last_seen = text
+  if kept.read(text) is some(found) {
+    take_up(found)
+  } else {
+    toasts.show(not_restored, kind: :warning, duration: 0s)
+    take_up(kept.first_visit)
   }
+}
 
+fn unseen_text() -> Text? {
+  text = try Storage.get(:local, key)
+  if text == @last_seen { none } else { text }
+}
+
+fn take_up(found: Garden) {
   garden.restore(found.meadow)
   play.restore(found.setting)
 }
@@ -31,10 +44,8 @@ fn take_up() {
 // This saves at once after anything that mustn't be lost, or that the player has just done, and
 // twice a second for the rest. Nothing is left to do as the page closes, which it may not hear of.
 task keep_garden {
-  restart on milestones_of(garden.meadow),
-    play.setting.chosen,
-    play.setting.has_begun,
-    hands.is_pressed
+  restart on milestones_of(garden.meadow)
+  restart on play.setting.chosen, play.setting.has_begun, hands.is_pressed
 
   loop {
     save()
@@ -43,5 +54,8 @@ task keep_garden {
 }
 
 pub fn save() {
-  @is_failing = not Storage.set(:local, key, kept.write(garden.meadow, play.setting))
+  if not turn.confirm() { return }
+  text = kept.write(garden.meadow, play.setting)
+  @was_refused = Storage.get(:local, key) != text and not Storage.set(:local, key, text)
+  if not @was_refused { @last_seen = text }
 }

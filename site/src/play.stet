@@ -8,6 +8,7 @@ import ./opening { opening_weather, sunlit_seed }
 import ./progress { hint_for }
 import ./seed { Seed }
 import ./terrain { ticks_a_second }
+import ./turn
 import ./vector { Vector }
 import ./watching { nearest_seed, seed_after }
 import ./weather { Weather, sun_x_through }
@@ -92,7 +93,7 @@ pub fn watch_next() {
 pub fn set_reading(is_open: Bool) { @is_reading = is_open }
 
 task run_clock {
-  run while not @is_reading
+  run while turn.is_ours and not @is_reading
 
   var last_frame = await Window.next_frame(), owed_ms = 0.0
   loop {

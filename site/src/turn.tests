@@ -1,0 +1,104 @@
+import test_tabs { BrowserTab, becomes_true, css, open_blank_tab, open_tab, wait }
+import ./helpers { aim_at, drawn_notches, open_on, position_of, press_at, tally }
+import ./meadow { drilled_among_pebbles }
+
+with test_tabs
+
+fn is_stopped(tab: BrowserTab) -> Bool { tab.is_visible("The garden is open in another tab") }
+fn kept_text(tab: BrowserTab) -> Text? { tab.stored(:local, "garden") }
+
+// Suns and mists seed 1 by turns, and stops as it gains this notch.
+fn drill_to(tab: BrowserTab, notches: Int) {
+  tab.set_frame_rate(10)
+  head = position_of(tab, "#seed-1 .head")
+  for _ in 0..10 {
+    press_at(tab, head.x, 290.0)
+    is_done = becomes_true(5s, () => drawn_notches(tab, 1) == notches)
+    tab.pointer_up()
+    if is_done or becomes_true(6s, () => drawn_notches(tab, 1) == notches) { return }
+  }
+
+  panic("the seed never got that deep")
+}
+
+test "two tabs take turns, and each takes up the garden where the other left it" {
+  set_time_limit(3m)
+  first = open_on(drilled_among_pebbles(2))
+  expect drawn_notches(first, 1) == 2 and not is_stopped(first)
+  second = open_tab("/")
+  expect is_stopped(first) and not is_stopped(second)
+  drill_to(second, 5)
+  expect drawn_notches(first, 1) == 2
+  first.click("Play here")
+  expect drawn_notches(first, 1) == 5 and is_stopped(second) and not is_stopped(first)
+  drill_to(first, 6)
+  second.close()
+  first.reload()
+  expect drawn_notches(first, 1) == 6
+}
+
+test "a stopped tab stands still, and changes nothing that's kept even as it closes" {
+  set_time_limit(2m)
+  first = open_tab("/")
+  second = open_tab("/")
+  second.set_frame_rate(10)
+  head = position_of(first, "#seed-2 .head")
+  wait(2s)
+  second.close()
+  before = kept_text(first)
+  for pressed in ["escape", "escape", "escape", "3", "n", "tab"] { first.press(pressed) }
+  first.hide()
+  first.show()
+  wait(2s)
+  expect is_stopped(first) and position_of(first, "#seed-2 .head") == head
+  first.close()
+  expect kept_text(open_blank_tab()) == before
+}
+
+test "a tab that missed the news stops before it saves, even to start over" {
+  tab = open_tab("/")
+  tab.click("Start over")
+  tab.store(:local, key, "another tab's mark", is_heard: false)
+  before = kept_text(tab)
+  if each(true, false) { tab.click("Clear the ground") } else { wait(1s) }
+  expect is_stopped(tab) and kept_text(tab) == before
+}
+
+test "fingers that were holding a tip when the tab stopped pull nothing afterward" {
+  set_time_limit(2m)
+  first = open_on(drilled_among_pebbles(3))
+  first.click("Fingers")
+  head = position_of(first, "#seed-1 .head")
+  press_at(first, head.x, head.y)
+  _ = open_tab("/")
+  expect is_stopped(first) and drawn_notches(first, 1) == 3
+  first.press_in("Play here", "enter")
+  aim_at(first, head.x, 40.0)
+  expect not is_stopped(first) and drawn_notches(first, 1) == 3
+}
+
+test "one tab plays at a time even if the browser won't save, and none goes back to an older garden" {
+  set_time_limit(2m)
+  first = open_tab("/")
+  first.set_frame_rate(10)
+  first.set_storage_full(true)
+  wait(9s)
+  second = open_blank_tab()
+  second.set_storage_full(true)
+  second.visit("/")
+  expect becomes_true(1s, () => is_stopped(first)) and not is_stopped(second)
+  first.click("Play here")
+  expect becomes_true(1s, () => is_stopped(second)) and tally(first) == ["3", "1", "0", "0"]
+  first.set_storage_full(false)
+  second.set_storage_full(false)
+  wait(1s)
+  second.click("Play here")
+  expect is_stopped(first) and tally(second) == ["3", "1", "0", "0"]
+}
+
+test "clearing the browser's storage doesn't stop the tab, which keeps its garden again" {
+  tab = open_tab("/")
+  for name in tab.stored_keys(:local) { tab.store(:local, name, none) }
+  wait(1s)
+  expect not is_stopped(tab) and tab.stored_keys(:local) == ["garden", "turn"]
+}
