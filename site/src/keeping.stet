@@ -1,4 +1,5 @@
 // Keeps the garden in the browser, and takes it up again.
+import storage
 import widgets/toasts
 import ./garden
 import ./hands
@@ -17,10 +18,15 @@ pub live is_failing = @was_refused and turn.is_ours
 // What this tab last took up or saved. Any other text is a later garden, from another tab.
 var last_seen: Text? = none
 
+// Has this tab had anything new to save since it took over?
+var has_played = false
+
 task open_garden { play_here() }
 
 pub fn play_here() {
   turn.take_over()
+  @has_played = false
+  keep_garden.restart()
   text = unseen_text() else return
   @last_seen = text
   if kept.read(text) is some(found) {
@@ -29,6 +35,17 @@ pub fn play_here() {
     toasts.show(not_restored, kind: :warning, duration: 0s)
     take_up(kept.first_visit)
   }
+}
+
+// The last tab takes a moment to hear of this one, and may save a notch meanwhile.
+live late_saves = storage.watch(key, on.outside_change: take_up_late_save())
+
+fn take_up_late_save() {
+  if @has_played or not turn.confirm() { return }
+  text = unseen_text() else return
+  found = kept.read(text) else return
+  @last_seen = text
+  take_up(found)
 }
 
 fn unseen_text() -> Text? {
@@ -56,6 +73,7 @@ task keep_garden {
 pub fn save() {
   if not turn.confirm() { return }
   text = kept.write(garden.meadow, play.setting)
+  if text != @last_seen { @has_played = true }
   @was_refused = Storage.get(:local, key) != text and not Storage.set(:local, key, text)
   if not @was_refused { @last_seen = text }
 }

@@ -1,5 +1,5 @@
 import test_tabs { BrowserTab, becomes_true, css, open_blank_tab, open_tab, wait }
-import ./helpers { aim_at, drawn_notches, open_on, position_of, press_at, tally }
+import ./helpers { aim_at, drawn_notches, open_on, position_of, press_at, tally, text_to_keep }
 import ./meadow { drilled_among_pebbles }
 
 with test_tabs
@@ -101,4 +101,30 @@ test "clearing the browser's storage doesn't stop the tab, which keeps its garde
   for name in tab.stored_keys(:local) { tab.store(:local, name, none) }
   wait(1s)
   expect not is_stopped(tab) and tab.stored_keys(:local) == ["garden", "turn"]
+}
+
+// Tabs hear of each other a few milliseconds late, so the old one can save after the new one has
+// read.
+test "a notch that the old tab saved just as the new one opened isn't lost" {
+  tab = open_on(drilled_among_pebbles(3))
+  wait(50ms)
+  tab.store(:local, "garden", text_to_keep(drilled_among_pebbles(4)))
+  expect drawn_notches(tab, 1) == 4
+  tab.reload()
+  expect drawn_notches(tab, 1) == 4
+}
+
+test "a garden that's in play isn't replaced by an older or a damaged one that turns up in storage" {
+  tab = open_on(drilled_among_pebbles(3))
+  if each(true, false) {
+    wait(1s)
+    tab.store(:local, "garden", text_to_keep(drilled_among_pebbles(2)))
+  } else {
+    tab.store(:local, "garden", "damaged")
+  }
+
+  expect drawn_notches(tab, 1) >= 3
+  wait(1s)
+  tab.reload()
+  expect drawn_notches(tab, 1) >= 3
 }
