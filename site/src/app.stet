@@ -8,6 +8,7 @@ import ./drill
 import ./garden
 import ./guide { Guide }
 import ./hands { Tool }
+import ./keeping
 import ./lens { Lens }
 import ./masthead { Masthead }
 import ./meadow
@@ -36,6 +37,17 @@ claim never uses seed.Seed.new except [meadow.Meadow.add_seed]
 claim never uses meadow.Meadow.new except [play.start_over]
 claim never uses garden.start_over except [play.start_over]
 claim before play.start_over() { dialog.confirm returned true }
+
+// The one other way to replace the meadow is to take up a later garden from storage.
+claim never uses garden.restore except [keeping.take_up]
+claim never uses keeping.take_up except [keeping.play_here, keeping.take_up_late_save]
+
+// So that no older meadow gets into storage either, only `save` writes a garden there.
+claim never uses Storage.set except [keeping.save, turn.take_over, turn.confirm]
+
+// A tab takes the garden over only as it opens, or at the player's word.
+claim never uses turn.take_over except [keeping.play_here]
+claim never uses keeping.play_here except [keeping.open_garden, Stopped]
 
 type Shortcut = choose(Tool) | next_seed
 

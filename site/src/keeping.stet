@@ -3,7 +3,7 @@ import storage
 import widgets/toasts
 import ./garden
 import ./hands
-import ./kept { Garden }
+import ./kept
 import ./play
 import ./progress { milestones_of }
 import ./turn
@@ -27,14 +27,7 @@ pub fn play_here() {
   turn.take_over()
   @has_played = false
   keep_garden.restart()
-  text = unseen_text() else return
-  @last_seen = text
-  if kept.read(text) is some(found) {
-    take_up(found)
-  } else {
-    toasts.show(not_restored, kind: :warning, duration: 0s)
-    take_up(kept.first_visit)
-  }
+  take_up()
 }
 
 // The last tab takes a moment to hear of this one, and may save a notch meanwhile.
@@ -42,20 +35,27 @@ live late_saves = storage.watch(key, on.outside_change: take_up_late_save())
 
 fn take_up_late_save() {
   if @has_played or not turn.confirm() { return }
-  text = unseen_text() else return
-  found = kept.read(text) else return
+  if Storage.get(:local, key) is some(text) and kept.read(text) is not none { take_up() }
+}
+
+fn take_up() {
+  // It takes just what's in storage now, and not if that's what this tab last took up or saved.
+  // The first visit's stands in only for one that can't be read.
+  claim before garden.restore(restored) {
+    last Storage.get(:local, key) returned some(text)
+      and old @last_seen != text
+      and last kept.read(text) returned found
+      and identical(restored, (found else kept.first_visit).meadow)
+  }
+
+  text = Storage.get(:local, key) else return
+  if text == @last_seen { return }
+  found = kept.read(text)
+  latest = found else kept.first_visit
+  garden.restore(latest.meadow)
+  play.restore(latest.setting)
   @last_seen = text
-  take_up(found)
-}
-
-fn unseen_text() -> Text? {
-  text = try Storage.get(:local, key)
-  if text == @last_seen { none } else { text }
-}
-
-fn take_up(found: Garden) {
-  garden.restore(found.meadow)
-  play.restore(found.setting)
+  if found is none { toasts.show(not_restored, kind: :warning, duration: 0s) }
 }
 
 // This saves at once after anything that mustn't be lost, or that the player has just done, and
@@ -71,6 +71,16 @@ task keep_garden {
 }
 
 pub fn save() {
+  // Only the tab whose turn it is writes a garden, and that's the meadow as it stands.
+  claim before Storage.set(_, name, text) {
+    if name == key {
+      last turn.confirm returned true
+        and last kept.write(meadow) returned written
+        and text == written
+        and identical(meadow, garden.meadow)
+    }
+  }
+
   if not turn.confirm() { return }
   text = kept.write(garden.meadow, play.setting)
   if text != @last_seen { @has_played = true }

@@ -27,6 +27,8 @@ task hear_other_tabs {
 }
 
 pub fn take_over() {
+  claim before Storage.set(_, name) { name == key }
+
   @is_ours = true
   @our_mark = page.uuid()
   @earlier_mark = Storage.get(:local, key)
@@ -36,6 +38,18 @@ pub fn take_over() {
 
 // Is it still this tab's turn? This looks afresh, since a frozen tab hears nothing of the others.
 pub fn confirm() -> Bool {
+  claim result == @is_ours
+  claim before Storage.set(_, name) { name == key }
+
+  // A tab that has stopped stays stopped, and writes nothing.
+  claim if not old @is_ours { not result and Storage.set never called }
+
+  // It stops just when it finds a mark that a later tab has written.
+  claim if old @is_ours {
+    last Storage.get(:local, key) returned mark
+      and result == (mark is none or mark == @our_mark or mark == @earlier_mark)
+  }
+
   if not @is_ours { return false }
   mark = Storage.get(:local, key)
   if mark == @our_mark { return true }
