@@ -18,3 +18,25 @@ test "a buried seed is in the same hole after its tab has been hidden, for howev
   expect tally(tab) == ["3", "1", "0", "0"]
   expect position_of(tab, "#seed-2 .head").x == head.x and drawn_notches(tab, 2) >= notches
 }
+
+test "no time passes while a tab is hidden, and the meadow moves on once it's shown" {
+  tab = open_tab("/")
+  wait(300ms)
+  falling = position_of(tab, "#seed-3 .head")
+  tab.hide()
+  wait(10s)
+  tab.show()
+  expect position_of(tab, "#seed-3 .head") == falling
+  wait(100ms)
+  expect position_of(tab, "#seed-3 .head").y > falling.y
+}
+
+test "showing a tab doesn't start a meadow that's waiting on the field notes" {
+  tab = open_tab("/")
+  tab.click("Field notes")
+  waiting = position_of(tab, "#seed-3 .head")
+  tab.hide()
+  tab.show()
+  wait(300ms)
+  expect position_of(tab, "#seed-3 .head") == waiting
+}

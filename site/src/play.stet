@@ -15,7 +15,7 @@ import ./weather { Weather, sun_x_through }
 
 const tick_ms = 1000.0 / F64(ticks_a_second)
 
-// A hidden tab gets no frames, so a longer gap than this isn't caught up on.
+// A longer gap between frames than this isn't caught up on.
 const longest_gap_ms = 100.0
 
 pub var air = opening_weather
@@ -106,6 +106,14 @@ task run_clock {
       owed_ms -= tick_ms
       tick()
     }
+  }
+}
+
+// A hidden tab gets no frames, and none of that time is owed when it's shown again.
+task skip_hidden_time {
+  loop {
+    await Window.wait_for(["visibilitychange"])
+    run_clock.restart()
   }
 }
 

@@ -1,6 +1,8 @@
+import random
 import test_tabs { BrowserTab, becomes_true, css, open_blank_tab, open_tab, wait }
 import ./helpers { aim_at, drawn_notches, open_on, position_of, press_at, tally, text_to_keep }
-import ./meadow { drilled_among_pebbles }
+import ./meadow { drilled_among_pebbles, full_meadow }
+import ./vector { Vector }
 
 with test_tabs
 
@@ -127,4 +129,59 @@ test "a garden that's in play isn't replaced by an older or a damaged one that t
   wait(1s)
   tab.reload()
   expect drawn_notches(tab, 1) >= 3
+}
+
+type Absence = reload | hide | new_tab | play_elsewhere | close_and_return
+
+// The tally, and where each buried tip is drawn.
+fn standing(tab: BrowserTab) -> (List<Text>, List<(Int, Vector)>) {
+  buried = List.filled_by(8, i => 17 + i).filter(id => {
+    tab.count(css("#seed-{id}")) == 1 and drawn_notches(tab, id) > 0
+  })
+
+  (tally(tab), buried.map(id => (id, position_of(tab, "#seed-{id} .head"))))
+}
+
+// The last of the tabs is the one that's playing, both before and after.
+fn leave_and_return(edit tabs: List<BrowserTab>, absence: Absence) {
+  playing = tabs[tabs.size - 1]
+  match absence {
+    :reload => playing.reload()
+    :hide => {
+      playing.hide()
+      wait(20s)
+      playing.show()
+    }
+    :new_tab => tabs.push(open_tab("/"))
+    :play_elsewhere => if tabs.size > 1 {
+      tabs.push(tabs.remove(0))
+      tabs[tabs.size - 1].click("Play here")
+    }
+    :close_and_return => {
+      playing.close()
+      tabs[tabs.size - 1] = open_tab("/")
+    }
+  }
+}
+
+test "in a full garden, no way of leaving and coming back moves a tip or changes the tally" {
+  set_time_limit(3m)
+  var tabs: List<BrowserTab> = [open_on(full_meadow())], rng = random.new(1)
+  start = standing(tabs[0])
+  for _ in 0..3 {
+    var absences = Absence.all.list()
+    rng.shuffle(edit absences)
+    for absence in absences {
+      playing = tabs[tabs.size - 1]
+      playing.set_frame_rate(10)
+      wait(Duration.from_ms(rng.between(100, 900)))
+      before = standing(playing)
+      leave_and_return(edit tabs, absence)
+      expect standing(tabs[tabs.size - 1]) == before
+      expect tabs[tabs.size - 1].count(css(".plant")) == 12
+      expect tabs.map(is_stopped) == List.filled(tabs.size - 1, true) + [false]
+    }
+  }
+
+  expect standing(tabs[tabs.size - 1]) != start
 }
