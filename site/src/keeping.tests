@@ -211,7 +211,7 @@ test "the page reads back every digit of what it kept" {
   expect tab.stored(:local, key) == some(text)
 }
 
-const not_kept = "The garden isn't being kept, because this browser won't save it."
+const not_kept = "The garden isn't being kept: saving failed."
 
 test "while the browser won't save, play goes on and the page says so" {
   set_time_limit(2m)

@@ -124,9 +124,7 @@ pub view Stage() {
     <p class="hint" role="status">{play.hint.words}</p>
     // This lies over the picture, since a shift in the layout would make the fingers let go.
     if keeping.is_failing {
-      <p class="not-kept" role="alert">
-        "The garden isn't being kept, because this browser won't save it."
-      </p>
+      <p class="not-kept" role="alert">"The garden isn't being kept: saving failed."</p>
     }
     if camera.is_narrow {
       <input
