@@ -18,10 +18,10 @@ look at another. Without a pointer, Tab to the meadow, aim with the arrow keys a
 The page is HTML and SVG, written in Stet. Stet's pages are experimental, and this one has been
 tried only in Chromium.
 
-    stet run --watch    # serves it at http://127.0.0.1:8080
-    stet test           # needs Node 22.15 or later, and Chromium
+    stet run --watch       # serves it at http://127.0.0.1:8080
+    stet test --scripts    # needs Node 22.15 or later, and Chromium
     stet prove
-    stet release        # writes the site to site/dist
+    stet release           # writes the site to site/dist
 
 ## Keeping the garden
 
@@ -39,9 +39,16 @@ once it has been dismissed.
 - If what was kept can't be read, or is no garden that the rules allow, the page opens as on a first
   visit and says so.
 - If the browser won't save, play goes on, and the page says that the garden isn't being kept for as
-  long as that's so.
+  long as that's so. Meanwhile a reload or a new tab gets the last garden that was saved, or a first
+  visit's if none was, so tips and the tally can go back.
+- A browser writes to disk late. If it crashes or is killed, it can lose about the last minute of
+  play, notches and Start over included. Clearing the site's data while the page is closed, or
+  ending a private session, loses the whole garden.
 
 ## The rules, and what's proved
+
+The first three rules are about play. Taking up a kept garden replaces the whole meadow, and the
+fourth is about that.
 
 **Each section coils by its own moisture.** It's proved that in each tick of the meadow, every
 section of every seed moves toward the humidity of the air at its own place, whatever the others do.
@@ -77,16 +84,37 @@ A tail feels only at its five joints, so a neighbor that crosses it between two 
   bristle, and gives a notch only once they're more than 24 units above where they took hold.
 - Whatever the fingers hold is still in the meadow.
 - The page starts over only after the player has agreed to.
+- Apart from starting over and taking up a kept garden, no change to the page's meadow lowers the
+  counts of seeds scattered, sprouted or lost, brings back a seed that had gone, or lifts a tip that
+  isn't in the fingers. So an older meadow can't be put back.
 
-The compiler checks that only the stage can take hold or move the fingers, and that nothing but
-starting over makes a new meadow. It's only tested that the stage moves them just while Fingers is
-pressed, that a scroll or a resize doesn't pass for a pull, and how much rise each further notch
-takes. Only play.stet can replace the page's meadow, and no claim would stop it from putting back an
-earlier one. A page test works the other controls while it watches a buried tip.
+The compiler checks that only the stage can take hold or move the fingers, that only garden.stet can
+change the page's meadow, and that only starting over and taking up a kept garden replace it. Each
+of the other functions in garden.stet makes the last claim in that list, and a script in test/ fails
+if one lacks it. It's only tested that the stage moves the fingers just while Fingers is pressed,
+that a scroll or a resize doesn't pass for a pull, how much rise each further notch takes, and that
+no time passes in a hidden tab. A page test works the other controls while it watches a buried tip.
+
+**The garden comes back as it was kept.** It's proved that:
+
+- If a garden that was written is read back at all, every seed, section, pebble, plant, ant and
+  count is just as it was, and the fingers are empty. The same goes for the beam, the lens's seed
+  and the welcome.
+- Whatever the text, a garden that's read has a tally that adds up, at most eight seeds and twelve
+  plants, whole seeds, and each buried tip at its notches' depth.
+- What's saved is the meadow as it stands, and only after the tab has checked that it's still its
+  turn. A stopped tab fails that check until it takes over again.
+- What's taken up is the meadow that's in storage at that moment, or a first visit's if that can't
+  be read, and never the one that this tab last saved.
+
+It's only tested that a garden from real play is never refused, that saves come soon enough, that
+the beam, the lens and the welcome get to and from the page, that other tabs stop, and that the
+notices show. So are the other checks on a kept garden, which look at its counts and ranges, and
+won't notice an edit that stays within them.
 
 It's also proved that the tally's four figures add up to the seeds that have been scattered, and
-that there are never more than eight seeds or twelve plants. A loose seed goes only if an ant was
-hauling it, and a plant only as the oldest of twelve, to make way for another.
+that there are never more than eight seeds or twelve plants. In play, a loose seed goes only if an
+ant was hauling it, and a plant only as the oldest of twelve, to make way for another.
 
 These proofs are about steps that finish. Moving the fingers in the meadow is proved not to panic,
 but elsewhere indexes and sums are checked at run time, and that none fails is only tested. What's
@@ -108,6 +136,10 @@ in four others. No test listens to the sound.
   even one that hasn't flung its seeds. A plant with one place left flings one seed and is spent.
 - The ants needn't get every loose seed, since pebbles are fair shelter. They give up on one that
   snags on a pebble or lies on top of it, and don't search the far edges.
+- A garden that can't be restored is overwritten by the new one. The notice stays until it's
+  dismissed.
+- "Play here" keeps the tab's own tool and sound. If no other tab has saved since this one stopped,
+  it goes on with its own garden.
 - The motion is a flat model of a bristle that really turns in three dimensions, and it's far faster
   than life. Seeds pass through each other in mid-air, and two that lean together on the ground can
   rear up for a few seconds.
@@ -118,9 +150,14 @@ It's all in site/src.
 
 - **The rules** have no vars or views. bristle.stet and drill.stet have the brief's rules, in whole
   numbers. shape.stet, body.stet and terrain.stet have the physics. seed.stet joins the two, and
-  meadow.stet adds the ants, the plants and the fingers.
-- **The state** is in play.stet, hands.stet, camera.stet and effects.stet.
+  meadow.stet adds the ants, the plants and the fingers. kept.stet writes a garden as text, and
+  checks one that's read.
+- **The state** is in garden.stet, play.stet, hands.stet, camera.stet and effects.stet. keeping.stet
+  saves and restores it, and turn.stet decides which tab plays. saved/ records the layout of a kept
+  garden, so run `stet accept` after changing that.
 - **The views** start at app.stet, and the drawings are in picture/.
 
 The page uses Stet's look, icons, dialogs, toasts, tooltips and shortcuts. It leaves out
-extra/zoomable, which pans by dragging, because here a drag works the tool. A phone pans by a slider.
+extra/zoomable, which pans by dragging, because here a drag works the tool. A phone pans by a
+slider. It also leaves out `storage.slot`, which gives every tab each new value, where only one may
+play.
