@@ -7,7 +7,7 @@ import ./bristle { Moisture, soaked }
 import ./drill { Brace, full_depth }
 import ./grasp { Grasp, Pinch, grasp_at, rise_per_notch, slack }
 import ./plant { Plant }
-import ./seed { Seed }
+import ./seed { Seed, drilled_alike }
 import ./shape
 import ./terrain { Obstacles, Pebble }
 import ./vector { Vector }
@@ -286,7 +286,16 @@ pub fn Meadow.tick(edit self, weather: Weather) -> List<Happening> {
   }
 
   var happenings = @tick_seeds(weather)
+  spec ticked = @seeds
   @jostle(edit happenings, weather)
+
+  // This isn't needed, but it makes the proof much quicker.
+  prove every id, seed in @seeds {
+    seed.has_drilled_since((old @seeds)[id], (old self).is_tethered(id))
+  } by {
+    drilled_alike(seed, ticked[id], (old @seeds)[id], (old self).is_tethered(id))
+  }
+
   happenings
 }
 

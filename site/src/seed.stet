@@ -186,6 +186,12 @@ pub spec fn Seed.lies_as(self, earlier: Seed) -> Bool {
   identical(self, Seed { ..earlier, body: @body }) and identical(@body.points, earlier.body.points)
 }
 
+// How fast a seed is moving has no bearing on how it has drilled.
+pub proof fn drilled_alike(flung: Seed, seed: Seed, earlier: Seed, is_tethered: Bool) {
+  require flung.lies_as(seed) and seed.has_drilled_since(earlier, is_tethered)
+  claim flung.has_drilled_since(earlier, is_tethered)
+}
+
 pub fn Seed.fling(edit self, velocity: Vector, spin: F64) {
   claim @lies_as(old self)
 
