@@ -86,7 +86,7 @@ A tail feels only at its five joints, so a neighbor that crosses it between two 
 - The page starts over only after the player has agreed to.
 - Apart from starting over and taking up a kept garden, no change to the page's meadow lowers the
   counts of seeds scattered, sprouted or lost, brings back a seed that had gone, or lifts a tip that
-  isn't in the fingers. So an older meadow can't be put back.
+  isn't in the fingers. So none can put back a meadow from before a notch, a sprout or a loss.
 
 The compiler checks that only the stage can take hold or move the fingers, that only garden.stet can
 change the page's meadow, and that only starting over and taking up a kept garden replace it. Each
@@ -105,12 +105,12 @@ no time passes in a hidden tab. A page test works the other controls while it wa
 - What's saved is the meadow as it stands, and only after the tab has checked that it's still its
   turn. A stopped tab fails that check until it takes over again.
 - What's taken up is the meadow that's in storage at that moment, or a first visit's if that can't
-  be read, and never the one that this tab last saved.
+  be read.
 
-It's only tested that a garden from real play is never refused, that saves come soon enough, that
-the beam, the lens and the welcome get to and from the page, that other tabs stop, and that the
-notices show. So are the other checks on a kept garden, which look at its counts and ranges, and
-won't notice an edit that stays within them.
+It's only tested that a garden from real play is never refused, that saves come soon enough, that a
+tab never goes back to its own last save, that the beam, the lens and the welcome get to and from
+the page, that other tabs stop, and that the notices show. So are the other checks on a kept garden,
+which look at its counts and ranges, and won't notice an edit that stays within them.
 
 It's also proved that the tally's four figures add up to the seeds that have been scattered, and
 that there are never more than eight seeds or twelve plants. In play, a loose seed goes only if an
