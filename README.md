@@ -12,8 +12,9 @@ ants carry off the loose ones that they can reach.
 | Seeds | 3 | Tap to scatter a seed. |
 | Fingers | 4 | Carry a seed or a pebble, or drag upward to pull a buried seed out. |
 
-The hand lens shows one seed's moisture, stored twist and depth. Press near a seed, or press N, to
-look at another. Without a pointer, Tab to the meadow, aim with the arrow keys and hold Space.
+The hand lens shows one seed's head and corkscrew, with its moisture, stored twist and depth, and
+says when to wet it, dry it or wait. Press near a seed, or press N, to look at another. Without a
+pointer, Tab to the meadow, aim with the arrow keys and hold Space.
 
 The page is HTML and SVG, written in Stet. Stet's pages are experimental, and this one has been
 tried only in Chromium.
@@ -23,17 +24,41 @@ tried only in Chromium.
     stet prove
     stet release           # writes the site to site/dist
 
+## Days and nights, and speed
+
+With the "Days and nights" switch on (key D), 18 seconds of daylight alternate with 12 of night,
+from dawn of day 1. It's off on a first visit, and while it's off the sky's clock waits.
+
+| Air | Where | A section goes toward | A sown seed sprouts in | A plant grows |
+|-|-|-|-|-|
+| Mist | Under the cloud, at any hour | 100% | 2 seconds | Fast |
+| The beam | Elsewhere in the beam, except at night | 0% | | Fast, and flings |
+| Daylight | Everywhere else by day | 0%, at ⅔ of the beam's rate | | Fast, and flings |
+| Dew | Everywhere else at night | 100%, at half of the mist's rate | 8 seconds | Slowly |
+| Shade | Everywhere else with the switch off | 60%, slowly | | Slowly |
+
+- A sown seed's seconds of mist and of dew add up.
+- At night an outline shows where the beam will return, and it can still be dragged. No hint
+  suggests sunlight.
+- At night an empty ant walks home and takes nothing, a hauling one carries on, and the wait of one
+  indoors stands still. Only mist makes an ant flee.
+- The meadow runs at ¼×, 1× or 4×, and all of these seconds are the meadow's. Speed changes only how
+  long you wait. A machine that can't keep up runs slower, and skips nothing.
+- The sky waits whenever the meadow does: in the field notes, and in a hidden, stopped or closed tab.
+- Start over returns to dawn of day 1, and leaves the switch and the speed.
+
 ## Keeping the garden
 
 The garden is kept in the browser. A reload, or closing the page and coming back, brings back the
-seeds, pebbles, plants, ants, tally and sunbeam, and the seed under the lens. The welcome stays away
-once it has been dismissed.
+seeds and their watering, the pebbles, plants, ants, tally and sunbeam, the switch and the sky's
+time, and the seed under the lens. The welcome stays away once it has been dismissed.
 
 - The garden may come back as it stood up to a second earlier, but never from before a notch was
   gained or pulled, or the tally changed.
 - No time passes while the page is closed. It comes back with the mist off and the fingers empty,
-  the tool Mist and the sound off.
-- Agreeing to Start over replaces the kept garden at once.
+  the tool Mist, the sound off and the speed 1×.
+- Agreeing to Start over replaces the kept garden at once, and flipping the switch is kept at once.
+- A garden from before there were days and nights opens with the switch off, at dawn of day 1.
 - One tab plays at a time. A new tab takes the garden over, and any other stops and offers "Play
   here", which takes up the latest garden. A stopped tab never changes what's kept.
 - If what was kept can't be read, or is no garden that the rules allow, the page opens as on a first
