@@ -20,6 +20,8 @@ pub table Air | humidity: Moisture | briskness: Int {
   shade       | 6000               | 1
   sunlight    | 0                  | 9
   mist        | 10_000             | 16
+  daylight    | 0                  | 6
+  dew         | 10_000             | 8
 }
 
 pub data Section { moisture: Moisture, pace: Pace }

@@ -28,3 +28,17 @@ test "in the shade, a section settles a little damp" (section: Section) {
   for _ in 0..3000 { settled = settled.after(:shade) }
   expect settled.moisture == 6000
 }
+
+// What two seconds of this air leave the slowest section and the quickest at.
+fn after_two_seconds(moisture: Moisture, air: Air) -> List<Int> {
+  var bristle = Bristle(moisture, [4, 10, 4, 4, 4, 4, 4, 4, 4, 4])
+  for _ in 0..120 { bristle.breathe(List.filled(section_count, air)) }
+  bristle.sections[..2].map(it => Int(it.moisture))
+}
+
+test "daylight dries at two thirds of the beam's rate, and dew wets at half of the mist's" {
+  expect after_two_seconds(soaked, :daylight) == [8560, 6400]
+  expect after_two_seconds(soaked, :sunlight) == [7840, 4600]
+  expect after_two_seconds(0, :dew) == [1920, 4800]
+  expect after_two_seconds(0, :mist) == [3840, 9600]
+}

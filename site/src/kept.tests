@@ -121,6 +121,8 @@ test "a garden that breaks a rule is refused" {
     ([`"notches":`], "-1"),
     ([`"notches":3`, `"hole":`, `"x":`], "500"),
     ([`"notches":3`, `"watered_ticks":`], "60"),
+    ([`"notches":3`, `"dew_ticks":`], "60"),
+    ([`"dew_ticks":`], "-1"),
     ([`"moisture":`], "10001"),
     ([`"stored":`], "5000"),
     ([`"side":`], "0"),

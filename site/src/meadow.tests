@@ -1,4 +1,6 @@
+import ./helpers { pass_tick }
 import ./opening { opening_meadow }
+import ./seed { unwatered }
 
 const no_sun = Weather { sun_x: -1000.0 }
 
@@ -421,6 +423,75 @@ test "a sown seed sprouts where it is, after two seconds of mist" {
   expect meadow.plants.is_empty()
   mist_first_seed(edit meadow, 2)
   expect meadow.seeds.is_empty() and meadow.sprouted == 1 and meadow.plants[0].foot().x == x
+}
+
+const daylight = Weather { ..no_sun, light: :day }
+const dew = Weather { ..no_sun, light: :night }
+
+fn pass_ticks(edit meadow: Meadow, ticks: Int, weather: Weather) {
+  for _ in 0..ticks { pass_tick(edit meadow, weather) }
+}
+
+// A lone seed that's sown, and has had no water.
+fn sown_dry() -> Meadow {
+  var meadow = drilled_to(8)
+  meadow.seeds[1] = unwatered(meadow.seeds[1])
+  meadow
+}
+
+// Gives up after ten seconds.
+fn ticks_until_sprouted(take meadow: Meadow, weather: Weather) -> Int? {
+  for ticks in 1..=600 {
+    pass_tick(edit meadow, weather)
+    if meadow.sprouted > 0 { return ticks }
+  }
+
+  none
+}
+
+test "a sown seed sprouts after eight seconds of dew, or two if it's misted at night" {
+  meadow = sown_dry()
+  mist = meadow.seeds[1].body.points[0]
+  expect ticks_until_sprouted(meadow, dew) == some(480)
+  expect ticks_until_sprouted(meadow, Weather { ..dew, sun_x: mist.x }) == some(480)
+  expect ticks_until_sprouted(meadow, Weather { ..dew, mist }) == some(120)
+  expect ticks_until_sprouted(meadow, daylight) is none
+}
+
+test "seconds of dew and of mist add up, across the daylight between them" {
+  var meadow = sown_dry()
+  mist = meadow.seeds[1].body.points[0]
+  pass_ticks(edit meadow, 240, dew)
+  pass_ticks(edit meadow, 600, daylight)
+  expect ticks_until_sprouted(meadow, Weather { ..daylight, mist }) == some(60)
+  pass_ticks(edit meadow, 30, Weather { ..daylight, mist })
+  expect ticks_until_sprouted(meadow, dew) == some(120)
+}
+
+test "a seed that's pulled up a notch loses its dew, and gathers none until it's sown again" {
+  var meadow = drilled_to(8)
+  pass_ticks(edit meadow, 400, dew)
+  meadow.seeds[1].pull()
+  for tick in 0..20_000 {
+    if meadow.seeds[1].drill.is_sown() { break }
+    _ = meadow.tick(Weather { ..no_sun, light: if tick / 720 % 2 == 0 { :day } else { :night } })
+  }
+
+  // The tick that sows it may be its first of dew.
+  expect ticks_until_sprouted(meadow, dew) is some(479 | 480)
+}
+
+test "a plant that sprouts at dawn ripens 11.3 seconds into the night, and flings at the next dawn" {
+  var meadow = drilled_to(8)
+  mist_first_seed(edit meadow, 120)
+  night = Weather { ..dew, sun_x: meadow.plants[0].foot().x }
+  pass_ticks(edit meadow, 18 * 60, daylight)
+  pass_ticks(edit meadow, 679, night)
+  expect meadow.plants[0].growth == plant.ripe - 1
+  pass_ticks(edit meadow, 41, night)
+  expect meadow.plants[0].growth == plant.ripe and meadow.seeds.is_empty()
+  pass_tick(edit meadow, daylight)
+  expect meadow.seeds.keys() == [2, 3]
 }
 
 test "a sown seed doesn't sprout out of the player's fingers" {

@@ -19,6 +19,8 @@ table growth_in(air: Air) -> Int {
   :shade    => 1
   :mist     => 4
   :sunlight => 4
+  :daylight => 4
+  :dew      => 1
 }
 
 pub fn Plant.is_possible(self) -> Bool {
@@ -33,11 +35,12 @@ pub fn Plant.heart(self) -> Vector { @foot() - Vector { y: 40.0 } }
 // Returns true at the one moment when its beak dries in the sun and flings its seeds.
 pub fn Plant.grow(edit self, air: Air, has_room: Bool) -> Bool {
   claim @id == old @id and identical(@husk, old @husk)
-  claim result == (@growth == ripe and air == :sunlight and has_room and not old @has_flung)
+  claim result
+    == (@growth == ripe and air is :sunlight | :daylight and has_room and not old @has_flung)
   claim @has_flung == (old @has_flung or result)
 
   @growth = min(@growth + growth_in(air), ripe)
-  is_flinging = @growth == ripe and air == :sunlight and has_room and not @has_flung
+  is_flinging = @growth == ripe and air is :sunlight | :daylight and has_room and not @has_flung
   if is_flinging { @has_flung = true }
   is_flinging
 }

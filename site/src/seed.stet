@@ -16,7 +16,9 @@ pub const notch_depth = 6.0
 const least_pitch = 0.25
 const sown_pitch = 1.0
 
+// A sown seed needs this many ticks of mist, and dew is this many times slower.
 const ticks_to_sprout = 120
+const dew_slowness = 4
 
 // Where a tip went in. `side` is 1 if the bristle leans right and -1 if it leans left.
 data Hole { x: F64 = 0.0, side: F64 = 1.0, pitch: F64 = 0.0 }
@@ -31,7 +33,10 @@ pub type Seed {
   // What the tail was touching at the start of the latest tick.
   pub readonly brace: Brace? = none,
   hole: Hole = Hole {},
+
+  // The ticks of mist, and of dew, that it has had since it was sown.
   watered_ticks: Int = 0,
+  dew_ticks: Int = 0,
   wedge: Wedge = 0,
 }
   // A buried tip lies straight below the mouth of its hole, by a fixed depth for each notch. This
@@ -59,7 +64,8 @@ pub fn Seed.is_possible(self) -> Bool {
     and @hole.side.abs() == 1.0
     and @hole.pitch.to_degrees().abs() < 91.0
     and 0 <= @watered_ticks < terrain.out_of_reach
-    and (@watered_ticks == 0 or @drill.is_sown())
+    and 0 <= @dew_ticks < terrain.out_of_reach
+    and (@watered_ticks + @dew_ticks == 0 or @drill.is_sown())
 }
 
 // The middle of each section of the bristle, which is where it feels the air.
@@ -69,9 +75,10 @@ pub fn Seed.section_middle(self, section: Int) -> Vector {
 
 pub fn Seed.tail(self) -> [Vector] { @body.points[tail_start..] }
 
-// A sown seed sprouts once the ground above it has had two seconds of mist.
+// A sown seed sprouts once the ground above it has had two seconds of mist, eight of dew, or some
+// of each.
 pub fn Seed.is_ready_to_sprout(self) -> Bool {
-  @drill.is_sown() and @watered_ticks >= ticks_to_sprout
+  @drill.is_sown() and @watered_ticks + @dew_ticks / dew_slowness >= ticks_to_sprout
 }
 
 pub fn Seed.sticks(self) -> List<Stick> {
@@ -155,8 +162,10 @@ pub fn Seed.tick(
   if outcome != :nothing { @wedge = Wedge(rng.between(0, 300)) }
   if outcome == :spring { hop(edit @body, @hole.side, rng.float()) }
 
-  if @drill.is_sown() and weather.air_at(terrain.on_ground(@hole.x)) == :mist {
-    @watered_ticks += 1
+  if @drill.is_sown() {
+    air = weather.air_at(terrain.on_ground(@hole.x))
+    if air == :mist { @watered_ticks += 1 }
+    if air == :dew { @dew_ticks += 1 }
   }
 
   surfaces = @body.points.map(point => obstacles.surfaces_near(point, @id))
@@ -213,6 +222,7 @@ pub fn Seed.pull(edit self) {
 
   @drill.pull()
   @watered_ticks = 0
+  @dew_ticks = 0
   if anchor_in(@hole, @drill, @bristle) is some(anchor) { @body.pin(anchor) }
 }
 

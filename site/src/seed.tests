@@ -31,3 +31,6 @@ test "a head dips by the angle from its tip up to its neck, whichever way it fac
     expect hole.x == 70.0 and hole.side == side and hole.pitch.is_near(pitch, 1e-9)
   }
 }
+
+// A seed that's sown under mist has had a tick of it already. This is for other files' tests.
+pub fn unwatered(seed: Seed) -> Seed { Seed { ..seed, watered_ticks: 0, dew_ticks: 0 } }
