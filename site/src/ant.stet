@@ -58,6 +58,14 @@ pub fn Ant.load(self) -> Int? {
 // Where it holds a seed. It walks backward when it hauls, so its jaws are behind it.
 pub fn Ant.jaws(self) -> Vector { @at - @heading * 16.0 - Vector { y: 6.0 } }
 
+// If it was indoors, has it stayed just as it was? And is it neither foraging, nor hauling any seed
+// but one that it already had?
+pub spec fn Ant.has_kept_curfew_since(self, earlier: Ant) -> Bool {
+  (earlier.errand is not :indoors(_) or identical(self, earlier))
+    and @errand is not :foraging(_)
+    and (@load() is none or @load() == earlier.load())
+}
+
 // Returns the seed that it has just brought to the nest, if any.
 pub fn Ant.tick(
   edit self,
@@ -71,8 +79,16 @@ pub fn Ant.tick(
     old @load() == some(seed) and any morsel in morsels { morsel.seed == seed }
   }
 
+  claim if weather.light == :night { @has_kept_curfew_since(old self) }
+
+  // Only mist makes it flee.
+  claim if @errand == :fleeing { old @errand == :fleeing or weather.air_at(old @at) == :mist }
+
+  is_night = weather.light == :night
   if @errand is not :indoors(_) and weather.air_at(@at) == :mist { @errand = :fleeing }
+  if is_night and @errand is :foraging(_) { @errand = :going_home }
   match copy @errand {
+    :indoors(_) if is_night => {}
     :indoors(0) => @errand = :foraging(60.0 + 600.0 * rng.float())
     :indoors(ticks_left) => @errand = :indoors(ticks_left - 1)
     :foraging(as_far_as) => @forage(morsels, as_far_as, pebbles)

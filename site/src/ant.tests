@@ -33,3 +33,25 @@ test "the footpath goes over a pebble on the ground, and under one in the air" {
   expect footpath(300.0, [pebble]).y.is_near(pebble.center.y - 30.0, 1e-9)
   expect footpath(300.0, [pebble.held_at(Vector { x: 300.0, y: 99.0 })]) == terrain.on_ground(300.0)
 }
+
+const night = Weather { ..clear, light: :night }
+
+test "at night an empty ant walks home, past a seed that it would have taken by day" {
+  (ant, lying) = (ant_at(800.0, :foraging(100.0)), Morsel { seed: 1, at: terrain.on_ground(815.0) })
+  expect after_ticks(ant, 1, [lying], Weather { ..clear, light: :day }).load() == some(1)
+  walking = after_ticks(ant, 50, [lying], night)
+  expect walking.errand == :going_home and walking.walked.is_near(50.0 * walking_speed, 1e-9)
+  expect after_ticks(ant, 200, [lying], night).errand is :indoors(_)
+}
+
+test "at night a hauling ant carries on, unless it's misted" {
+  (ant, held) = (ant_at(500.0, :hauling(1)), Morsel { seed: 1, at: terrain.on_ground(500.0) })
+  expect after_ticks(ant, 60, [held], night) == after_ticks(ant, 60, [held], clear)
+  expect after_ticks(ant, 60, [held], night).load() == some(1)
+  expect after_ticks(ant, 1, [held], Weather { ..night, mist: held.at }).errand == :fleeing
+}
+
+test "an ant's wait stands still at night, even if it's over" {
+  ant = Ant { errand: :indoors(each(0, 1, 900)) }
+  expect after_ticks(ant, 720, [], night) == ant
+}

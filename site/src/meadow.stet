@@ -268,6 +268,12 @@ spec fn Meadow.has_only_lost_to_ants_since(self, earlier: Meadow) -> Bool {
   }
 }
 
+// Has no ant left the nest or picked up a seed since `earlier`?
+spec fn Meadow.has_kept_curfew_since(self, earlier: Meadow) -> Bool {
+  @ants.size == earlier.ants.size
+    and every i, was in earlier.ants { @ants[i].has_kept_curfew_since(was) }
+}
+
 pub fn Meadow.tick(edit self, weather: Weather) -> List<Happening> {
   claim @has_ticked_since(old self, weather)
   claim @has_kept_to_notches_since(old self)
@@ -280,6 +286,7 @@ pub fn Meadow.tick(edit self, weather: Weather) -> List<Happening> {
 
   // No seed just vanishes. One goes only if an ant was already hauling it.
   claim @has_only_lost_to_ants_since(old self)
+  claim if weather.light == :night { @has_kept_curfew_since(old self) }
 
   for i, edit pebble in @pebbles {
     if not @grasp.holds_pebble(i) { pebble.fall() }

@@ -494,6 +494,18 @@ test "a plant that sprouts at dawn ripens 11.3 seconds into the night, and fling
   expect meadow.seeds.keys() == [2, 3]
 }
 
+test "an ant that's hauling near the nest at dusk gets its seed home in the dark" {
+  var meadow = meadow_with([740.0], [], each(0..6))
+  for _ in 0..60 * 60 {
+    if meadow.ants.any(ant => ant.load() is not none and ant.at.x > 775.0) { break }
+    _ = meadow.tick(no_sun)
+  }
+
+  expect meadow.taken == 0
+  pass_ticks(edit meadow, 12 * 60, dew)
+  expect meadow.taken == 1
+}
+
 test "a sown seed doesn't sprout out of the player's fingers" {
   var meadow = drilled_to(8)
   tip = meadow.seeds[1].body.points[0]
