@@ -21,17 +21,18 @@ main {
   align-content: center;
   gap: 12px;
   min-height: 100dvh;
-  width: min(100%, max(960px, (100dvh - 240px) * 1000 / 460));
+  width: min(100%, max(960px, (100dvh - 296px) * 1000 / 460));
   margin-inline: auto;
   padding: 14px 18px;
   background: none;
 }
 
-.bench { display: grid; grid-template-columns: 320px minmax(0, 1fr); gap: 8px }
+.bench { display: grid; grid-template: 1fr auto / 370px minmax(0, 1fr); grid-auto-flow: column; gap: 8px }
+.bench > .lens { grid-row: span 2 }
 
 @media (width < 900px) {
   main { align-content: start; gap: 8px; padding: 8px 10px }
-  .bench { grid-template-columns: minmax(0, 1fr) }
+  .bench { grid-template: none / minmax(0, 1fr); grid-auto-flow: row }
 }
 
 /* On a phone that's on its side, the tools stand beside the picture. */

@@ -16,6 +16,7 @@ import ./play
 import ./seed
 import ./stage { Stage }
 import ./stopped { Stopped }
+import ./timing { Timing }
 import ./toolbox { Toolbox }
 import ./turn
 
@@ -49,7 +50,7 @@ claim never uses Storage.set except [keeping.save, turn.take_over, turn.confirm]
 claim never uses turn.take_over except [keeping.play_here]
 claim never uses keeping.play_here except [keeping.open_garden, Stopped]
 
-type Shortcut = choose(Tool) | next_seed
+type Shortcut = choose(Tool) | next_seed | flip_sky
 
 const commands: List<Command<Shortcut>> = [
   Command { id: :choose(:mist), label: "Mist", keys: "1" },
@@ -57,6 +58,7 @@ const commands: List<Command<Shortcut>> = [
   Command { id: :choose(:seeds), label: "Seeds", keys: "3" },
   Command { id: :choose(:fingers), label: "Fingers", keys: "4" },
   Command { id: :next_seed, label: "Next seed", keys: "n" },
+  Command { id: :flip_sky, label: "Days and nights", keys: "d" },
 ]
 
 view Page() {
@@ -67,12 +69,13 @@ view Page() {
     on.keydown={match @listener.press(event, commands) {
       some(:choose(tool)) => hands.choose(tool)
       some(:next_seed) => play.watch_next()
+      some(:flip_sky) => if not event.repeat { play.flip_sky() }
       none => {}
     }}
   >
     <Masthead on.help={play.set_reading(true)}/>
     <Stage/>
-    <div class="bench"><Toolbox/><Lens/></div>
+    <div class="bench"><Toolbox/><Timing/><Lens/></div>
     if play.is_reading {
       <Guide on.close={play.set_reading(false)}><shortcuts.Sheet commands={commands}/></Guide>
     }

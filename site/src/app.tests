@@ -87,7 +87,8 @@ test "starting over asks first, and then scatters a fresh handful" {
 test "the field notes pause the meadow, and the keys that they list work" {
   tab = open_tab("/")
   tab.click("Field notes")
-  expect tab.texts(css(".shortcuts dt")) == ["Mist", "Sunlight", "Seeds", "Fingers", "Next seed"]
+  expect tab.texts(css(".shortcuts dt"))
+    == ["Mist", "Sunlight", "Seeds", "Fingers", "Next seed", "Days and nights"]
   wait(10s)
   expect soaked_sections(tab, 2) == 10
   tab.click("Back to the seeds")

@@ -23,6 +23,11 @@ pub fn click_at(tab: BrowserTab, x: F64, y: F64) {
 pub fn tally(tab: BrowserTab) -> List<Text> { tab.texts(css(".tally dd")) }
 pub fn hint(tab: BrowserTab) -> Text { tab.texts(css(".hint")).join("") }
 
+pub fn switch_sky(tab: BrowserTab) { tab.click("Days and nights") }
+
+// Such as "Day 3, 5 s left".
+pub fn hour(tab: BrowserTab) -> Text { tab.texts(css(".hour > *")).join(", ") }
+
 // Where something is drawn, from a transform that begins "translate(X Y)".
 pub fn position_of(tab: BrowserTab, selector: Str) -> Vector {
   transform = tab.attribute(css(selector), "transform") else panic("it has no transform")

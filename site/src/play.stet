@@ -7,6 +7,7 @@ import ./kept { Setting }
 import ./opening { opening_weather, sunlit_seed }
 import ./progress { hint_for }
 import ./seed { Seed }
+import ./sky { Sky }
 import ./terrain { ticks_a_second }
 import ./turn
 import ./vector { Vector }
@@ -18,7 +19,11 @@ const tick_ms = 1000.0 / F64(ticks_a_second)
 // A longer gap between frames than this isn't caught up on.
 const longest_gap_ms = 100.0
 
-pub var air = opening_weather
+pub var sky = Sky {}
+var sun_x = opening_weather.sun_x
+var mist: Vector? = none
+pub live air = Weather { sun_x: @sun_x, mist: @mist, light: @sky.light() }
+
 var has_begun = false
 
 // The meadow waits while the field notes are open, so that reading them costs no seeds.
@@ -33,29 +38,34 @@ pub live watched: Seed? = garden.meadow.seeds.get(@chosen)
 // The lens is never waiting on a seed that has gone, so a new one can't take it over.
 tested claim garden.meadow.seeds.is_empty() or garden.meadow.seeds.has(@chosen)
 
-pub live setting = Setting { sun_x: @air.sun_x, chosen: @chosen, has_begun: @has_begun }
+pub live setting = Setting { sun_x: @sun_x, chosen: @chosen, has_begun: @has_begun }
 
 pub fn restore(setting: Setting) {
-  @air = Weather { sun_x: setting.sun_x }
+  @sun_x = setting.sun_x
+  @mist = none
   @chosen = setting.chosen
   @has_begun = setting.has_begun
 }
 
 pub fn start_over() {
   garden.start_over()
-  @air = opening_weather
+  @sky.ticks = 0
+  @sun_x = opening_weather.sun_x
+  @mist = none
   @chosen = sunlit_seed
 }
 
 pub fn dismiss_welcome() { @has_begun = true }
 
+pub fn flip_sky() { @sky.is_on = not @sky.is_on }
+
 pub fn spray(at: Vector) {
   clear_mist.stop()
-  @air.mist = at
+  @mist = at
 }
 
 pub fn stop_spraying() {
-  if @air.mist is not none { clear_mist() }
+  if @mist is not none { clear_mist() }
 }
 
 // The mist hangs for a moment, so that even a quick tap gives a puff.
@@ -63,10 +73,10 @@ action clear_mist() {
   skip if running
 
   await sleep(400ms)
-  @air.mist = none
+  @mist = none
 }
 
-pub fn shine_on(point: Vector) { @air.sun_x = sun_x_through(point).clamp(0.0, terrain.width) }
+pub fn shine_on(point: Vector) { @sun_x = sun_x_through(point).clamp(0.0, terrain.width) }
 
 pub fn drop_seed(at: Vector) {
   if garden.meadow.has_room() {
@@ -121,5 +131,6 @@ fn tick() {
   for happening in garden.tick(@air) { effects.mark(happening) }
   if garden.sprout() is some(happening) { effects.mark(happening) }
   garden.grow(@air)
+  @sky.tick()
   if not garden.meadow.seeds.has(@chosen) { choose_next() }
 }
