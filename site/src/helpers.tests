@@ -3,6 +3,7 @@ import test_tabs { BrowserTab, css, open_blank_tab }
 import ./kept { Setting }
 import ./meadow { Meadow }
 import ./picture/strand { on_axis }
+import ./sky { Sky }
 import ./terrain
 import ./vector { Vector }
 import ./weather { Weather }
@@ -91,15 +92,23 @@ pub fn pass_tick(edit meadow: Meadow, weather: Weather) {
 }
 
 // The lens and the sun are on the meadow's first seed.
-pub fn text_to_keep(meadow: Meadow) -> Text {
+pub fn text_to_keep(meadow: Meadow, sky: Sky = Sky {}) -> Text {
   seed = meadow.seeds.value_at(0)
-  kept.write(meadow, Setting { sun_x: seed.body.points[4].x, chosen: seed.id, has_begun: true })
+  setting = Setting { sun_x: seed.body.points[4].x, chosen: seed.id, has_begun: true, sky }
+  kept.write(meadow, setting)
 }
 
-// Opens the page in a browser that has kept this meadow.
-pub fn open_on(meadow: Meadow) -> BrowserTab {
+// Opens the page in a browser that has kept this text.
+pub fn open_kept(text: Str) -> BrowserTab {
   tab = open_blank_tab()
-  tab.store(:local, "garden", text_to_keep(meadow))
+  tab.store(:local, "garden", text)
   tab.visit("/")
   tab
 }
+
+pub fn open_on(meadow: Meadow, sky: Sky = Sky {}) -> BrowserTab {
+  open_kept(text_to_keep(meadow, sky: sky))
+}
+
+// The sky this many seconds after dawn of day 1, with the switch on.
+pub fn sky_at(seconds: Int) -> Sky { Sky { is_on: true, ticks: seconds * 60 } }

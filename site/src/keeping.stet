@@ -18,6 +18,9 @@ pub live is_failing = @was_refused and turn.is_ours
 // What this tab last took up or saved. Any other text is a later garden, from another tab.
 var last_seen: Text? = none
 
+// What it last took up, as this page would write it. An older page's text says less of the same.
+var taken_up: Text? = none
+
 // Has this tab had anything new to save since it took over?
 var has_played = false
 
@@ -55,6 +58,7 @@ fn take_up() {
   garden.restore(latest.meadow)
   play.restore(latest.setting)
   @last_seen = text
+  @taken_up = found.map(it => kept.write(it.meadow, it.setting))
   if found is none { toasts.show(not_restored, kind: :warning, duration: 0s) }
 }
 
@@ -62,7 +66,7 @@ fn take_up() {
 // twice a second for the rest. Nothing is left to do as the page closes, which it may not hear of.
 task keep_garden {
   restart on milestones_of(garden.meadow)
-  restart on play.setting.chosen, play.setting.has_begun, hands.is_pressed
+  restart on play.setting.chosen, play.setting.has_begun, play.sky.is_on, hands.is_pressed
 
   loop {
     save()
@@ -83,7 +87,7 @@ pub fn save() {
 
   if not turn.confirm() { return }
   text = kept.write(garden.meadow, play.setting)
-  if text != @last_seen { @has_played = true }
+  if text != @last_seen and text != @taken_up { @has_played = true }
   @was_refused = Storage.get(:local, key) != text and not Storage.set(:local, key, text)
   if not @was_refused { @last_seen = text }
 }

@@ -1,9 +1,10 @@
 import test_tabs { BrowserTab, becomes_true, css, open_blank_tab, open_tab, wait }
 import ./helpers {
-  aim_at, click_at, drawn_notches, hint, open_on, points_of, position_of, press_at, tally,
-  text_to_keep,
+  aim_at, click_at, drawn_notches, hint, hour, open_kept, open_on, points_of, position_of, press_at,
+  sky_at, switch_sky, tally, text_to_keep,
 }
 import ./meadow { drilled_among_pebbles, full_meadow }
+import ./older_garden { older_garden }
 import ./vector { Vector }
 
 with test_tabs
@@ -209,6 +210,65 @@ test "the page reads back every digit of what it kept" {
   tab.store(:local, key, none)
   wait(1s)
   expect tab.stored(:local, key) == some(text)
+}
+
+test "flipping the switch is kept at once, and no time passes while the page is closed" {
+  tab = open_on(drilled_among_pebbles(3), sky: sky_at(53))
+  tab.press("d")
+  tab.reload()
+  expect not tab.is_checked("Days and nights")
+  tab.press("d")
+  tab.close()
+  wait(1h)
+  expect hour(open_tab("/")) == "Night 2, 7 s left"
+}
+
+test "switched off five seconds into Night 2, the sky waits through a minute's play and a reload" {
+  set_time_limit(3m)
+  tab = open_on(drilled_among_pebbles(3), sky: sky_at(52))
+  tab.set_frame_rate(10)
+  expect becomes_true(2s, () => hour(tab) == "Night 2, 7 s left")
+  before = (lens(tab), places(tab, [".sunbeam", "#seed-1 .head"]))
+  switch_sky(tab)
+  expect (lens(tab), places(tab, [".sunbeam", "#seed-1 .head"])) == before
+  wait(1m)
+  tab.reload()
+  switch_sky(tab)
+  expect hour(tab) == "Night 2, 7 s left"
+}
+
+test "a sown seed's dew is kept, and adds up with what it gets after a reload" {
+  set_time_limit(2m)
+  tab = open_on(drilled_among_pebbles(8), sky: sky_at(18))
+  tab.set_frame_rate(10)
+  wait(6s)
+  tab.reload()
+  wait(1.5s)
+  expect tally(tab)[2] == "0"
+  wait(1.5s)
+  expect tally(tab)[2] == "1"
+}
+
+test "a garden from before days and nights opens whole, with the switch off, at dawn of day 1" {
+  tab = open_kept(older_garden)
+  expect tab.count(css(".toast")) == 0 and tally(tab) == ["0", "2", "1", "0"]
+  expect [2, 3].map(seed => drawn_notches(tab, seed)) == [8, 5]
+  holes = ["#seed-2 .head", "#seed-3 .head", ".plant > .husk"].map(it => position_of(tab, it).x)
+  expect holes == [373.5, 98.6, 859.1] and not tab.is_checked("Days and nights")
+  press_at(tab, 373.5, 300.0)
+  wait(900ms)
+  expect tally(tab)[2] == "1"
+  wait(200ms)
+  expect tally(tab)[2] == "2"
+  tab.press("d")
+  expect hour(tab) == "Day 1, 18 s left"
+}
+
+test "a notch that an older page saved just as this one opened isn't lost" {
+  tab = open_kept(older_garden)
+  wait(50ms)
+  tab.store(:local, key, text_to_keep(drilled_among_pebbles(4)))
+  expect tally(tab) == ["0", "1", "0", "0"] and drawn_notches(tab, 1) == 4
 }
 
 const not_kept = "The garden isn't being kept: saving failed."

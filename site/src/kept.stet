@@ -4,10 +4,11 @@
 import json { Json }
 import ./meadow { Meadow, Snapshot, most_plants }
 import ./opening { first_meadow, opening_weather, sunlit_seed }
+import ./sky { Sky }
 import ./terrain
 
-// The beam, the seed under the lens, and whether the welcome has been dismissed.
-pub data Setting { sun_x: F64, chosen: Int, has_begun: Bool }
+// The beam, the seed under the lens, whether the welcome has been dismissed, and the sky.
+pub data Setting { sun_x: F64, chosen: Int, has_begun: Bool, sky: Sky = Sky {} }
 pub Setting is Json
 
 pub data Garden { meadow: Meadow, setting: Setting }
@@ -65,5 +66,6 @@ fn has_possible_parts(meadow: Meadow) -> Bool {
 
 fn suits(setting: Setting, meadow: Meadow) -> Bool {
   0.0 <= setting.sun_x <= terrain.width
+    and setting.sky.is_possible()
     and (meadow.seeds.is_empty() or meadow.seeds.has(setting.chosen))
 }

@@ -1,12 +1,15 @@
-import ./helpers { pass_tick }
+import ./helpers { pass_tick, sky_at }
 import ./meadow { full_meadow }
+import ./older_garden { older_garden }
 import ./opening { opening_meadow }
 import ./picture/strand { strand_of }
+import ./sky { pass_untouched }
 import ./vector { Vector }
 import ./weather { Weather }
 
 fn setting_for(meadow: Meadow) -> Setting {
-  Setting { sun_x: 612.5, chosen: meadow.seeds.keys().last() else 0, has_begun: true }
+  chosen = meadow.seeds.keys().last() else 0
+  Setting { sun_x: 612.5, chosen, has_begun: true, sky: sky_at(53) }
 }
 
 fn text_of(meadow: Meadow) -> Text { write(meadow, setting_for(meadow)) }
@@ -35,6 +38,32 @@ test "no garden is refused while seeds sprout, plants fling and ants haul" {
   }
 
   expect meadow.taken > 0 and meadow.plants.any(plant => plant.has_flung)
+}
+
+test "no garden is refused through ten days and nights" {
+  set_time_limit(3m)
+  var meadow = opening_meadow(1), sky = sky_at(0)
+  for tick in 0..18_000 {
+    pass_untouched(edit meadow, edit sky)
+    if tick % 20 == 0 {
+      expect read(write(meadow, Setting { ..setting_for(meadow), sky }))?.setting.sky == some(sky)
+    }
+  }
+
+  expect meadow.plants.any(plant => plant.has_flung)
+}
+
+test "a garden from before days and nights is read whole, and needs just one more second of mist" {
+  var garden = read(older_garden) else panic("it was refused")
+  rewritten = write(garden.meadow, garden.setting)
+  expect rewritten.replace(`,"dew_ticks":0`, "").replace(`,"sky":{"is_on":false,"ticks":0}`, "")
+    == older_garden
+
+  misty = Weather { sun_x: 900.0, mist: garden.meadow.seeds[2].body.points[0] }
+  for _ in 0..59 { pass_tick(edit garden.meadow, misty) }
+  expect garden.meadow.sprouted == 1
+  pass_tick(edit garden.meadow, misty)
+  expect garden.meadow.sprouted == 2
 }
 
 // The fingers take a seed's point or a pebble, and jerk it from place to place before they let go.
@@ -137,6 +166,8 @@ test "a garden that breaks a rule is refused" {
     ([`"has_flung":`], "true"),
     ([`"scattered":`], "{meadow.scattered + 1}"),
     ([`"taken":`], "0"),
+    ([`"sky":`, `"ticks":`], "-1"),
+    ([`"sky":`, `"ticks":`], "9223372036854775807"),
     ([`"sun_x":`], "1001"),
     ([`"chosen":`], "{second_plant}"),
   ]

@@ -38,9 +38,10 @@ pub live watched: Seed? = garden.meadow.seeds.get(@chosen)
 // The lens is never waiting on a seed that has gone, so a new one can't take it over.
 tested claim garden.meadow.seeds.is_empty() or garden.meadow.seeds.has(@chosen)
 
-pub live setting = Setting { sun_x: @sun_x, chosen: @chosen, has_begun: @has_begun }
+pub live setting = Setting { sun_x: @sun_x, chosen: @chosen, has_begun: @has_begun, sky: @sky }
 
 pub fn restore(setting: Setting) {
+  @sky = setting.sky
   @sun_x = setting.sun_x
   @mist = none
   @chosen = setting.chosen
