@@ -63,14 +63,16 @@ fn take_up() {
 }
 
 // This saves at once after anything that mustn't be lost, or that the player has just done, and
-// twice a second for the rest. Nothing is left to do as the page closes, which it may not hear of.
+// twice a second for the rest, by the real clock or the meadow's, whichever is faster. Nothing is
+// left to do as the page closes, which it may not hear of.
 task keep_garden {
   restart on milestones_of(garden.meadow)
   restart on play.setting.chosen, play.setting.has_begun, play.sky.is_on, hands.is_pressed
+  restart on play.speed
 
   loop {
     save()
-    await sleep(500ms)
+    await sleep(if play.speed == :fast { 125ms } else { 500ms })
   }
 }
 

@@ -19,9 +19,31 @@ const tick_ms = 1000.0 / F64(ticks_a_second)
 // A longer gap between frames than this isn't caught up on.
 const longest_gap_ms = 100.0
 
+// Nor are the ticks that a frame hasn't reached after working for this long. The meadow then runs
+// slower, and the page goes on answering.
+const longest_work = 25ms
+
+// The mist hangs for 0.4 seconds, so that even a quick tap gives a puff.
+const hanging_ticks = 24
+
+// `factor` is how many of the meadow's seconds pass in a real one.
+pub table Speed | label: Str | factor: F64 {
+  slow          | "¼×"       | 0.25
+  normal        | "1×"       | 1.0
+  fast          | "4×"       | 4.0
+}
+
+// This only sets how often the meadow ticks. So that it changes nothing else, all that lasts a
+// while in the meadow is counted in ticks.
+pub var speed = Speed.normal
+
 pub var sky = Sky {}
 var sun_x = opening_weather.sun_x
 var mist: Vector? = none
+
+// How many more ticks the mist will last, once the sprayer has been let go.
+var mist_ticks_left: Int? = none
+
 pub live air = Weather { sun_x: @sun_x, mist: @mist, light: @sky.light() }
 
 var has_begun = false
@@ -43,7 +65,7 @@ pub live setting = Setting { sun_x: @sun_x, chosen: @chosen, has_begun: @has_beg
 pub fn restore(setting: Setting) {
   @sky = setting.sky
   @sun_x = setting.sun_x
-  @mist = none
+  clear_mist()
   @chosen = setting.chosen
   @has_begun = setting.has_begun
 }
@@ -52,7 +74,7 @@ pub fn start_over() {
   garden.start_over()
   @sky.ticks = 0
   @sun_x = opening_weather.sun_x
-  @mist = none
+  clear_mist()
   @chosen = sunlit_seed
 }
 
@@ -60,21 +82,25 @@ pub fn dismiss_welcome() { @has_begun = true }
 
 pub fn flip_sky() { @sky.is_on = not @sky.is_on }
 
+pub fn set_speed(chosen: Speed) { @speed = chosen }
+
 pub fn spray(at: Vector) {
-  clear_mist.stop()
+  @mist_ticks_left = none
   @mist = at
 }
 
 pub fn stop_spraying() {
-  if @mist is not none { clear_mist() }
+  if @mist is not none and @mist_ticks_left is none { @mist_ticks_left = hanging_ticks }
 }
 
-// The mist hangs for a moment, so that even a quick tap gives a puff.
-action clear_mist() {
-  skip if running
+fn thin_mist() {
+  left = @mist_ticks_left else return
+  if left > 1 { @mist_ticks_left = left - 1 } else { clear_mist() }
+}
 
-  await sleep(400ms)
+fn clear_mist() {
   @mist = none
+  @mist_ticks_left = none
 }
 
 pub fn shine_on(point: Vector) { @sun_x = sun_x_through(point).clamp(0.0, terrain.width) }
@@ -109,13 +135,15 @@ task run_clock {
   var last_frame = await Window.next_frame(), owed_ms = 0.0
   loop {
     now = await Window.next_frame()
-    owed_ms += min(now - last_frame, longest_gap_ms)
+    owed_ms += min(now - last_frame, longest_gap_ms) * @speed.factor
     last_frame = now
+    started = Clock.monotonic()
 
     // Rounding to the nearest tick keeps a 60 Hz screen at a steady one tick a frame.
     while owed_ms > tick_ms / 2.0 {
       owed_ms -= tick_ms
       tick()
+      if Clock.monotonic() - started > longest_work { owed_ms = min(owed_ms, 0.0) }
     }
   }
 }
@@ -133,5 +161,6 @@ fn tick() {
   if garden.sprout() is some(happening) { effects.mark(happening) }
   garden.grow(@air)
   @sky.tick()
+  thin_mist()
   if not garden.meadow.seeds.has(@chosen) { choose_next() }
 }

@@ -1,5 +1,5 @@
-// The controls for time: the switch for days and nights, with the sky's clock.
-import ./play
+// The controls for time: the switch for days and nights, the sky's clock and the speeds.
+import ./play { Speed }
 
 pub view Timing() {
   <section class="timing" aria-label="Time">
@@ -13,5 +13,12 @@ pub view Timing() {
         <small>"{play.sky.seconds_left()} s left"</small>
       }
     </p>
+    <div class="segmented" role="group" aria-label="Speed">
+      for speed in Speed.all {
+        <button aria-pressed={play.speed == speed} on.click={play.set_speed(speed)}>
+          {speed.label}
+        </button>
+      }
+    </div>
   </section>
 }

@@ -1,5 +1,10 @@
-import test_tabs { css, open_tab, role, wait }
-import ./helpers { dry_sections, hour, soaked_sections, switch_sky }
+import test_tabs { BrowserTab, css, open_tab, role, wait }
+import ./helpers {
+  aim_at, click_at, dry_sections, hour, open_on, position_of, press_at, sky_at, soaked_sections,
+  switch_sky,
+}
+import ./kept
+import ./opening { first_meadow, opening_weather }
 
 with test_tabs
 
@@ -80,4 +85,112 @@ test "starting over returns to dawn of day 1, and leaves the switch as it is" {
   expect tab.is_checked("Days and nights") == is_left_on
   if not is_left_on { switch_sky(tab) }
   expect hour(tab) == "Day 1, 18 s left"
+}
+
+fn chosen_speed(tab: BrowserTab) -> List<Text> { tab.texts(css(".timing [aria-pressed=true]")) }
+
+test "the speeds work by keyboard with the switch off, and a reload comes back at 1×" {
+  tab = open_tab("/")
+  expect chosen_speed(tab) == ["1×"]
+  (label, time) = each(("¼×", 1600ms), ("1×", 400ms), ("4×", 100ms))
+  tab.press_in(label, "enter")
+  expect chosen_speed(tab) == [label]
+  wait(time)
+  expect position_of(tab, "#seed-3 .head").y.is_near(fallen_after(24), 0.1)
+  tab.reload()
+  expect chosen_speed(tab) == ["1×"]
+}
+
+// How far down seed 3's tip is.
+fn fallen_after(ticks: Int) -> F64 {
+  var meadow = first_meadow
+  for _ in 0..ticks { _ = meadow.tick(opening_weather) }
+  meadow.seeds[3].body.points[0].y
+}
+
+test "at 4× the sky waits for the field notes, and starting over leaves the speed" {
+  tab = open_on(first_meadow, sky: sky_at(53))
+  tab.click("4×")
+  tab.click("Field notes")
+  wait(1m)
+  tab.click("Back to the seeds")
+  expect hour(tab) == "Night 2, 7 s left"
+  tab.click("Start over")
+  tab.click("Clear the ground")
+  expect hour(tab) == "Day 1, 18 s left" and tab.is_checked("Days and nights")
+  expect chosen_speed(tab) == ["4×"]
+}
+
+fn open_copy() -> BrowserTab {
+  tab = open_on(first_meadow, sky: sky_at(0))
+  tab.set_frame_rate(10)
+  tab
+}
+
+fn run_for(tab: BrowserTab, speed: Speed, meadow_time: Duration) {
+  tab.click(speed.label)
+  wait(real_time(speed, meadow_time))
+}
+
+table real_time(speed: Speed, meadow_time: Duration) -> Duration {
+  :slow   | _ => meadow_time * 4
+  :normal | _ => meadow_time
+  :fast   | _ => meadow_time / 4
+}
+
+// Stops the meadow, and gives all that's kept of it.
+fn close_copy(tab: BrowserTab) -> Text {
+  tab.click("Field notes")
+  wait(1s)
+  text = tab.stored(:local, "garden") else panic("nothing was kept")
+  tab.close()
+  text
+}
+
+// The speeds have equal shares of the eighty seconds.
+fn untouched(speeds: [Speed]) -> Text {
+  tab = open_copy()
+  for speed in speeds { run_for(tab, speed, 80s / speeds.size) }
+  expect hour(tab) == "Night 3, 10 s left"
+  close_copy(tab)
+}
+
+test "eighty of the meadow's seconds leave a garden exactly the same at any speed" {
+  set_time_limit(10m)
+  plain = untouched([:normal])
+  expect kept.read(plain)?.setting.sky == some(sky_at(80))
+  expect untouched([:fast]) == plain
+  expect untouched([:slow]) == plain
+  expect untouched([:fast, :normal, :fast, :slow, :fast, :normal, :fast, :fast]) == plain
+}
+
+// A tap and a squeeze of mist, which each hang a while, and then every other kind of action.
+fn played(speed: Speed) -> Text {
+  tab = open_copy()
+  tab.click(speed.label)
+  step = real_time(speed, 800ms)
+  wait(step * 2)
+  click_at(tab, 450.0, 290.0)
+  wait(step)
+  press_at(tab, 500.0, 290.0)
+  wait(step)
+  tab.pointer_up()
+  for (key, x, y) in [("2", 700.0, 200.0), ("3", 300.0, 100.0), ("4", 62.0, 310.0)] {
+    tab.press(key)
+    press_at(tab, x, y)
+    aim_at(tab, x + 80.0, y - 60.0)
+    wait(step)
+    tab.pointer_up()
+    tab.press("d")
+  }
+
+  wait(step)
+  close_copy(tab)
+}
+
+test "the same actions at the same moments of the meadow's time end the same at any speed" {
+  set_time_limit(3m)
+  plain = played(:normal)
+  expect kept.read(plain)?.meadow.scattered == some(5)
+  expect played(:fast) == plain and played(:slow) == plain
 }
