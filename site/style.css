@@ -21,7 +21,7 @@ main {
   align-content: center;
   gap: 12px;
   min-height: 100dvh;
-  width: min(100%, max(960px, (100dvh - 296px) * 1000 / 460));
+  width: min(100%, max(960px, (100dvh - 276px) * 1000 / 460));
   margin-inline: auto;
   padding: 14px 18px;
   background: none;

@@ -7,6 +7,9 @@ const day_ticks = 18 * ticks_a_second
 const night_ticks = 12 * ticks_a_second
 const round_ticks = day_ticks + night_ticks
 
+// The picture takes this long to fade, on each side of dawn and of dusk.
+const twilight_ticks = 2 * ticks_a_second
+
 // `ticks` is counted from dawn of day 1.
 pub data Sky { is_on: Bool = false, ticks: Int = 0 } where ticks >= 0
 pub Sky is Json
@@ -20,7 +23,7 @@ pub fn Sky.tick(edit self) {
 }
 
 fn Sky.since_dawn(self) -> Int { @ticks % round_ticks }
-fn Sky.is_after_dusk(self) -> Bool { @since_dawn() >= day_ticks }
+pub fn Sky.is_after_dusk(self) -> Bool { @since_dawn() >= day_ticks }
 
 // The light that the meadow's next tick will have.
 pub fn Sky.light(self) -> Light {
@@ -37,8 +40,28 @@ pub fn Sky.name(self) -> Text {
   "{if @is_after_dusk() { "Night" } else { "Day" }} {@ticks / round_ticks + 1}"
 }
 
-// What's left of this day or this night, rounded up.
-pub fn Sky.seconds_left(self) -> Int {
-  end = if @is_after_dusk() { round_ticks } else { day_ticks }
-  (end - @since_dawn()).ceil_div(ticks_a_second)
+// How many ticks of this day or this night have gone, and how many are left.
+fn Sky.gone_and_left(self) -> (Int, Int) {
+  (start, end) = if @is_after_dusk() { (day_ticks, round_ticks) } else { (0, day_ticks) }
+  (@since_dawn() - start, end - @since_dawn())
+}
+
+pub fn Sky.seconds_left(self) -> Int { @gone_and_left().1.ceil_div(ticks_a_second) }
+
+// How far the sun or the moon has got, from 0 to 1.
+pub fn Sky.share_gone(self) -> F64 {
+  (gone, left) = @gone_and_left()
+  F64(gone) / F64(gone + left)
+}
+
+// This is 0 in the dead of night and 1 in broad day, and passes a half just at dawn and at dusk.
+pub fn Sky.brightness(self) -> F64 {
+  (gone, left) = @gone_and_left()
+  depth = F64(min(min(gone, left), twilight_ticks)) / F64(twilight_ticks)
+  0.5 + (if @is_after_dusk() { -0.5 } else { 0.5 }) * depth
+}
+
+// How strongly the beam shows, from 0 to 1. It has faded away by dusk, when it stops working.
+pub fn Sky.beam_strength(self) -> F64 {
+  if @is_on { max(2.0 * @brightness() - 1.0, 0.0) } else { 1.0 }
 }

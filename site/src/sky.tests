@@ -52,3 +52,19 @@ test "ten untouched days and nights sprout a plant in at least fifteen of twenty
 
   expect sprouting >= 15
 }
+
+test "dawn and dusk fade gently, and the beam doesn't show at night" {
+  var sky = Sky { is_on: true }, extremes = Set<Text>()
+  for _ in 0..61 * 60 {
+    was = copy sky
+    sky.tick()
+    expect (sky.brightness() - was.brightness()).abs() < 0.005
+    expect (sky.beam_strength() - was.beam_strength()).abs() < 0.01
+    if sky.light() == :night { expect sky.beam_strength() == 0.0 }
+    if sky.seconds_left() == 6 {
+      extremes.add("{sky.light().name} {sky.brightness().to_fixed(2)}")
+    }
+  }
+
+  expect extremes == Set.of(["day 1.00", "night 0.00"])
+}

@@ -12,6 +12,7 @@ import ./picture/pebble_picture { PebblePicture, PebbleShading }
 import ./picture/plant_picture { PlantPicture }
 import ./picture/scenery { Scenery }
 import ./picture/seed_picture { SeedPicture }
+import ./picture/sky_picture { SkyPicture }
 import ./picture/weather_picture { Cloud, Sprayer, Sunbeam, WeatherShading }
 import ./play
 import ./shape { neck, tip }
@@ -82,6 +83,7 @@ pub view Stage() {
   <div class="stage">
     // The scenery has a layer to itself, so that it isn't painted again for each frame.
     <svg class="backdrop" viewBox={@view_box} aria-hidden="true"><Scenery/></svg>
+    <SkyPicture sky={play.sky} left={camera.left} across={camera.width}/>
     <svg
       class="meadow using-{hands.tool.name}"
       viewBox={@view_box}
@@ -98,7 +100,7 @@ pub view Stage() {
       on.pointerleave={hands.look_away()}
     >
       <defs><PebbleShading/><WeatherShading/></defs>
-      <Sunbeam x={play.air.sun_x}/>
+      <Sunbeam x={play.air.sun_x} strength={play.sky.beam_strength().round_to(2)}/>
       for plant in garden.meadow.plants key plant.id { <PlantPicture plant={plant}/> }
       for i, pebble in garden.meadow.pebbles key i {
         <g id="pebble-{i}"><PebblePicture pebble={pebble}/></g>

@@ -10,6 +10,7 @@ pub view Timing() {
     <p class="hour" role="timer">
       if play.sky.is_on {
         <strong>{play.sky.name()}</strong>
+        " "
         <small>"{play.sky.seconds_left()} s left"</small>
       }
     </p>

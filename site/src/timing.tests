@@ -194,3 +194,15 @@ test "the same actions at the same moments of the meadow's time end the same at 
   expect kept.read(plain)?.meadow.scattered == some(5)
   expect played(:fast) == plain and played(:slow) == plain
 }
+
+test "on a phone the controls fit, stay put as the hour shows, and cover none of the picture" {
+  tab = open_on(first_meadow, sky: sky_at(30 * 888 - 12))
+  (width, height) = each((390, 800), (800, 390))
+  tab.resize(width, height)
+  expect hour(tab) == "Night 888, 12 s left"
+  expect not tab.overflows_horizontally(css("html, .timing"))
+  (stage, speeds) = (tab.bounding_box(css(".stage")), tab.bounding_box("4×"))
+  expect not tab.bounding_box(css(".timing")).overlaps(stage)
+  tab.press("d")
+  expect tab.bounding_box(css(".stage")) == stage and tab.bounding_box("4×") == speeds
+}

@@ -63,7 +63,7 @@ fn grass(pattern: Int, count: Int, tallest: F64) -> Text {
 }
 
 // Discs strewn between two heights, as one path.
-fn specks(pattern: Int, count: Int, top: F64, bottom: F64, largest: F64) -> Text {
+pub fn specks(pattern: Int, count: Int, top: F64, bottom: F64, largest: F64) -> Text {
   var rng = random.new(pattern), discs = ""
   for _ in 0..count {
     at = Vector { x: width * rng.float(), y: top + (bottom - top) * rng.float() }

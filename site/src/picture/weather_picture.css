@@ -1,3 +1,4 @@
+.outline { fill: none; stroke: #ffd56e; stroke-width: 1.5; stroke-dasharray: 7 7; stroke-opacity: 0.55 }
 .mote { fill: #fff2c4; opacity: 0; animation: drift 9s linear infinite }
 
 @keyframes drift {

@@ -27,30 +27,46 @@ pub view WeatherShading() {
   </radialGradient>
 }
 
-pub view Sunbeam(x: F64) {
+// As its `strength` falls from 1 to 0, the beam gives way to its outline.
+pub view Sunbeam(x: F64, strength: F64) {
   live half = sun_half_width + 12.0
 
   <g clip-path="url(#open-air)">
     <g class="sunbeam" transform="translate({x.round()} {ground_level}) skewX({beam_slant})">
-      <rect
-        x={-@half}
-        y={-ground_level}
-        width={2.0 * @half}
-        height={ground_level + 10.0}
-        fill="url(#beam)"
-      />
-      for i in 0..9 {
-        <circle
-          class="mote"
-          cx={i * 83 % 220 - 110}
-          cy={-40 - i * 29}
-          r="1.3"
-          style.animation-delay="{-i * 1300}ms"
+      <g class="light" opacity={strength}>
+        <rect
+          x={-@half}
+          y={-ground_level}
+          width={2.0 * @half}
+          height={ground_level + 10.0}
+          fill="url(#beam)"
         />
-      }
+        for i in 0..9 {
+          <circle
+            class="mote"
+            cx={i * 83 % 220 - 110}
+            cy={-40 - i * 29}
+            r="1.3"
+            style.animation-delay="{-i * 1300}ms"
+          />
+        }
+      </g>
+      // This stops short of the hint.
+      <path
+        class="outline"
+        d="M{-sun_half_width} 10V-210H{sun_half_width}V10"
+        opacity={(1.0 - strength).round_to(2)}
+      />
     </g>
   </g>
-  <ellipse cx={x} cy={terrain.ground_y(x)} rx={@half + 20.0} ry="42" fill="url(#warmth)"/>
+  <ellipse
+    cx={x}
+    cy={terrain.ground_y(x)}
+    rx={@half + 20.0}
+    ry="42"
+    fill="url(#warmth)"
+    opacity={strength}
+  />
 }
 
 // The droplets fan out from the nozzle, which is up and to the left of the cloud.
