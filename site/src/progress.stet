@@ -2,6 +2,7 @@
 import ./drill
 import ./meadow { Meadow }
 import ./plant
+import ./weather { Light }
 
 pub data Tally { loose: Int, buried: Int, sprouted: Int, taken: Int }
 
@@ -35,6 +36,18 @@ pub table Hint | words: Str {
   deep         | "Nearly there. If a tail swings free, use Fingers to hold a pebble against it."
   drilling     | "A tip has caught. Keep changing its air: damp, dry. If it stalls, hold a pebble against its tail."
   loose        | "A loose seed hops until its tip catches. Give it sunlight, then mist, then sunlight."
+}
+
+// The beam does nothing at night, and by day a plant has no need of it.
+pub table words_for(hint: Hint, light: Light) -> Str {
+  :welcome  | :night => "Dew unwinds a bristle, and mist is quicker. Press and hold on a seed to mist it."
+  :sown     | :night => "Sown! The dew is watering that seed, and mist will sprout it sooner."
+  :ripe     | :night => "A plant's beak is ripe. It will fling new seeds at dawn."
+  :growing  | :night => "The young plant grows slowly at night. Mist will hurry it along."
+  :growing  | :day   => "The daylight is hurrying the young plant along."
+  :drilling | :night => "A tip has caught, and the dew is unwinding it. If it stalls, hold a pebble against its tail."
+  :loose    | :night => "A loose seed hops until its tip catches. The dew unwinds it, ready for the morning."
+  _         | _      => hint.words
 }
 
 // From about this deep, a tail has trouble reaching the ground.

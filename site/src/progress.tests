@@ -38,3 +38,11 @@ test "following the hints takes a seed from the surface to a second generation" 
   expect hints == [:bare, :welcome, :loose, :drilling, :deep, :sown, :growing, :ripe, :loose]
   expect tally_of(meadow) == Tally { loose: 2, buried: 0, sprouted: 1, taken: 0 }
 }
+
+test "no hint suggests sunlight or drying at night, and with the switch off they're as they were" {
+  for hint in Hint.all {
+    words = words_for(hint, :night).lower_ascii()
+    expect not ["sun", "light", "beam", "dry"].any(word => words.contains(word))
+    expect words_for(hint, :steady) == hint.words
+  }
+}

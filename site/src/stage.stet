@@ -15,6 +15,7 @@ import ./picture/seed_picture { SeedPicture }
 import ./picture/sky_picture { SkyPicture }
 import ./picture/weather_picture { Cloud, Sprayer, Sunbeam, WeatherShading }
 import ./play
+import ./progress { words_for }
 import ./shape { neck, tip }
 import ./terrain
 import ./vector { Vector }
@@ -123,7 +124,7 @@ pub view Stage() {
       }
       <path class="sights" d="M{xy(hands.keyboard_aim)}m-9 0h18m-9 -9v18"/>
     </svg>
-    <p class="hint" role="status">{play.hint.words}</p>
+    <p class="hint" role="status">{words_for(play.hint, play.air.light)}</p>
     // This lies over the picture, since a shift in the layout would make the fingers let go.
     if keeping.is_failing {
       <p class="not-kept" role="alert">"The garden isn't being kept: saving failed."</p>

@@ -1,6 +1,6 @@
 import test_tabs { BrowserTab, css, open_tab, role, wait }
 import ./helpers {
-  aim_at, click_at, dry_sections, hour, open_on, position_of, press_at, sky_at, soaked_sections,
+  aim_at, click_at, dry_sections, hint, hour, open_on, position_of, press_at, sky_at, soaked_sections,
   switch_sky,
 }
 import ./kept
@@ -205,4 +205,17 @@ test "on a phone the controls fit, stay put as the hour shows, and cover none of
   expect not tab.bounding_box(css(".timing")).overlaps(stage)
   tab.press("d")
   expect tab.bounding_box(css(".stage")) == stage and tab.bounding_box("4×") == speeds
+}
+
+test "the hint and the tools stop suggesting sunlight at dusk, until the switch goes off" {
+  tab = open_tab("/")
+  tab.set_frame_rate(10)
+  switch_sky(tab)
+  tab.click("4×")
+  wait(4.4s)
+  expect hint(tab).starts_with("Sunlight winds") and tab.is_visible("Drag to dry")
+  wait(200ms)
+  expect hint(tab).starts_with("Dew unwinds") and tab.is_visible("Back at dawn")
+  switch_sky(tab)
+  expect hint(tab).starts_with("Sunlight winds") and tab.is_visible("Drag to dry")
 }

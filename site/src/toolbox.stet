@@ -1,6 +1,7 @@
 // The buttons that choose a tool.
 import icons { Icon }
 import ./hands { Tool }
+import ./play
 
 fn icon_of(tool: Tool) -> icons.Drawing {
   match tool {
@@ -22,7 +23,9 @@ pub view Toolbox() {
       >
         <Icon name={icon_of(tool)} class="emblem"/>
         <strong>{tool.label}</strong>
-        <small>{tool.advice}</small>
+        <small>
+          if tool == :sun and play.air.light == :night { "Back at dawn" } else { {tool.advice} }
+        </small>
       </button>
     }
   </div>
