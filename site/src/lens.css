@@ -11,7 +11,7 @@
 }
 
 .glass {
-  grid-row: span 2;
+  grid-row: span 3;
   width: 100%;
   aspect-ratio: 1;
   border: 3px solid #b98c3e;
@@ -30,6 +30,10 @@ h2 { margin: 0; color: var(--ink); font: 500 1.4rem var(--font-heading); white-s
 .tail { margin: 0; color: var(--faint); font-size: 0.85rem }
 .braced { color: #ffab7a }
 
+.rhythm { margin: 0; color: var(--faint); font: italic 1.15rem var(--font-heading); white-space: nowrap }
+.wound_up, .sown { color: var(--wet) }
+.unwound { color: var(--dry) }
+
 dl { display: grid; grid-template-columns: 1.2fr 1fr 1fr; gap: 8px 22px; margin: 0 }
 dl > div { display: block }
 dt { margin-bottom: 6px; color: var(--faint); font-size: 0.78rem }
@@ -46,7 +50,7 @@ dd { height: 38px; margin: 0; color: var(--ink); font-size: 0.85rem; font-varian
 
 @media (width < 700px) {
   .lens { grid-template-columns: 92px minmax(0, 1fr); gap: 10px 12px; padding: 10px 12px }
-  .glass { grid-row: auto }
+  .glass { grid-row: span 2 }
   header { flex-wrap: wrap; align-content: center }
   .tail { order: 1; width: 100% }
   dl { grid-column: 1 / -1; grid-template-columns: 1.3fr 1fr 1fr; gap: 12px }

@@ -8,6 +8,7 @@ import ./picture/pebble_picture { PebblePicture }
 import ./picture/seed_picture { SeedPicture }
 import ./picture/strand { tint_of }
 import ./play
+import ./rhythm { rhythm_of }
 import ./seed { Seed, notch_depth }
 import ./shape { neck, tip }
 import ./terrain { on_ground }
@@ -41,6 +42,8 @@ pub view Lens() {
           <Icon name={icons.chevron_right}/>
         </button>
       </header>
+      rhythm = rhythm_of(seed, play.air)
+      <p class="rhythm {rhythm.name}">{rhythm.words}</p>
       <dl>
         <Moistures sections={seed.bristle.sections}/>
         <Twist drill={seed.drill}/>

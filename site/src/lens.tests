@@ -1,5 +1,8 @@
 import test_tabs { BrowserTab, becomes_true, css, open_tab, wait }
-import ./helpers { aim_at, click_at, drawn_notches, drawn_turn, points_of, position_of, press_at }
+import ./helpers {
+  aim_at, click_at, drawn_notches, drawn_turn, open_on, points_of, position_of, press_at,
+}
+import ./meadow { drilled_among_pebbles }
 
 with test_tabs
 
@@ -155,3 +158,50 @@ test "a seed that lies in the shade reads as braced, and its twist is what its s
 
 expect describe(:pebble) == "Tail braced on a pebble"
 expect describe(:neighbor) == "Tail braced on a neighbor"
+
+fn rhythm(tab: BrowserTab) -> Text { tab.texts(css(".rhythm")).join("") }
+
+test "doing as the lens says sows a seed and sprouts it" {
+  set_time_limit(3m)
+  tab = open_on(drilled_among_pebbles(3))
+  tab.set_frame_rate(10)
+  tab.click("4×")
+  screw = points_of(tab.attribute(css("#seed-1 .strain"), "d") else "")[2]
+  aim_at(tab, screw.x, screw.y)
+  var readings = List<Text>(), is_misting = false
+  for _ in 0..200 {
+    if tab.count(css(".plant")) > 0 { break }
+    reading = rhythm(tab)
+    if readings.last() != some(reading) { readings.push(reading) }
+    if (reading.contains("wet it") or reading.contains("water it")) and not is_misting {
+      tab.pointer_down()
+      is_misting = true
+    } else if reading.contains("dry it") and is_misting {
+      tab.pointer_up()
+      is_misting = false
+    }
+
+    wait(100ms)
+  }
+
+  expect tab.count(css(".plant")) == 1 and readings.last() == some("Sown: water it")
+  expect readings.join(", ")
+    .contains("Wound up: wet it now, Unwinding: wait, Unwound: dry it now, Winding: wait")
+}
+
+test "the lens follows a seed in the shade until it rests, and then through a day and a night" {
+  set_time_limit(2m)
+  tab = open_tab("/")
+  tab.set_frame_rate(10)
+  tab.click("4×")
+  for _ in 0..3 { tab.press("n") }
+  expect heading(tab) == "Seed 1" and rhythm(tab) == "Unwound: dry it now"
+  wait(9s)
+  expect rhythm(tab) == "Resting"
+  tab.press("d")
+  expect rhythm(tab) == "Winding: wait"
+  wait(4.4s)
+  expect rhythm(tab) == "Wound up: wet it now"
+  wait(1s)
+  expect rhythm(tab) == "Unwinding: wait"
+}

@@ -32,5 +32,7 @@ test "a head dips by the angle from its tip up to its neck, whichever way it fac
   }
 }
 
+pub fn with_bristle(seed: Seed, bristle: Bristle) -> Seed { Seed { ..seed, bristle } }
+
 // A seed that's sown under mist has had a tick of it already. This is for other files' tests.
 pub fn unwatered(seed: Seed) -> Seed { Seed { ..seed, watered_ticks: 0, dew_ticks: 0 } }
