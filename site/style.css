@@ -21,7 +21,7 @@ main {
   align-content: center;
   gap: 12px;
   min-height: 100dvh;
-  width: min(100%, max(960px, (100dvh - 276px) * 1000 / 460));
+  width: min(100%, max(960px, (100dvh - 280px) * 1000 / 460));
   margin-inline: auto;
   padding: 14px 18px;
   background: none;
@@ -32,6 +32,9 @@ main {
 
 @media (width < 900px) {
   main { align-content: start; gap: 8px; padding: 8px 10px }
+}
+
+@media (width < 960px) {
   .bench { grid-template: none / minmax(0, 1fr); grid-auto-flow: row }
 }
 

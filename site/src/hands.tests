@@ -304,3 +304,17 @@ test "whatever moves the picture, a tip comes up only when the pointer rises in 
   aim_at(tab, now.x, now.y - 100.0)
   expect tab.texts(css(".depth")) == ["0 of 8 notches"]
 }
+
+test "a touch that brings a seed to the front goes on to carry it" {
+  tab = open_blank_tab()
+  tab.add_touch_screen()
+  tab.visit("/")
+  tab.set_frame_rate(10)
+  wait(2s)
+  tab.click("Fingers")
+  head = position_of(tab, "#seed-1 .head")
+  tab.finger_down(css(".meadow"), head.x + 10.0, head.y)
+  tab.finger_move(css(".meadow"), 200.0, 60.0)
+  wait(1s)
+  expect position_of(tab, "#seed-1 .head").distance_to(Vector { x: 200.0, y: 60.0 }) < 4.0
+}

@@ -1,9 +1,9 @@
 .lens {
   display: grid;
-  grid-template-columns: 124px minmax(0, 1fr);
+  grid-template-columns: clamp(124px, 25%, 164px) minmax(0, 1fr);
   gap: 6px 18px;
   align-content: center;
-  min-height: 142px;
+  min-height: 182px;
   padding: 8px 16px 8px 10px;
   border: 1px solid var(--line);
   border-radius: 12px;
@@ -12,6 +12,7 @@
 
 .glass {
   grid-row: span 3;
+  align-self: center;
   width: 100%;
   aspect-ratio: 1;
   border: 3px solid #b98c3e;
@@ -30,7 +31,7 @@ h2 { margin: 0; color: var(--ink); font: 500 1.4rem var(--font-heading); white-s
 .tail { margin: 0; color: var(--faint); font-size: 0.85rem }
 .braced { color: #ffab7a }
 
-.rhythm { margin: 0; color: var(--faint); font: italic 1.15rem var(--font-heading); white-space: nowrap }
+.rhythm { margin: 0; color: var(--faint); font: italic 1.15rem / 1.3 var(--font-heading); white-space: nowrap }
 .wound_up, .sown { color: var(--wet) }
 .unwound { color: var(--dry) }
 
@@ -49,7 +50,7 @@ dd { height: 38px; margin: 0; color: var(--ink); font-size: 0.85rem; font-varian
 .pips .reached { background: #8fc46f }
 
 @media (width < 700px) {
-  .lens { grid-template-columns: 92px minmax(0, 1fr); gap: 10px 12px; padding: 10px 12px }
+  .lens { grid-template-columns: 132px minmax(0, 1fr); gap: 6px 12px; padding: 10px 12px }
   .glass { grid-row: span 2 }
   header { flex-wrap: wrap; align-content: center }
   .tail { order: 1; width: 100% }

@@ -10,12 +10,12 @@ import ./picture/strand { tint_of }
 import ./play
 import ./rhythm { rhythm_of }
 import ./seed { Seed, notch_depth }
-import ./shape { neck, tip }
+import ./shape { tail_start, tip }
 import ./terrain { on_ground }
 import ./vector { Vector }
 
-// How much of the meadow the glass shows, across.
-const field = 76.0
+// The coils and the barbs stand out from a seed's points by less than this.
+const glass_margin = 13.0
 
 fn describe(brace: Brace?) -> Str {
   match brace {
@@ -55,13 +55,17 @@ pub view Lens() {
   </section>
 }
 
+// It shows the head and the whole corkscrew, and so comes closer as that winds up and shortens.
 view Glass(seed: Seed) {
-  live middle = seed.body.points[tip].toward(seed.body.points[neck], 0.7)
-  live corner = @middle - Vector { x: field, y: field } / 2.0
-  live ground = line_through(List.filled_by(9, i => on_ground(@corner.x + field * F64(i) / 8.0)))
+  live shown = seed.body.points[..=tail_start].list()
+  live middle = @shown[tip].toward(@shown[tail_start], 0.5)
+  live reach = @shown.map(point => point.distance_to(@middle)).max() else panic("it has no points")
+  live field = 2.0 * (@reach + glass_margin)
+  live corner = @middle - Vector { x: @field, y: @field } / 2.0
+  live ground = line_through(List.filled_by(9, i => on_ground(@corner.x + @field * F64(i) / 8.0)))
 
-  <svg class="glass" viewBox="{@corner.x} {@corner.y} {field} {field}" aria-hidden="true">
-    <path class="earth" d="{@ground}v{field}h{-field}Z"/>
+  <svg class="glass" viewBox="{@corner.x} {@corner.y} {@field} {@field}" aria-hidden="true">
+    <path class="earth" d="{@ground}v{@field}h{-@field}Z"/>
     if seed.drill.is_buried() {
       mouth = on_ground(seed.body.points[tip].x)
       for notch in 1..=full_depth {

@@ -205,3 +205,37 @@ test "the lens follows a seed in the shade until it rests, and then through a da
   wait(1s)
   expect rhythm(tab) == "Unwinding: wait"
 }
+
+test "the glass shows the head and the whole corkscrew, as a seed hops, winds up and straightens" {
+  set_time_limit(2m)
+  tab = open_tab("/")
+  tab.set_frame_rate(10)
+  tab.press("d")
+  tab.click("4×")
+  for _ in 0..30 {
+    box = tab.attribute(css(".lens .glass"), "viewBox") else ""
+    [left, top, field, _] =
+      box.split(' ').list().filter_map(it => it.to_float()) else panic("it isn't a view box")
+    var drawn: List<Vector> = [position_of(tab, ".glass .head")]
+    for i in 1..=6 {
+      drawn.extend(
+        points_of(tab.attribute(css(".glass .section:nth-of-type({i}) .back"), "d") else "")
+      )
+    }
+
+    // They're all inside the round glass, and fill most of it.
+    middle = Vector { x: left + field / 2.0, y: top + field / 2.0 }
+    furthest = drawn.map(point => point.distance_to(middle)).max() else panic("nothing is drawn")
+    expect 0.35 * field < furthest < field / 2.0 - 2.0
+    wait(250ms)
+  }
+}
+
+test "the watched seed alone has a rim, and is drawn over the others" {
+  tab = open_tab("/")
+  for id in [2, 3, 4, 1] {
+    expect tab.count(css(".meadow .rim")) == 1 and tab.count(css("#seed-{id} .rim")) == 1
+    expect tab.attribute(css(".seed:nth-last-child(1 of .seed)"), "id") == "seed-{id}"
+    tab.press("n")
+  }
+}

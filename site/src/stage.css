@@ -7,6 +7,9 @@ svg { display: block; width: 100%; height: auto }
 .using-seeds { cursor: copy }
 .using-fingers { cursor: grab }
 .using-fingers:active { cursor: grabbing }
+
+/* A press can bring a seed to the front, and a touch that began on it would be lost in the move. */
+.seed { pointer-events: none }
 .watched { fill: none; stroke: #e2b866; stroke-width: 1.2; opacity: 0.55 }
 
 .hint {

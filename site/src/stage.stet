@@ -81,6 +81,9 @@ fn use_key(event: KeyEvent) {
 pub view Stage() {
   live view_box = "{camera.left} 0 {camera.width} {terrain.height}"
 
+  // The watched seed is drawn over the others.
+  live back_to_front = garden.meadow.seeds.keys().sorted_by(id => id == play.setting.chosen)
+
   <div class="stage">
     // The scenery has a layer to itself, so that it isn't painted again for each frame.
     <svg class="backdrop" viewBox={@view_box} aria-hidden="true"><Scenery/></svg>
@@ -106,8 +109,11 @@ pub view Stage() {
       for i, pebble in garden.meadow.pebbles key i {
         <g id="pebble-{i}"><PebblePicture pebble={pebble}/></g>
       }
-      for id, seed in garden.meadow.seeds key id {
-        <g class="seed" id="seed-{id}"><SeedPicture seed={seed}/></g>
+      for id in @back_to_front key id {
+        seed = garden.meadow.seeds.get(id) else continue
+        <g class="seed" id="seed-{id}">
+          <SeedPicture seed={seed} is_watched={id == play.setting.chosen}/>
+        </g>
       }
       if play.watched is some(seed) {
         middle = seed.body.points[tip].toward(seed.body.points[neck], 0.5)

@@ -1,7 +1,7 @@
 import test_tabs { BrowserTab, css, open_tab, role, wait }
 import ./helpers {
-  aim_at, click_at, dry_sections, hint, hour, open_on, position_of, press_at, sky_at, soaked_sections,
-  switch_sky,
+  aim_at, click_at, dry_sections, hint, hour, open_on, position_of, press_at, sky_at,
+  soaked_sections, switch_sky,
 }
 import ./kept
 import ./opening { first_meadow, opening_weather }

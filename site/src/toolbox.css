@@ -28,7 +28,7 @@
 strong { color: var(--ink); font-weight: 600 }
 small { color: var(--faint); font-size: 0.78rem; font-weight: 400 }
 
-@media (width < 900px) {
+@media (width < 960px) {
   .toolbox { grid-template-columns: repeat(4, 1fr); gap: 6px }
   .tool { grid-template-columns: 1fr; justify-items: center; padding: 8px 2px; text-align: center }
   .emblem { grid-row: auto }

@@ -6,3 +6,5 @@ path { stroke-linecap: round; stroke-linejoin: round }
 .husk { fill: #c9793a; stroke: #4a2410; stroke-width: 0.8 }
 .sheen { fill: none; stroke: #f6c389; stroke-width: 1.5 }
 .strain { fill: none; stroke: #ff8a4c }
+.rim { fill: none; stroke: #fff6dc; stroke-width: 8.8; opacity: 0.85 }
+.casing { fill: none; stroke: #17130c; stroke-width: 6.4 }

@@ -6,11 +6,18 @@ import ../vector { Vector }
 import ./path { line_through, placed, xy }
 import ./strand { on_axis, strand_of, tint_of }
 
-pub view SeedPicture(seed: Seed) {
+pub view SeedPicture(seed: Seed, is_watched: Bool = false) {
   live points = seed.body.points
   live strain = F64(min(seed.drill.stored.abs(), 500)) / 500.0
+  live strands = List.filled_by(section_count, i => strand_of(seed, i))
 
   <g>
+    // A bright rim and a dark casing set the bristle apart from whatever it crosses.
+    if is_watched {
+      whole = @strands.map(strand => strand.whole).join("")
+      <path class="rim" d={whole}/>
+      <path class="casing" d={whole}/>
+    }
     // The screw glows as twist builds up in it.
     <path
       class="strain"
@@ -20,15 +27,14 @@ pub view SeedPicture(seed: Seed) {
     />
     <path class="plume" d={plume(@points)}/>
     for i, section in seed.bristle.sections key i {
-      strand = strand_of(seed, i)
       tint = tint_of(section)
       <g
         class="section"
         stroke="rgb({tint.red} {tint.green} {tint.blue})"
         stroke-width={3.6 - 0.22 * F64(i)}
       >
-        <path class="back" d={strand.whole}/>
-        <path d={strand.front}/>
+        <path class="back" d={@strands[i].whole}/>
+        <path d={@strands[i].front}/>
       </g>
     }
     <g class="head" transform={placed(@points[tip], @points[neck] - @points[tip])}><Head/></g>
