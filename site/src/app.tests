@@ -89,6 +89,7 @@ test "the field notes pause the meadow, and the keys that they list work" {
   tab.click("Field notes")
   expect tab.texts(css(".shortcuts dt"))
     == ["Mist", "Sunlight", "Seeds", "Fingers", "Next seed", "Days and nights"]
+  expect tab.texts(css(".guide h3")) == ["The rhythm", "Days and nights", "Speed", "Keys"]
   wait(10s)
   expect soaked_sections(tab, 2) == 10
   tab.click("Back to the seeds")
@@ -101,6 +102,15 @@ test "the field notes pause the meadow, and the keys that they list work" {
 
   tab.press("n")
   expect tab.texts(css(".lens h2")) == ["Seed 3"]
+}
+
+test "the field notes open at their top, and the keyboard can close them" {
+  tab = open_tab("/")
+  tab.resize(390, 800)
+  tab.click("Field notes")
+  expect tab.bounding_box(css(".guide h2")).y > 0.0
+  for key in ["d", "tab", "enter"] { tab.press(key) }
+  expect tab.count(css(".guide")) == 0 and not tab.is_checked("Days and nights")
 }
 
 test "random clicks and keys break nothing" {

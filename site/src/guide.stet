@@ -3,7 +3,8 @@ import widgets/dialog
 
 pub view Guide(children: view(), on.close) {
   <dialog.Dialog aria-label="Field notes" class="guide" on.close={on.close()}>
-    <h2>"Field notes"</h2>
+    // Otherwise the button would take the focus, and the notes would open scrolled to their end.
+    <h2 tabindex="-1" autofocus>"Field notes"</h2>
     <p>
       "These are the seeds of the stork's-bill, " <i>"Erodium cicutarium"</i>
       ". Each has a bristle that winds into a corkscrew as it dries and straightens when it's wet."
@@ -22,6 +23,36 @@ pub view Guide(children: view(), on.close) {
       </li>
       <li><b>"Ants take loose seeds,"</b> " but can't get at a buried one."</li>
     </ul>
+    <h3>"The rhythm"</h3>
+    <p>
+      "Let the corkscrew wind right up before you wet it, and unwind before you dry it. Swapping too"
+      " soon stores too little twist. The lens says when to wet it, dry it or wait, and when it's"
+      " sown and needs water. The seed that it watches has a bright rim."
+    </p>
+    <h3>"Days and nights"</h3>
+    <p>"Switch them on, and 18 seconds of daylight alternate with 12 of night."</p>
+    <ul>
+      <li>
+        <b>"Daylight dries every seed,"</b>
+        " two thirds as fast as the beam. It hurries plants along, and a ripe one flings its seeds."
+      </li>
+      <li>
+        <b>"Dew wets every seed,"</b>
+        " half as fast as mist. A sown seed sprouts after eight seconds of dew or two of mist, and"
+        " they add up. Mist wins at any hour."
+      </li>
+      <li>
+        <b>"The beam does nothing at night."</b> " Drag its outline to choose where it returns."
+      </li>
+      <li>
+        <b>"Ants go home at dusk,"</b> " and stay in until morning. One that's hauling carries on."
+      </li>
+    </ul>
+    <h3>"Speed"</h3>
+    <p>
+      "Watch at ¼×, 1× or 4×. That changes only how long you wait, and these seconds are all the"
+      " meadow's. The meadow and its sky wait while you read this, or are away."
+    </p>
     <h3>"Keys"</h3>
     <p>"Tab to the meadow, aim with the arrow keys, and hold Space to use the tool."</p>
     children()
