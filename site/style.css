@@ -27,6 +27,10 @@ main {
   background: none;
 }
 
+/* At 4×, whatever swings with a seed's twist is smoothed over this long, so that it doesn't flash. */
+main { --smoothing: 0s }
+main.fast { --smoothing: 300ms }
+
 .bench { display: grid; grid-template: 1fr auto / 370px minmax(0, 1fr); grid-auto-flow: column; gap: 8px }
 .bench > .lens { grid-row: span 2 }
 

@@ -66,6 +66,7 @@ view Page() {
 
   <main
     class="dark"
+    class.fast={play.is_fast}
     on.keydown={match @listener.press(event, commands) {
       some(:choose(tool)) => hands.choose(tool)
       some(:next_seed) => play.watch_next()

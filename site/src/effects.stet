@@ -12,13 +12,20 @@ pub var is_sound_on = false
 // A browser allows sound only after a click, so this is made when sound is first turned on.
 var audio: AudioContext? = none
 
-pub action mark(happening: Happening) {
+// A seed springs and gains notches again and again, but does each of the rest only once.
+fn is_common(happening: Happening) -> Bool {
+  happening.kind == :spring or (happening.kind == :notch and not happening.seed.drill.is_sown())
+}
+
+// At 4×, the common flourishes would come so thick that they'd flash.
+pub action mark(happening: Happening, is_fast: Bool) {
   overlap if running
 
+  if @is_sound_on { sound(happening) }
+  if is_fast and is_common(happening) { return }
   @shown += 1
   id = @shown
   @showing.push(Effect { id, happening })
-  if @is_sound_on { sound(happening) }
   await sleep(1200ms)
   @showing.retain(effect => effect.id != id)
 }

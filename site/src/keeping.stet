@@ -68,11 +68,11 @@ fn take_up() {
 task keep_garden {
   restart on milestones_of(garden.meadow)
   restart on play.setting.chosen, play.setting.has_begun, play.sky.is_on, hands.is_pressed
-  restart on play.speed
+  restart on play.is_fast
 
   loop {
     save()
-    await sleep(if play.speed == :fast { 125ms } else { 500ms })
+    await sleep(if play.is_fast { 125ms } else { 500ms })
   }
 }
 

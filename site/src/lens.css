@@ -45,7 +45,7 @@ dd { height: 38px; margin: 0; color: var(--ink); font-size: 0.85rem; font-varian
 
 .track, .pips { display: flex; gap: 3px; height: 12px; margin-bottom: 6px }
 .track, .pips span { border-radius: 3px; background: var(--line) }
-.track span { border-radius: inherit; background: #ff8a4c }
+.track span { border-radius: inherit; background: #ff8a4c; transition: width var(--smoothing) linear }
 .pips span { flex: 1 }
 .pips .reached { background: #8fc46f }
 

@@ -32,7 +32,7 @@ pub view Lens() {
       <Glass seed={seed}/>
       <header>
         <h2>"Seed {seed.id}"</h2>
-        <p class="tail" class.braced={seed.brace is not none}>{describe(seed.brace)}</p>
+        <Tail key={seed.id} brace={seed.brace}/>
         <button
           class="ghost small"
           disabled={garden.meadow.seeds.size < 2}
@@ -53,6 +53,23 @@ pub view Lens() {
       <p class="nothing">"There's no seed to put under the lens."</p>
     }
   </section>
+}
+
+// At 4×, a bouncing tail would make these words flash, so they change only twice a second.
+view Tail(brace: Brace?) {
+  var glimpsed = brace
+  live shown = if play.is_fast { @glimpsed } else { brace }
+
+  task glimpse {
+    run while play.is_fast
+
+    loop {
+      @glimpsed = play.watched?.brace
+      await sleep(500ms)
+    }
+  }
+
+  <p class="tail" class.braced={@shown is not none}>{describe(@shown)}</p>
 }
 
 // It shows the head and the whole corkscrew, and so comes closer as that winds up and shortens.

@@ -36,6 +36,7 @@ pub table Speed | label: Str | factor: F64 {
 // This only sets how often the meadow ticks. So that it changes nothing else, all that lasts a
 // while in the meadow is counted in ticks.
 pub var speed = Speed.normal
+pub live is_fast = @speed == :fast
 
 pub var sky = Sky {}
 var sun_x = opening_weather.sun_x
@@ -157,8 +158,8 @@ task skip_hidden_time {
 }
 
 fn tick() {
-  for happening in garden.tick(@air) { effects.mark(happening) }
-  if garden.sprout() is some(happening) { effects.mark(happening) }
+  for happening in garden.tick(@air) { effects.mark(happening, @is_fast) }
+  if garden.sprout() is some(happening) { effects.mark(happening, @is_fast) }
   garden.grow(@air)
   @sky.tick()
   thin_mist()

@@ -219,3 +219,23 @@ test "the hint and the tools stop suggesting sunlight at dusk, until the switch 
   switch_sky(tab)
   expect hint(tab).starts_with("Sunlight winds") and tab.is_visible("Drag to dry")
 }
+
+test "at 4× no spring or notch bursts, and the words for the tail change at most twice a second" {
+  set_time_limit(2m)
+  tab = open_tab("/")
+  tab.set_frame_rate(20)
+  tab.click("4×")
+  var last_words = tab.texts(css(".tail")), changed_at = List<Int>()
+  for frame in 1..=40 {
+    wait(50ms)
+    words = tab.texts(css(".tail"))
+    if words != last_words { changed_at.push(frame) }
+    last_words = words
+    expect tab.count(css(".burst")) == 0
+  }
+
+  expect changed_at.size > 0 and changed_at.all(frame => frame % 10 == 0)
+
+  // At 1×, these notches would have burst.
+  expect tab.texts(css(".depth")) == ["2 of 8 notches"]
+}
