@@ -3,6 +3,7 @@ import widgets/dialog
 import widgets/shortcuts { Command }
 import widgets/toasts
 import widgets/tooltips
+import ./ant
 import ./bristle
 import ./drill
 import ./garden
@@ -14,6 +15,7 @@ import ./masthead { Masthead }
 import ./meadow
 import ./play
 import ./seed
+import ./sky
 import ./stage { Stage }
 import ./stopped { Stopped }
 import ./timing { Timing }
@@ -49,6 +51,12 @@ claim never uses Storage.set except [keeping.save, turn.take_over, turn.confirm]
 // A tab takes the garden over only as it opens, or at the player's word.
 claim never uses turn.take_over except [keeping.play_here]
 claim never uses keeping.play_here except [keeping.open_garden, Stopped]
+
+// The ants and the sky move only in the page's tick, and only the clock calls for one.
+claim never uses ant.Ant.tick except [meadow.Meadow.tick]
+claim never uses meadow.Meadow.tick except [play.tick]
+claim never uses sky.Sky.tick except [play.tick]
+claim never uses play.tick except [play.run_clock]
 
 type Shortcut = choose(Tool) | next_seed | flip_sky
 

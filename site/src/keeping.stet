@@ -77,13 +77,14 @@ task keep_garden {
 }
 
 pub fn save() {
-  // Only the tab whose turn it is writes a garden, and that's the meadow as it stands.
+  // Only the tab whose turn it is writes a garden, and that's the garden as it stands.
   claim before Storage.set(_, name, text) {
     if name == key {
       last turn.confirm returned true
-        and last kept.write(meadow) returned written
+        and last kept.write(meadow, setting) returned written
         and text == written
         and identical(meadow, garden.meadow)
+        and identical(setting.sky, play.sky)
     }
   }
 

@@ -269,7 +269,7 @@ spec fn Meadow.has_only_lost_to_ants_since(self, earlier: Meadow) -> Bool {
 }
 
 // Has no ant left the nest or picked up a seed since `earlier`?
-spec fn Meadow.has_kept_curfew_since(self, earlier: Meadow) -> Bool {
+pub spec fn Meadow.has_kept_curfew_since(self, earlier: Meadow) -> Bool {
   @ants.size == earlier.ants.size
     and every i, was in earlier.ants { @ants[i].has_kept_curfew_since(was) }
 }
@@ -356,6 +356,7 @@ fn Meadow.jostle(edit self, edit happenings: List<Happening>, weather: Weather) 
   claim @is_only_jostled_since(old self)
   claim @has_only_lost_to_ants_since(old self)
   claim @taken >= old @taken
+  claim if weather.light == :night { @has_kept_curfew_since(old self) }
 
   for it in happenings {
     // This isn't needed, but it keeps the proof steady.
@@ -366,6 +367,10 @@ fn Meadow.jostle(edit self, edit happenings: List<Happening>, weather: Weather) 
 
   for i in 0..@ants.size {
     invariant @has_only_lost_to_ants_since(old self)
+    invariant every j in i..@ants.size { identical(@ants[j], (old @ants)[j]) }
+    invariant if weather.light == :night {
+      every j in 0..i { @ants[j].has_kept_curfew_since((old @ants)[j]) }
+    }
 
     if @move_ant(i, weather) is some(seed) { happenings.push(Happening { kind: :taken, seed }) }
   }

@@ -4,6 +4,7 @@ import ./camera
 import ./effects
 import ./garden
 import ./kept { Setting }
+import ./meadow { Happening }
 import ./opening { opening_weather, sunlit_seed }
 import ./progress { hint_for }
 import ./seed { Seed }
@@ -143,7 +144,7 @@ task run_clock {
     // Rounding to the nearest tick keeps a 60 Hz screen at a steady one tick a frame.
     while owed_ms > tick_ms / 2.0 {
       owed_ms -= tick_ms
-      tick()
+      for happening in tick() { effects.mark(happening, @is_fast) }
       if Clock.monotonic() - started > longest_work { owed_ms = min(owed_ms, 0.0) }
     }
   }
@@ -157,11 +158,19 @@ task skip_hidden_time {
   }
 }
 
-fn tick() {
-  for happening in garden.tick(@air) { effects.mark(happening, @is_fast) }
-  if garden.sprout() is some(happening) { effects.mark(happening, @is_fast) }
+// All that happens in one tick. Nothing here depends on the speed, or on the real time.
+fn tick() -> List<Happening> {
+  claim never uses Clock
+
+  // The sky moves on with the meadow, and at night no ant leaves the nest or picks up a seed.
+  claim @sky.ticks == old @sky.ticks + (if @sky.is_on { 1 } else { 0 })
+  claim if (old @sky).light() == :night { garden.meadow.has_kept_curfew_since(old garden.meadow) }
+
+  var happenings = garden.tick(@air)
+  if garden.sprout() is some(happening) { happenings.push(happening) }
   garden.grow(@air)
   @sky.tick()
   thin_mist()
   if not garden.meadow.seeds.has(@chosen) { choose_next() }
+  happenings
 }

@@ -78,7 +78,7 @@ pub fn Seed.tail(self) -> [Vector] { @body.points[tail_start..] }
 // A sown seed sprouts once the ground above it has had two seconds of mist, eight of dew, or some
 // of each.
 pub fn Seed.is_ready_to_sprout(self) -> Bool {
-  @drill.is_sown() and @watered_ticks + @dew_ticks / dew_slowness >= ticks_to_sprout
+  @drill.is_sown() and @watered_ticks >= ticks_to_sprout - @dew_ticks / dew_slowness
 }
 
 pub fn Seed.sticks(self) -> List<Stick> {
