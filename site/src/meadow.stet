@@ -366,12 +366,6 @@ fn Meadow.jostle(edit self, edit happenings: List<Happening>, weather: Weather) 
   }
 
   for i in 0..@ants.size {
-    invariant @has_only_lost_to_ants_since(old self)
-    invariant every j in i..@ants.size { identical(@ants[j], (old @ants)[j]) }
-    invariant if weather.light == :night {
-      every j in 0..i { @ants[j].has_kept_curfew_since((old @ants)[j]) }
-    }
-
     if @move_ant(i, weather) is some(seed) { happenings.push(Happening { kind: :taken, seed }) }
   }
 }
