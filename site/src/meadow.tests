@@ -1,6 +1,7 @@
 import ./helpers { pass_tick }
 import ./opening { opening_meadow }
 import ./seed { unwatered }
+import ./weather { Light }
 
 const no_sun = Weather { sun_x: -1000.0 }
 
@@ -302,7 +303,16 @@ test "wherever a pebble is held, it pushes a seed that it overlaps and none that
 }
 
 type Spot { x: u8, y: u8 }
-type Move = drop(Spot) | mist(Spot) | sun(u8) | take_hold(Spot) | seize(u8) | drag(Spot) | let_go
+
+type Move =
+  | drop(Spot)
+  | mist(Spot)
+  | sun(u8)
+  | sky(Light)
+  | take_hold(Spot)
+  | seize(u8)
+  | drag(Spot)
+  | let_go
 
 fn Spot.place(self) -> Vector {
   Vector { x: F64(@x) * 1000.0 / 255.0, y: F64(@y) * 460.0 / 255.0 }
@@ -312,7 +322,8 @@ fn make_move(edit meadow: Meadow, edit weather: Weather, move: Move) {
   match move {
     :drop(spot) => meadow.drop_seed(spot.place())
     :mist(spot) => weather.mist = spot.place()
-    :sun(x) => weather = Weather { sun_x: F64(x) * 4.0 }
+    :sun(x) => weather = Weather { sun_x: F64(x) * 4.0, light: weather.light }
+    :sky(light) => weather.light = light
     :take_hold(spot) => meadow.take_hold(spot.place())
     :seize(n) => meadow.take_hold(meadow.seeds.value_at(0).body.points[n % 12])
     :drag(spot) => meadow.move_hand(spot.place())

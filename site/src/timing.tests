@@ -4,6 +4,7 @@ import ./helpers {
   soaked_sections, switch_sky,
 }
 import ./kept
+import ./meadow { drilled_among_pebbles }
 import ./opening { first_meadow, opening_weather }
 
 with test_tabs
@@ -162,6 +163,25 @@ test "eighty of the meadow's seconds leave a garden exactly the same at any spee
   expect untouched([:fast]) == plain
   expect untouched([:slow]) == plain
   expect untouched([:fast, :normal, :fast, :slow, :fast, :normal, :fast, :fast]) == plain
+}
+
+test "a machine with only two frames a second runs slower, and skips nothing" {
+  set_time_limit(2m)
+  quick = open_copy()
+  run_for(quick, :fast, 8s)
+  expected = close_copy(quick)
+  slow = open_copy()
+  slow.set_frame_rate(2)
+  slow.click("4×")
+  wait(10s)
+  expect close_copy(slow) == expected
+}
+
+test "at 4×, a reload goes back by less than one of the meadow's seconds" {
+  tab = open_on(drilled_among_pebbles(8), sky: sky_at(0))
+  run_for(tab, :fast, 1.9s)
+  tab.reload()
+  expect hour(tab) == "Day 1, 17 s left"
 }
 
 // A tap and a squeeze of mist, which each hang a while, and then every other kind of action.
