@@ -44,7 +44,8 @@ from dawn of day 1. It's off on a first visit, and while it's off the sky's cloc
   indoors stands still. Only mist makes an ant flee.
 - The meadow runs at ¼×, 1× or 4×, and all of these seconds are the meadow's. Speed changes only how
   long you wait. A machine that can't keep up runs slower, and skips nothing.
-- The sky waits whenever the meadow does: in the field notes, and in a hidden, stopped or closed tab.
+- The sky waits whenever the meadow does: in the field notes, and in a hidden, stopped or closed
+  tab.
 - Start over returns to dawn of day 1, and leaves the switch and the speed.
 
 ## Keeping the garden
@@ -72,16 +73,17 @@ time, and the seed under the lens. The welcome stays away once it has been dismi
 
 ## The rules, and what's proved
 
-The first three rules are about play. Taking up a kept garden replaces the whole meadow, and the
-fourth is about that.
+The first five rules are about play, under any sky. Taking up a kept garden replaces the whole
+meadow, and the sixth is about that.
 
 **Each section coils by its own moisture.** It's proved that in each tick of the meadow, every
 section of every seed moves toward the humidity of the air at its own place, whatever the others do.
 Nothing else changes its moisture. Its coil is none when it's soaked and full when it's dry, and a
 drier section is never looser than a damper one.
 
-Where a section's middle is, where the mist and the beam fall, and that the page passes them to the
-meadow are only tested. So is the drawing, by measuring each section's turn, length or bend in
+It's also proved that nothing dries at night, and that there's dew only then. Each air's rate, where
+a section's middle is, where the mist and the beam fall, and that the page passes them to the meadow
+are only tested. So is the drawing, by measuring each section's turn, length or bend in
 bristles that are unevenly damp.
 
 **A buried tip advances in whole notches, and only while its tail is braced.** It's proved that:
@@ -120,34 +122,56 @@ if one lacks it. It's only tested that the stage moves the fingers just while Fi
 that a scroll or a resize doesn't pass for a pull, how much rise each further notch takes, and that
 no time passes in a hidden tab. A page test works the other controls while it watches a buried tip.
 
+**No ant leaves the nest or picks up a seed at night.** It's proved that:
+
+- With the switch on, each 30 seconds of the sky's time is 18 of day and then 12 of night.
+- Each tick of the page moves the sky on by one tick if the switch is on, and by none if it's off.
+- In a tick at night, an ant that's indoors stays just as it was, none is left foraging, and none
+  has a seed that it didn't have before.
+- An ant starts to flee only if it's in the mist.
+
+It's only tested that ants get home in the dark and come out again by day, and that the page shows
+the sky's hour.
+
+**Speed changes only how long you wait.** This is only tested, by playing one garden at each speed,
+both untouched and with every tool, and comparing all that's kept. The compiler checks that only the
+page's clock calls for a tick, and that a tick never reads the real time. A frame stops ticking
+after 25 ms of work, so that a slow machine goes on answering, which has only been tried by hand.
+
 **The garden comes back as it was kept.** It's proved that:
 
 - If a garden that was written is read back at all, every seed, section, pebble, plant, ant and
-  count is just as it was, and the fingers are empty. The same goes for the beam, the lens's seed
-  and the welcome.
+  count is just as it was, and the fingers are empty. The same goes for each seed's watering, the
+  switch, the sky's time, the beam, the lens's seed and the welcome.
 - Whatever the text, a garden that's read has a tally that adds up, at most eight seeds and twelve
   plants, whole seeds, and each buried tip at its notches' depth.
-- What's saved is the meadow as it stands, and only after the tab has checked that it's still its
-  turn. A stopped tab fails that check until it takes over again.
+- What's saved is the meadow and the sky as they stand, and only after the tab has checked that it's
+  still its turn. A stopped tab fails that check until it takes over again.
 - What's taken up is the meadow that's in storage at that moment, or a first visit's if that can't
   be read.
 
 It's only tested that a garden from real play is never refused, that saves come soon enough, that a
 tab never goes back to its own last save, that the beam, the lens and the welcome get to and from
-the page, that other tabs stop, and that the notices show. So are the other checks on a kept garden,
-which look at its counts and ranges, and won't notice an edit that stays within them.
+the page, that the sky gets back to it, that an older garden opens, that other tabs stop, and that
+the notices show. So are the other checks on a kept garden, which look at its counts and ranges, and
+won't notice an edit that stays within them.
 
 It's also proved that the tally's four figures add up to the seeds that have been scattered, and
 that there are never more than eight seeds or twelve plants. In play, a loose seed goes only if an
 ant was hauling it, and a plant only as the oldest of twelve, to make way for another.
 
+The rhythm that's worked out for the lens is proved to be the first reading that fits. "Winding",
+"Unwinding" and "Resting" say just what the next tick will do to the corkscrew's average moisture,
+if the air stays as it is.
+
 These proofs are about steps that finish. Moving the fingers in the meadow is proved not to panic,
 but elsewhere indexes and sums are checked at run time, and that none fails is only tested. What's
 said of the whole page rests on Stet's experimental model of one.
 
-Everything else is only tested: how seeds fall, lever and kick, the ants, the plants, the hints, the
-lens's readings, and the pointer, touch and keys. Whole games are played in the opening meadow and
-in four others. No test listens to the sound.
+Everything else is only tested: how seeds fall, lever and kick, the rest of what ants do, watering,
+the plants, the hints, what the lens and the sky show, and the pointer, touch and keys. Whole games
+are played in the opening meadow and in four others, and twenty are left alone for ten days and
+nights. No test listens to the sound, or judges the colors.
 
 ## Choices that the brief left open
 
@@ -155,16 +179,24 @@ in four others. No test listens to the sound.
 - Fingers drop what they hold if the page is scrolled or resized under them.
 - A pebble holds a tail best, then a neighbor, then bare soil. A pebble that's held in the air
   counts too. A seed may stall at any depth, until it's given something to push on.
-- Mist wins where it overlaps the sunlight. In the shade, a bristle slowly settles at 60% moisture.
-- A sown seed sprouts after two seconds of mist. A plant can't be pulled up.
+- Pulling a sown seed up a notch loses its watering. A plant can't be pulled up.
+- The mist hangs for 0.4 of the meadow's seconds after it's let go, so a tap wets as much at any
+  speed.
+- At night the lens still reads "Unwound: dry it now", since its readings don't go by the hour. The
+  hints change, and the Sunlight tool says "Back at dawn".
+- An ant that turned for home at dusk goes all the way, even if dawn comes or the switch goes off.
+- The hour shows only while the switch is on. The picture fades for two seconds on each side of dawn
+  and dusk, but the air changes at once.
+- So that nothing flashes at 4×, springs and notches then have no flourish, apart from "Sown!". The
+  lens's words for the tail change twice a second, and the twist's bar and glow are smoothed.
 - There's room for eight seeds at a time, and twelve plants. A thirteenth plant replaces the oldest,
   even one that hasn't flung its seeds. A plant with one place left flings one seed and is spent.
 - The ants needn't get every loose seed, since pebbles are fair shelter. They give up on one that
   snags on a pebble or lies on top of it, and don't search the far edges.
 - A garden that can't be restored is overwritten by the new one. The notice stays until it's
   dismissed.
-- "Play here" keeps the tab's own tool and sound. If no other tab has saved since this one stopped,
-  it goes on with its own garden.
+- "Play here" keeps the tab's own tool, sound and speed. If no other tab has saved since this one
+  stopped, it goes on with its own garden.
 - The motion is a flat model of a bristle that really turns in three dimensions, and it's far faster
   than life. Seeds pass through each other in mid-air, and two that lean together on the ground can
   rear up for a few seconds.
@@ -175,8 +207,9 @@ It's all in site/src.
 
 - **The rules** have no vars or views. bristle.stet and drill.stet have the brief's rules, in whole
   numbers. shape.stet, body.stet and terrain.stet have the physics. seed.stet joins the two, and
-  meadow.stet adds the ants, the plants and the fingers. kept.stet writes a garden as text, and
-  checks one that's read.
+  meadow.stet adds the ants, the plants and the fingers. sky.stet counts the days and nights,
+  weather.stet says what air is where, and rhythm.stet what the lens advises. kept.stet writes a
+  garden as text, and checks one that's read.
 - **The state** is in garden.stet, play.stet, hands.stet, camera.stet and effects.stet. keeping.stet
   saves and restores it, and turn.stet decides which tab plays. saved/ records the layout of a kept
   garden, so run `stet accept` after changing that.
