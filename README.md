@@ -81,10 +81,10 @@ section of every seed moves toward the humidity of the air at its own place, wha
 Nothing else changes its moisture. Its coil is none when it's soaked and full when it's dry, and a
 drier section is never looser than a damper one.
 
-It's also proved that nothing dries at night, and that there's dew only then. Each air's rate, where
-a section's middle is, where the mist and the beam fall, and that the page passes them to the meadow
-are only tested. So is the drawing, by measuring each section's turn, length or bend in
-bristles that are unevenly damp.
+It's also proved that the air at night is mist or dew, and that there's dew only then. Each air's
+humidity and rate, where a section's middle is, where the mist and the beam fall, and that the page
+passes them to the meadow are only tested. So is the drawing, by measuring each section's turn,
+length or bend in bristles that are unevenly damp.
 
 **A buried tip advances in whole notches, and only while its tail is braced.** It's proved that:
 
