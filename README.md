@@ -24,6 +24,24 @@ tried only in Chromium.
     stet prove
     stet release           # writes the site to site/dist
 
+## Putting back
+
+"Put back" (key Z) returns the seed or pebble that Fingers last took hold of to where it lay when
+they took hold. It moves nothing else, and turns back no time.
+
+- A seed's tip goes back to the same spot, with its head pointing the same way. It keeps the
+  moisture that it has now. The lens turns to it, and an ant that's hauling it walks home empty.
+- The thing arrives at rest, and meets whatever is there. A phone pans to show it.
+- It works with any tool, and leaves that tool chosen.
+- It goes back one step, once. A press that takes hold of nothing isn't a step.
+- It's dimmed while Fingers hold something, and when there's nothing that can be put back. A seed
+  that has sprouted, or that the ants have got home, can't be.
+- **It never moves a tip into the soil or out of it.** The brief lets a tip go down only by
+  drilling, and come up only by a pull, and that outranks putting back. So it's dimmed for a seed
+  that has dug in or gone deeper since Fingers took hold, and for one that they pulled up or out.
+- The result is kept at once. The step is forgotten on a reload, on Start over, and when the tab
+  stops for another.
+
 ## Days and nights, and speed
 
 With the "Days and nights" switch on (key D), 18 seconds of daylight alternate with 12 of night,
@@ -39,7 +57,8 @@ from dawn of day 1. It's off on a first visit, and while it's off the sky's cloc
 
 - A sown seed's seconds of mist and of dew add up.
 - At night an outline shows where the beam will return, and it can still be dragged. No hint
-  suggests sunlight.
+  suggests sunlight, and the lens reads "Unwound: wait for dawn" in place of "Unwound: dry it now".
+- Flipping the switch dismisses the welcome.
 - At night an empty ant walks home and takes nothing, a hauling one carries on, and the wait of one
   indoors stands still. Only mist makes an ant flee.
 - The meadow runs at ¼×, 1× or 4×, and all of these seconds are the meadow's. Speed changes only how
@@ -182,8 +201,7 @@ nights. No test listens to the sound, or judges the colors.
 - Pulling a sown seed up a notch loses its watering. A plant can't be pulled up.
 - The mist hangs for 0.4 of the meadow's seconds after it's let go, so a tap wets as much at any
   speed.
-- At night the lens still reads "Unwound: dry it now", since its readings don't go by the hour. The
-  hints change, and the Sunlight tool says "Back at dawn".
+- At night the Sunlight tool says "Back at dawn".
 - An ant that turned for home at dusk goes all the way, even if dawn comes or the switch goes off.
 - The hour shows only while the switch is on. The picture fades for two seconds on each side of dawn
   and dusk, but the air changes at once.
