@@ -8,7 +8,7 @@ import ./picture/pebble_picture { PebblePicture }
 import ./picture/seed_picture { SeedPicture }
 import ./picture/strand { tint_of }
 import ./play
-import ./rhythm { rhythm_of }
+import ./rhythm { advice_for, rhythm_of }
 import ./seed { Seed, notch_depth }
 import ./shape { tail_start, tip }
 import ./terrain { on_ground }
@@ -43,7 +43,7 @@ pub view Lens() {
         </button>
       </header>
       rhythm = rhythm_of(seed, play.air)
-      <p class="rhythm {rhythm.name}">{rhythm.words}</p>
+      <p class="rhythm {rhythm.name}">{advice_for(rhythm, play.air.light)}</p>
       <dl>
         <Moistures sections={seed.bristle.sections}/>
         <Twist drill={seed.drill}/>

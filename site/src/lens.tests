@@ -1,8 +1,9 @@
 import test_tabs { BrowserTab, becomes_true, css, open_tab, wait }
 import ./helpers {
-  aim_at, click_at, drawn_notches, drawn_turn, open_on, points_of, position_of, press_at,
+  aim_at, click_at, drawn_notches, drawn_turn, hour, open_on, points_of, position_of, press_at,
+  sky_at,
 }
-import ./meadow { drilled_among_pebbles }
+import ./meadow { drilled_among_pebbles, with_moisture }
 
 with test_tabs
 
@@ -205,6 +206,18 @@ test "the lens follows a seed in the shade until it rests, and then through a da
   wait(1s)
   expect rhythm(tab) == "Unwinding: wait"
 }
+
+test "at night an unwound seed waits for dawn, in words that fit a phone" {
+  tab = open_on(with_moisture(drilled_among_pebbles(3), 9600), sky: sky_at(28))
+  tab.set_frame_rate(10)
+  tab.resize(390, 800)
+  expect rhythm(tab) == "Unwound: wait for dawn"
+  expect not tab.overflows_horizontally(css(".rhythm"))
+  if each(true, false) { tab.press("d") } else { expect becomes_true(3s, () => is_day(tab)) }
+  expect rhythm(tab) == "Unwound: dry it now"
+}
+
+fn is_day(tab: BrowserTab) -> Bool { hour(tab).starts_with("Day") }
 
 test "the glass shows the head and the whole corkscrew, as a seed hops, winds up and straightens" {
   set_time_limit(2m)

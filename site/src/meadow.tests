@@ -1,6 +1,7 @@
+import ./bristle { bristle_with }
 import ./helpers { pass_tick }
 import ./opening { opening_meadow }
-import ./seed { unwatered }
+import ./seed { unwatered, with_bristle }
 import ./weather { Light }
 
 const no_sun = Weather { sun_x: -1000.0 }
@@ -550,6 +551,15 @@ test "a ripe plant waits for the sun, and then flings two seeds, once" {
 // tests.
 pub fn drilled_among_pebbles(notches: Int) -> Meadow {
   Meadow { ..drilled_to(notches), pebbles: opening_meadow(1).pebbles }
+}
+
+// The meadow with every section of every seed at this moisture. It's for other files' tests.
+pub fn with_moisture(take meadow: Meadow, moisture: Moisture) -> Meadow {
+  for _, edit seed in meadow.seeds {
+    seed = with_bristle(seed, bristle_with(List.filled(10, moisture)))
+  }
+
+  meadow
 }
 
 // The most that a meadow can hold, for other files' tests. Seed 17 is three notches deep, and the

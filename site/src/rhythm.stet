@@ -1,7 +1,7 @@
 // What the lens tells the player to do next, from the average moisture of a seed's corkscrew.
 import ./bristle { screw_sections, soaked }
 import ./seed { Seed }
-import ./weather { Weather }
+import ./weather { Light, Weather }
 
 pub table Rhythm | words: Str {
   sown           | "Sown: water it"
@@ -10,6 +10,12 @@ pub table Rhythm | words: Str {
   winding        | "Winding: wait"
   unwinding      | "Unwinding: wait"
   resting        | "Resting"
+}
+
+// Nothing can dry at night.
+pub table advice_for(rhythm: Rhythm, light: Light) -> Str {
+  :unwound | :night => "Unwound: wait for dawn"
+  _        | _      => rhythm.words
 }
 
 // The moisture is rising or falling by what the next tick will do to it, so this needs no memory.

@@ -15,7 +15,7 @@ fn reading(notches: Int, air: Str, screw: [Moisture], tail: Moisture) -> Text {
     else => Weather { sun_x: 0.0 }
   }
 
-  rhythm_of(seed, weather).words
+  advice_for(rhythm_of(seed, weather), weather.light)
 }
 
 fn even(moisture: Moisture) -> List<Moisture> { List.filled(6, moisture) }
@@ -28,10 +28,14 @@ test "a drying corkscrew is winding until its average is 5%, however wet its tai
 }
 
 test "a dampening corkscrew is unwinding until its average is 95%" {
-  air = each("mist", "night")
+  (air, unwound) = each(("mist", "Unwound: dry it now"), ("night", "Unwound: wait for dawn"))
   expect reading(3, air, even(9490), soaked) == "Unwinding: wait"
   expect reading(3, air, [9499, 9500, 9500, 9500, 9500, 9500], soaked) == "Unwinding: wait"
-  expect reading(3, air, even(9500), 0) == "Unwound: dry it now"
+  expect reading(3, air, even(9500), 0) == unwound
+}
+
+test "an unwound corkscrew is to be dried by day, and with the switch off" {
+  expect reading(3, each("daylight", "beam", "shade"), even(9500), 0) == "Unwound: dry it now"
 }
 
 test "a corkscrew rests when its average is steady, whatever its tail or each section is doing" {
