@@ -82,7 +82,10 @@ pub fn start_over() {
 
 pub fn dismiss_welcome() { @has_begun = true }
 
-pub fn flip_sky() { @sky.is_on = not @sky.is_on }
+pub fn flip_sky() {
+  @sky.is_on = not @sky.is_on
+  dismiss_welcome()
+}
 
 pub fn set_speed(chosen: Speed) { @speed = chosen }
 

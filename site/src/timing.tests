@@ -1,6 +1,6 @@
 import test_tabs { BrowserTab, css, open_tab, role, wait }
 import ./helpers {
-  aim_at, click_at, dry_sections, hint, hour, open_on, position_of, press_at, sky_at,
+  aim_at, click_at, dry_sections, hint, hour, open_kept, open_on, position_of, press_at, sky_at,
   soaked_sections, switch_sky,
 }
 import ./kept
@@ -233,11 +233,28 @@ test "the hint and the tools stop suggesting sunlight at dusk, until the switch 
   switch_sky(tab)
   tab.click("4×")
   wait(4.4s)
-  expect hint(tab).starts_with("Sunlight winds") and tab.is_visible("Drag to dry")
+  expect hint(tab).contains("Give it sunlight") and tab.is_visible("Drag to dry")
   wait(200ms)
-  expect hint(tab).starts_with("Dew unwinds") and tab.is_visible("Back at dawn")
+  expect hint(tab).contains("The dew unwinds it") and tab.is_visible("Back at dawn")
   switch_sky(tab)
-  expect hint(tab).starts_with("Sunlight winds") and tab.is_visible("Drag to dry")
+  expect hint(tab).contains("Give it sunlight") and tab.is_visible("Drag to dry")
+}
+
+test "flipping the switch dismisses the welcome, which stays away after a reload" {
+  tab = open_tab("/")
+  expect hint(tab).starts_with("Sunlight winds a bristle up")
+  if each(true, false) { tab.press("d") } else { switch_sky(tab) }
+  expect hint(tab).starts_with("A loose seed hops")
+  tab.reload()
+  expect hint(tab).starts_with("A loose seed hops")
+}
+
+test "a garden that was kept with the switch on and the welcome showing has words for the night" {
+  setting = kept.Setting { ..kept.first_visit.setting, sky: sky_at(20) }
+  tab = open_kept(kept.write(first_meadow, setting))
+  expect hint(tab).starts_with("Dew unwinds")
+  switch_sky(tab)
+  expect hint(tab).starts_with("A loose seed hops")
 }
 
 test "at 4× no spring or notch bursts, and the words for the tail change at most twice a second" {
