@@ -58,13 +58,14 @@ claim never uses meadow.Meadow.tick except [play.tick]
 claim never uses sky.Sky.tick except [play.tick]
 claim never uses play.tick except [play.run_clock]
 
-type Shortcut = choose(Tool) | next_seed | flip_sky
+type Shortcut = choose(Tool) | put_back | next_seed | flip_sky
 
 const commands: List<Command<Shortcut>> = [
   Command { id: :choose(:mist), label: "Mist", keys: "1" },
   Command { id: :choose(:sun), label: "Sunlight", keys: "2" },
   Command { id: :choose(:seeds), label: "Seeds", keys: "3" },
   Command { id: :choose(:fingers), label: "Fingers", keys: "4" },
+  Command { id: :put_back, label: "Put back", keys: "z" },
   Command { id: :next_seed, label: "Next seed", keys: "n" },
   Command { id: :flip_sky, label: "Days and nights", keys: "d" },
 ]
@@ -77,6 +78,7 @@ view Page() {
     class.fast={play.is_fast}
     on.keydown={match @listener.press(event, commands) {
       some(:choose(tool)) => hands.choose(tool)
+      some(:put_back) => play.put_back()
       some(:next_seed) => play.watch_next()
       some(:flip_sky) => if not event.repeat { play.flip_sky() }
       none => {}

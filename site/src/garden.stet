@@ -2,6 +2,7 @@
 // doesn't put back an older one. test/garden_claims.sh fails if one is added without that claim.
 import ./meadow { Happening, Meadow }
 import ./opening { first_meadow, opening_meadow }
+import ./origin { Origin }
 import ./vector { Vector }
 import ./weather { Weather }
 
@@ -41,6 +42,12 @@ pub fn move_hand(to: Vector) {
   claim @meadow.follows(old @meadow)
 
   @meadow.move_hand(to)
+}
+
+pub fn put_back() -> Origin? {
+  claim @meadow.follows(old @meadow)
+
+  @meadow.put_back()
 }
 
 pub fn tick(weather: Weather) -> List<Happening> {

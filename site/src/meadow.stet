@@ -6,6 +6,7 @@ import ./body { Tether }
 import ./bristle { Moisture, soaked }
 import ./drill { Brace, full_depth }
 import ./grasp { Grasp, Pinch, grasp_at, rise_per_notch, slack }
+import ./origin { Origin, origin_of }
 import ./plant { Plant }
 import ./seed { Seed, drilled_alike }
 import ./shape
@@ -31,6 +32,7 @@ pub type Meadow {
   pub readonly seeds: Map<Int, Seed> = Map(),
   pub readonly pebbles: List<Pebble>,
   pub readonly grasp: Grasp = :nothing,
+  pub readonly origin: Origin? = none,
   pub readonly ants: List<Ant>,
   pub readonly plants: List<Plant> = [],
 
@@ -54,7 +56,8 @@ pub fn Meadow.new(pebbles: List<Pebble>, luck: Int) -> Meadow {
   Meadow { pebbles, ants, rng: random.new(luck) }
 }
 
-// All of a meadow but what the fingers hold. One that has been read from text could be anything.
+// All of a meadow but what the fingers hold, and where that lay. One that has been read from text
+// could be anything.
 pub type Snapshot {
   seeds: Map<Int, Seed>,
   pebbles: List<Pebble>,
@@ -85,9 +88,9 @@ pub fn Snapshot.to_meadow(self) -> Meadow? {
   Meadow { seeds, pebbles, ants, plants, scattered, taken, sprouted, rng }
 }
 
-// Is this `earlier` in every detail, but with the fingers empty?
+// Is this `earlier` in every detail, but with the fingers empty and nothing to put back?
 pub spec fn Meadow.is_let_go_from(self, earlier: Meadow) -> Bool {
-  identical(self, Meadow { ..earlier, grasp: :nothing })
+  identical(self, Meadow { ..earlier, grasp: :nothing, origin: none })
 }
 
 // Is every tip that was buried in `earlier` still in the same hole, and at least as deep?
@@ -152,16 +155,30 @@ fn Meadow.add_seed(edit self, tip: Vector, heading: Vector, moisture: Moisture, 
 }
 
 pub fn Meadow.take_hold(edit self, at: Vector) {
-  claim identical(self, Meadow { ..old self, grasp: @grasp })
+  claim identical(self, Meadow { ..old self, grasp: @grasp, origin: @origin })
   claim if @grasp is :seed(pinch) { identical(pinch.start, at) }
 
   @grasp = grasp_at(at, @seeds, @pebbles)
+  if @grasp is not :nothing { @origin = origin_of(@grasp, @pebbles) }
 }
 
 pub fn Meadow.let_go(edit self) {
   claim identical(self, Meadow { ..old self, grasp: :nothing })
 
   @grasp = :nothing
+}
+
+pub fn Meadow.can_put_back(self) -> Bool { @grasp is :nothing and @origin is not none }
+
+// Returns the last thing that the fingers held to where it lay, if it can, and says which that was.
+pub fn Meadow.put_back(edit self) -> Origin? {
+  if not @can_put_back() { return none }
+  origin = try @origin.take()
+  match origin {
+    :pebble(index, was) => @pebbles[index] = Pebble { ..was, fall_speed: 0.0 }
+  }
+
+  origin
 }
 
 // This is the only way that a tip comes back up.

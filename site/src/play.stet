@@ -119,6 +119,13 @@ pub fn drop_seed(at: Vector) {
   }
 }
 
+pub fn put_back() {
+  match garden.put_back() {
+    some(:pebble(_, was)) => camera.reveal_x(was.center.x)
+    none => {}
+  }
+}
+
 pub fn watch_near(point: Vector) {
   @chosen = nearest_seed(garden.meadow.seeds, point) else @chosen
 }

@@ -1,6 +1,6 @@
-.toolbox { display: grid; grid-template-columns: 1fr 1fr; gap: 8px }
+.toolbox { display: grid; grid-template-columns: 1fr 1fr 56px; gap: 8px }
 
-.tool {
+.tool, .put-back {
   display: grid;
   grid-template-columns: auto 1fr;
   gap: 0 10px;
@@ -13,7 +13,7 @@
   text-align: start;
 }
 
-.tool:hover { border-color: var(--hue) }
+.tool:hover, .put-back:enabled:hover { border-color: var(--hue) }
 
 .tool[aria-pressed="true"] {
   border-color: var(--hue);
@@ -23,13 +23,25 @@
 .tool-mist { --hue: var(--wet) }
 .tool-sun { --hue: var(--dry) }
 .tool-seeds { --hue: #e79a5c }
-.tool-fingers { --hue: #e9d9c0 }
+.tool-fingers, .put-back { --hue: #e9d9c0 }
 .emblem { grid-row: span 2; width: 26px; height: 26px; color: var(--hue) }
 strong { color: var(--ink); font-weight: 600 }
 small { color: var(--faint); font-size: 0.78rem; font-weight: 400 }
 
+.put-back {
+  grid-area: 1 / 3 / span 2;
+  grid-template-columns: 1fr;
+  justify-items: center;
+  padding: 2px;
+  text-align: center;
+  white-space: normal;
+}
+
+.put-back strong { max-width: 3em; line-height: 1.15 }
+
 @media (width < 960px) {
-  .toolbox { grid-template-columns: repeat(4, 1fr); gap: 6px }
+  .toolbox { grid-template-columns: repeat(4, 1fr) 46px; gap: 4px }
+  .put-back { grid-area: auto }
   .tool { grid-template-columns: 1fr; justify-items: center; padding: 8px 2px; text-align: center }
   .emblem { grid-row: auto }
   small { font-size: 0.7rem; white-space: normal }
@@ -38,5 +50,6 @@ small { color: var(--faint); font-size: 0.78rem; font-weight: 400 }
 @media (height < 500px) and (width >= 560px) {
   .toolbox { grid-template-columns: 1fr }
   .tool { grid-template-columns: 1fr; justify-items: center; padding: 2px }
+  .put-back strong { max-width: none }
   small { display: none }
 }

@@ -1,5 +1,6 @@
-// The buttons that choose a tool.
+// The buttons that choose a tool, and the one that puts back what the fingers moved.
 import icons { Icon }
+import ./garden
 import ./hands { Tool }
 import ./play
 
@@ -28,5 +29,9 @@ pub view Toolbox() {
         </small>
       </button>
     }
+    <button class="put-back" disabled={not garden.meadow.can_put_back()} on.click={play.put_back()}>
+      <Icon name={icons.undo_2} class="emblem"/>
+      <strong>"Put back"</strong>
+    </button>
   </div>
 }
