@@ -82,6 +82,12 @@ pub fn Body.fling(edit self, velocity: Vector, spin: F64) {
   }
 }
 
+pub fn Body.at_rest(points: List<Vector>) -> Body {
+  require points.size == point_count
+
+  Body { points, velocities: List.filled(points.size, Vector {}) }
+}
+
 // Puts the head where the soil holds it.
 pub fn Body.pin(edit self, anchor: Anchor) { pin_head(edit @points, anchor) }
 

@@ -15,6 +15,8 @@ fn dropped(rest: List<Vector>, obstacles: Obstacles) -> Body {
   body
 }
 
+pub fn is_still(body: Body) -> Bool { body.velocities.all(velocity => velocity == Vector {}) }
+
 fn height_of(point: Vector) -> F64 { terrain.ground_y(point.x) - point.y }
 
 test "a soaked seed is straight" {

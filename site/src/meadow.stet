@@ -159,7 +159,7 @@ pub fn Meadow.take_hold(edit self, at: Vector) {
   claim if @grasp is :seed(pinch) { identical(pinch.start, at) }
 
   @grasp = grasp_at(at, @seeds, @pebbles)
-  if @grasp is not :nothing { @origin = origin_of(@grasp, @pebbles) }
+  if @grasp is not :nothing { @origin = origin_of(@grasp, @seeds, @pebbles) }
 }
 
 pub fn Meadow.let_go(edit self) {
@@ -168,13 +168,26 @@ pub fn Meadow.let_go(edit self) {
   @grasp = :nothing
 }
 
-pub fn Meadow.can_put_back(self) -> Bool { @grasp is :nothing and @origin is not none }
+pub fn Meadow.can_put_back(self) -> Bool {
+  if @grasp is not :nothing { return false }
+  match @origin {
+    none => false
+    some(:seed(was)) => @seeds.get(was.id) is some(seed) and seed.can_go_back_to(was)
+    some(:pebble(_, _)) => true
+  }
+}
 
 // Returns the last thing that the fingers held to where it lay, if it can, and says which that was.
 pub fn Meadow.put_back(edit self) -> Origin? {
   if not @can_put_back() { return none }
   origin = try @origin.take()
   match origin {
+    :seed(was) => {
+      @seeds[was.id].go_back_to(was)
+      for edit ant in @ants {
+        if ant.load() == some(was.id) { ant.errand = :going_home }
+      }
+    }
     :pebble(index, was) => @pebbles[index] = Pebble { ..was, fall_speed: 0.0 }
   }
 

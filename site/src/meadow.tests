@@ -553,6 +553,15 @@ pub fn drilled_among_pebbles(notches: Int) -> Meadow {
   Meadow { ..drilled_to(notches), pebbles: opening_meadow(1).pebbles }
 }
 
+// A seed with this moisture and no stored twist, which has settled on bare soil with its tip at about
+// `x`, to the left. It's for other files' tests.
+pub fn lone_seed(x: F64, moisture: Moisture, luck: Int) -> Meadow {
+  var meadow = Meadow([], luck)
+  meadow.add_seed(Vector { x, y: 220.0 }, Vector { x: 1.0 }, moisture, Vector {})
+  pass_ticks(edit meadow, 240, if moisture == 0 { daylight } else if moisture == soaked { dew } else { no_sun })
+  meadow
+}
+
 // The meadow with every section of every seed at this moisture. It's for other files' tests.
 pub fn with_moisture(take meadow: Meadow, moisture: Moisture) -> Meadow {
   for _, edit seed in meadow.seeds {

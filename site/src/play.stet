@@ -121,6 +121,10 @@ pub fn drop_seed(at: Vector) {
 
 pub fn put_back() {
   match garden.put_back() {
+    some(:seed(was)) => {
+      @chosen = was.id
+      for point in reverse garden.meadow.seeds[was.id].body.points { camera.reveal_x(point.x) }
+    }
     some(:pebble(_, was)) => camera.reveal_x(was.center.x)
     none => {}
   }

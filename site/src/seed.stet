@@ -4,6 +4,7 @@ import random { Rng }
 import ./body { Anchor, Body, Forces, Tether }
 import ./bristle { Bristle, Moisture, Pace, screw_sections, section_count }
 import ./drill { Brace, Drill, Footing, Outcome, Wedge, full_depth }
+import ./pose { Pose, pose_like }
 import ./shape { neck, rest_shape, tail_start, tip }
 import ./terrain { Obstacles, Stick }
 import ./vector { Vector }
@@ -224,6 +225,26 @@ pub fn Seed.pull(edit self) {
   @watered_ticks = 0
   @dew_ticks = 0
   if anchor_in(@hole, @drill, @bristle) is some(anchor) { @body.pin(anchor) }
+}
+
+// A tip goes down only by drilling, and comes up only by a pull. So a seed can go back only if it was
+// loose and still is, or if it's buried just as it was.
+pub fn Seed.can_go_back_to(self, earlier: Seed) -> Bool {
+  @drill.notches == earlier.drill.notches
+    and (not @drill.is_buried() or @body.points[..=neck] == earlier.body.points[..=neck])
+}
+
+// A buried seed is in its place already, and its bristle springs back by itself.
+pub fn Seed.go_back_to(edit self, earlier: Seed) {
+  if @drill.is_buried() {
+    @body = Body.at_rest(@body.points)
+    return
+  }
+
+  lay = Pose { points: earlier.body.points, swung: earlier.drill.swung }
+  pose = pose_like(lay, earlier.bristle, @bristle)
+  @drill.roll_to(pose.swung)
+  @body = Body.at_rest(pose.points)
 }
 
 // Where the soil holds a buried head. Its depth comes from the notches and nothing else.

@@ -1,0 +1,147 @@
+import ./body { is_still }
+import ./bristle { Moisture, soaked }
+import ./helpers { pass_tick }
+import ./kept
+import ./meadow { Meadow, drilled_among_pebbles, lone_seed, with_moisture }
+import ./vector { Vector }
+import ./weather { Weather }
+
+const shade = Weather { sun_x: -1000.0 }
+
+fn pass_ticks(edit meadow: Meadow, ticks: Int, weather: Weather) {
+  for _ in 0..ticks { pass_tick(edit meadow, weather) }
+}
+
+fn pass_until(edit meadow: Meadow, air: fn(Int) -> Weather, is_done: fn(Meadow) -> Bool) {
+  for tick in 0..20_000 {
+    if is_done(meadow) { return }
+    pass_tick(edit meadow, air(tick))
+  }
+
+  panic("it never happened")
+}
+
+// Short days and nights, which work a seed into the soil.
+fn changeable(tick: Int) -> Weather {
+  Weather { sun_x: 0.0, light: if tick / 500 % 2 == 0 { :day } else { :night } }
+}
+
+// Takes seed 1 by the neck, holds it there for a second, and lets go.
+fn carry(edit meadow: Meadow, to: Vector) {
+  meadow.take_hold(meadow.seeds[1].body.points[1])
+  expect meadow.grasp.holds_seed(1)
+  meadow.move_hand(to)
+  pass_ticks(edit meadow, 60, shade)
+  expect not meadow.can_put_back()
+  meadow.let_go()
+}
+
+fn expect_refused(take meadow: Meadow) {
+  before = kept.write(meadow, kept.first_visit.setting)
+  expect not meadow.can_put_back() and meadow.put_back() is none
+  expect kept.write(meadow, kept.first_visit.setting) == before
+}
+
+test "a seed whose moisture hasn't changed lies just as it did, and stays there" {
+  var meadow = lone_seed(400.0, 6000, each(0..8))
+  lay = copy meadow.seeds[1].body.points
+  carry(edit meadow, Vector { x: 700.0, y: 60.0 })
+  pass_ticks(edit meadow, 15, shade)
+  expect meadow.put_back() is not none
+  expect meadow.seeds[1].body.points == lay and is_still(meadow.seeds[1].body)
+  expect_refused(meadow)
+  pass_ticks(edit meadow, 60, shade)
+  expect meadow.seeds[1].body.points[0].distance_to(lay[0]) < 1.0
+}
+
+// Left with its bristle in the soil, one of these would be thrown as much as 160 units high.
+test "a seed that has coiled or straightened since arrives clear of the soil, and isn't thrown" {
+  (from, to): (Moisture, Moisture) = (each(0, 6000, soaked), each(0, 6000, soaked))
+  for luck in 0..20 {
+    var meadow = lone_seed(250.0 + 20.0 * F64(luck), from, luck)
+    lay = copy meadow.seeds[1].body.points
+    carry(edit meadow, Vector { x: 500.0, y: 60.0 })
+    meadow = with_moisture(meadow, to)
+    expect meadow.put_back() is not none
+    arrived = copy meadow.seeds[1].body
+    expect arrived.points[..2] == lay[..2] and is_still(arrived)
+    expect arrived.points.all(point => point.y < terrain.ground_y(point.x) + 0.5)
+    for _ in 0..30 {
+      pass_tick(edit meadow, shade)
+      expect meadow.seeds[1].body.center().y > arrived.center().y - 10.0
+    }
+  }
+}
+
+test "a pebble that was caught as it fell goes back there at rest, and falls again" {
+  var meadow = drilled_among_pebbles(1)
+  meadow.take_hold(meadow.pebbles[0].center)
+  meadow.move_hand(Vector { x: 100.0, y: 50.0 })
+  meadow.let_go()
+  pass_ticks(edit meadow, 20, shade)
+  caught = copy meadow.pebbles[0]
+  meadow.take_hold(caught.center)
+  meadow.move_hand(Vector { x: 800.0, y: 400.0 })
+  meadow.let_go()
+  _ = meadow.put_back()
+  expect caught.fall_speed > 0.0 and meadow.pebbles[0] == Pebble { ..caught, fall_speed: 0.0 }
+  pass_ticks(edit meadow, 60, shade)
+  expect meadow.pebbles[0] == Pebble.resting_at(100.0, 36.0)
+}
+
+fn is_hauled(meadow: Meadow) -> Bool { meadow.ants.any(ant => ant.load() == some(1)) }
+
+test "an ant lets go of a seed that's put back, even within its reach, and walks home" {
+  var meadow = lone_seed(600.0, 6000, 1)
+  meadow.take_hold(meadow.seeds[1].body.points[1])
+  meadow.let_go()
+  pass_until(edit meadow, _ => shade, is_hauled)
+  pass_ticks(edit meadow, 20, shade)
+  hauler = meadow.ants.find_where(ant => ant.load() == some(1)) else panic("it has let go")
+  expect meadow.put_back() is not none and meadow.ants[hauler].errand == :going_home
+  pass_until(edit meadow, _ => shade, it => it.ants[hauler].errand is :indoors(_))
+  expect meadow.taken == 0
+}
+
+test "a seed that the ants have got home isn't put back" {
+  var meadow = lone_seed(300.0, 6000, 1)
+  carry(edit meadow, Vector { x: 700.0, y: 280.0 })
+  pass_until(edit meadow, _ => shade, it => it.taken == 1)
+  expect_refused(meadow)
+}
+
+test "a seed that has dug in since it was carried stays in its hole" {
+  var meadow = lone_seed(500.0, 6000, 1)
+  carry(edit meadow, Vector { x: 300.0, y: 280.0 })
+  pass_until(edit meadow, changeable, it => it.seeds[1].drill.is_buried() or not it.can_put_back())
+  expect meadow.seeds[1].drill.notches == 1
+  expect_refused(meadow)
+}
+
+test "a seed that was pulled up, or right out, isn't pushed back in" {
+  var meadow = drilled_among_pebbles(3)
+  (rise, notches) = each((25.0, 2), (200.0, 0))
+  carry(edit meadow, meadow.seeds[1].body.points[1] - Vector { y: rise })
+  expect meadow.seeds[1].drill.notches == notches
+  expect_refused(meadow)
+}
+
+test "a seed that was pulled out, and has dug as deep somewhere else, stays there" {
+  var meadow = drilled_among_pebbles(1)
+  carry(edit meadow, Vector { x: 200.0, y: 150.0 })
+  expect meadow.seeds[1].drill.notches == 0
+  pass_until(edit meadow, changeable, it => it.seeds[1].drill.notches == 1)
+  expect_refused(meadow)
+}
+
+test "a buried seed that was only bent is stilled where it is, unless it has gone deeper or sprouted" {
+  var meadow = drilled_among_pebbles(each(3, 8))
+  carry(edit meadow, meadow.seeds[1].body.points[1] + Vector { x: 80.0 })
+  var stilled = copy meadow
+  expect stilled.put_back() is not none and is_still(stilled.seeds[1].body)
+  expect stilled.seeds[1].body.points == meadow.seeds[1].body.points
+  expect stilled.seeds[1].drill == meadow.seeds[1].drill
+  notches = meadow.seeds[1].drill.notches
+  pass_until(edit meadow, changeable, it => it.seeds.get(1)?.drill.notches != some(notches))
+  expect_refused(meadow)
+}
