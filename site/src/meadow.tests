@@ -547,11 +547,14 @@ test "a ripe plant waits for the sun, and then flings two seeds, once" {
   expect meadow.seeds[2].body.center().x < x < meadow.seeds[3].body.center().x
 }
 
+// The meadow with the page's own pebbles, without which it couldn't be kept.
+pub fn among_pebbles(meadow: Meadow) -> Meadow {
+  Meadow { ..meadow, pebbles: opening_meadow(1).pebbles }
+}
+
 // A lone seed that has just gained this notch, among the page's pebbles. It's for other files'
 // tests.
-pub fn drilled_among_pebbles(notches: Int) -> Meadow {
-  Meadow { ..drilled_to(notches), pebbles: opening_meadow(1).pebbles }
-}
+pub fn drilled_among_pebbles(notches: Int) -> Meadow { among_pebbles(drilled_to(notches)) }
 
 // A seed with this moisture and no stored twist, which has settled on bare soil with its tip at about
 // `x`, to the left. It's for other files' tests.

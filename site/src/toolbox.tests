@@ -1,5 +1,9 @@
-import test_tabs { BrowserTab, css, open_blank_tab, open_tab, wait }
-import ./helpers { aim_at, click_at, position_of, press_at }
+import test_tabs { BrowserTab, becomes_true, css, open_blank_tab, open_tab, wait }
+import ./helpers {
+  aim_at, click_at, drawn_notches, dry_sections, hint, open_on, points_of, position_of, press_at,
+  tally,
+}
+import ./meadow { among_pebbles, drilled_among_pebbles, lone_seed }
 import ./vector { Vector }
 
 with test_tabs
@@ -105,6 +109,90 @@ test "a phone pans to show the pebble that's put back" {
   tab.type("Look along the ground", "500")
   tab.tap("Put back")
   expect pebble(tab, 0) == start and left_edge(tab) < start.x - 36.0
+}
+
+fn tip(tab: BrowserTab) -> Vector { position_of(tab, "#seed-1 .head") }
+
+// This says both where the tip is and which way the head points.
+fn head(tab: BrowserTab) -> Text? { tab.attribute(css("#seed-1 .head"), "transform") }
+
+fn screw_length(tab: BrowserTab) -> F64 {
+  joints = points_of(tab.attribute(css("#seed-1 .strain"), "d") else "")
+  List.filled_by(joints.size - 1, i => joints[i].distance_to(joints[i + 1])).sum()
+}
+
+// Seed 1 has settled at 60% at the far left, with its tip to the left.
+fn far_left() -> meadow.Meadow { among_pebbles(lone_seed(100.0, 6000, 1)) }
+
+// Returns how its head lay as the fingers took hold.
+fn lift_seed(tab: BrowserTab, x: F64, y: F64) -> Text? {
+  tab.click("Fingers")
+  lay = head(tab)
+  press_at(tab, tip(tab).x + 1.0, tip(tab).y)
+  aim_at(tab, x, y)
+  lay
+}
+
+test "a seed that was dried in the beam goes back as it lay, fully coiled, and under the lens" {
+  set_time_limit(2m)
+  var start = far_left()
+  start.drop_seed(Vector { x: 800.0, y: 200.0 })
+  tab = open_on(start)
+  tab.set_frame_rate(10)
+  tab.click("Sunlight")
+  click_at(tab, 520.0, 320.0)
+  expect screw_length(tab).is_near(6.0 * 15.2, 1.0)
+  lay = lift_seed(tab, 450.0, 40.0)
+  expect becomes_true(15s, () => tab.count(css(".moistures [aria-label$=': 0%']")) == 10)
+  wait(200ms)
+  tab.pointer_up()
+  tab.press("n")
+  expect tab.texts(css(".lens h2")) == ["Seed 2"] and head(tab) != lay
+  tab.press("z")
+  expect head(tab) == lay and tab.texts(css(".lens h2")) == ["Seed 1"]
+  expect dry_sections(tab, 1) == 10 and screw_length(tab).is_near(6.0 * 11.0, 1.0)
+}
+
+test "a seed is rescued from the ant that's hauling it, which walks home empty" {
+  set_time_limit(2m)
+  tab = open_on(far_left())
+  tab.set_frame_rate(10)
+  tab.click("Sunlight")
+  click_at(tab, 990.0, 10.0)
+  lay = lift_seed(tab, 700.0, 300.0)
+  wait(1s)
+  tab.pointer_up()
+  expect becomes_true(30s, () => hint(tab).starts_with("An ant is making off"))
+  wait(500ms)
+  tab.click("Put back")
+  expect head(tab) == lay and not hint(tab).starts_with("An ant is making off")
+  expect tab.count(css(".ant")) == 1
+  expect becomes_true(10s, () => tab.count(css(".ant")) == 0)
+  expect tally(tab) == ["1", "0", "0", "0"] and tip(tab).x < 150.0
+}
+
+test "Put back is dimmed for a tip that the fingers have pulled up, and Z doesn't sink it" {
+  tab = open_on(drilled_among_pebbles(3))
+  _ = lift_seed(tab, tip(tab).x, tip(tab).y - 28.0)
+  tab.pointer_up()
+  expect is_dimmed(tab)
+  tab.press("z")
+  expect drawn_notches(tab, 1) == 2
+}
+
+test "a phone pans to show the whole of a seed that's put back, from either side" {
+  set_time_limit(2m)
+  (x, near, far) = each((100.0, "0", "500"), (680.0, "500", "0"))
+  tab = open_on(among_pebbles(lone_seed(x, 10_000, 1)))
+  tab.set_frame_rate(10)
+  tab.resize(390, 800)
+  tab.type("Look along the ground", near)
+  lay = lift_seed(tab, x + 50.0, 60.0)
+  wait(300ms)
+  tab.pointer_up()
+  tab.type("Look along the ground", far)
+  tab.click("Put back")
+  expect head(tab) == lay and left_edge(tab) < tip(tab).x < left_edge(tab) + 500.0 - 244.0
 }
 
 test "the button fits a phone either way up, and covers none of the picture" {
