@@ -44,6 +44,12 @@ pub fn move_hand(to: Vector) {
   @meadow.move_hand(to)
 }
 
+pub fn forget_origin() {
+  claim @meadow.follows(old @meadow)
+
+  @meadow.forget_origin()
+}
+
 pub fn put_back() -> Origin? {
   claim @meadow.follows(old @meadow)
 

@@ -91,4 +91,5 @@ task let_go_when_stopped {
   run while not turn.is_ours
 
   let_go()
+  garden.forget_origin()
 }

@@ -68,7 +68,7 @@ fn take_up() {
 task keep_garden {
   restart on milestones_of(garden.meadow)
   restart on play.setting.chosen, play.setting.has_begun, play.sky.is_on, hands.is_pressed
-  restart on play.is_fast
+  restart on play.is_fast, garden.meadow.origin is none
 
   loop {
     save()

@@ -168,6 +168,12 @@ pub fn Meadow.let_go(edit self) {
   @grasp = :nothing
 }
 
+pub fn Meadow.forget_origin(edit self) {
+  claim identical(self, Meadow { ..old self, origin: none })
+
+  @origin = none
+}
+
 pub fn Meadow.can_put_back(self) -> Bool {
   if @grasp is not :nothing { return false }
   match @origin {

@@ -1,9 +1,10 @@
 import test_tabs { BrowserTab, becomes_true, css, open_blank_tab, open_tab, wait }
 import ./helpers {
-  aim_at, click_at, drawn_notches, dry_sections, hint, open_on, points_of, position_of, press_at,
-  tally,
+  aim_at, click_at, drawn_notches, dry_sections, hint, hour, open_on, points_of, position_of,
+  press_at, sky_at, tally,
 }
 import ./meadow { among_pebbles, drilled_among_pebbles, lone_seed }
+import ./opening { first_meadow }
 import ./vector { Vector }
 
 with test_tabs
@@ -91,6 +92,63 @@ test "Z doesn't interrupt the mist, and the keys work after the button has dimme
   tab.press("z")
   wait(1s)
   expect pebble(tab, 0) == start and tab.count(css(".cloud")) == 1
+}
+
+test "putting back turns back no time, and is kept at once" {
+  set_time_limit(3m)
+  tab = open_on(first_meadow, sky: sky_at(17))
+  tab.set_frame_rate(10)
+  start = pebble(tab, 0)
+  move_pebble(tab, 0, 150.0, 400.0)
+  tab.click("4×")
+  wait(8.5s)
+  tab.click("1×")
+  expect becomes_true(3s, () => hour(tab) == "Night 2, 7 s left")
+  words = tab.screen()
+  tab.press("z")
+  expect tab.screen() == words.replace("[Put back]", "[Put back, disabled]")
+  tab.reload()
+  expect pebble(tab, 0) == start and hour(tab) == "Night 2, 7 s left"
+}
+
+test "the step is forgotten on a reload, and the pebble stays where it was moved" {
+  tab = open_tab("/")
+  tab.set_frame_rate(10)
+  move_pebble(tab, 0, 150.0, 400.0)
+  wait(2s)
+  expect not is_dimmed(tab)
+  tab.reload()
+  expect_nothing_to_put_back(tab)
+  expect pebble(tab, 0).x.is_near(150.0, 2.0)
+}
+
+test "the step is forgotten on starting over, but not on declining to" {
+  tab = open_tab("/")
+  move_pebble(tab, 0, 150.0, 400.0)
+  tab.click("Start over")
+  tab.click("Cancel")
+  expect not is_dimmed(tab)
+  tab.click("Start over")
+  tab.click("Clear the ground")
+  expect_nothing_to_put_back(tab)
+}
+
+test "the step is forgotten when the tab stops, whether or not the other tab saves anything" {
+  set_time_limit(2m)
+  tab = open_tab("/")
+  move_pebble(tab, 0, 150.0, 400.0)
+  if each(true, false) {
+    other = open_tab("/")
+    expect_nothing_to_put_back(other)
+    wait(600ms)
+  } else {
+    tab.store(:local, "turn", "another tab's mark")
+  }
+
+  tab.press("z")
+  tab.click("Play here")
+  expect_nothing_to_put_back(tab)
+  expect pebble(tab, 0).x.is_near(150.0, 2.0)
 }
 
 fn left_edge(tab: BrowserTab) -> F64 {
