@@ -89,7 +89,8 @@ test "the field notes pause the meadow, and the keys that they list work" {
   tab.click("Field notes")
   expect tab.texts(css(".shortcuts dt"))
     == ["Mist", "Sunlight", "Seeds", "Fingers", "Put back", "Next seed", "Days and nights"]
-  expect tab.texts(css(".guide h3")) == ["The rhythm", "Days and nights", "Speed", "Keys"]
+  expect tab.texts(css(".guide h3"))
+    == ["The rhythm", "Putting back", "Days and nights", "Speed", "Keys"]
   wait(10s)
   expect soaked_sections(tab, 2) == 10
   tab.click("Back to the seeds")

@@ -29,6 +29,12 @@ pub view Guide(children: view(), on.close) {
       " soon stores too little twist. The lens says when to wet it, dry it or wait, and when it's"
       " sown and needs water. The seed that it watches has a bright rim."
     </p>
+    <h3>"Putting back"</h3>
+    <p>
+      "Put back returns the seed or pebble that Fingers last took hold of to where it lay. It goes"
+      " back one step, once, and a seed keeps the moisture that it has now. It can't move a tip into"
+      " the soil or out of it, so it's dimmed for a seed that has since gained a notch or lost one."
+    </p>
     <h3>"Days and nights"</h3>
     <p>"Switch them on, and 18 seconds of daylight alternate with 12 of night."</p>
     <ul>
