@@ -314,6 +314,7 @@ type Move =
   | seize(u8)
   | drag(Spot)
   | let_go
+  | put_back
 
 fn Spot.place(self) -> Vector {
   Vector { x: F64(@x) * 1000.0 / 255.0, y: F64(@y) * 460.0 / 255.0 }
@@ -329,6 +330,10 @@ fn make_move(edit meadow: Meadow, edit weather: Weather, move: Move) {
     :seize(n) => meadow.take_hold(meadow.seeds.value_at(0).body.points[n % 12])
     :drag(spot) => meadow.move_hand(spot.place())
     :let_go => meadow.let_go()
+    :put_back => {
+      meadow.let_go()
+      _ = meadow.put_back()
+    }
   }
 }
 

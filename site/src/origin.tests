@@ -3,6 +3,7 @@ import ./bristle { Moisture, soaked }
 import ./helpers { pass_tick }
 import ./kept
 import ./meadow { Meadow, drilled_among_pebbles, lone_seed, with_moisture }
+import ./opening { opening_meadow }
 import ./vector { Vector }
 import ./weather { Weather }
 
@@ -144,4 +145,31 @@ test "a buried seed that was only bent is stilled where it is, unless it has gon
   notches = meadow.seeds[1].drill.notches
   pass_until(edit meadow, changeable, it => it.seeds.get(1)?.drill.notches != some(notches))
   expect_refused(meadow)
+}
+
+// A seed is caught at any angle and height, among the page's pebbles and seeds, and has any
+// moisture by the time that it's put back.
+test "however it was caught, a seed goes back clear of the soil, in a garden that can be kept" (
+  luck: u8,
+  toss: (u8, u8, u8, u8),
+  moistures: (Moisture, Moisture),
+) {
+  set_time_limit(3m)
+  (point, x, y, ticks) = toss
+  var meadow = with_moisture(opening_meadow(luck), moistures.0)
+  meadow.take_hold(meadow.seeds[1].body.points[point % 12])
+  meadow.move_hand(Vector { x: F64(x) * 1000.0, y: F64(y) * 460.0 } / 255.0)
+  pass_ticks(edit meadow, ticks / 4, shade)
+  lay = copy meadow.seeds[1].body.points
+  meadow.take_hold(lay[1])
+  meadow.move_hand(Vector { x: 500.0, y: 40.0 })
+  pass_ticks(edit meadow, 10, shade)
+  meadow.let_go()
+  meadow = with_moisture(meadow, moistures.1)
+  expect meadow.put_back() is some(:seed(was)) and was.id == 1
+  arrived = meadow.seeds[1].body
+  expect arrived.points[..2] == lay[..2] and is_still(arrived)
+  expect arrived.points[2..].all(it => it.y < terrain.ground_y(it.x) + 0.5)
+  expect kept.read(kept.write(meadow, kept.first_visit.setting)) is some(garden)
+    and not garden.meadow.can_put_back()
 }
