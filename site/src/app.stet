@@ -34,6 +34,11 @@ claim never uses hands.move except [Stage]
 claim never uses drill.Drill.wind except [meadow.Meadow.tick]
 claim never uses bristle.Bristle.breathe except [meadow.Meadow.tick]
 
+// Only the page's own Put back, which claims to move one thing, puts anything back or rolls it
+// over.
+claim never uses drill.Drill.roll_to except [meadow.Meadow.put_back]
+claim never uses meadow.Meadow.put_back except [play.put_back]
+
 // Nor can it get round those rules by making a seed or the whole meadow afresh, unless the player
 // has agreed to start over.
 claim never uses seed.Seed.new except [meadow.Meadow.add_seed]

@@ -82,8 +82,13 @@ pub fn Body.fling(edit self, velocity: Vector, spin: F64) {
   }
 }
 
-pub fn Body.at_rest(points: List<Vector>) -> Body {
+pub spec fn Body.is_at_rest(self) -> Bool {
+  every velocity in @velocities { identical(velocity, Vector {}) }
+}
+
+pub fn Body.at_rest(take points: List<Vector>) -> Body {
   require points.size == point_count
+  claim identical(result.points, points) and result.is_at_rest()
 
   Body { points, velocities: List.filled(points.size, Vector {}) }
 }

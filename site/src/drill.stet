@@ -114,7 +114,11 @@ fn Drill.swing(edit self, turned: Int) -> Outcome {
 }
 
 // Rolls a loose seed over, so that its tail faces another way. That twists nothing.
-pub fn Drill.roll_to(edit self, swung: Int) { @swung = swung }
+pub fn Drill.roll_to(edit self, swung: Int) {
+  claim identical(self, Drill { ..old self, swung })
+
+  @swung = swung
+}
 
 // The player draws the tip back by a notch. Nothing else can.
 pub fn Drill.pull(edit self) {

@@ -128,6 +128,7 @@ spec fn Meadow.has_only_gained_seeds_since(self, earlier: Meadow) -> Bool {
     and @scattered >= earlier.scattered
     and (@taken, @sprouted) == (earlier.taken, earlier.sprouted)
     and identical(@grasp, earlier.grasp)
+    and identical(@origin, earlier.origin)
 }
 
 pub fn Meadow.has_room(self) -> Bool { @seeds.size < most_seeds }
@@ -158,6 +159,14 @@ pub fn Meadow.take_hold(edit self, at: Vector) {
   claim identical(self, Meadow { ..old self, grasp: @grasp, origin: @origin })
   claim if @grasp is :seed(pinch) { identical(pinch.start, at) }
 
+  // It notes where the thing lay, and a press that takes hold of nothing leaves the last note.
+  claim match @grasp {
+    :nothing => identical(@origin, old @origin)
+    :seed(pinch) => @origin is some(:seed(was)) and identical(was, @seeds[pinch.seed])
+    :pebble(held, _) =>
+      @origin is some(:pebble(i, was)) and i == held and identical(was, @pebbles[i])
+  }
+
   @grasp = grasp_at(at, @seeds, @pebbles)
   if @grasp is not :nothing { @origin = origin_of(@grasp, @seeds, @pebbles) }
 }
@@ -175,6 +184,14 @@ pub fn Meadow.forget_origin(edit self) {
 }
 
 pub fn Meadow.can_put_back(self) -> Bool {
+  claim if result { @grasp is :nothing and @origin is not none }
+
+  // Empty fingers can always put back a pebble, or a seed that was loose and still is.
+  claim if @grasp is :nothing and @origin is some(:pebble(_, _)) { result }
+  claim if @grasp is :nothing and @origin is some(:seed(was)) and @seeds.get(was.id) is some(seed) {
+    if was.drill.notches == 0 { result == (seed.drill.notches == 0) }
+  }
+
   if @grasp is not :nothing { return false }
   match @origin {
     none => false
@@ -183,8 +200,55 @@ pub fn Meadow.can_put_back(self) -> Bool {
   }
 }
 
+// Has nothing changed since `earlier` but where the thing that the fingers last held lies, and the
+// errand of an ant that was hauling it?
+pub spec fn Meadow.has_moved_one_thing_since(self, earlier: Meadow) -> Bool {
+  (held_seed, held_pebble): (Int?, Int?) = match earlier.origin {
+    some(:seed(was)) => (some(was.id), none)
+    some(:pebble(index, _)) => (none, some(index))
+    none => (none, none)
+  }
+
+  identical(self, Meadow {
+    ..earlier,
+    seeds: @seeds,
+    pebbles: @pebbles,
+    ants: @ants,
+    origin: @origin,
+  })
+    and (@pebbles.size, @ants.size) == (earlier.pebbles.size, earlier.ants.size)
+    and (every id, _ in @seeds { earlier.seeds.has(id) })
+    and (every id, was in earlier.seeds {
+      @seeds.get(id) is some(seed)
+        and if held_seed == some(id) { seed.is_only_moved_since(was) } else { identical(seed, was) }
+    })
+    and (every i, was in earlier.pebbles { held_pebble == some(i) or identical(@pebbles[i], was) })
+    and every i, was in earlier.ants {
+      identical(@ants[i], was)
+        or (was.load() is not none
+          and was.load() == held_seed
+          and identical(@ants[i], Ant { ..was, errand: :going_home }))
+    }
+}
+
 // Returns the last thing that the fingers held to where it lay, if it can, and says which that was.
 pub fn Meadow.put_back(edit self) -> Origin? {
+  claim @has_moved_one_thing_since(old self)
+  claim @follows(old self)
+
+  // It works just when it's offered, and only once.
+  claim if old @can_put_back() { identical(result, old @origin) } else { result is none }
+  claim if result is none { identical(self, old self) } else { @origin is none }
+
+  // The thing is where it lay, at rest, and in no ant's jaws.
+  claim if result is some(:seed(was)) {
+    @seeds.get(was.id) is some(seed) and seed.is_back_at(was) and not @is_tethered(was.id)
+  }
+
+  claim if result is some(:pebble(index, was)) {
+    identical(@pebbles[index], Pebble { ..was, fall_speed: 0.0 })
+  }
+
   if not @can_put_back() { return none }
   origin = try @origin.take()
   match origin {
@@ -204,6 +268,7 @@ pub fn Meadow.put_back(edit self) -> Origin? {
 pub fn Meadow.move_hand(edit self, to: Vector) {
   claim never panics
   claim @seeds.size == old @seeds.size and identical(@plants, old @plants)
+  claim identical(@origin, old @origin)
 
   // A seed that isn't held stays just as it was, and one that is can only come up.
   claim every id, was in old @seeds {
@@ -316,7 +381,7 @@ pub fn Meadow.tick(edit self, weather: Weather) -> List<Happening> {
   claim @has_held_since(old self)
 
   // The fingers keep their hold, and any seed that has gone is counted as lost to the ants.
-  claim identical(@grasp, old @grasp)
+  claim identical(@grasp, old @grasp) and identical(@origin, old @origin)
   claim @taken - old @taken == old @seeds.size - @seeds.size >= 0
   claim identical(@plants, old @plants)
 
@@ -507,6 +572,7 @@ pub fn Meadow.sprout(edit self) -> Happening? {
     == any id, was in old @seeds { was.is_ready_to_sprout() and not @grasp.holds_seed(id) }
   claim @sprouted == old @sprouted + (if result is none { 0 } else { 1 })
   claim @taken == old @taken and identical(@grasp, old @grasp)
+  claim identical(@origin, old @origin)
 
   // Every plant stays, except that the oldest makes way for a thirteenth.
   claim if result is none {

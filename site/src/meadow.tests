@@ -561,12 +561,16 @@ pub fn among_pebbles(meadow: Meadow) -> Meadow {
 // tests.
 pub fn drilled_among_pebbles(notches: Int) -> Meadow { among_pebbles(drilled_to(notches)) }
 
-// A seed with this moisture and no stored twist, which has settled on bare soil with its tip at about
-// `x`, to the left. It's for other files' tests.
+// A seed with this moisture and no stored twist, which has settled on bare soil with its tip at
+// about `x`, to the left. It's for other files' tests.
 pub fn lone_seed(x: F64, moisture: Moisture, luck: Int) -> Meadow {
   var meadow = Meadow([], luck)
   meadow.add_seed(Vector { x, y: 220.0 }, Vector { x: 1.0 }, moisture, Vector {})
-  pass_ticks(edit meadow, 240, if moisture == 0 { daylight } else if moisture == soaked { dew } else { no_sun })
+  pass_ticks(
+    edit meadow,
+    240,
+    if moisture == 0 { daylight } else if moisture == soaked { dew } else { no_sun },
+  )
   meadow
 }
 

@@ -120,6 +120,10 @@ pub fn drop_seed(at: Vector) {
 }
 
 pub fn put_back() {
+  // It moves that one thing, and turns back no time.
+  claim garden.meadow.has_moved_one_thing_since(old garden.meadow)
+  claim identical(@sky, old @sky)
+
   match garden.put_back() {
     some(:seed(was)) => {
       @chosen = was.id

@@ -1,5 +1,6 @@
-// How a loose seed lies when it's put back. Its head goes just where it was, but its bristle may have
-// coiled or straightened since, and a bristle that started in the soil would fire it into the air.
+// How a loose seed lies when it's put back. Its head goes just where it was, but its bristle may
+// have coiled or straightened since, and a bristle that started in the soil would fire it into the
+// air.
 import ./bristle { Bristle }
 import ./shape { neck, point_count, rest_shape, tip }
 import ./terrain
@@ -12,9 +13,12 @@ const half_turn = 180
 // A seed's points, and how far round its tail has turned, in degrees.
 pub data Pose { points: List<Vector>, swung: Int } where points.size == point_count
 
-// The pose that's nearest to `earlier`, for a bristle that has changed from `was` to `now`. It's rolled
-// over and bent at the neck no more than it takes to clear the soil.
+// The pose that's nearest to `earlier`, for a bristle that has changed from `was` to `now`. It's
+// rolled over and bent at the neck no more than it takes to clear the soil.
 pub fn pose_like(earlier: Pose, was: Bristle, now: Bristle) -> Pose {
+  claim identical(result.points[tip], earlier.points[tip])
+  claim identical(result.points[neck], earlier.points[neck])
+
   for effort in 0..=half_turn {
     most = min(effort, half_turn / roll_step)
     for rolls in -most..=most {

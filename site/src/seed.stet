@@ -227,15 +227,34 @@ pub fn Seed.pull(edit self) {
   if anchor_in(@hole, @drill, @bristle) is some(anchor) { @body.pin(anchor) }
 }
 
-// A tip goes down only by drilling, and comes up only by a pull. So a seed can go back only if it was
-// loose and still is, or if it's buried just as it was.
+// A tip goes down only by drilling, and comes up only by a pull. So a seed can go back only if it
+// was loose and still is, or if it's buried just as it was.
 pub fn Seed.can_go_back_to(self, earlier: Seed) -> Bool {
   @drill.notches == earlier.drill.notches
     and (not @drill.is_buried() or @body.points[..=neck] == earlier.body.points[..=neck])
 }
 
+// Is this `earlier` with the same moisture, depth, twist and watering? A buried one hasn't stirred.
+pub spec fn Seed.is_only_moved_since(self, earlier: Seed) -> Bool {
+  identical(self, Seed { ..earlier, body: @body, drill: @drill })
+    and @drill.notches == earlier.drill.notches
+    and @drill.stored == earlier.drill.stored
+    and (not earlier.drill.is_buried() or @lies_as(earlier))
+}
+
+// Is it at rest, with both ends of its head where `earlier` had them?
+pub spec fn Seed.is_back_at(self, earlier: Seed) -> Bool {
+  @body.is_at_rest() and every end in tip..=neck {
+    identical(@body.points[end], earlier.body.points[end])
+      or @body.points[end] == earlier.body.points[end]
+  }
+}
+
 // A buried seed is in its place already, and its bristle springs back by itself.
 pub fn Seed.go_back_to(edit self, earlier: Seed) {
+  proved require @can_go_back_to(earlier)
+  claim @is_only_moved_since(old self) and @is_back_at(earlier)
+
   if @drill.is_buried() {
     @body = Body.at_rest(@body.points)
     return
