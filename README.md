@@ -92,8 +92,8 @@ time, and the seed under the lens. The welcome stays away once it has been dismi
 
 ## The rules, and what's proved
 
-The first five rules are about play, under any sky. Taking up a kept garden replaces the whole
-meadow, and the sixth is about that.
+The first six rules are about play, under any sky. Taking up a kept garden replaces the whole
+meadow, and the seventh is about that.
 
 **Each section coils by its own moisture.** It's proved that in each tick of the meadow, every
 section of every seed moves toward the humidity of the air at its own place, whatever the others do.
@@ -123,8 +123,8 @@ A tail feels only at its five joints, so a neighbor that crosses it between two 
 
 **A tip never backs out unless the player pulls it.** It's proved that:
 
-- Time, kicks, ants, pebbles, plants and new seeds leave every buried seed in its hole, with at
-  least as many notches.
+- Time, kicks, ants, pebbles, plants, new seeds and putting back leave every buried seed in its
+  hole, with at least as many notches.
 - A buried seed leaves the meadow only by becoming a plant on the same spot, at full depth.
 - Moving the fingers changes no seed but the one that they hold. That keeps its hole and its
   bristle, and gives a notch only once they're more than 24 units above where they took hold.
@@ -140,6 +140,23 @@ of the other functions in garden.stet makes the last claim in that list, and a s
 if one lacks it. It's only tested that the stage moves the fingers just while Fingers is pressed,
 that a scroll or a resize doesn't pass for a pull, how much rise each further notch takes, and that
 no time passes in a hidden tab. A page test works the other controls while it watches a buried tip.
+
+**Put back moves one seed or pebble, and turns back no time.** It's proved that:
+
+- Taking hold notes where the thing lay. A press on nothing, a move of the fingers, a new seed and
+  time all leave that note as it was.
+- With empty fingers, it always works for a pebble, and for a seed that was loose and still is. It
+  never works while they hold something, or twice for one step.
+- Afterward the pebble, or both ends of the seed's head, are where they lay. It's at rest, and no
+  ant has it.
+- Every other seed and pebble, the plants, the tally and the sky are just as they were. So is every
+  ant, except that one that was hauling the seed turns for home.
+- The seed itself keeps each section's moisture, its stored twist, its watering and its depth.
+
+How its bristle lies is only tested: that it's coiled as its moisture says, clear of the soil, and
+doesn't throw the seed. So are the button and the key, the lens and the pan, that a buried seed that
+was only bent is offered, that the result is kept at once, and that Start over and a stopped tab
+forget the step.
 
 **No ant leaves the nest or picks up a seed at night.** It's proved that:
 
@@ -160,8 +177,9 @@ after 25 ms of work, so that a slow machine goes on answering, which has only be
 **The garden comes back as it was kept.** It's proved that:
 
 - If a garden that was written is read back at all, every seed, section, pebble, plant, ant and
-  count is just as it was, and the fingers are empty. The same goes for each seed's watering, the
-  switch, the sky's time, the beam, the lens's seed and the welcome.
+  count is just as it was, the fingers are empty, and there's nothing to put back. Each seed's
+  watering, the switch, the sky's time, the beam, the lens's seed and the welcome are as they were
+  too.
 - Whatever the text, a garden that's read has a tally that adds up, at most eight seeds and twelve
   plants, whole seeds, and each buried tip at its notches' depth.
 - What's saved is the meadow and the sky as they stand, and only after the tab has checked that it's
@@ -199,6 +217,13 @@ nights. No test listens to the sound, or judges the colors.
 - A pebble holds a tail best, then a neighbor, then bare soil. A pebble that's held in the air
   counts too. A seed may stall at any depth, until it's given something to push on.
 - Pulling a sown seed up a notch loses its watering. A plant can't be pulled up.
+- A seed that's put back with the moisture that it had lies just as it did. If it has coiled or
+  straightened, and its bristle would be in the soil, it's rolled over or bent at the neck until
+  that's clear. One that overlaps a pebble is pushed out of it, and may hop.
+- A buried seed that Fingers only bent is in its place already, so Put back just stills it.
+- A thing that was caught in the air goes back to the air, and falls from there.
+- A garden that an older page kept with the switch on and the welcome showing still shows it, until
+  a press, a change of tool or a flip of the switch.
 - The mist hangs for 0.4 of the meadow's seconds after it's let go, so a tap wets as much at any
   speed.
 - At night the Sunlight tool says "Back at dawn".
@@ -225,7 +250,8 @@ It's all in site/src.
 
 - **The rules** have no vars or views. bristle.stet and drill.stet have the brief's rules, in whole
   numbers. shape.stet, body.stet and terrain.stet have the physics. seed.stet joins the two, and
-  meadow.stet adds the ants, the plants and the fingers. sky.stet counts the days and nights,
+  meadow.stet adds the ants, the plants and the fingers. origin.stet notes where a thing lay, and
+  pose.stet works out how a seed lies when it's put back. sky.stet counts the days and nights,
   weather.stet says what air is where, and rhythm.stet what the lens advises. kept.stet writes a
   garden as text, and checks one that's read.
 - **The state** is in garden.stet, play.stet, hands.stet, camera.stet and effects.stet. keeping.stet
