@@ -92,8 +92,12 @@ time, and the seed under the lens. The welcome stays away once it has been dismi
 
 ## The rules, and what's proved
 
-The first six rules are about play, under any sky. Taking up a kept garden replaces the whole
-meadow, and the seventh is about that.
+The meadow moves in ticks, 60 to each of its seconds. The rules about play hold under any sky, but
+not across taking up a kept garden, which replaces the whole meadow. If saving failed or the browser
+crashed, that garden can be an older one, with shallower tips.
+
+Most of the proofs are about what one step does to the meadow, such as a tick or a move of the
+fingers. That the page takes the step when it should, and draws the result, is only tested.
 
 **Each section coils by its own moisture.** It's proved that in each tick of the meadow, every
 section of every seed moves toward the humidity of the air at its own place, whatever the others do.
@@ -101,9 +105,8 @@ Nothing else changes its moisture. Its coil is none when it's soaked and full wh
 drier section is never looser than a damper one.
 
 It's also proved that the air at night is mist or dew, and that there's dew only then. Each air's
-humidity and rate, where a section's middle is, where the mist and the beam fall, and that the page
-passes them to the meadow are only tested. So is the drawing, by measuring each section's turn,
-length or bend in bristles that are unevenly damp.
+humidity and rate, where a section's middle is, and where the mist and the beam fall are only
+tested. So is the shape that a coil gives the bristle.
 
 **A buried tip advances in whole notches, and only while its tail is braced.** It's proved that:
 
@@ -117,9 +120,8 @@ length or bend in bristles that are unevenly damp.
   by the player or an ant.
 - A buried tip always lies straight below its hole, at a fixed depth for each notch.
 
-The geometry of "touches" and "tip down" is only tested, the first against a separate measurement of
-the tail's distance from everything else. So is the last step, from the tip's place to the picture.
-A tail feels only at its five joints, so a neighbor that crosses it between two may not brace it.
+What counts as "touches" and "tip down" is only tested. A tail feels only at its five joints, so a
+neighbor that crosses it between two may not brace it.
 
 **A tip never backs out unless the player pulls it.** It's proved that:
 
@@ -127,19 +129,19 @@ A tail feels only at its five joints, so a neighbor that crosses it between two 
   hole, with at least as many notches.
 - A buried seed leaves the meadow only by becoming a plant on the same spot, at full depth.
 - Moving the fingers changes no seed but the one that they hold. That keeps its hole and its
-  bristle, and gives a notch only once they're more than 24 units above where they took hold.
+  bristle, and comes up only once they're more than 24 units above where they took hold. The meadow
+  is 1,000 units wide.
 - Whatever the fingers hold is still in the meadow.
 - The page starts over only after the player has agreed to.
 - Apart from starting over and taking up a kept garden, no change to the page's meadow lowers the
   counts of seeds scattered, sprouted or lost, brings back a seed that had gone, or lifts a tip that
-  isn't in the fingers. So none can put back a meadow from before a notch, a sprout or a loss.
+  isn't in the fingers.
 
-The compiler checks that only the stage can take hold or move the fingers, that only garden.stet can
-change the page's meadow, and that only starting over and taking up a kept garden replace it. Each
-of the other functions in garden.stet makes the last claim in that list, and a script in test/ fails
-if one lacks it. It's only tested that the stage moves the fingers just while Fingers is pressed,
-that a scroll or a resize doesn't pass for a pull, how much rise each further notch takes, and that
-no time passes in a hidden tab. A page test works the other controls while it watches a buried tip.
+The compiler checks that only the meadow's picture, and no button or clock, can take hold or move
+the fingers. It also checks that only garden.stet can change the page's meadow, and a script in
+test/ fails if a function there lacks the last claim in that list. It's only tested that the fingers
+move just while Fingers is pressed, that a scroll or a resize doesn't pass for a pull, how much rise
+each further notch takes, and that no time passes in a hidden tab.
 
 **Put back moves one seed or pebble, and turns back no time.** It's proved that:
 
@@ -147,16 +149,19 @@ no time passes in a hidden tab. A page test works the other controls while it wa
   time all leave that note as it was.
 - With empty fingers, it always works for a pebble, and for a seed that was loose and still is. It
   never works while they hold something, or twice for one step.
-- Afterward the pebble, or both ends of the seed's head, are where they lay. It's at rest, and no
-  ant has it.
+- At that instant the pebble, or both ends of the seed's head, are where they lay. It has no speed,
+  and no ant has it.
 - Every other seed and pebble, the plants, the tally and the sky are just as they were. So is every
   ant, except that one that was hauling the seed turns for home.
 - The seed itself keeps each section's moisture, its stored twist, its watering and its depth.
 
-How its bristle lies is only tested: that it's coiled as its moisture says, clear of the soil, and
-doesn't throw the seed. So are the button and the key, the lens and the pan, that a buried seed that
-was only bent is offered, that the result is kept at once, and that Start over and a stopped tab
-forget the step.
+It isn't proved that the thing stays there, and a seed doesn't always. One that's put back just
+after its tail has sprung loose can leap far away (see REVIEWS.md), and one that overlaps a pebble
+may hop.
+
+It's only tested that the bristle arrives coiled as its moisture says, and clear of the soil. So are
+the button and the key, the lens and the pan, that a buried seed that was only bent can be put back,
+that the result is kept at once, and that Start over and a stopped tab forget the step.
 
 **No ant leaves the nest or picks up a seed at night.** It's proved that:
 
@@ -166,8 +171,7 @@ forget the step.
   has a seed that it didn't have before.
 - An ant starts to flee only if it's in the mist.
 
-It's only tested that ants get home in the dark and come out again by day, and that the page shows
-the sky's hour.
+It's only tested that ants get home in the dark and come out again by day.
 
 **Speed changes only how long you wait.** This is only tested, by playing one garden at each speed,
 both untouched and with every tool, and comparing all that's kept. The compiler checks that only the
@@ -187,19 +191,24 @@ after 25 ms of work, so that a slow machine goes on answering, which has only be
 - What's taken up is the meadow that's in storage at that moment, or a first visit's if that can't
   be read.
 
-It's only tested that a garden from real play is never refused, that saves come soon enough, that a
-tab never goes back to its own last save, that the beam, the lens and the welcome get to and from
-the page, that the sky gets back to it, that an older garden opens, that other tabs stop, and that
-the notices show. So are the other checks on a kept garden, which look at its counts and ranges, and
-won't notice an edit that stays within them.
+None of that proves that a garden does come back. It's only tested that:
 
-It's also proved that the tally's four figures add up to the seeds that have been scattered, and
-that there are never more than eight seeds or twelve plants. In play, a loose seed goes only if an
-ant was hauling it, and a plant only as the oldest of twelve, to make way for another.
+- The page saves soon enough, and takes the garden up when it opens.
+- A garden from real play, or from an older page, is never refused.
+- The beam, the lens and the welcome are saved as they stand, and they and the sky are restored.
+- Other tabs stop, a tab never goes back to its own last save, and the notices show.
+- A garden with any other count or number out of range is refused. An edit that stays in range isn't
+  noticed.
 
-The rhythm that's worked out for the lens is proved to be the first reading that fits. "Winding",
-"Unwinding" and "Resting" say just what the next tick will do to the corkscrew's average moisture,
-if the air stays as it is.
+**The tally adds up.** It's proved that its four figures add up to the seeds that have been
+scattered, and that there are never more than eight seeds or twelve plants. In play, a loose seed
+goes only if an ant was hauling it, and a plant only as the oldest of twelve, to make way for
+another.
+
+**The lens's reading is right.** It's proved to be "Sown" at eight notches. Otherwise it's "Wound
+up" if the corkscrew's average moisture is 5% or less, and "Unwound" at 95% or more. In between,
+"Winding", "Unwinding" and "Resting" say just what the next tick will do to that average, if the air
+stays as it is. The advice that follows, such as "wait for dawn", is only tested.
 
 These proofs are about steps that finish. Moving the fingers in the meadow is proved not to panic,
 but elsewhere indexes and sums are checked at run time, and that none fails is only tested. What's
