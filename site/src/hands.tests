@@ -1,5 +1,5 @@
 import test_tabs { BrowserTab, becomes_true, css, open_blank_tab, open_tab, wait }
-import ./helpers { aim_at, click_at, drawn_notches, position_of, press_at, soaked_sections }
+import ./helpers { aim_at, click_at, drawn_notches, position_of, press_at, soaked_sections, tally }
 
 with test_tabs
 
@@ -317,4 +317,57 @@ test "a touch that brings a seed to the front goes on to carry it" {
   tab.finger_move(css(".meadow"), 200.0, 60.0)
   wait(1s)
   expect position_of(tab, "#seed-1 .head").distance_to(Vector { x: 200.0, y: 60.0 }) < 4.0
+}
+
+fn first_visit_with_fingers(after: Duration) -> BrowserTab {
+  tab = open_tab("/")
+  tab.set_frame_rate(10)
+  tab.click("Fingers")
+  wait(after)
+  tab
+}
+
+fn drag(tab: BrowserTab, from: Vector, to: Vector) {
+  press_at(tab, from.x, from.y)
+  aim_at(tab, to.x, to.y)
+  wait(500ms)
+}
+
+// Fingers that press on a head hold one end of it, and it's 44 long.
+fn is_carried_at(tab: BrowserTab, seed: Int, place: Vector) -> Bool {
+  position_of(tab, "#seed-{seed} .head").distance_to(place) < 48.0
+    and tab.texts(css(".lens h2")) == ["Seed {seed}"]
+}
+
+test "a press on the middle of a loose seed's head lifts it, and not the buried one beside it" {
+  set_time_limit(2m)
+  tab = first_visit_with_fingers(45s)
+  above = Vector { x: 511.0, y: 200.0 }
+  drag(tab, Vector { x: 511.0, y: 307.0 }, above)
+  expect is_carried_at(tab, 3, above)
+  expect position_of(tab, "#seed-2 .head").distance_to(Vector { x: 513.0, y: 328.0 }) < 1.0
+  expect drawn_notches(tab, 2) == 2 and tally(tab)[1] == "1"
+  tab.pointer_up()
+  expect tab.is_enabled("Put back")
+}
+
+test "a press on the middle of a buried seed's head pulls it, though another's tip is near" {
+  set_time_limit(2m)
+  tab = first_visit_with_fingers(45s)
+  above = Vector { x: 492.0, y: 220.0 }
+  drag(tab, Vector { x: 492.0, y: 320.0 }, above)
+  expect is_carried_at(tab, 2, above) and tally(tab)[1] == "0"
+}
+
+test "a press on a head that lies in front of a pebble takes the seed, and on bare pebble takes that" {
+  set_time_limit(2m)
+  tab = first_visit_with_fingers(3s)
+  (pebble, above) = (position_of(tab, "#pebble-0 .pebble"), Vector { x: 200.0, y: 120.0 })
+  if each(true, false) {
+    drag(tab, Vector { x: 70.0, y: 285.0 }, above)
+    expect is_carried_at(tab, 1, above) and position_of(tab, "#pebble-0 .pebble") == pebble
+  } else {
+    drag(tab, Vector { x: 50.0, y: 312.0 }, above)
+    expect position_of(tab, "#pebble-0 .pebble").distance_to(above) < 15.0
+  }
 }
