@@ -159,6 +159,15 @@ pub fn Meadow.take_hold(edit self, at: Vector) {
   claim identical(self, Meadow { ..old self, grasp: @grasp, origin: @origin })
   claim if @grasp is :seed(pinch) { identical(pinch.start, at) }
 
+  // A press that's squarely on a seed takes a seed, and no press takes one while another is nearer.
+  claim every _, seed in @seeds {
+    if @grasp is :seed(pinch) {
+      not (seed.distance_to(at) < @seeds[pinch.seed].distance_to(at))
+    } else {
+      not (seed.distance_to(at) <= 12.0)
+    }
+  }
+
   // It notes where the thing lay, and a press that takes hold of nothing leaves the last note.
   claim match @grasp {
     :nothing => identical(@origin, old @origin)

@@ -87,6 +87,12 @@ pub fn Seed.sticks(self) -> List<Stick> {
   List.filled_by(points.size - 1, i => Stick { owner: @id, from: points[i], to: points[i + 1] })
 }
 
+// How far a place is from the nearest part of the seed, anywhere from its tip to its tail's end.
+pub fn Seed.distance_to(self, place: Vector) -> F64 {
+  @sticks().map(stick => place.distance_to(place.nearest_between(stick.from, stick.to))).min()
+    else panic("it has no sticks")
+}
+
 // Is this the same seed as `earlier`, still in any hole that it had, and at least as deep?
 pub spec fn Seed.has_held_since(self, earlier: Seed) -> Bool {
   @id == earlier.id
