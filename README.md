@@ -24,6 +24,19 @@ tried only in Chromium.
     stet prove
     stet release           # writes the site to site/dist
 
+## What a press takes
+
+A seed is as near as the nearest place anywhere along it, from its tip to its tail's end. Distances
+are in the meadow's units, and it's 1,000 wide.
+
+- Fingers take the nearest seed within 12 units, or else a pebble under the pointer, or else the
+  nearest seed within 26. They hold a seed by its nearest joint.
+- With any tool, a press turns the lens to the nearest seed within 90 units. So it turns to the seed
+  that Fingers take. A seed that's scattered then has the lens instead.
+- **A tie** between seeds goes to the one with the lower number. A seed at exactly 12, 26 or 90 is
+  within reach.
+- A pebble counts as under the pointer to 4 units beyond its circle. Of two, it's the one in front.
+
 ## Putting back
 
 "Put back" (key Z) returns the seed or pebble that Fingers last took hold of to where it lay when
@@ -129,8 +142,7 @@ neighbor that crosses it between two may not brace it.
   hole, with at least as many notches.
 - A buried seed leaves the meadow only by becoming a plant on the same spot, at full depth.
 - Moving the fingers changes no seed but the one that they hold. That keeps its hole and its
-  bristle, and comes up only once they're more than 24 units above where they took hold. The meadow
-  is 1,000 units wide.
+  bristle, and comes up only once they're more than 24 units above where they took hold.
 - Whatever the fingers hold is still in the meadow.
 - The page starts over only after the player has agreed to.
 - Apart from starting over and taking up a kept garden, no change to the page's meadow lowers the
@@ -142,6 +154,12 @@ the fingers. It also checks that only garden.stet can change the page's meadow, 
 test/ fails if a function there lacks the last claim in that list. It's only tested that the fingers
 move just while Fingers is pressed, that a scroll or a resize doesn't pass for a pull, how much rise
 each further notch takes, and that no time passes in a hidden tab.
+
+**A press takes the seed that it's on.** It's proved that a press within 12 units of a seed takes
+hold of a seed, that none is taken while another is nearer, and that the lens's search finds the
+same one. A tie goes to the lower number. How a seed's distance is measured is only tested, against
+a separate measurement. So are the choice between a pebble, a seed that's farther off and nothing,
+the lens's reach, and that the page turns the lens.
 
 **Put back moves one seed or pebble, and turns back no time.** It's proved that:
 

@@ -43,18 +43,30 @@ pub fn grasp_at(at: Vector, seeds: Map<Int, Seed>, pebbles: [Pebble]) -> Grasp {
   if pinch_within(seed_reach, at, seeds) is some(pinch) { :seed(pinch) } else { :nothing }
 }
 
-// A hold on the nearest point of any seed, if one is within reach.
-pub fn pinch_within(reach: F64, at: Vector, seeds: Map<Int, Seed>) -> Pinch? {
-  var nearest: Pinch? = none, least = reach
-  for id, seed in seeds {
-    for index, point in seed.body.points {
-      if point.distance_to(at) >= least { continue }
-      least = point.distance_to(at)
-      nearest = Pinch { seed: id, point: index, at, gives_at: at.y - slack, start: proof_only(at) }
+// A hold on the nearest seed, by its nearest joint, if one is within reach.
+fn pinch_within(reach: F64, at: Vector, seeds: Map<Int, Seed>) -> Pinch? {
+  id = try nearest_within(reach, at, seeds)
+  points = seeds[id].body.points
+  var point = 0
+  for index in 1..points.size {
+    if points[index].distance_to(at) < points[point].distance_to(at) { point = index }
+  }
+
+  Pinch { seed: id, point, at, gives_at: at.y - slack, start: proof_only(at) }
+}
+
+// The nearest seed, if one is within reach. A tie goes to the lower number.
+pub fn nearest_within(reach: F64, at: Vector, seeds: Map<Int, Seed>) -> Int? {
+  claim (result is none) == every _, seed in seeds { not (seed.distance_to(at) <= reach) }
+  claim if result is some(id) {
+    seeds.get(id) is some(found) and found.distance_to(at) <= reach and every other, seed in seeds {
+      not (seed.distance_to(at) < found.distance_to(at))
+        and (seed.distance_to(at) != found.distance_to(at) or id <= other)
     }
   }
 
-  nearest
+  in_reach = seeds.keys().filter(id => seeds[id].distance_to(at) <= reach)
+  in_reach.min_by(id => (seeds[id].distance_to(at), id))
 }
 
 pub fn Grasp.holds_seed(self, id: Int) -> Bool { self is :seed(pinch) and pinch.seed == id }

@@ -1,5 +1,7 @@
+import ./bristle { bristle_with, soaked }
 import ./helpers { pass_tick }
 import ./opening { opening_meadow, opening_weather }
+import ./seed { seed_with }
 import ./watching { nearest_seed }
 
 // This walks along the seed in short steps, and shares nothing with the code that measures it.
@@ -43,4 +45,29 @@ test "wherever a meadow is pressed, the fingers and the lens go to what's neares
       :nothing => expect not is_on_pebble and least > 26.0
     }
   }
+}
+
+// A straight seed that lies along y = 0, from its tip at x = 0 to its tail's end at x = 244.
+const straight = seed_with(bristle_with(List.filled(10, soaked)), 0)
+const alone = Map.of([straight], it => (1, it))
+
+test "each reach is measured from the middle of a head, and includes its own limit" {
+  pebbles: List<Pebble> = [Pebble { center: Vector { x: 22.0 }, radius: 20.0 }]
+  expect grasp_at(Vector { x: 22.0, y: 12.0 }, alone, pebbles).holds_seed(1)
+  expect grasp_at(Vector { x: 22.0, y: 12.1 }, alone, pebbles).holds_pebble(0)
+  expect grasp_at(Vector { x: 22.0, y: 26.0 }, alone, pebbles).holds_seed(1)
+  expect grasp_at(Vector { x: 22.0, y: 26.1 }, alone, pebbles) is :nothing
+  expect nearest_seed(alone, Vector { x: 22.0, y: 90.0 }) == some(1)
+  expect nearest_seed(alone, Vector { x: 22.0, y: 90.1 }) is none
+}
+
+test "fingers hold a seed by the joint that's nearest to the press" {
+  (x, joint) = each((-5.0, 0), (21.0, 0), (23.0, 1), (60.0, 2), (250.0, 11))
+  expect grasp_at(Vector { x }, alone, []) is :seed(pinch) and pinch.point == joint
+}
+
+test "a tie goes to the lower number, in whatever order the seeds are kept" {
+  twins = Map.of(each([3, 7], [7, 3]), id => (id, straight))
+  at = Vector { x: 22.0, y: 5.0 }
+  expect grasp_at(at, twins, []).holds_seed(3) and nearest_seed(twins, at) == some(3)
 }

@@ -1,13 +1,19 @@
 // Which seed is under the hand lens.
-import ./grasp { pinch_within }
+import ./grasp { grasp_at, nearest_within }
 import ./seed { Seed }
+import ./terrain { Pebble }
 import ./vector { Vector }
 
 // A press further than this from every seed leaves the lens where it is.
 const reach = 90.0
 
-pub fn nearest_seed(seeds: Map<Int, Seed>, at: Vector) -> Int? {
-  pinch_within(reach, at, seeds)?.seed
+pub fn nearest_seed(seeds: Map<Int, Seed>, at: Vector) -> Int? { nearest_within(reach, at, seeds) }
+
+// The lens turns to the seed that the fingers take.
+pub proof fn follows_the_fingers(at: Vector, seeds: Map<Int, Seed>, pebbles: [Pebble]) {
+  claim if grasp_at(at, seeds, pebbles) is :seed(pinch) {
+    nearest_seed(seeds, at) == some(pinch.seed)
+  }
 }
 
 // The seed with the next number after `id`, going round to the lowest.
