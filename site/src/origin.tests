@@ -74,6 +74,31 @@ test "a seed that has coiled or straightened since arrives clear of the soil, an
   }
 }
 
+// How far seed 1's tip gets from where it is now, in a second and a half of shade.
+fn furthest_stray(take meadow: Meadow) -> F64 {
+  start = copy meadow.seeds[1].body.points[0]
+  var furthest = 0.0
+  for _ in 0..90 {
+    pass_tick(edit meadow, shade)
+    furthest = max(furthest, meadow.seeds[1].body.points[0].distance_to(start))
+  }
+
+  furthest
+}
+
+test "a seed that's put back just as its tail has sprung keeps its moisture, and isn't thrown" {
+  var meadow = lone_seed(150.0, 6000, each(0..6))
+  lay = copy meadow.seeds[1].body.points[0]
+  carry(edit meadow, Vector { x: 500.0, y: 200.0 })
+  beam = Weather { sun_x: 560.0 }
+  pass_until(edit meadow, _ => beam, it => it.seeds[1].drill.is_springing)
+  pass_ticks(edit meadow, each(0, 3, 6), beam)
+  bristle = copy meadow.seeds[1].bristle
+  expect meadow.put_back() is not none
+  expect meadow.seeds[1].bristle == bristle and meadow.seeds[1].body.points[0] == lay
+  expect furthest_stray(meadow) < 40.0
+}
+
 test "a pebble that was caught as it fell goes back there at rest, and falls again" {
   var meadow = drilled_among_pebbles(1)
   meadow.take_hold(meadow.pebbles[0].center)

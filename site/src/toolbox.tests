@@ -262,3 +262,24 @@ test "the button fits a phone either way up, and covers none of the picture" {
   expect button.x + button.width <= F64(width) and button.y + button.height <= F64(height)
   expect not tab.overflows_horizontally(css("html, .toolbox, .toolbox button"))
 }
+
+test "a seed that's put back around the moment that its tail springs stays about where it lay" {
+  set_time_limit(5m)
+  tab = open_tab("/")
+  tab.set_frame_rate(10)
+  tab.click("Fingers")
+  wait(15s)
+  neck = points_of(tab.attribute(css("#seed-1 .strain"), "d") else "")[0]
+  press_at(tab, neck.x, neck.y)
+  aim_at(tab, 400.0, 120.0)
+  wait(1.5s)
+  tab.pointer_up()
+  wait(each(2.6s, 2.8s, 2.9s, 3s, 3.1s))
+  tab.press("z")
+  lay = Vector { x: 31.0, y: 261.0 }
+  expect tip(tab).distance_to(lay) < 1.0
+  for _ in 0..15 {
+    wait(100ms)
+    expect tip(tab).distance_to(lay) < 40.0
+  }
+}
