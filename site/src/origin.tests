@@ -198,3 +198,60 @@ test "however it was caught, a seed goes back clear of the soil, in a garden tha
   expect kept.read(kept.write(meadow, kept.first_visit.setting)) is some(garden)
     and not garden.meadow.can_put_back()
 }
+
+// What a seed was doing when the fingers took hold, and for how many ticks.
+type Doing = lying | springing(ticks: u8) | dragged(joint: u8, x: u8, ticks: u8)
+
+fn set_going(edit meadow: Meadow, doing: Doing, air: Weather) {
+  match doing {
+    :lying => {}
+    :springing(ticks) => {
+      for _ in 0..600 {
+        if not meadow.seeds[1].drill.is_springing { pass_tick(edit meadow, air) }
+      }
+
+      pass_ticks(edit meadow, ticks % 12, air)
+    }
+    :dragged(joint, x, ticks) => {
+      meadow.take_hold(meadow.seeds[1].body.points[joint % 12])
+      meadow.move_hand(Vector { x: 100.0 + 2.0 * F64(x), y: 300.0 })
+      pass_ticks(edit meadow, ticks % 30, shade)
+      meadow.let_go()
+    }
+  }
+}
+
+// How far seed 1's center of gravity rises, in a second of shade.
+fn highest_rise(take meadow: Meadow) -> F64 {
+  start = meadow.seeds[1].body.center().y
+  var highest = 0.0
+  for _ in 0..60 {
+    pass_tick(edit meadow, shade)
+    highest = max(highest, start - meadow.seeds[1].body.center().y)
+  }
+
+  highest
+}
+
+// Daylight or dew works the seed for five seconds, and it's put back at moments all through them.
+// One that was caught in the air may fall or topple, so only its rise is judged.
+test "whenever it was taken and whenever it's put back, a seed on clear ground isn't thrown" (
+  doing: Doing,
+  starts_dry: Bool,
+  ends_dry: Bool,
+  luck: u8,
+) {
+  set_time_limit(5m)
+  (drying, wetting) = (Weather { ..shade, light: :day }, Weather { ..shade, light: :night })
+  var meadow = lone_seed(100.0 + 2.0 * F64(luck), if starts_dry { 0 } else { soaked }, luck)
+  set_going(edit meadow, doing, if starts_dry { wetting } else { drying })
+  if meadow.seeds[1].drill.is_buried() { return }
+  carry(edit meadow, Vector { x: 400.0, y: 250.0 })
+  for _ in 0..20 {
+    pass_ticks(edit meadow, 15, if ends_dry { drying } else { wetting })
+    var back = copy meadow
+    if back.put_back() is none { return }
+    expect highest_rise(back) < 25.0
+    if doing is :lying { expect furthest_stray(back) < 40.0 }
+  }
+}
