@@ -44,6 +44,7 @@ they took hold. It moves nothing else, and turns back no time.
 
 - A seed's tip goes back to the same spot, with its head pointing the same way. It keeps the
   moisture that it has now. The lens turns to it, and an ant that's hauling it walks home empty.
+- A loose seed loses its stored twist, as it would in the fingers. A buried one keeps its twist.
 - The thing arrives at rest, and meets whatever is there. A phone pans to show it.
 - It works with any tool, and leaves that tool chosen.
 - It goes back one step, once. A press that takes hold of nothing isn't a step.
@@ -171,7 +172,8 @@ the lens's reach, and that the page turns the lens.
   and no ant has it.
 - Every other seed and pebble, the plants, the tally and the sky are just as they were. So is every
   ant, except that one that was hauling the seed turns for home.
-- The seed itself keeps each section's moisture, its stored twist, its watering and its depth.
+- The seed itself keeps each section's moisture, its watering and its depth. A buried one keeps its
+  stored twist, and a loose one has none.
 
 It isn't proved that the thing stays there, and a seed doesn't always. One that's put back just
 after its tail has sprung loose can leap far away (see REVIEWS.md), and one that overlaps a pebble

@@ -113,11 +113,12 @@ fn Drill.swing(edit self, turned: Int) -> Outcome {
   :nothing
 }
 
-// Rolls a loose seed over, so that its tail faces another way. That twists nothing.
+// Rolls a loose seed over, so that its tail faces another way. The tail is free meanwhile, so any
+// stored twist is lost.
 pub fn Drill.roll_to(edit self, swung: Int) {
-  claim identical(self, Drill { ..old self, swung })
+  claim identical(self, Drill { notches: old @notches, swung })
 
-  @swung = swung
+  self = Drill { notches: @notches, swung }
 }
 
 // The player draws the tip back by a notch. Nothing else can.

@@ -32,8 +32,9 @@ pub view Guide(children: view(), on.close) {
     <h3>"Putting back"</h3>
     <p>
       "Put back returns the seed or pebble that Fingers last took hold of to where it lay. It goes"
-      " back one step, once, and a seed keeps the moisture that it has now. It can't move a tip into"
-      " the soil or out of it, so it's dimmed for a seed that has since gained a notch or lost one."
+      " back one step, once. A seed keeps the moisture that it has now, and a loose one loses its"
+      " stored twist. It can't move a tip into the soil or out of it, so it's dimmed for a seed that"
+      " has since gained a notch or lost one."
     </p>
     <h3>"Days and nights"</h3>
     <p>"Switch them on, and 18 seconds of daylight alternate with 12 of night."</p>

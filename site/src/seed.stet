@@ -240,17 +240,19 @@ pub fn Seed.can_go_back_to(self, earlier: Seed) -> Bool {
     and (not @drill.is_buried() or @body.points[..=neck] == earlier.body.points[..=neck])
 }
 
-// Is this `earlier` with the same moisture, depth, twist and watering? A buried one hasn't stirred.
+// Is this `earlier` with the same moisture, depth and watering? A buried one hasn't stirred, and has
+// the same twist.
 pub spec fn Seed.is_only_moved_since(self, earlier: Seed) -> Bool {
   identical(self, Seed { ..earlier, body: @body, drill: @drill })
     and @drill.notches == earlier.drill.notches
-    and @drill.stored == earlier.drill.stored
     and (not earlier.drill.is_buried() or @lies_as(earlier))
 }
 
-// Is it at rest, with both ends of its head where `earlier` had them?
+// Is it at rest, with both ends of its head where `earlier` had them? A loose one has no twist left
+// to throw it.
 pub spec fn Seed.is_back_at(self, earlier: Seed) -> Bool {
-  @body.is_at_rest() and every end in tip..=neck {
+  is_slack = @drill.stored == 0 and not @drill.is_springing
+  @body.is_at_rest() and (@drill.is_buried() or is_slack) and every end in tip..=neck {
     identical(@body.points[end], earlier.body.points[end])
       or @body.points[end] == earlier.body.points[end]
   }
