@@ -255,3 +255,10 @@ test "whenever it was taken and whenever it's put back, a seed on clear ground i
     if doing is :lying { expect furthest_stray(back) < 40.0 }
   }
 }
+
+test "a seed that was taken while its bristle was flexed isn't fired off by that" {
+  var meadow = lone_seed(300.0, 0, 1)
+  set_going(edit meadow, :dragged(each(u8(0), 4, 11), 200, each(u8(4), 8, 18)), shade)
+  carry(edit meadow, Vector { x: 400.0, y: 100.0 })
+  expect meadow.put_back() is not none and highest_rise(meadow) < 10.0
+}
