@@ -175,9 +175,8 @@ the lens's reach, and that the page turns the lens.
 - The seed itself keeps each section's moisture, its watering and its depth. A buried one keeps its
   stored twist, and a loose one has none.
 
-It isn't proved that the thing stays there, and a seed doesn't always. One that's put back just
-after its tail has sprung loose can leap far away (see REVIEWS.md), and one that overlaps a pebble
-may hop.
+It's only tested that a seed on clear ground isn't thrown, whenever it was taken and whenever it's
+put back. One that overlaps a pebble may hop, and changing air still works any seed.
 
 It's only tested that the bristle arrives coiled as its moisture says, and clear of the soil. So are
 the button and the key, the lens and the pan, that a buried seed that was only bent can be put back,
@@ -246,11 +245,13 @@ nights. No test listens to the sound, or judges the colors.
 - A pebble holds a tail best, then a neighbor, then bare soil. A pebble that's held in the air
   counts too. A seed may stall at any depth, until it's given something to push on.
 - Pulling a sown seed up a notch loses its watering. A plant can't be pulled up.
-- A seed that's put back with the moisture that it had lies just as it did. If it has coiled or
-  straightened, and its bristle would be in the soil, it's rolled over or bent at the neck until
-  that's clear. One that overlaps a pebble is pushed out of it, and may hop.
+- A seed that's put back with the moisture that it had lies just as it did, unless it was caught
+  with its bristle flexed. Then it arrives relaxed. If its bristle would be in the soil, it's rolled
+  over or bent at the neck until that's clear. One that overlaps a pebble is pushed out of it, and
+  may hop.
 - A buried seed that Fingers only bent is in its place already, so Put back just stills it.
-- A thing that was caught in the air goes back to the air, and falls from there.
+- A thing that was caught in the air goes back to the air, and falls from there. A seed that was
+  caught on end topples, and may rear a little first if its bristle had to be bent.
 - A garden that an older page kept with the switch on and the welcome showing still shows it, until
   a press, a change of tool or a flip of the switch.
 - The mist hangs for 0.4 of the meadow's seconds after it's let go, so a tap wets as much at any

@@ -10,6 +10,9 @@ import ./vector { Vector }
 const roll_step = 15
 const half_turn = 180
 
+// A seed that's lying still hardly ever sags further than this from its rest shape.
+const most_sag = 8.0
+
 // A seed's points, and how far round its tail has turned, in degrees.
 pub data Pose { points: List<Vector>, swung: Int } where points.size == point_count
 
@@ -36,13 +39,18 @@ pub fn pose_like(earlier: Pose, was: Bristle, now: Bristle) -> Pose {
 
 fn is_clear_of_soil(point: Vector) -> Bool { point.y < terrain.ground_y(point.x) + 0.5 }
 
-// It keeps whatever sag it had, so one whose moisture hasn't changed lies just as it did.
+// It keeps any sag that it had, so one whose moisture hasn't changed lies just as it did. But one
+// that was caught flexed arrives relaxed, or it would snap back against the soil.
 fn reshaped(earlier: Pose, was: Bristle, now: Bristle, swung: Int) -> Pose {
   (from, to) = (rest_shape(was, earlier.swung), rest_shape(now, swung))
-  heading = (earlier.points[neck] - earlier.points[tip]).unit()
+  start = earlier.points[tip]
+  heading = (earlier.points[neck] - start).unit()
+  sags = List.filled_by(point_count, i => earlier.points[i] - start - from[i].turned(heading))
+  is_flexed = sags.any(sag => sag.length() > most_sag)
   points = List.filled_by(point_count, i => {
     point = earlier.points[i]
-    if i <= neck { point } else { point + (to[i] - from[i]).turned(heading) }
+    if i <= neck { return point }
+    if is_flexed { start + to[i].turned(heading) } else { point + (to[i] - from[i]).turned(heading) }
   })
 
   Pose { points, swung }
