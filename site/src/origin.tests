@@ -251,7 +251,7 @@ test "whenever it was taken and whenever it's put back, a seed on clear ground i
     pass_ticks(edit meadow, 15, if ends_dry { drying } else { wetting })
     var back = copy meadow
     if back.put_back() is none { return }
-    expect highest_rise(back) < 25.0
+    expect highest_rise(back) < 15.0
     if doing is :lying { expect furthest_stray(back) < 40.0 }
   }
 }
@@ -260,5 +260,12 @@ test "a seed that was taken while its bristle was flexed isn't fired off by that
   var meadow = lone_seed(300.0, 0, 1)
   set_going(edit meadow, :dragged(each(u8(0), 4, 11), 200, each(u8(4), 8, 18)), shade)
   carry(edit meadow, Vector { x: 400.0, y: 100.0 })
+  expect meadow.put_back() is not none and highest_rise(meadow) < 10.0
+}
+
+test "a straight seed whose head was pointing into the soil unbends, and isn't fired off by that" {
+  var meadow = lone_seed(100.0, soaked, 0)
+  set_going(edit meadow, :dragged(0, 45, 4), shade)
+  carry(edit meadow, Vector { x: 400.0, y: 250.0 })
   expect meadow.put_back() is not none and highest_rise(meadow) < 10.0
 }
