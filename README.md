@@ -251,7 +251,9 @@ nights. No test listens to the sound, or judges the colors.
   may hop.
 - A buried seed that Fingers only bent is in its place already, so Put back just stills it.
 - A thing that was caught in the air goes back to the air, and falls from there. A seed that was
-  caught on end topples, and may rear a little first if its bristle had to be bent.
+  caught on end topples.
+- For half a second after it's put back, a loose seed gathers no upward speed unless it's kicked. So
+  a bent neck eases straight, and doesn't throw it.
 - A garden that an older page kept with the switch on and the welcome showing still shows it, until
   a press, a change of tool or a flip of the switch.
 - The mist hangs for 0.4 of the meadow's seconds after it's let go, so a tap wets as much at any

@@ -19,6 +19,10 @@ const stiffness = 0.03
 const firmest_push = 0.8
 const gentlest_push = 0.12
 
+// A body that's laid down bent has straightened within this many ticks.
+const ticks_to_settle = 30
+type Settling = Int where 0 <= it <= ticks_to_settle
+
 // The soil's hold on a buried head. `lean` points from the tip up to the neck, and `firmness` is
 // how hard the bristle is held in line with it.
 pub data Anchor { tip: Vector, lean: Vector, firmness: F64 }
@@ -36,7 +40,12 @@ pub data Forces {
   tether: Tether? = none,
 }
 
-pub type Body { pub readonly points: List<Vector>, velocities: List<Vector> }
+// `settling` is how many more ticks it will take to settle, after being laid down.
+pub type Body {
+  pub readonly points: List<Vector>,
+  velocities: List<Vector>,
+  settling: Settling = 0,
+}
   claim @points.size == point_count and @velocities.size == point_count
 
 pub Body is Json
@@ -76,6 +85,7 @@ fn middle_of(points: [Vector]) -> Vector {
 pub fn Body.fling(edit self, velocity: Vector, spin: F64) {
   claim identical(@points, old @points)
 
+  @settling = 0
   center = @center()
   for i, point in @points {
     @velocities[i] += velocity + (point - center).sideways() * spin
@@ -91,6 +101,14 @@ pub fn Body.at_rest(take points: List<Vector>) -> Body {
   claim identical(result.points, points) and result.is_at_rest()
 
   Body { points, velocities: List.filled(points.size, Vector {}) }
+}
+
+// However bent it is, it eases straight from there, and doesn't snap off the soil into the air.
+pub fn Body.laid_down(take points: List<Vector>) -> Body {
+  require points.size == point_count
+  claim identical(result.points, points) and result.is_at_rest()
+
+  Body { ..Body.at_rest(points), settling: ticks_to_settle }
 }
 
 // Puts the head where the soil holds it.
@@ -126,8 +144,11 @@ pub fn Body.tick(edit self, forces: Forces) {
     if forces.anchor is some(anchor) { pin_head(edit next, anchor) }
 
     for i, point in @points { @velocities[i] = (next[i] - point) / substep_seconds }
+    if @settling > 0 and middle_of(@velocities).y < 0.0 { @velocities.fill(Vector {}) }
     @points = next
   }
+
+  if @settling > 0 { @settling -= 1 }
 }
 
 // Lays the rest shape over the points as closely as it will go, and moves each point toward it. A

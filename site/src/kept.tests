@@ -56,7 +56,10 @@ test "no garden is refused through ten days and nights" {
 test "a garden from before days and nights is read whole, and needs just one more second of mist" {
   var garden = read(older_garden) else panic("it was refused")
   rewritten = write(garden.meadow, garden.setting)
-  expect rewritten.replace(`,"dew_ticks":0`, "").replace(`,"sky":{"is_on":false,"ticks":0}`, "")
+  expect rewritten
+      .replace(`,"settling":0`, "")
+      .replace(`,"dew_ticks":0`, "")
+      .replace(`,"sky":{"is_on":false,"ticks":0}`, "")
     == older_garden
 
   misty = Weather { sun_x: 900.0, mist: garden.meadow.seeds[2].body.points[0] }
@@ -152,6 +155,7 @@ test "a garden that breaks a rule is refused" {
     ([`"notches":3`, `"watered_ticks":`], "60"),
     ([`"notches":3`, `"dew_ticks":`], "60"),
     ([`"dew_ticks":`], "-1"),
+    ([`"settling":`], "31"),
     ([`"moisture":`], "10001"),
     ([`"stored":`], "5000"),
     ([`"side":`], "0"),

@@ -271,7 +271,7 @@ pub fn Seed.go_back_to(edit self, earlier: Seed) {
   lay = Pose { points: earlier.body.points, swung: earlier.drill.swung }
   pose = pose_like(lay, earlier.bristle, @bristle)
   @drill.roll_to(pose.swung)
-  @body = Body.at_rest(pose.points)
+  @body = Body.laid_down(pose.points)
 }
 
 // Where the soil holds a buried head. Its depth comes from the notches and nothing else.
