@@ -1,5 +1,8 @@
 import test_tabs { BrowserTab, becomes_true, css, open_blank_tab, open_tab, wait }
-import ./helpers { aim_at, click_at, drawn_notches, position_of, press_at, soaked_sections, tally }
+import ./helpers {
+  aim_at, click_at, drawn_notches, open_on, position_of, press_at, soaked_sections, tally,
+}
+import ./meadow { about_to_lose_one }
 
 with test_tabs
 
@@ -370,4 +373,24 @@ test "a press on a head that lies in front of a pebble takes the seed, and on ba
     drag(tab, Vector { x: 50.0, y: 312.0 }, above)
     expect position_of(tab, "#pebble-0 .pebble").distance_to(above) < 15.0
   }
+}
+
+// A test's window has no scroll bar, so 645 and 641 are as wide as 660 and 656 with one.
+test "a pebble stays held, and the picture stays put, as the ants' tally gains a digit" {
+  set_time_limit(3m)
+  (width, taken) = each((645, 9), (641, 9), (660, 9), (656, 99))
+  tab = open_on(about_to_lose_one(taken, [770.0, 400.0]))
+  tab.set_frame_rate(10)
+  tab.resize(width, 375)
+  tab.click("Fingers")
+  box = tab.bounding_box(css(".meadow"))
+  press_at(tab, 50.0, 312.0)
+  expect tally(tab)[3] == "{taken}"
+  for step in 0..6 {
+    aim_at(tab, 200.0 + 2.0 * F64(step % 2), 100.0)
+    wait(200ms)
+  }
+
+  expect tally(tab)[3] == "{taken + 1}" and tab.bounding_box(css(".meadow")) == box
+  expect position_of(tab, "#pebble-0 .pebble").y < 105.0
 }

@@ -605,3 +605,16 @@ pub fn full_meadow() -> Meadow {
   for _ in 0..10 { _ = meadow.tick(no_sun) }
   meadow
 }
+
+// This many seeds have been lost, and an ant is about to get another home. It's for other files'
+// tests.
+pub fn about_to_lose_one(taken: Int, places: [F64]) -> Meadow {
+  var meadow = Meadow { ..among_pebbles(Meadow([], 1)), scattered: taken, taken }
+  for x in places { meadow.drop_seed(Vector { x, y: 200.0 }) }
+  for _ in 0..60 * 120 {
+    if meadow.ants.any(ant => ant.load() is not none and ant.at.x > 918.0) { return meadow }
+    _ = meadow.tick(no_sun)
+  }
+
+  panic("no ant came near the nest with a seed")
+}
