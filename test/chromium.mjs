@@ -60,9 +60,10 @@ async function open_tab(command, address, font, width, height) {
       return result.value
     },
 
+    // A page that's still loading may give no answer.
     async until(condition, ...values) {
       for (let tries = 0; tries < 1200; tries++) {
-        if (await tab.run(condition, ...values)) return
+        if (await tab.run(condition, ...values).catch(() => false)) return
         await new Promise(resolve => setTimeout(resolve, 50))
       }
       throw Error(`this never came true: ${condition}`)
