@@ -50,7 +50,11 @@ fn reshaped(earlier: Pose, was: Bristle, now: Bristle, swung: Int) -> Pose {
   points = List.filled_by(point_count, i => {
     point = earlier.points[i]
     if i <= neck { return point }
-    if is_flexed { start + to[i].turned(heading) } else { point + (to[i] - from[i]).turned(heading) }
+    if is_flexed {
+      start + to[i].turned(heading)
+    } else {
+      point + (to[i] - from[i]).turned(heading)
+    }
   })
 
   Pose { points, swung }

@@ -240,8 +240,8 @@ pub fn Seed.can_go_back_to(self, earlier: Seed) -> Bool {
     and (not @drill.is_buried() or @body.points[..=neck] == earlier.body.points[..=neck])
 }
 
-// Is this `earlier` with the same moisture, depth and watering? A buried one hasn't stirred, and has
-// the same twist.
+// Is this `earlier` with the same moisture, depth and watering? A buried one hasn't stirred, and
+// has the same twist.
 pub spec fn Seed.is_only_moved_since(self, earlier: Seed) -> Bool {
   identical(self, Seed { ..earlier, body: @body, drill: @drill })
     and @drill.notches == earlier.drill.notches
