@@ -24,7 +24,7 @@ tried only in Chromium.
     stet prove
     stet release           # writes the site to site/dist
 
-## What a press takes
+## Taking hold
 
 A seed is as near as the nearest place anywhere along it, from its tip to its tail's end. Distances
 are in the meadow's units, and it's 1,000 wide.
@@ -36,6 +36,10 @@ are in the meadow's units, and it's 1,000 wide.
 - **A tie** between seeds goes to the one with the lower number. A seed at exactly 12, 26 or 90 is
   within reach.
 - A pebble counts as under the pointer to 4 units beyond its circle. Of two, it's the one in front.
+
+Fingers keep their hold, and the picture stays put, whatever the page's words and figures do. That
+goes for fonts of 16 to 24 pixels, windows 320 to 1920 wide, and counts up to 9,999. They let go if
+the player scrolls or resizes the picture from under the pointer.
 
 ## Putting back
 
@@ -162,6 +166,10 @@ same one. A tie goes to the lower number. How a seed's distance is measured is o
 a separate measurement. So are the choice between a pebble, a seed that's farther off and nothing,
 the lens's reach, and that the page turns the lens.
 
+**No words move the picture.** This is only tested, by scripts in test/ that drive Chromium, since a
+page test can't set the browser's font. One lifts a seed with a large font. The other tries the
+page's scenes with their shortest, longest and absurd words, at 483 settings of font and window.
+
 **Put back moves one seed or pebble, and turns back no time.** It's proved that:
 
 - Taking hold notes where the thing lay. A press on nothing, a move of the fingers, a new seed and
@@ -241,7 +249,8 @@ nights. No test listens to the sound, or judges the colors.
 ## Choices that the brief left open
 
 - A seed is sown at eight notches. Twist in either direction drills, and the first notch is hardest.
-- Fingers drop what they hold if the page is scrolled or resized under them.
+- So that no words can move the picture, the tally, the hour and the lens always take up the room
+  that their longest words need. Where the tally is short of room, each figure is above its label.
 - A pebble holds a tail best, then a neighbor, then bare soil. A pebble that's held in the air
   counts too. A seed may stall at any depth, until it's given something to push on.
 - Pulling a sown seed up a notch loses its watering. A plant can't be pulled up.

@@ -45,7 +45,7 @@ main.fast { --smoothing: 300ms }
 /* On a phone that's on its side, the tools stand beside the picture. */
 @media (height < 500px) and (width >= 560px) {
   main {
-    grid-template-columns: minmax(0, calc((100dvh - 70px) * 1000 / 460)) 96px;
+    grid-template-columns: minmax(0, calc((100dvh - 70px) * 1000 / 460)) 6rem;
     justify-content: center;
   }
 

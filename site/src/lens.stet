@@ -28,30 +28,32 @@ fn describe(brace: Brace?) -> Str {
 
 pub view Lens() {
   <section class="lens" aria-label="Hand lens">
-    if play.watched is some(seed) {
-      <Glass seed={seed}/>
-      <header>
-        <h2>"Seed {seed.id}"</h2>
-        <Tail key={seed.id} brace={seed.brace}/>
-        <button
-          class="ghost small"
-          disabled={garden.meadow.seeds.size < 2}
-          on.click={play.watch_next()}
-        >
-          "Next seed"
-          <Icon name={icons.chevron_right}/>
-        </button>
-      </header>
-      rhythm = rhythm_of(seed, play.air)
-      <p class="rhythm {rhythm.name}">{advice_for(rhythm, play.air.light)}</p>
-      <dl>
-        <Moistures sections={seed.bristle.sections}/>
-        <Twist drill={seed.drill}/>
-        <Depth notches={seed.drill.notches}/>
-      </dl>
-    } else {
-      <p class="nothing">"There's no seed to put under the lens."</p>
-    }
+    <div class="readings">
+      if play.watched is some(seed) {
+        <Glass seed={seed}/>
+        <header>
+          <h2>"Seed {seed.id}"</h2>
+          <Tail key={seed.id} brace={seed.brace}/>
+          <button
+            class="ghost small"
+            disabled={garden.meadow.seeds.size < 2}
+            on.click={play.watch_next()}
+          >
+            "Next seed"
+            <Icon name={icons.chevron_right}/>
+          </button>
+        </header>
+        rhythm = rhythm_of(seed, play.air)
+        <p class="rhythm {rhythm.name}">{advice_for(rhythm, play.air.light)}</p>
+        <dl>
+          <Moistures sections={seed.bristle.sections}/>
+          <Twist drill={seed.drill}/>
+          <Depth notches={seed.drill.notches}/>
+        </dl>
+      } else {
+        <p class="nothing">"There's no seed to put under the lens."</p>
+      }
+    </div>
   </section>
 }
 

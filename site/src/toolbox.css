@@ -1,4 +1,4 @@
-.toolbox { display: grid; grid-template-columns: 1fr 1fr 56px; gap: 8px }
+.toolbox { display: grid; grid-template-columns: 1fr 1fr max(56px, 2.75rem); gap: 8px }
 
 .tool, .put-back {
   display: grid;
@@ -26,7 +26,9 @@
 .tool-fingers, .put-back { --hue: #e9d9c0 }
 .emblem { grid-row: span 2; width: 26px; height: 26px; color: var(--hue) }
 strong { color: var(--ink); font-weight: 600 }
-small { color: var(--faint); font-size: 0.78rem; font-weight: 400 }
+small { display: grid; color: var(--faint); font-size: 0.78rem; font-weight: 400; white-space: normal }
+small > span { grid-area: 1 / 1 }
+.unsaid { visibility: hidden }
 
 .put-back {
   grid-area: 1 / 3 / span 2;
@@ -40,16 +42,21 @@ small { color: var(--faint); font-size: 0.78rem; font-weight: 400 }
 .put-back strong { max-width: 3em; line-height: 1.15 }
 
 @media (width < 960px) {
-  .toolbox { grid-template-columns: repeat(4, 1fr) 46px; gap: 4px }
+  .toolbox { grid-template-columns: repeat(4, 1fr) 2.875rem; gap: 4px }
   .put-back { grid-area: auto }
   .tool { grid-template-columns: 1fr; justify-items: center; padding: 8px 2px; text-align: center }
   .emblem { grid-row: auto }
-  small { font-size: 0.7rem; white-space: normal }
+  small { font-size: 0.7rem }
+}
+
+@media (width < 19em) {
+  .toolbox { grid-template-columns: repeat(3, 1fr) }
 }
 
 @media (height < 500px) and (width >= 560px) {
   .toolbox { grid-template-columns: 1fr }
   .tool { grid-template-columns: 1fr; justify-items: center; padding: 2px }
+  .put-back { grid-area: auto }
   .put-back strong { max-width: none }
   small { display: none }
 }

@@ -24,8 +24,11 @@ pub view Toolbox() {
       >
         <Icon name={icon_of(tool)} class="emblem"/>
         <strong>{tool.label}</strong>
+        // Both wordings take up their room at any hour, so that dusk doesn't move the picture.
         <small>
-          if tool == :sun and play.air.light == :night { "Back at dawn" } else { {tool.advice} }
+          is_away = tool == :sun and play.air.light == :night
+          <span class.unsaid={is_away}>{tool.advice}</span>
+          if tool == :sun { <span class.unsaid={not is_away}>"Back at dawn"</span> }
         </small>
       </button>
     }
