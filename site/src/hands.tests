@@ -2,7 +2,7 @@ import test_tabs { BrowserTab, becomes_true, css, open_blank_tab, open_tab, wait
 import ./helpers {
   aim_at, click_at, drawn_notches, open_on, position_of, press_at, soaked_sections, tally,
 }
-import ./meadow { about_to_lose_one }
+import ./meadow { about_to_lose_one, drilled_among_pebbles }
 
 with test_tabs
 
@@ -393,4 +393,23 @@ test "a pebble stays held, and the picture stays put, as the ants' tally gains a
 
   expect tally(tab)[3] == "{taken + 1}" and tab.bounding_box(css(".meadow")) == box
   expect position_of(tab, "#pebble-0 .pebble").y < 105.0
+}
+
+test "a scroll or a resize that moves the picture any way makes the fingers let go, with no notch lost" {
+  set_time_limit(3m)
+  tab = open_on(drilled_among_pebbles(3))
+  tab.resize(1000, 520)
+  tab.click("Fingers")
+  tab.scroll_by(css(".meadow"), 0.0, 150.0)
+  head = position_of(tab, "#seed-1 .head")
+  press_at(tab, head.x + 1.0, head.y)
+  aim_at(tab, head.x, head.y)
+  expect tab.is_disabled("Put back")
+  match each(Upset.wheel, :window(1000, 1000), :window(800, 520), :window(1400, 520)) {
+    :window(width, height) => tab.resize(width, height)
+    else => tab.scroll_by(css(".meadow"), 0.0, -150.0)
+  }
+
+  aim_at(tab, head.x, head.y - 100.0)
+  expect tab.is_enabled("Put back") and drawn_notches(tab, 1) == 3
 }
