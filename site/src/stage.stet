@@ -30,19 +30,19 @@ fn is_main_button_down(event: PointerEvent) -> Bool {
   mouse.buttons & 1 == 1
 }
 
-// Where the picture's top and bottom edges are in the window, in pixels.
-data Edges { top: F64 = 0.0, bottom: F64 = 0.0 }
+// Where the picture's edges are in the window, in pixels.
+data Edges { left: F64 = 0.0, top: F64 = 0.0, bottom: F64 = 0.0 }
 
 var edges_at_press = Edges {}
 
 fn edges_of(event: PointerEvent) -> Edges {
   top = event.client_y - event.y
-  Edges { top, bottom: top + event.height }
+  Edges { left: event.client_x - event.x, top, bottom: top + event.height }
 }
 
 fn has_shifted_since_press(event: PointerEvent) -> Bool {
   (now, was) = (edges_of(event), @edges_at_press)
-  max((now.top - was.top).abs(), (now.bottom - was.bottom).abs()) > 1.0
+  [now.left - was.left, now.top - was.top, now.bottom - was.bottom].any(shift => shift.abs() > 1.0)
 }
 
 fn press_pointer(event: PointerEvent) {
