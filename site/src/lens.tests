@@ -1,9 +1,10 @@
 import test_tabs { BrowserTab, becomes_true, css, open_tab, wait }
 import ./helpers {
-  aim_at, click_at, drawn_notches, drawn_turn, hour, open_on, points_of, position_of, press_at,
-  sky_at,
+  aim_at, click_at, drawn_notches, drawn_turn, hour, open_on, pass_tick, points_of, position_of,
+  press_at, sky_at,
 }
 import ./meadow { drilled_among_pebbles, with_moisture }
+import ./opening { first_meadow, opening_weather }
 
 with test_tabs
 
@@ -251,4 +252,26 @@ test "the watched seed alone has a rim, and is drawn over the others" {
     expect tab.attribute(css(".seed:nth-last-child(1 of .seed)"), "id") == "seed-{id}"
     tab.press("n")
   }
+}
+
+fn tail_words(tab: BrowserTab) -> Text { tab.texts(css(".tail")).join("") }
+
+test "in a first visit at 1×, the words for the tail change at most twice in any second" {
+  set_time_limit(3m)
+  tab = open_tab("/")
+  tab.set_frame_rate(20)
+  var words = tail_words(tab), changed_at = List<Int>()
+  for frame in 1..=12 * 20 {
+    wait(50ms)
+    now = tail_words(tab)
+    if now != words { changed_at.push(frame) }
+    words = now
+    expect changed_at.count(it => it > frame - 20) <= 2
+  }
+
+  expect words == "Tail braced on the soil" and tab.texts(css(".depth")) == ["2 of 8 notches"]
+  tab.press("n")
+  var meadow = first_meadow
+  for _ in 0..12 * 60 { pass_tick(edit meadow, opening_weather) }
+  expect heading(tab) == "Seed 3" and tail_words(tab) == describe(meadow.seeds[3].brace)
 }
