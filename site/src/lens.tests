@@ -1,10 +1,12 @@
 import test_tabs { BrowserTab, becomes_true, css, open_tab, wait }
 import ./helpers {
-  aim_at, click_at, drawn_notches, drawn_turn, hour, open_on, pass_tick, points_of, position_of,
-  press_at, sky_at,
+  aim_at, click_at, drawn_notches, drawn_turn, hour, open_kept, open_on, pass_tick, points_of,
+  position_of, press_at, sky_at,
 }
+import ./kept
 import ./meadow { drilled_among_pebbles, with_moisture }
 import ./opening { first_meadow, opening_weather }
+import ./play { Speed }
 
 with test_tabs
 
@@ -274,4 +276,68 @@ test "in a first visit at 1×, the words for the tail change at most twice in an
   var meadow = first_meadow
   for _ in 0..12 * 60 { pass_tick(edit meadow, opening_weather) }
   expect heading(tab) == "Seed 3" and tail_words(tab) == describe(meadow.seeds[3].brace)
+}
+
+// The right words for seed 2's tail, after each tick of a first visit.
+fn true_words(ticks: Int) -> List<Text> {
+  var meadow = first_meadow, words: List<Text> = [describe(none)]
+  for _ in 0..ticks {
+    pass_tick(edit meadow, opening_weather)
+    words.push(describe(meadow.seeds[2].brace))
+  }
+
+  words
+}
+
+// The last run changes the speed five times a second.
+test "at any speed, the words for the tail are steady, and were true within the last half second" {
+  set_time_limit(5m)
+  truth = true_words(17 * 60)
+  speeds: List<Speed> = each([:slow], [:normal], [:fast], [:fast, :normal, :slow, :normal])
+  tab = open_tab("/")
+  tab.set_frame_rate(20)
+  var ticks: List<F64> = [0.0], shown: List<Text> = [tail_words(tab)], changed_at = List<Int>()
+  for frame in 1..=80 {
+    speed = speeds[frame / 4 % speeds.size]
+    if frame == 1 or frame % 4 == 0 { tab.click(speed.label) }
+    wait(50ms)
+    ticks.push(ticks[frame - 1] + 3.0 * speed.factor)
+    shown.push(tail_words(tab))
+    if shown[frame] != shown[frame - 1] { changed_at.push(frame) }
+    expect changed_at.count(it => it > frame - 20) <= 2
+    from = ticks[max(frame - 10, 0)].floor().to_int_clamped(0, truth.size)
+    expect truth[from..=ticks[frame].ceil().to_int_clamped(0, truth.size)].has(shown[frame])
+  }
+
+  expect changed_at.size > 0
+}
+
+type Turning = by_key | by_press | by_scattering | by_starting_over
+
+// A kept garden and a fresh one each have a seed 2 of their own.
+test "however the lens turns to another seed, the words for its tail are right at once" {
+  set_time_limit(3m)
+  var meadow = first_meadow
+  for _ in 0..12 * 60 { pass_tick(edit meadow, opening_weather) }
+  meadow.drop_seed(Vector { x: 200.0, y: 30.0 })
+  meadow.drop_seed(Vector { x: 800.0, y: 30.0 })
+  turning = each(Turning.all)
+  chosen = if turning == :by_key { 4 } else { 2 }
+  tab = open_kept(kept.write(meadow, kept.Setting { ..kept.first_visit.setting, chosen }))
+  expect tail_words(tab).starts_with("Tail braced")
+  match turning {
+    :by_key => tab.press("n")
+    :by_press => click_at(tab, 800.0, 30.0)
+    :by_scattering => {
+      tab.click("Seeds")
+      click_at(tab, 500.0, 30.0)
+    }
+    :by_starting_over => {
+      tab.click("Start over")
+      tab.click("Clear the ground")
+    }
+  }
+
+  expect heading(tab) == "Seed {[5, 6, 7, 2][Int(turning)]}"
+  expect tail_words(tab) == "Tail swinging free"
 }
