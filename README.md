@@ -16,6 +16,9 @@ The hand lens shows one seed's head and corkscrew, with its moisture, stored twi
 says when to wet it, dry it or wait. Press near a seed, or press N, to look at another. Without a
 pointer, Tab to the meadow, aim with the arrow keys and hold Space.
 
+At every speed, the lens's words for the tail change at most twice a second by the real clock, and
+are at most half a second behind. They're right at once when it turns to another seed.
+
 The page is HTML and SVG, written in Stet. Stet's pages are experimental, and this one has been
 tried only in Chromium.
 
@@ -235,7 +238,8 @@ another.
 **The lens's reading is right.** It's proved to be "Sown" at eight notches. Otherwise it's "Wound
 up" if the corkscrew's average moisture is 5% or less, and "Unwound" at 95% or more. In between,
 "Winding", "Unwinding" and "Resting" say just what the next tick will do to that average, if the air
-stays as it is. The advice that follows, such as "wait for dawn", is only tested.
+stays as it is. The advice that follows, such as "wait for dawn", is only tested, and so are the
+words for the tail.
 
 These proofs are about steps that finish. Moving the fingers in the meadow is proved not to panic,
 but elsewhere indexes and sums are checked at run time, and that none fails is only tested. What's
@@ -271,8 +275,8 @@ nights. No test listens to the sound, or judges the colors.
 - An ant that turned for home at dusk goes all the way, even if dawn comes or the switch goes off.
 - The hour shows only while the switch is on. The picture fades for two seconds on each side of dawn
   and dusk, but the air changes at once.
-- So that nothing flashes at 4×, springs and notches then have no flourish, apart from "Sown!". The
-  lens's words for the tail change twice a second, and the twist's bar and glow are smoothed.
+- So that nothing flashes at 4×, springs and notches then have no flourish, apart from "Sown!", and
+  the twist's bar and glow are smoothed.
 - There's room for eight seeds at a time, and twelve plants. A thirteenth plant replaces the oldest,
   even one that hasn't flung its seeds. A plant with one place left flings one seed and is spent.
 - The ants needn't get every loose seed, since pebbles are fair shelter. They give up on one that

@@ -33,7 +33,7 @@ pub view Lens() {
         <Glass seed={seed}/>
         <header>
           <h2>"Seed {seed.id}"</h2>
-          <Tail key={seed.id} brace={seed.brace}/>
+          <Tail key={play.watched_key} brace={seed.brace}/>
           <button
             class="ghost small"
             disabled={garden.meadow.seeds.size < 2}
@@ -57,17 +57,14 @@ pub view Lens() {
   </section>
 }
 
-// At 4×, a bouncing tail would make these words flash, so they change only twice a second.
+// A bouncing tail would make these words flash, so they change only twice a second.
 view Tail(brace: Brace?) {
-  var glimpsed = brace
-  live shown = if play.is_fast { @glimpsed } else { brace }
+  var shown = brace
 
   task glimpse {
-    run while play.is_fast
-
     loop {
-      @glimpsed = play.watched?.brace
       await sleep(500ms)
+      @shown = play.watched?.brace
     }
   }
 

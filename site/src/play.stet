@@ -59,12 +59,17 @@ pub live hint = hint_for(garden.meadow, @has_begun)
 var chosen = sunlit_seed
 pub live watched: Seed? = garden.meadow.seeds.get(@chosen)
 
+// Each garden numbers its seeds afresh, so it takes both numbers to tell one seed from another.
+var garden_number = 0
+pub live watched_key = "{@garden_number} {@chosen}"
+
 // The lens is never waiting on a seed that has gone, so a new one can't take it over.
 tested claim garden.meadow.seeds.is_empty() or garden.meadow.seeds.has(@chosen)
 
 pub live setting = Setting { sun_x: @sun_x, chosen: @chosen, has_begun: @has_begun, sky: @sky }
 
 pub fn restore(setting: Setting) {
+  @garden_number += 1
   @sky = setting.sky
   @sun_x = setting.sun_x
   clear_mist()
@@ -74,6 +79,7 @@ pub fn restore(setting: Setting) {
 
 pub fn start_over() {
   garden.start_over()
+  @garden_number += 1
   @sky.ticks = 0
   @sun_x = opening_weather.sun_x
   clear_mist()
