@@ -60,6 +60,7 @@ they took hold. It moves nothing else, and turns back no time.
 - **It never moves a tip into the soil or out of it.** The brief lets a tip go down only by
   drilling, and come up only by a pull, and that outranks putting back. So it's dimmed for a seed
   that has dug in or gone deeper since Fingers took hold, and for one that they pulled up or out.
+  An uprooted seed isn't laid loose over its old hole.
 - The result is kept at once. The step is forgotten on a reload, on Start over, and when the tab
   stops for another.
 
@@ -256,7 +257,8 @@ nights. No test listens to the sound, or judges the colors.
 - So that no words can move the picture, the tally, the hour and the lens always take up the room
   that their longest words need. Where the tally is short of room, each figure is above its label.
 - A pebble holds a tail best, then a neighbor, then bare soil. A pebble that's held in the air
-  counts too. A seed may stall at any depth, until it's given something to push on.
+  counts too. A seed may stall at any depth, until it's given something to push on, so a garden
+  that's only watched may never sprout.
 - Pulling a sown seed up a notch loses its watering. A plant can't be pulled up.
 - A seed that's put back with the moisture that it had lies just as it did, unless it was caught
   with its bristle flexed. Then it arrives relaxed. If its bristle would be in the soil, it's rolled
@@ -288,17 +290,19 @@ nights. No test listens to the sound, or judges the colors.
 - The motion is a flat model of a bristle that really turns in three dimensions, and it's far faster
   than life. Seeds pass through each other in mid-air, and two that lean together on the ground can
   rear up for a few seconds.
+- Seeds can go on twitching in steady air, with no end to it. Two may lean together, ants may tug
+  again and again at one that's snagged, and one at the beam's edge may sway in and out of it.
 
 ## The code
 
-It's all in site/src.
+It's all in site/src, apart from the scripts in test/.
 
 - **The rules** have no vars or views. bristle.stet and drill.stet have the brief's rules, in whole
   numbers. shape.stet, body.stet and terrain.stet have the physics. seed.stet joins the two, and
-  meadow.stet adds the ants, the plants and the fingers. origin.stet notes where a thing lay, and
-  pose.stet works out how a seed lies when it's put back. sky.stet counts the days and nights,
-  weather.stet says what air is where, and rhythm.stet what the lens advises. kept.stet writes a
-  garden as text, and checks one that's read.
+  meadow.stet adds the ants, the plants and the fingers. grasp.stet says what a press takes,
+  origin.stet notes where a thing lay, and pose.stet works out how a seed lies when it's put back.
+  sky.stet counts the days and nights, weather.stet says what air is where, and rhythm.stet what the
+  lens advises. kept.stet writes a garden as text, and checks one that's read.
 - **The state** is in garden.stet, play.stet, hands.stet, camera.stet and effects.stet. keeping.stet
   saves and restores it, and turn.stet decides which tab plays. saved/ records the layout of a kept
   garden, so run `stet accept` after changing that.
