@@ -1,4 +1,4 @@
-const clear = Weather { sun_x: 0.0 }
+import ./helpers/airs { daylight, dew, shade }
 
 fn ant_at(x: F64, errand: Errand) -> Ant { Ant { errand, at: terrain.on_ground(x) } }
 
@@ -11,19 +11,19 @@ fn after_ticks(take ant: Ant, ticks: Int, morsels: [Morsel], weather: Weather) -
 test "an ant picks up a seed on its way, but not one that's out of reach overhead" {
   overhead = Morsel { seed: 1, at: Vector { x: 480.0, y: 250.0 } }
   lying = Morsel { seed: 2, at: terrain.on_ground(440.0) }
-  ant = after_ticks(ant_at(500.0, :foraging(100.0)), 60, [overhead, lying], clear)
+  ant = after_ticks(ant_at(500.0, :foraging(100.0)), 60, [overhead, lying], shade)
   expect ant.load() == some(2)
 }
 
 test "an ant gives up a seed that's gone, or that has jumped away" {
   jumped = Morsel { seed: 1, at: Vector { x: 500.0, y: 250.0 } }
-  expect after_ticks(ant_at(500.0, :hauling(1)), 1, [], clear).errand == :going_home
-  expect after_ticks(ant_at(500.0, :hauling(1)), 1, [jumped], clear).errand == :going_home
+  expect after_ticks(ant_at(500.0, :hauling(1)), 1, [], shade).errand == :going_home
+  expect after_ticks(ant_at(500.0, :hauling(1)), 1, [jumped], shade).errand == :going_home
 }
 
 test "mist makes an ant drop its seed and run home" {
   held = Morsel { seed: 1, at: terrain.on_ground(500.0) }
-  misty = Weather { sun_x: 0.0, mist: held.at }
+  misty = Weather { ..shade, mist: held.at }
   expect after_ticks(ant_at(500.0, :hauling(1)), 1, [held], misty).errand == :fleeing
   expect after_ticks(ant_at(500.0, :hauling(1)), 300, [held], misty).errand is :indoors(_)
 }
@@ -34,24 +34,22 @@ test "the footpath goes over a pebble on the ground, and under one in the air" {
   expect footpath(300.0, [pebble.held_at(Vector { x: 300.0, y: 99.0 })]) == terrain.on_ground(300.0)
 }
 
-const night = Weather { ..clear, light: :night }
-
 test "at night an empty ant walks home, past a seed that it would have taken by day" {
   (ant, lying) = (ant_at(800.0, :foraging(100.0)), Morsel { seed: 1, at: terrain.on_ground(815.0) })
-  expect after_ticks(ant, 1, [lying], Weather { ..clear, light: :day }).load() == some(1)
-  walking = after_ticks(ant, 50, [lying], night)
+  expect after_ticks(ant, 1, [lying], daylight).load() == some(1)
+  walking = after_ticks(ant, 50, [lying], dew)
   expect walking.errand == :going_home and walking.walked.is_near(50.0 * walking_speed, 1e-9)
-  expect after_ticks(ant, 200, [lying], night).errand is :indoors(_)
+  expect after_ticks(ant, 200, [lying], dew).errand is :indoors(_)
 }
 
 test "at night a hauling ant carries on, unless it's misted" {
   (ant, held) = (ant_at(500.0, :hauling(1)), Morsel { seed: 1, at: terrain.on_ground(500.0) })
-  expect after_ticks(ant, 60, [held], night) == after_ticks(ant, 60, [held], clear)
-  expect after_ticks(ant, 60, [held], night).load() == some(1)
-  expect after_ticks(ant, 1, [held], Weather { ..night, mist: held.at }).errand == :fleeing
+  expect after_ticks(ant, 60, [held], dew) == after_ticks(ant, 60, [held], shade)
+  expect after_ticks(ant, 60, [held], dew).load() == some(1)
+  expect after_ticks(ant, 1, [held], Weather { ..dew, mist: held.at }).errand == :fleeing
 }
 
 test "an ant's wait stands still at night, even if it's over" {
   ant = Ant { errand: :indoors(each(0, 1, 900)) }
-  expect after_ticks(ant, 720, [], night) == ant
+  expect after_ticks(ant, 720, [], dew) == ant
 }

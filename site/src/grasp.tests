@@ -1,5 +1,5 @@
 import ./bristle { bristle_with, soaked }
-import ./helpers { pass_tick }
+import ./helpers/ticks { pass_ticks }
 import ./opening { opening_meadow, opening_weather }
 import ./seed { seed_with }
 import ./watching { nearest_seed }
@@ -29,7 +29,7 @@ test "wherever a meadow is pressed, the fingers and the lens go to what's neares
 ) {
   set_time_limit(3m)
   var meadow = opening_meadow(luck)
-  for _ in 0..60 + 2 * Int(ticks) { pass_tick(edit meadow, opening_weather) }
+  pass_ticks(edit meadow, 60 + 2 * Int(ticks), opening_weather)
   for stick in meadow.seeds.values().flat_map(seed => seed.sticks()) {
     at = stick.from.toward(stick.to, F64(along) / 255.0)
       + Vector { x: F64(off.0), y: F64(off.1) } / 4.0

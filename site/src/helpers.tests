@@ -6,7 +6,6 @@ import ./picture/strand { on_axis }
 import ./sky { Sky }
 import ./terrain
 import ./vector { Vector }
-import ./weather { Weather }
 
 // Moves the pointer to a place in the picture's own units.
 pub fn aim_at(tab: BrowserTab, x: F64, y: F64) { tab.point_at(css(".meadow"), x, y) }
@@ -84,13 +83,6 @@ pub fn drawn_turn(path: Str, axis: [Vector], section: Int) -> Turn {
   Turn { degrees, share: F64(last - first) / steps }
 }
 
-// One tick of the page's clock.
-pub fn pass_tick(edit meadow: Meadow, weather: Weather) {
-  _ = meadow.tick(weather)
-  _ = meadow.sprout()
-  meadow.grow(weather)
-}
-
 // The lens and the sun are on the meadow's first seed.
 pub fn text_to_keep(meadow: Meadow, sky: Sky = Sky {}) -> Text {
   seed = meadow.seeds.value_at(0)
@@ -109,6 +101,3 @@ pub fn open_kept(text: Str) -> BrowserTab {
 pub fn open_on(meadow: Meadow, sky: Sky = Sky {}) -> BrowserTab {
   open_kept(text_to_keep(meadow, sky: sky))
 }
-
-// The sky this many seconds after dawn of day 1, with the switch on.
-pub fn sky_at(seconds: Int) -> Sky { Sky { is_on: true, ticks: seconds * 60 } }

@@ -1,8 +1,9 @@
 import test_tabs { BrowserTab, becomes_true, css, open_blank_tab, open_tab, wait }
 import ./helpers {
   aim_at, click_at, drawn_notches, hint, hour, open_kept, open_on, points_of, position_of, press_at,
-  sky_at, switch_sky, tally, text_to_keep,
+  switch_sky, tally, text_to_keep,
 }
+import ./helpers/airs { sky_at }
 import ./meadow { drilled_among_pebbles, full_meadow }
 import ./older_garden { older_garden }
 import ./vector { Vector }

@@ -1,9 +1,10 @@
-import ./helpers { pass_tick, sky_at }
+import ./helpers/airs { sky_at, tending }
+import ./helpers/spot { Spot }
+import ./helpers/ticks { pass_tick, pass_ticks, pass_untouched }
 import ./meadow { full_meadow }
 import ./older_garden { older_garden }
 import ./opening { opening_meadow }
 import ./picture/strand { strand_of }
-import ./sky { pass_untouched }
 import ./vector { Vector }
 import ./weather { Weather }
 
@@ -31,9 +32,9 @@ test "no garden is refused while seeds sprout, plants fling and ants haul" {
   var meadow = opening_meadow(each(1, 2))
   for tick in 0..15_000 {
     if meadow.seeds.is_empty() { meadow.drop_seed(Vector { x: 500.0, y: 150.0 }) }
-    screw = meadow.seeds.value_at(0).body.points[3]
-    mist: Vector? = if tick / 360 % 2 == 1 { screw } else { none }
-    pass_tick(edit meadow, Weather { sun_x: meadow.plants.first()?.foot().x else screw.x, mist })
+    var weather = tending(meadow, tick, joint: 3)
+    if meadow.plants.first() is some(plant) { weather.sun_x = plant.foot().x }
+    pass_tick(edit meadow, weather)
     if tick % 20 == 0 { expect read(text_of(meadow)) is not none }
   }
 
@@ -63,19 +64,16 @@ test "a garden from before days and nights is read whole, and needs just one mor
     == older_garden
 
   misty = Weather { sun_x: 900.0, mist: garden.meadow.seeds[2].body.points[0] }
-  for _ in 0..59 { pass_tick(edit garden.meadow, misty) }
+  pass_ticks(edit garden.meadow, 59, misty)
   expect garden.meadow.sprouted == 1
   pass_tick(edit garden.meadow, misty)
   expect garden.meadow.sprouted == 2
 }
 
 // The fingers take a seed's point or a pebble, and jerk it from place to place before they let go.
-type Spot { x: u8, y: u8 }
 type Jerks = List<Spot> where it.size <= 4
 type Throw { grip: u8, jerks: Jerks, ticks: u8 }
 type Throws = List<Throw> where it.size <= 5
-
-fn Spot.place(self) -> Vector { Vector { x: F64(@x) * 1000.0, y: F64(@y) * 460.0 } / 255.0 }
 
 test "however roughly it's handled, a garden is never refused, and comes back with empty fingers" (
   throws: Throws,
@@ -95,7 +93,7 @@ test "however roughly it's handled, a garden is never refused, and comes back wi
       }
 
       for _ in 0..2 {
-        for _ in 0..throw.ticks / 16 { pass_tick(edit meadow, Weather { sun_x: 500.0 }) }
+        pass_ticks(edit meadow, throw.ticks / 16, Weather { sun_x: 500.0 })
         expect read(text_of(meadow)) is some(garden) and garden.meadow.grasp is :nothing
       }
     }
@@ -201,10 +199,7 @@ test "whichever of its numbers is changed, a garden is refused or plays on with 
     if text[at - 1] != ':' or not (text[at].is_digit() or text[at] == '-') { continue }
     var garden = read(with_value(text, [text[..at]], extreme)) else continue
     allowed += 1
-    for _ in 0..3 {
-      pass_tick(edit garden.meadow, Weather { sun_x: garden.setting.sun_x })
-    }
-
+    pass_ticks(edit garden.meadow, 3, Weather { sun_x: garden.setting.sun_x })
     garden.meadow.drop_seed(Vector { x: 500.0, y: 100.0 })
     for _, seed in garden.meadow.seeds { expect not strand_of(seed, 0).whole.contains("NaN") }
     expect garden.meadow.seeds.all((_, seed) => seed.body.center().length() < 5000.0)

@@ -1,8 +1,10 @@
 import test_tabs { BrowserTab, becomes_true, css, open_tab, wait }
 import ./helpers {
-  aim_at, click_at, drawn_notches, drawn_turn, hour, open_kept, open_on, pass_tick, points_of,
-  position_of, press_at, sky_at,
+  aim_at, click_at, drawn_notches, drawn_turn, hour, open_kept, open_on, points_of, position_of,
+  press_at,
 }
+import ./helpers/airs { sky_at }
+import ./helpers/ticks { pass_tick, pass_ticks }
 import ./kept
 import ./meadow { drilled_among_pebbles, with_moisture }
 import ./opening { first_meadow, opening_weather }
@@ -274,7 +276,7 @@ test "in a first visit at 1×, the words for the tail change at most twice in an
   expect words == "Tail braced on the soil" and tab.texts(css(".depth")) == ["2 of 8 notches"]
   tab.press("n")
   var meadow = first_meadow
-  for _ in 0..12 * 60 { pass_tick(edit meadow, opening_weather) }
+  pass_ticks(edit meadow, 12 * 60, opening_weather)
   expect heading(tab) == "Seed 3" and tail_words(tab) == describe(meadow.seeds[3].brace)
 }
 
@@ -318,7 +320,7 @@ type Turning = by_key | by_press | by_scattering | by_starting_over
 test "however the lens turns to another seed, the words for its tail are right at once" {
   set_time_limit(3m)
   var meadow = first_meadow
-  for _ in 0..12 * 60 { pass_tick(edit meadow, opening_weather) }
+  pass_ticks(edit meadow, 12 * 60, opening_weather)
   meadow.drop_seed(Vector { x: 200.0, y: 30.0 })
   meadow.drop_seed(Vector { x: 800.0, y: 30.0 })
   turning = each(Turning.all)

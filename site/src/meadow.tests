@@ -1,22 +1,15 @@
 import ./bristle { bristle_with }
-import ./helpers { pass_tick }
+import ./helpers/airs { daylight, dew, shade, tending }
+import ./helpers/spot { Spot }
+import ./helpers/ticks { pass_tick, pass_ticks }
 import ./opening { opening_meadow }
 import ./seed { unwatered, with_bristle }
 import ./weather { Light }
-
-const no_sun = Weather { sun_x: -1000.0 }
 
 fn meadow_with(places: [F64], pebbles: List<Pebble>, luck: Int) -> Meadow {
   var meadow = Meadow(pebbles, luck)
   for x in places { meadow.drop_seed(Vector { x, y: 200.0 }) }
   meadow
-}
-
-// What a patient player does to the first seed left: six seconds of sun, then six of mist, and so
-// on.
-fn tending(meadow: Meadow, tick: Int) -> Weather {
-  screw = meadow.seeds.value_at(0).body.points[4]
-  Weather { sun_x: screw.x, mist: if tick / 360 % 2 == 1 { screw } else { none } }
 }
 
 fn three_seeds_among_pebbles(luck: Int) -> Meadow {
@@ -90,30 +83,30 @@ test "lone seeds on bare soil hop about, and each digs in" {
 
 test "a seed in steady air stops drilling" {
   var meadow = three_seeds_among_pebbles(0)
-  for _ in 0..2400 { _ = meadow.tick(no_sun) }
-  for _ in 0..600 { expect meadow.tick(no_sun).is_empty() }
+  for _ in 0..2400 { _ = meadow.tick(shade) }
+  for _ in 0..600 { expect meadow.tick(shade).is_empty() }
 }
 
 test "a spring kicks a seed that's within reach of the tail, and no other" {
   var meadow = meadow_with([400.0, 400.0, 780.0], [], 1)
-  for _ in 0..90 { _ = meadow.tick(no_sun) }
+  for _ in 0..90 { _ = meadow.tick(shade) }
   var quiet = copy meadow
   meadow.kick_neighbors(1)
-  for _ in 0..8 { _ = (meadow.tick(no_sun), quiet.tick(no_sun)) }
+  for _ in 0..8 { _ = (meadow.tick(shade), quiet.tick(shade)) }
   expect meadow.seeds[2].body.center().y < quiet.seeds[2].body.center().y - 5.0
   expect meadow.seeds[3].body.center() == quiet.seeds[3].body.center()
 }
 
 test "the first of two tangled seeds to spring knocks the other into the air" {
   var meadow = meadow_with([500.0, 500.0], [], 3), springs = List<Happening>()
-  for _ in 0..90 { _ = meadow.tick(no_sun) }
+  for _ in 0..90 { _ = meadow.tick(shade) }
   while springs.is_empty() {
     springs = meadow.tick(Weather { sun_x: 500.0 }).filter(it => it.kind == :spring)
   }
 
   other = 3 - springs[0].seed.id
   start = meadow.seeds[other].body.center()
-  _ = meadow.tick(no_sun)
+  _ = meadow.tick(shade)
   expect springs.size == 1 and meadow.seeds[other].body.center().y < start.y - 2.0
 }
 
@@ -126,7 +119,7 @@ test "two seeds that tangle in the air come down" {
     meadow.add_seed(Vector { x }, Vector { x: 1.0 }, settled, Vector {})
   }
 
-  for _ in 0..300 { _ = meadow.tick(no_sun) }
+  for _ in 0..300 { _ = meadow.tick(shade) }
   expect meadow.seeds.all((_, seed) => seed.body.center().y > 250.0)
 }
 
@@ -152,8 +145,8 @@ test "however seeds are tangled in the air, they fall as fast as they would apar
   })
 
   for _ in 0..30 {
-    _ = together.tick(no_sun)
-    for edit alone in apart { _ = alone.tick(no_sun) }
+    _ = together.tick(shade)
+    for edit alone in apart { _ = alone.tick(shade) }
   }
 
   expected = mean_height(apart.flat_map(alone => alone.seeds.values()))
@@ -169,14 +162,14 @@ test "a falling seed bumps into a neighbor that's on the soil, on a pebble or in
     else => {}
   }
 
-  for _ in 0..240 { _ = meadow.tick(no_sun) }
+  for _ in 0..240 { _ = meadow.tick(shade) }
   above = meadow.seeds[1].body.points[2] - Vector { x: 60.0, y: 12.0 }
   meadow.add_seed(above, Vector { x: 1.0 }, settled, Vector {})
   var alone = copy meadow
   alone.grasp = :nothing
   _ = alone.seeds.swap_remove(1)
   alone.taken = 1
-  for _ in 0..12 { _ = (meadow.tick(no_sun), alone.tick(no_sun)) }
+  for _ in 0..12 { _ = (meadow.tick(shade), alone.tick(shade)) }
   expect meadow.seeds[2].body.center().distance_to(alone.seeds[2].body.center()) > 1.0
 }
 
@@ -209,7 +202,7 @@ test "pulling upward gives one notch at a time, and then the seed comes free" {
     }
   }
 
-  for _ in 0..60 { _ = meadow.tick(no_sun) }
+  for _ in 0..60 { _ = meadow.tick(shade) }
   expect meadow.seeds[1].body.points[1].distance_to(neck - Vector { y: 200.0 }) < 3.0
 }
 
@@ -220,7 +213,7 @@ test "fingers that drag a buried seed sideways or down, wherever they hold it, g
   expect meadow.grasp.holds_seed(1)
   for (x, y) in [(400.0, 0.0), (-400.0, -23.0), (0.0, 100.0), (300.0, -23.0)] {
     meadow.move_hand(start + Vector { x, y })
-    for _ in 0..30 { _ = meadow.tick(no_sun) }
+    for _ in 0..30 { _ = meadow.tick(shade) }
     expect meadow.seeds[1].body.points[0].x == tip.x and meadow.seeds[1].body.points[0].y >= tip.y
   }
 }
@@ -231,10 +224,10 @@ test "a pebble that's dropped on a buried seed doesn't shift its tip" {
   meadow.pebbles.push(Pebble.resting_at(50.0, 36.0))
   meadow.take_hold(meadow.pebbles[0].center)
   meadow.move_hand(Vector { x: tip.x, y: 100.0 })
-  for _ in 0..30 { _ = meadow.tick(no_sun) }
+  for _ in 0..30 { _ = meadow.tick(shade) }
   expect meadow.pebbles[0].center.y == 100.0
   meadow.let_go()
-  for _ in 0..120 { _ = meadow.tick(no_sun) }
+  for _ in 0..120 { _ = meadow.tick(shade) }
   expect meadow.pebbles[0] == Pebble.resting_at(tip.x, 36.0)
   expect meadow.seeds[1].body.points[0].x == tip.x and meadow.seeds[1].body.points[0].y >= tip.y
 }
@@ -263,7 +256,7 @@ test "a pebble that's held just above a tail doesn't brace it" {
 // them.
 fn at_rest(take meadow: Meadow) -> Meadow {
   meadow.ants = []
-  for _ in 0..2400 { _ = meadow.tick(no_sun) }
+  for _ in 0..2400 { _ = meadow.tick(shade) }
   meadow.pebbles.push(Pebble.resting_at(50.0, 36.0))
   meadow.take_hold(meadow.pebbles[0].center)
   meadow
@@ -273,7 +266,7 @@ test "a pebble that's held well above a seed doesn't disturb it" {
   var meadow = at_rest(meadow_with([500.0], [], 1))
   var alone = copy meadow
   meadow.move_hand(meadow.seeds[1].body.points[11] - Vector { y: 50.0 })
-  for _ in 0..60 { _ = (meadow.tick(no_sun), alone.tick(no_sun)) }
+  for _ in 0..60 { _ = (meadow.tick(shade), alone.tick(shade)) }
   expect meadow.seeds[1].body.center() == alone.seeds[1].body.center()
 }
 
@@ -281,14 +274,14 @@ test "wherever a pebble is held, it pushes a seed that it overlaps and none that
   alone = at_rest(each(meadow_with([500.0], [], 1), drilled_to(5)))
   (radius, points) = (each(20.0, 36.0), alone.seeds[1].body.points)
   var undisturbed = copy alone, clear = 0, overlapping = 0
-  _ = undisturbed.tick(no_sun)
+  _ = undisturbed.tick(shade)
   for x in -60..=60 by 3 {
     for y in -60..=60 by 3 {
       var meadow = copy alone
       meadow.pebbles[0].radius = radius
       meadow.move_hand(points[11] + Vector { x: F64(x), y: F64(y) })
       gap = points.map(point => gap_to(meadow.pebbles[0], point)).min() else panic("no points")
-      _ = meadow.tick(no_sun)
+      _ = meadow.tick(shade)
       is_pushed = meadow.seeds[1].body.points != undisturbed.seeds[1].body.points
       if gap > 2.5 {
         expect not is_pushed
@@ -303,8 +296,6 @@ test "wherever a pebble is held, it pushes a seed that it overlaps and none that
   expect clear > 200 and overlapping > 200
 }
 
-type Spot { x: u8, y: u8 }
-
 type Move =
   | drop(Spot)
   | mist(Spot)
@@ -315,10 +306,6 @@ type Move =
   | drag(Spot)
   | let_go
   | put_back
-
-fn Spot.place(self) -> Vector {
-  Vector { x: F64(@x) * 1000.0 / 255.0, y: F64(@y) * 460.0 / 255.0 }
-}
 
 fn make_move(edit meadow: Meadow, edit weather: Weather, move: Move) {
   match move {
@@ -414,18 +401,18 @@ test "the ants drag a loose seed into the nest, and over a pebble if it goes hea
   var meadow = meadow_with([620.0], [], each(0..6))
   is_head_first = meadow.seeds[1].body.points[0].x > 620.0
   if is_head_first { meadow.pebbles.push(Pebble.resting_at(800.0, 30.0)) }
-  for _ in 0..60 * 150 { _ = meadow.tick(no_sun) }
+  for _ in 0..60 * 150 { _ = meadow.tick(shade) }
   expect meadow.seeds.is_empty() and meadow.taken == 1
 }
 
 test "the ants walk past a buried seed" {
   var meadow = drilled_to(1)
-  for _ in 0..60 * 150 { _ = meadow.tick(no_sun) }
+  for _ in 0..60 * 150 { _ = meadow.tick(shade) }
   expect meadow.seeds[1].drill.is_buried() and meadow.taken == 0
 }
 
 fn mist_first_seed(edit meadow: Meadow, ticks: Int) {
-  weather = Weather { ..no_sun, mist: meadow.seeds[1].body.points[0] }
+  weather = Weather { ..shade, mist: meadow.seeds[1].body.points[0] }
   for _ in 0..ticks {
     _ = meadow.tick(weather)
     _ = meadow.sprout()
@@ -440,13 +427,6 @@ test "a sown seed sprouts where it is, after two seconds of mist" {
   expect meadow.plants.is_empty()
   mist_first_seed(edit meadow, 2)
   expect meadow.seeds.is_empty() and meadow.sprouted == 1 and meadow.plants[0].foot().x == x
-}
-
-const daylight = Weather { ..no_sun, light: :day }
-const dew = Weather { ..no_sun, light: :night }
-
-fn pass_ticks(edit meadow: Meadow, ticks: Int, weather: Weather) {
-  for _ in 0..ticks { pass_tick(edit meadow, weather) }
 }
 
 // A lone seed that's sown, and has had no water.
@@ -491,7 +471,7 @@ test "a seed that's pulled up a notch loses its dew, and gathers none until it's
   meadow.seeds[1].pull()
   for tick in 0..20_000 {
     if meadow.seeds[1].drill.is_sown() { break }
-    _ = meadow.tick(Weather { ..no_sun, light: if tick / 720 % 2 == 0 { :day } else { :night } })
+    _ = meadow.tick(if tick / 720 % 2 == 0 { daylight } else { dew })
   }
 
   // The tick that sows it may be its first of dew.
@@ -515,7 +495,7 @@ test "an ant that's hauling near the nest at dusk gets its seed home in the dark
   var meadow = meadow_with([740.0], [], each(0..6))
   for _ in 0..60 * 60 {
     if meadow.ants.any(ant => ant.load() is not none and ant.at.x > 775.0) { break }
-    _ = meadow.tick(no_sun)
+    _ = meadow.tick(shade)
   }
 
   expect meadow.taken == 0
@@ -544,10 +524,10 @@ test "a ripe plant waits for the sun, and then flings two seeds, once" {
   var meadow = drilled_to(8)
   mist_first_seed(edit meadow, 120)
   x = meadow.plants[0].foot().x
-  for _ in 0..6000 { meadow.grow(no_sun) }
+  for _ in 0..6000 { meadow.grow(shade) }
   expect meadow.seeds.is_empty()
   for _ in 0..6000 { meadow.grow(Weather { sun_x: x }) }
-  for _ in 0..120 { _ = meadow.tick(no_sun) }
+  for _ in 0..120 { _ = meadow.tick(shade) }
   expect meadow.seeds.keys() == [2, 3]
   expect meadow.seeds[2].body.center().x < x < meadow.seeds[3].body.center().x
 }
@@ -569,7 +549,7 @@ pub fn lone_seed(x: F64, moisture: Moisture, luck: Int) -> Meadow {
   pass_ticks(
     edit meadow,
     240,
-    if moisture == 0 { daylight } else if moisture == soaked { dew } else { no_sun },
+    if moisture == 0 { daylight } else if moisture == soaked { dew } else { shade },
   )
   meadow
 }
@@ -602,7 +582,7 @@ pub fn full_meadow() -> Meadow {
   meadow = Meadow { ..meadow, seeds: buried.seeds, plants, scattered: 17, taken: 3, sprouted: 13 }
   meadow.ants[0].errand = :indoors(0)
   for i in 0..7 { meadow.drop_seed(Vector { x: F64(130 + 100 * i), y: 200.0 }) }
-  for _ in 0..10 { _ = meadow.tick(no_sun) }
+  for _ in 0..10 { _ = meadow.tick(shade) }
   meadow
 }
 
@@ -613,7 +593,7 @@ pub fn about_to_lose_one(taken: Int, places: [F64]) -> Meadow {
   for x in places { meadow.drop_seed(Vector { x, y: 200.0 }) }
   for _ in 0..60 * 120 {
     if meadow.ants.any(ant => ant.load() is not none and ant.at.x > 918.0) { return meadow }
-    _ = meadow.tick(no_sun)
+    _ = meadow.tick(shade)
   }
 
   panic("no ant came near the nest with a seed")

@@ -1,31 +1,13 @@
 import ./body { is_still }
 import ./bristle { Moisture, soaked }
-import ./helpers { pass_tick }
+import ./helpers/airs { changeable, daylight, dew, shade }
+import ./helpers/spot { Spot }
+import ./helpers/ticks { pass_tick, pass_ticks, pass_until }
 import ./kept
 import ./meadow { Meadow, drilled_among_pebbles, lone_seed, with_moisture }
 import ./opening { opening_meadow }
 import ./vector { Vector }
 import ./weather { Weather }
-
-const shade = Weather { sun_x: -1000.0 }
-
-fn pass_ticks(edit meadow: Meadow, ticks: Int, weather: Weather) {
-  for _ in 0..ticks { pass_tick(edit meadow, weather) }
-}
-
-fn pass_until(edit meadow: Meadow, air: fn(Int) -> Weather, is_done: fn(Meadow) -> Bool) {
-  for tick in 0..20_000 {
-    if is_done(meadow) { return }
-    pass_tick(edit meadow, air(tick))
-  }
-
-  panic("it never happened")
-}
-
-// Short days and nights, which work a seed into the soil.
-fn changeable(tick: Int) -> Weather {
-  Weather { sun_x: 0.0, light: if tick / 500 % 2 == 0 { :day } else { :night } }
-}
 
 // Takes seed 1 by the neck, holds it there for a second, and lets go.
 fn carry(edit meadow: Meadow, to: Vector) {
@@ -183,7 +165,7 @@ test "however it was caught, a seed goes back clear of the soil, in a garden tha
   (point, x, y, ticks) = toss
   var meadow = with_moisture(opening_meadow(luck), moistures.0)
   meadow.take_hold(meadow.seeds[1].body.points[point % 12])
-  meadow.move_hand(Vector { x: F64(x) * 1000.0, y: F64(y) * 460.0 } / 255.0)
+  meadow.move_hand(Spot { x, y }.place())
   pass_ticks(edit meadow, ticks / 4, shade)
   lay = copy meadow.seeds[1].body.points
   meadow.take_hold(lay[1])
@@ -242,13 +224,12 @@ test "whenever it was taken and whenever it's put back, a seed on clear ground i
   luck: u8,
 ) {
   set_time_limit(5m)
-  (drying, wetting) = (Weather { ..shade, light: :day }, Weather { ..shade, light: :night })
   var meadow = lone_seed(100.0 + 2.0 * F64(luck), if starts_dry { 0 } else { soaked }, luck)
-  set_going(edit meadow, doing, if starts_dry { wetting } else { drying })
+  set_going(edit meadow, doing, if starts_dry { dew } else { daylight })
   if meadow.seeds[1].drill.is_buried() { return }
   carry(edit meadow, Vector { x: 400.0, y: 250.0 })
   for _ in 0..20 {
-    pass_ticks(edit meadow, 15, if ends_dry { drying } else { wetting })
+    pass_ticks(edit meadow, 15, if ends_dry { daylight } else { dew })
     var back = copy meadow
     if back.put_back() is none { return }
     expect highest_rise(back) < 15.0

@@ -1,3 +1,5 @@
+import ./helpers/airs { shade, tending }
+import ./helpers/ticks { pass_tick }
 import ./terrain { Pebble }
 import ./vector { Vector }
 import ./weather { Weather }
@@ -19,20 +21,19 @@ test "following the hints takes a seed from the surface to a second generation" 
     if hint != :theft and hints.last() != some(hint) { hints.push(hint) }
     if hint is :drilling | :deep and tick % 120 == 0 { hold_pebble_to_tail(edit meadow) }
     if meadow.scattered > 1 { break }
-    var weather = if meadow.seeds.get(1) is some(seed) {
-      screw = seed.body.points[4]
-      Weather { sun_x: screw.x, mist: if tick / 360 % 2 == 1 { screw } else { none } }
+    var weather = if meadow.seeds.has(1) {
+      tending(meadow, tick)
+    } else if hint == :ripe {
+      Weather { sun_x: meadow.plants[0].foot().x }
     } else {
-      Weather { sun_x: if hint == :ripe { meadow.plants[0].foot().x } else { -1000.0 } }
+      shade
     }
 
     if hint == :theft {
       weather.mist = meadow.ants.first_where(ant => ant.load() is not none)?.at
     }
 
-    _ = meadow.tick(weather)
-    _ = meadow.sprout()
-    meadow.grow(weather)
+    pass_tick(edit meadow, weather)
   }
 
   expect hints == [:bare, :welcome, :loose, :drilling, :deep, :sown, :growing, :ripe, :loose]

@@ -1,4 +1,5 @@
 import ./bristle { Moisture, bristle_with }
+import ./helpers/airs { daylight, shade }
 import ./meadow { drilled_among_pebbles }
 import ./seed { with_bristle }
 
@@ -10,9 +11,9 @@ fn reading(notches: Int, air: Str, screw: [Moisture], tail: Moisture) -> Text {
   weather = match air {
     "beam" => Weather { sun_x: middle.x }
     "mist" => Weather { sun_x: middle.x, mist: middle }
-    "daylight" => Weather { sun_x: 0.0, light: :day }
+    "daylight" => daylight
     "night" => Weather { sun_x: middle.x, light: :night }
-    else => Weather { sun_x: 0.0 }
+    else => shade
   }
 
   advice_for(rhythm_of(seed, weather), weather.light)

@@ -1,8 +1,6 @@
-import ./helpers { pass_tick }
-import ./meadow { Meadow }
-import ./opening { opening_meadow, opening_weather }
+import ./helpers/ticks { pass_untouched }
+import ./opening { opening_meadow }
 import ./progress { tally_of }
-import ./weather { Weather }
 
 fn reading_at(ticks: Int) -> Text {
   sky = Sky { is_on: true, ticks }
@@ -13,12 +11,6 @@ test "18 seconds of day alternate with 12 of night, and a night has its day's nu
   expect [0, 59, 60, 1079].map(reading_at) == ["Day 1, 18", "Day 1, 18", "Day 1, 17", "Day 1, 1"]
   expect [1080, 1799, 1800].map(reading_at) == ["Night 1, 12", "Night 1, 1", "Day 2, 18"]
   expect [53 * 60, 80 * 60].map(reading_at) == ["Night 2, 7", "Night 3, 10"]
-}
-
-// One tick of the page's clock, with the beam where it opens and no mist.
-pub fn pass_untouched(edit meadow: Meadow, edit sky: Sky) {
-  pass_tick(edit meadow, Weather { ..opening_weather, light: sky.light() })
-  sky.tick()
 }
 
 test "the ants first come out 15 seconds into Day 1, 12 into Day 2 and 14 into Day 3" {

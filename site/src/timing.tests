@@ -1,8 +1,9 @@
 import test_tabs { BrowserTab, css, open_tab, role, wait }
 import ./helpers {
-  aim_at, click_at, dry_sections, hint, hour, open_kept, open_on, position_of, press_at, sky_at,
+  aim_at, click_at, dry_sections, hint, hour, open_kept, open_on, position_of, press_at,
   soaked_sections, switch_sky,
 }
+import ./helpers/airs { sky_at }
 import ./kept
 import ./meadow { drilled_among_pebbles }
 import ./opening { first_meadow, opening_weather }

@@ -1,8 +1,9 @@
 import test_tabs { BrowserTab, becomes_true, css, open_blank_tab, open_tab, wait }
 import ./helpers {
   aim_at, click_at, drawn_notches, dry_sections, hint, hour, open_on, points_of, position_of,
-  press_at, sky_at, tally,
+  press_at, tally,
 }
+import ./helpers/airs { sky_at }
 import ./meadow { among_pebbles, drilled_among_pebbles, lone_seed }
 import ./opening { first_meadow }
 import ./vector { Vector }

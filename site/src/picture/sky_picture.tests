@@ -1,5 +1,6 @@
 import test_tabs { BrowserTab, css, open_tab, wait }
-import ../helpers { aim_at, open_on, position_of, press_at, sky_at, switch_sky }
+import ../helpers { aim_at, open_on, position_of, press_at, switch_sky }
+import ../helpers/airs { sky_at }
 import ../meadow { drilled_among_pebbles }
 
 with test_tabs
