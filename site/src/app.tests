@@ -1,6 +1,7 @@
 import test_tabs { becomes_true, css, open_tab, wait }
-import ./helpers {
-  aim_at, click_at, drawn_notches, dry_sections, hint, position_of, soaked_sections, tally,
+import ./helpers/gestures { click_at, mist_until_sprouted }
+import ./helpers/readings {
+  chosen_tool, drawn_notches, dry_sections, hint, lens_heading, position_of, soaked_sections, tally,
 }
 
 with test_tabs
@@ -45,15 +46,7 @@ test "misting a sunlit seed again and again sows it, and then it sprouts" {
   tab = open_tab("/")
   tab.set_frame_rate(10)
   expect hint(tab).starts_with("Sunlight winds a bristle up")
-  aim_at(tab, 500.0, 290.0)
-  for _ in 0..8 {
-    if tab.count(css(".plant")) > 0 { break }
-    wait(6s)
-    tab.pointer_down()
-    wait(4s)
-    tab.pointer_up()
-  }
-
+  mist_until_sprouted(tab)
   expect tab.count(css(".plant")) == 1 and tally(tab)[2] == "1"
   expect not hint(tab).starts_with("Sunlight winds a bristle up")
 }
@@ -81,7 +74,7 @@ test "starting over asks first, and then scatters a fresh handful" {
   expect tab.count(css(".seed")) == 5
   tab.click("Start over")
   tab.click("Clear the ground")
-  expect tally(tab) == ["4", "0", "0", "0"] and tab.texts(css(".lens h2")) == ["Seed 2"]
+  expect tally(tab) == ["4", "0", "0", "0"] and lens_heading(tab) == "Seed 2"
 }
 
 test "the field notes pause the meadow, and the keys that they list work" {
@@ -98,11 +91,11 @@ test "the field notes pause the meadow, and the keys that they list work" {
   expect soaked_sections(tab, 2) == 0
   for (key, tool) in [("4", "Fingers"), ("3", "Seeds"), ("2", "Sunlight"), ("1", "Mist")] {
     tab.press(key)
-    expect tab.texts(css(".tool[aria-pressed=true] strong")) == [tool]
+    expect chosen_tool(tab) == [tool]
   }
 
   tab.press("n")
-  expect tab.texts(css(".lens h2")) == ["Seed 3"]
+  expect lens_heading(tab) == "Seed 3"
 }
 
 test "the field notes open at their top, and the keyboard can close them" {

@@ -1,10 +1,9 @@
 import test_tabs { BrowserTab, css, open_tab }
-import ./helpers { points_of, position_of, press_at }
+import ./helpers/gestures { press_at }
+import ./helpers/readings { frame_of, position_of, sights_of, view_box }
 import ./vector { Vector }
 
 with test_tabs
-
-fn view_box(tab: BrowserTab) -> Text { tab.attribute(css(".meadow"), "viewBox") else "" }
 
 test "a phone shows half of the meadow, and the pointer is right wherever that's panned" {
   tab = open_tab("/")
@@ -28,7 +27,7 @@ test "on a phone, the view follows the keyboard and the lens" {
   expect view_box(tab) == "140 0 500 460"
   tab.click("Next seed")
   tab.click("Next seed")
-  edge = view_box(tab).cut(' ').0.to_float() else panic("the view has no left edge")
+  edge = frame_of(tab).left
   expect edge < position_of(tab, "#seed-4 .head").x < edge + 500.0
 }
 
@@ -66,11 +65,9 @@ fn take_step(tab: BrowserTab, step: Step) {
 fn check_sights(tab: BrowserTab) {
   tab.focus(css(".meadow"))
   expect tab.count(css(".sights")) == 1
-  path = tab.attribute(css(".sights"), "d") else panic("they aren't drawn")
-  sights = points_of(path.cut('m').0)[0]
-  [edge, _, across, _] = view_box(tab).split(' ').list().filter_map(it => it.to_float())
-    else panic("it isn't a view box")
-  expect edge <= sights.x <= edge + across
+  sights = sights_of(tab)
+  frame = frame_of(tab)
+  expect frame.left <= sights.x <= frame.left + frame.width
   tab.press("space")
   expect position_of(tab, ".cloud") == sights
 }

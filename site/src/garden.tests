@@ -1,5 +1,5 @@
 import test_tabs { open_tab, wait }
-import ./helpers { drawn_notches, position_of, tally }
+import ./helpers/readings { drawn_notches, position_of, tally }
 
 with test_tabs
 

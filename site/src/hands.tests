@@ -1,7 +1,7 @@
-import test_tabs { BrowserTab, becomes_true, css, open_blank_tab, open_tab, wait }
-import ./helpers {
-  aim_at, click_at, drawn_notches, open_on, position_of, press_at, soaked_sections, tally,
-}
+import test_tabs { BrowserTab, becomes_true, css, open_tab, wait }
+import ./helpers/gestures { aim_at, click_at, press_at }
+import ./helpers/readings { drawn_notches, lens_heading, position_of, soaked_sections, tally }
+import ./helpers/tabs { open_on, open_with_touch_screen }
 import ./meadow { about_to_lose_one, drilled_among_pebbles }
 
 with test_tabs
@@ -50,9 +50,7 @@ test "the sunbeam passes through the pointer, and stays where it's left" {
 }
 
 test "a finger that slides keeps the sprayer going" {
-  tab = open_blank_tab()
-  tab.add_touch_screen()
-  tab.visit("/")
+  tab = open_with_touch_screen()
   tab.finger_down(css(".meadow"), 100.0, 100.0)
   tab.finger_move(css(".meadow"), 400.0, 200.0)
   wait(1s)
@@ -60,9 +58,7 @@ test "a finger that slides keeps the sprayer going" {
 }
 
 test "a second finger can't steal the sprayer, and a canceled touch stops it" {
-  tab = open_blank_tab()
-  tab.add_touch_screen()
-  tab.visit("/")
+  tab = open_with_touch_screen()
   tab.finger_down(css(".meadow"), 100.0, 100.0)
   cloud = position_of(tab, ".cloud")
   tab.finger_down(css(".meadow"), 400.0, 100.0, finger: 2)
@@ -309,9 +305,7 @@ test "whatever moves the picture, a tip comes up only when the pointer rises in 
 }
 
 test "a touch that brings a seed to the front goes on to carry it" {
-  tab = open_blank_tab()
-  tab.add_touch_screen()
-  tab.visit("/")
+  tab = open_with_touch_screen()
   tab.set_frame_rate(10)
   wait(2s)
   tab.click("Fingers")
@@ -339,7 +333,7 @@ fn drag(tab: BrowserTab, from: Vector, to: Vector) {
 // Fingers that press on a head hold one end of it, and it's 44 long.
 fn is_carried_at(tab: BrowserTab, seed: Int, place: Vector) -> Bool {
   position_of(tab, "#seed-{seed} .head").distance_to(place) < 48.0
-    and tab.texts(css(".lens h2")) == ["Seed {seed}"]
+    and lens_heading(tab) == "Seed {seed}"
 }
 
 test "a press on the middle of a loose seed's head lifts it, and not the buried one beside it" {

@@ -1,11 +1,13 @@
 import test_tabs { BrowserTab, becomes_true, css, open_blank_tab, open_tab, wait }
-import ./helpers {
-  aim_at, click_at, drawn_notches, hint, hour, open_kept, open_on, points_of, position_of, press_at,
-  switch_sky, tally, text_to_keep,
-}
 import ./helpers/airs { sky_at }
+import ./helpers/gestures { aim_at, click_at, press_at, switch_sky }
+import ./helpers/older_garden { older_garden }
+import ./helpers/paths { points_of }
+import ./helpers/readings {
+  chosen_tool, drawn_notches, hint, hour, kept_text, lens_heading, position_of, strand_path, tally,
+}
+import ./helpers/tabs { open_kept, open_on, text_to_keep }
 import ./meadow { drilled_among_pebbles, full_meadow }
-import ./older_garden { older_garden }
 import ./vector { Vector }
 
 with test_tabs
@@ -21,11 +23,8 @@ fn places(tab: BrowserTab, selectors: [Str]) -> List<Text?> {
 }
 
 // The line that each section of a seed's bristle is drawn along.
-fn strands(tab: BrowserTab, seed: Int) -> List<Text?> {
-  List.filled_by(
-    10,
-    i => tab.attribute(css("#seed-{seed} .section:nth-of-type({i + 1}) .back"), "d"),
-  )
+fn strands(tab: BrowserTab, seed: Int) -> List<Text> {
+  List.filled_by(10, section => strand_path(tab, seed, section))
 }
 
 // Holds the mist on a seed for four seconds, and then leaves it in the sun for six.
@@ -72,7 +71,7 @@ test "a reload brings back the tally, the plants, a pebble and the beam, and the
   expect position_of(tab, ".sunbeam").x.is_near(800.0, 2.0)
   tab.click("Seeds")
   click_at(tab, 300.0, 100.0)
-  expect tab.texts(css(".lens h2")) == ["Seed {counts.sum(it => it.to_int() else 0) + 1}"]
+  expect lens_heading(tab) == "Seed {counts.sum(it => it.to_int() else 0) + 1}"
 }
 
 test "an hour after the page was closed, each section has its own moisture and coil" {
@@ -80,7 +79,7 @@ test "an hour after the page was closed, each section has its own moisture and c
   tab = open_tab("/")
   tab.set_frame_rate(10)
   wait(17s)
-  tail = points_of(strands(tab, 2)[9] else panic("it isn't drawn"))[3]
+  tail = points_of(strand_path(tab, 2, 9))[3]
   head = position_of(tab, "#seed-2 .head")
   cloud = tail + (tail - head).unit() * 50.0
   press_at(tab, cloud.x, cloud.y)
@@ -121,7 +120,7 @@ test "a reload in the middle of a pull keeps what was pulled, and leaves the fin
   expect drawn_notches(tab, 1) == 3
   tab.reload()
   expect drawn_notches(tab, 1) == 3
-  expect tab.texts(css(".tool[aria-pressed=true] strong")) == ["Mist"]
+  expect chosen_tool(tab) == ["Mist"]
   expect tab.attribute("Sound", "aria-pressed") == some("false")
   aim_at(tab, head.x, 100.0)
   tab.press("4")
@@ -150,7 +149,7 @@ test "the welcome comes back until it has been dismissed, and the lens stays whe
   expect hint(tab).starts_with("A loose seed hops")
   tab.click("Next seed")
   tab.reload()
-  expect tab.texts(css(".lens h2")) == ["Seed 3"]
+  expect lens_heading(tab) == "Seed 3"
 }
 
 test "declining to start over keeps the garden, and agreeing replaces it at once" {
@@ -210,7 +209,7 @@ test "the page reads back every digit of what it kept" {
   tab.visit("/")
   tab.store(:local, key, none)
   wait(1s)
-  expect tab.stored(:local, key) == some(text)
+  expect kept_text(tab) == some(text)
 }
 
 test "flipping the switch is kept at once, and no time passes while the page is closed" {

@@ -1,8 +1,8 @@
 import ./helpers/airs { sky_at, tending }
+import ./helpers/older_garden { older_garden }
 import ./helpers/spot { Spot }
 import ./helpers/ticks { pass_tick, pass_ticks, pass_untouched }
 import ./meadow { full_meadow }
-import ./older_garden { older_garden }
 import ./opening { opening_meadow }
 import ./picture/strand { strand_of }
 import ./vector { Vector }

@@ -1,9 +1,11 @@
 import test_tabs { BrowserTab, becomes_true, css, open_tab, wait }
-import ./helpers {
-  aim_at, click_at, drawn_notches, drawn_turn, hour, open_kept, open_on, points_of, position_of,
-  press_at,
-}
 import ./helpers/airs { sky_at }
+import ./helpers/gestures { aim_at, click_at, mist_until_sprouted, press_at }
+import ./helpers/paths { drawn_turn, points_of }
+import ./helpers/readings {
+  Frame, drawn_notches, frame_of, hour, lens_heading, path_of, position_of, screw_of, strand_path,
+}
+import ./helpers/tabs { open_kept, open_on }
 import ./helpers/ticks { pass_tick, pass_ticks }
 import ./kept
 import ./meadow { drilled_among_pebbles, with_moisture }
@@ -11,8 +13,6 @@ import ./opening { first_meadow, opening_weather }
 import ./play { Speed }
 
 with test_tabs
-
-fn heading(tab: BrowserTab) -> Text { tab.texts(css(".lens h2")).join("") }
 
 fn wetness(tab: BrowserTab, section: Int) -> Int {
   label = tab.attribute(css(".moistures span:nth-child({section})"), "aria-label") else ""
@@ -32,15 +32,15 @@ test "the lens goes round the seeds, and to the one that's pressed" {
   tab.set_frame_rate(10)
   wait(2s)
   for id in [2, 3, 4, 1] {
-    expect heading(tab) == "Seed {id}"
+    expect lens_heading(tab) == "Seed {id}"
     tab.click("Next seed")
   }
 
   head = position_of(tab, "#seed-4 .head")
   click_at(tab, head.x + 20.0, head.y)
-  expect heading(tab) == "Seed 4"
+  expect lens_heading(tab) == "Seed 4"
   click_at(tab, 300.0, 20.0)
-  expect heading(tab) == "Seed 4"
+  expect lens_heading(tab) == "Seed 4"
   expect position_of(tab, ".watched").distance_to(position_of(tab, "#seed-4 .head")) < 25.0
 }
 
@@ -48,28 +48,21 @@ test "the lens stays on its seed when a plant flings new ones" {
   set_time_limit(5m)
   tab = open_tab("/")
   tab.set_frame_rate(10)
-  aim_at(tab, 500.0, 290.0)
-  for _ in 0..8 {
-    if tab.count(css(".plant")) > 0 { break }
-    wait(6s)
-    tab.pointer_down()
-    wait(4s)
-    tab.pointer_up()
-  }
+  mist_until_sprouted(tab)
 
   // The plant waits in the shade, while the newest seed is watched until the ants have taken it.
   tab.click("Sunlight")
   click_at(tab, 990.0, 10.0)
   tab.click("Seeds")
   click_at(tab, 760.0, 200.0)
-  expect heading(tab) == "Seed 5"
+  expect lens_heading(tab) == "Seed 5"
   expect becomes_true(90s, () => tab.count(css("#seed-5")) == 0)
-  expect heading(tab) == "Seed 1"
+  expect lens_heading(tab) == "Seed 1"
 
   tab.click("Sunlight")
   click_at(tab, 460.0, 10.0)
   expect becomes_true(30s, () => tab.count(css("#seed-6")) == 1)
-  expect heading(tab) == "Seed 1"
+  expect lens_heading(tab) == "Seed 1"
 }
 
 test "a falling seed reads as soaked, slack and loose" {
@@ -96,11 +89,6 @@ test "each moisture bar agrees with the color of its section" {
   expect percents.size > 3
 }
 
-fn strand_path(tab: BrowserTab, section: Int) -> Text {
-  tab.attribute(css("#seed-2 .section:nth-of-type({section + 1}) .back"), "d")
-    else panic("it isn't drawn")
-}
-
 test "the page draws each section with the coil that its own moisture bar calls for" {
   set_time_limit(2m)
   tab = open_tab("/")
@@ -108,18 +96,18 @@ test "the page draws each section with the coil that its own moisture bar calls 
   wait(6s)
 
   // The edge of the cloud crosses the screw, so some sections are soaked while others dry.
-  screw = points_of(tab.attribute(css("#seed-2 .strain"), "d") else "")
+  screw = screw_of(tab, 2)
   cloud = screw[3] + (screw[0] - screw[3]).unit() * 100.0
   press_at(tab, cloud.x, cloud.y)
   wait(2s)
-  expect heading(tab) == "Seed 2"
+  expect lens_heading(tab) == "Seed 2"
 
   var axis = [position_of(tab, "#seed-2 .head")].list(), measured = List<Int>()
-  axis.extend(points_of(tab.attribute(css("#seed-2 .strain"), "d") else ""))
-  axis.push(points_of(strand_path(tab, 7))[0])
+  axis.extend(screw_of(tab, 2))
+  axis.push(points_of(strand_path(tab, 2, 7))[0])
   for section in 0..6 {
     (turn, percent) =
-      (drawn_turn(strand_path(tab, section), axis, section), wetness(tab, section + 1))
+      (drawn_turn(strand_path(tab, 2, section), axis, section), wetness(tab, section + 1))
     expect turn.degrees.is_near(3.0 * F64(100 - percent) * turn.share, 20.0)
     if turn.share > 0.4 { measured.push(percent) }
   }
@@ -172,7 +160,7 @@ test "doing as the lens says sows a seed and sprouts it" {
   tab = open_on(drilled_among_pebbles(3))
   tab.set_frame_rate(10)
   tab.click("4×")
-  screw = points_of(tab.attribute(css("#seed-1 .strain"), "d") else "")[2]
+  screw = screw_of(tab, 1)[2]
   aim_at(tab, screw.x, screw.y)
   var readings = List<Text>(), is_misting = false
   for _ in 0..200 {
@@ -201,7 +189,7 @@ test "the lens follows a seed in the shade until it rests, and then through a da
   tab.set_frame_rate(10)
   tab.click("4×")
   for _ in 0..3 { tab.press("n") }
-  expect heading(tab) == "Seed 1" and rhythm(tab) == "Unwound: dry it now"
+  expect lens_heading(tab) == "Seed 1" and rhythm(tab) == "Unwound: dry it now"
   wait(9s)
   expect rhythm(tab) == "Resting"
   tab.press("d")
@@ -231,14 +219,10 @@ test "the glass shows the head and the whole corkscrew, as a seed hops, winds up
   tab.press("d")
   tab.click("4×")
   for _ in 0..30 {
-    box = tab.attribute(css(".lens .glass"), "viewBox") else ""
-    [left, top, field, _] =
-      box.split(' ').list().filter_map(it => it.to_float()) else panic("it isn't a view box")
+    Frame { left, top, width: field } = frame_of(tab, picture: ".lens .glass")
     var drawn: List<Vector> = [position_of(tab, ".glass .head")]
     for i in 1..=6 {
-      drawn.extend(
-        points_of(tab.attribute(css(".glass .section:nth-of-type({i}) .back"), "d") else "")
-      )
+      drawn.extend(path_of(tab, ".glass .section:nth-of-type({i}) .back"))
     }
 
     // They're all inside the round glass, and fill most of it.
@@ -277,7 +261,7 @@ test "in a first visit at 1×, the words for the tail change at most twice in an
   tab.press("n")
   var meadow = first_meadow
   pass_ticks(edit meadow, 12 * 60, opening_weather)
-  expect heading(tab) == "Seed 3" and tail_words(tab) == describe(meadow.seeds[3].brace)
+  expect lens_heading(tab) == "Seed 3" and tail_words(tab) == describe(meadow.seeds[3].brace)
 }
 
 // The right words for seed 2's tail, after each tick of a first visit.
@@ -340,6 +324,6 @@ test "however the lens turns to another seed, the words for its tail are right a
     }
   }
 
-  expect heading(tab) == "Seed {[5, 6, 7, 2][Int(turning)]}"
+  expect lens_heading(tab) == "Seed {[5, 6, 7, 2][Int(turning)]}"
   expect tail_words(tab) == "Tail swinging free"
 }

@@ -1,15 +1,13 @@
 // Whole games in meadows other than the first, played by someone who looks at the picture.
 import test_tabs { BrowserTab, css, open_tab, wait }
-import ./helpers { aim_at, points_of, position_of, press_at }
+import ./helpers/gestures { aim_at, press_at }
+import ./helpers/paths { points_of }
+import ./helpers/readings { lens_heading, position_of, screw_of, strand_path, tally }
 
 with test_tabs
 
 // A buried tip, as it was last seen.
 data Tip { x: F64, notches: Int }
-
-fn path_of(tab: BrowserTab, selector: Str) -> List<Vector> {
-  points_of(tab.attribute(css(selector), "d") else panic("it isn't drawn"))
-}
 
 fn is_showing(tab: BrowserTab, seed: Int) -> Bool { tab.count(css("#seed-{seed}")) > 0 }
 
@@ -22,7 +20,7 @@ fn look(tab: BrowserTab, edit tips: Map<Int, Tip>) {
     depth = at.y - terrain.ground_y(at.x)
     notches = (depth / 6.0).round().to_int_clamped(0, 99)
     if tips.get(id) is some(last) { expect at.x == last.x and notches >= last.notches }
-    if tab.texts(css(".lens h2")) == ["Seed {id}"] {
+    if lens_heading(tab) == "Seed {id}" {
       expect tab.texts(css(".depth")) == ["{notches} of 8 notches"]
     }
 
@@ -32,7 +30,7 @@ fn look(tab: BrowserTab, edit tips: Map<Int, Tip>) {
     buried += 1
   }
 
-  expect tab.texts(css(".tally dd"))[1] == "{buried}"
+  expect tally(tab)[1] == "{buried}"
 }
 
 // The deepest seed, or else the first that the ants haven't taken.
@@ -43,7 +41,7 @@ fn favorite(tab: BrowserTab, tips: Map<Int, Tip>) -> Int {
 
 // Presses a tool on the middle of a seed's corkscrew, and leaves it held down.
 fn press_screw(tab: BrowserTab, tool: Str, seed: Int) {
-  screw = path_of(tab, "#seed-{seed} .strain")[3]
+  screw = screw_of(tab, seed)[3]
   tab.click(tool)
   press_at(tab, screw.x.clamp(1.0, 999.0), screw.y)
 }
@@ -61,7 +59,7 @@ fn tend(tab: BrowserTab, seed: Int, is_stalled: Bool, edit tips: Map<Int, Tip>) 
 
   for _ in 0..3 {
     if is_stalled {
-      tail = path_of(tab, "#seed-{seed} .section:nth-of-type(8) .back")[0]
+      tail = points_of(strand_path(tab, seed, 7))[0]
       aim_at(tab, tail.x.clamp(1.0, 999.0), tail.y + 24.0)
     }
 
@@ -99,7 +97,7 @@ test "in a fresh meadow, a tended seed drills notch by notch and sprouts where i
     last_notches = notches
   }
 
-  expect tab.count(css(".plant")) == 1 and tab.texts(css(".tally dd"))[2] == "1"
+  expect tab.count(css(".plant")) == 1 and tally(tab)[2] == "1"
   husk = position_of(tab, ".plant > .husk")
   expect (husk.y - terrain.ground_y(husk.x)).is_near(48.0, 0.1)
 

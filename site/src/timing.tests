@@ -1,9 +1,10 @@
 import test_tabs { BrowserTab, css, open_tab, role, wait }
-import ./helpers {
-  aim_at, click_at, dry_sections, hint, hour, open_kept, open_on, position_of, press_at,
-  soaked_sections, switch_sky,
-}
 import ./helpers/airs { sky_at }
+import ./helpers/gestures { aim_at, click_at, press_at, switch_sky }
+import ./helpers/readings {
+  chosen_speed, dry_sections, hint, hour, kept_text, position_of, soaked_sections,
+}
+import ./helpers/tabs { open_kept, open_on }
 import ./kept
 import ./meadow { drilled_among_pebbles }
 import ./opening { first_meadow, opening_weather }
@@ -89,8 +90,6 @@ test "starting over returns to dawn of day 1, and leaves the switch as it is" {
   expect hour(tab) == "Day 1, 18 s left"
 }
 
-fn chosen_speed(tab: BrowserTab) -> List<Text> { tab.texts(css(".timing [aria-pressed=true]")) }
-
 test "the speeds work by keyboard with the switch off, and a reload comes back at 1×" {
   tab = open_tab("/")
   expect chosen_speed(tab) == ["1×"]
@@ -144,7 +143,7 @@ table real_time(speed: Speed, meadow_time: Duration) -> Duration {
 fn close_copy(tab: BrowserTab) -> Text {
   tab.click("Field notes")
   wait(1s)
-  text = tab.stored(:local, "garden") else panic("nothing was kept")
+  text = kept_text(tab) else panic("nothing was kept")
   tab.close()
   text
 }

@@ -1,9 +1,11 @@
 import test_tabs { BrowserTab, becomes_true, css, open_blank_tab, open_tab, wait }
-import ./helpers {
-  aim_at, click_at, drawn_notches, dry_sections, hint, hour, open_on, points_of, position_of,
-  press_at, tally,
-}
 import ./helpers/airs { sky_at }
+import ./helpers/gestures { aim_at, click_at, press_at }
+import ./helpers/readings {
+  chosen_tool, drawn_notches, dry_sections, frame_of, hint, hour, lens_heading, position_of,
+  screw_of, tally,
+}
+import ./helpers/tabs { open_on }
 import ./meadow { among_pebbles, drilled_among_pebbles, lone_seed }
 import ./opening { first_meadow }
 import ./vector { Vector }
@@ -12,7 +14,6 @@ with test_tabs
 
 fn is_dimmed(tab: BrowserTab) -> Bool { tab.is_disabled("Put back") }
 fn pebble(tab: BrowserTab, index: Int) -> Vector { position_of(tab, "#pebble-{index} .pebble") }
-fn chosen_tool(tab: BrowserTab) -> List<Text> { tab.texts(css(".tool[aria-pressed=true] strong")) }
 
 // All that's drawn of the seeds, the pebbles and the hint, and the words on the page.
 fn picture(tab: BrowserTab) -> (List<Vector>, Text) {
@@ -152,11 +153,6 @@ test "the step is forgotten when the tab stops, whether or not the other tab sav
   expect pebble(tab, 0).x.is_near(150.0, 2.0)
 }
 
-fn left_edge(tab: BrowserTab) -> F64 {
-  box = tab.attribute(css(".meadow"), "viewBox") else ""
-  box.cut(' ').0.to_float() else panic("the view has no left edge")
-}
-
 test "a phone pans to show the pebble that's put back" {
   tab = open_blank_tab()
   tab.add_touch_screen()
@@ -167,7 +163,7 @@ test "a phone pans to show the pebble that's put back" {
   move_pebble(tab, 0, 110.0, 400.0)
   tab.type("Look along the ground", "500")
   tab.tap("Put back")
-  expect pebble(tab, 0) == start and left_edge(tab) < start.x - 36.0
+  expect pebble(tab, 0) == start and frame_of(tab).left < start.x - 36.0
 }
 
 fn tip(tab: BrowserTab) -> Vector { position_of(tab, "#seed-1 .head") }
@@ -176,7 +172,7 @@ fn tip(tab: BrowserTab) -> Vector { position_of(tab, "#seed-1 .head") }
 fn head(tab: BrowserTab) -> Text? { tab.attribute(css("#seed-1 .head"), "transform") }
 
 fn screw_length(tab: BrowserTab) -> F64 {
-  joints = points_of(tab.attribute(css("#seed-1 .strain"), "d") else "")
+  joints = screw_of(tab, 1)
   List.filled_by(joints.size - 1, i => joints[i].distance_to(joints[i + 1])).sum()
 }
 
@@ -206,9 +202,9 @@ test "a seed that was dried in the beam goes back as it lay, fully coiled, and u
   wait(200ms)
   tab.pointer_up()
   tab.press("n")
-  expect tab.texts(css(".lens h2")) == ["Seed 2"] and head(tab) != lay
+  expect lens_heading(tab) == "Seed 2" and head(tab) != lay
   tab.press("z")
-  expect head(tab) == lay and tab.texts(css(".lens h2")) == ["Seed 1"]
+  expect head(tab) == lay and lens_heading(tab) == "Seed 1"
   expect dry_sections(tab, 1) == 10 and screw_length(tab).is_near(6.0 * 11.0, 1.0)
 }
 
@@ -251,7 +247,7 @@ test "a phone pans to show the whole of a seed that's put back, from either side
   tab.pointer_up()
   tab.type("Look along the ground", far)
   tab.click("Put back")
-  expect head(tab) == lay and left_edge(tab) < tip(tab).x < left_edge(tab) + 500.0 - 244.0
+  expect head(tab) == lay and frame_of(tab).left < tip(tab).x < frame_of(tab).left + 500.0 - 244.0
 }
 
 test "the button fits a phone either way up, and covers none of the picture" {
@@ -270,7 +266,7 @@ test "a seed that's put back around the moment that its tail springs stays about
   tab.set_frame_rate(10)
   tab.click("Fingers")
   wait(15s)
-  neck = points_of(tab.attribute(css("#seed-1 .strain"), "d") else "")[0]
+  neck = screw_of(tab, 1)[0]
   press_at(tab, neck.x, neck.y)
   aim_at(tab, 400.0, 120.0)
   wait(1.5s)

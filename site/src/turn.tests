@@ -1,13 +1,14 @@
 import random
 import test_tabs { BrowserTab, becomes_true, css, open_blank_tab, open_tab, wait }
-import ./helpers { aim_at, drawn_notches, open_on, position_of, press_at, tally, text_to_keep }
+import ./helpers/gestures { aim_at, press_at }
+import ./helpers/readings { drawn_notches, kept_text, position_of, tally }
+import ./helpers/tabs { open_on, text_to_keep }
 import ./meadow { drilled_among_pebbles, full_meadow }
 import ./vector { Vector }
 
 with test_tabs
 
 fn is_stopped(tab: BrowserTab) -> Bool { tab.is_visible("The garden is open in another tab") }
-fn kept_text(tab: BrowserTab) -> Text? { tab.stored(:local, "garden") }
 
 // Suns and mists seed 1 by turns, and stops as it gains this notch.
 fn drill_to(tab: BrowserTab, notches: Int) {

@@ -1,6 +1,8 @@
 import test_tabs { BrowserTab, css, open_tab, wait }
-import ../helpers { aim_at, open_on, position_of, press_at, switch_sky }
 import ../helpers/airs { sky_at }
+import ../helpers/gestures { aim_at, press_at, switch_sky }
+import ../helpers/readings { position_of }
+import ../helpers/tabs { open_on }
 import ../meadow { drilled_among_pebbles }
 
 with test_tabs

@@ -1,6 +1,6 @@
 import random
 import ../bristle { Moisture, bristle_with }
-import ../helpers { drawn_turn, points_of }
+import ../helpers/paths { drawn_turn, points_of }
 import ../seed { seed_with }
 
 // How often the drawn screw passes from one side of its axis to the other, which is twice a turn.
