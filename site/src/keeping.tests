@@ -237,6 +237,14 @@ test "switched off five seconds into Night 2, the sky waits through a minute's p
   expect hour(tab) == "Night 2, 7 s left"
 }
 
+test "at 4×, a reload goes back by less than one of the meadow's seconds" {
+  tab = open_on(drilled_among_pebbles(8), sky: sky_at(0))
+  tab.click("4×")
+  wait(1.9s / 4)
+  tab.reload()
+  expect hour(tab) == "Day 1, 17 s left"
+}
+
 test "a sown seed's dew is kept, and adds up with what it gets after a reload" {
   set_time_limit(2m)
   tab = open_on(drilled_among_pebbles(8), sky: sky_at(18))

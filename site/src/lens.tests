@@ -14,18 +14,7 @@ import ./play { Speed }
 
 with test_tabs
 
-fn wetness(tab: BrowserTab, section: Int) -> Int {
-  label = tab.attribute(css(".moistures span:nth-child({section})"), "aria-label") else ""
-  label["Section {section}: ".size..label.size - 1].to_int() else panic("there's no percentage")
-}
-
-fn screw_wetness(tab: BrowserTab) -> Int {
-  [1, 2, 3, 4, 5, 6].sum(section => wetness(tab, section))
-}
-
-fn twist(tab: BrowserTab) -> Int {
-  tab.texts(css(".twist"))[0].cut_text("°").0.to_int() else panic("there's no twist")
-}
+// Which seed it's on
 
 test "the lens goes round the seeds, and to the one that's pressed" {
   tab = open_tab("/")
@@ -63,6 +52,51 @@ test "the lens stays on its seed when a plant flings new ones" {
   click_at(tab, 460.0, 10.0)
   expect becomes_true(30s, () => tab.count(css("#seed-6")) == 1)
   expect lens_heading(tab) == "Seed 1"
+}
+
+test "the watched seed alone has a rim, and is drawn over the others" {
+  tab = open_tab("/")
+  for id in [2, 3, 4, 1] {
+    expect tab.count(css(".meadow .rim")) == 1 and tab.count(css("#seed-{id} .rim")) == 1
+    expect tab.attribute(css(".seed:nth-last-child(1 of .seed)"), "id") == "seed-{id}"
+    tab.press("n")
+  }
+}
+
+// The glass and the gauges
+
+test "the glass shows the head and the whole corkscrew, as a seed hops, winds up and straightens" {
+  set_time_limit(2m)
+  tab = open_tab("/")
+  tab.set_frame_rate(10)
+  tab.press("d")
+  tab.click("4×")
+  for _ in 0..30 {
+    Frame { left, top, width: field } = frame_of(tab, picture: ".lens .glass")
+    var drawn: List<Vector> = [position_of(tab, ".glass .head")]
+    for i in 1..=6 {
+      drawn.extend(path_of(tab, ".glass .section:nth-of-type({i}) .back"))
+    }
+
+    // They're all inside the round glass, and fill most of it.
+    middle = Vector { x: left + field / 2.0, y: top + field / 2.0 }
+    furthest = drawn.map(point => point.distance_to(middle)).max() else panic("nothing is drawn")
+    expect 0.35 * field < furthest < field / 2.0 - 2.0
+    wait(250ms)
+  }
+}
+
+fn wetness(tab: BrowserTab, section: Int) -> Int {
+  label = tab.attribute(css(".moistures span:nth-child({section})"), "aria-label") else ""
+  label["Section {section}: ".size..label.size - 1].to_int() else panic("there's no percentage")
+}
+
+fn screw_wetness(tab: BrowserTab) -> Int {
+  [1, 2, 3, 4, 5, 6].sum(section => wetness(tab, section))
+}
+
+fn twist(tab: BrowserTab) -> Int {
+  tab.texts(css(".twist"))[0].cut_text("°").0.to_int() else panic("there's no twist")
 }
 
 test "a falling seed reads as soaked, slack and loose" {
@@ -150,8 +184,7 @@ test "a seed that lies in the shade reads as braced, and its twist is what its s
   expect tab.attribute(css(".track span"), "style") == "width: {twist(tab) / 4}%;"
 }
 
-expect describe(:pebble) == "Tail braced on a pebble"
-expect describe(:neighbor) == "Tail braced on a neighbor"
+// The advice
 
 fn rhythm(tab: BrowserTab) -> Text { tab.texts(css(".rhythm")).join("") }
 
@@ -200,6 +233,8 @@ test "the lens follows a seed in the shade until it rests, and then through a da
   expect rhythm(tab) == "Unwinding: wait"
 }
 
+fn is_day(tab: BrowserTab) -> Bool { hour(tab).starts_with("Day") }
+
 test "at night an unwound seed waits for dawn, in words that fit a phone" {
   tab = open_on(with_moisture(drilled_among_pebbles(3), 9600), sky: sky_at(28))
   tab.set_frame_rate(10)
@@ -210,58 +245,55 @@ test "at night an unwound seed waits for dawn, in words that fit a phone" {
   expect rhythm(tab) == "Unwound: dry it now"
 }
 
-fn is_day(tab: BrowserTab) -> Bool { hour(tab).starts_with("Day") }
+// The words for the tail
 
-test "the glass shows the head and the whole corkscrew, as a seed hops, winds up and straightens" {
-  set_time_limit(2m)
-  tab = open_tab("/")
-  tab.set_frame_rate(10)
-  tab.press("d")
-  tab.click("4×")
-  for _ in 0..30 {
-    Frame { left, top, width: field } = frame_of(tab, picture: ".lens .glass")
-    var drawn: List<Vector> = [position_of(tab, ".glass .head")]
-    for i in 1..=6 {
-      drawn.extend(path_of(tab, ".glass .section:nth-of-type({i}) .back"))
-    }
-
-    // They're all inside the round glass, and fill most of it.
-    middle = Vector { x: left + field / 2.0, y: top + field / 2.0 }
-    furthest = drawn.map(point => point.distance_to(middle)).max() else panic("nothing is drawn")
-    expect 0.35 * field < furthest < field / 2.0 - 2.0
-    wait(250ms)
-  }
-}
-
-test "the watched seed alone has a rim, and is drawn over the others" {
-  tab = open_tab("/")
-  for id in [2, 3, 4, 1] {
-    expect tab.count(css(".meadow .rim")) == 1 and tab.count(css("#seed-{id} .rim")) == 1
-    expect tab.attribute(css(".seed:nth-last-child(1 of .seed)"), "id") == "seed-{id}"
-    tab.press("n")
-  }
-}
+expect describe(:pebble) == "Tail braced on a pebble"
+expect describe(:neighbor) == "Tail braced on a neighbor"
 
 fn tail_words(tab: BrowserTab) -> Text { tab.texts(css(".tail")).join("") }
+
+// The words now, and after each of this many frames, at twenty to a second.
+fn watch_tail(tab: BrowserTab, frames: Int, before_frame: fn(Int)) -> List<Text> {
+  var shown: List<Text> = [tail_words(tab)]
+  for frame in 1..=frames {
+    before_frame(frame)
+    wait(50ms)
+    shown.push(tail_words(tab))
+  }
+
+  shown
+}
+
+// The frames in which the words changed.
+fn changes_in(shown: [Text]) -> List<Int> {
+  List.filled_by(shown.size - 1, i => i + 1).filter(frame => shown[frame] != shown[frame - 1])
+}
+
+fn has_at_most_two_a_second(changes: [Int]) -> Bool {
+  changes.all(frame => changes.count(it => frame - 20 < it <= frame) <= 2)
+}
 
 test "in a first visit at 1×, the words for the tail change at most twice in any second" {
   set_time_limit(3m)
   tab = open_tab("/")
   tab.set_frame_rate(20)
-  var words = tail_words(tab), changed_at = List<Int>()
-  for frame in 1..=12 * 20 {
-    wait(50ms)
-    now = tail_words(tab)
-    if now != words { changed_at.push(frame) }
-    words = now
-    expect changed_at.count(it => it > frame - 20) <= 2
-  }
-
-  expect words == "Tail braced on the soil" and tab.texts(css(".depth")) == ["2 of 8 notches"]
+  shown = watch_tail(tab, 12 * 20, _ => {})
+  expect has_at_most_two_a_second(changes_in(shown))
+  expect shown.last() == "Tail braced on the soil"
+  expect tab.texts(css(".depth")) == ["2 of 8 notches"]
   tab.press("n")
   var meadow = first_meadow
   pass_ticks(edit meadow, 12 * 60, opening_weather)
   expect lens_heading(tab) == "Seed 3" and tail_words(tab) == describe(meadow.seeds[3].brace)
+}
+
+test "at 4×, the words for the tail change only on the half second" {
+  set_time_limit(2m)
+  tab = open_tab("/")
+  tab.set_frame_rate(20)
+  tab.click("4×")
+  changes = changes_in(watch_tail(tab, 40, _ => {}))
+  expect changes.size > 0 and changes.all(frame => frame % 10 == 0)
 }
 
 // The right words for seed 2's tail, after each tick of a first visit.
@@ -282,20 +314,19 @@ test "at any speed, the words for the tail are steady, and were true within the 
   speeds: List<Speed> = each([:slow], [:normal], [:fast], [:fast, :normal, :slow, :normal])
   tab = open_tab("/")
   tab.set_frame_rate(20)
-  var ticks: List<F64> = [0.0], shown: List<Text> = [tail_words(tab)], changed_at = List<Int>()
-  for frame in 1..=80 {
+  var ticks: List<F64> = [0.0]
+  shown = watch_tail(tab, 80, frame => {
     speed = speeds[frame / 4 % speeds.size]
     if frame == 1 or frame % 4 == 0 { tab.click(speed.label) }
-    wait(50ms)
     ticks.push(ticks[frame - 1] + 3.0 * speed.factor)
-    shown.push(tail_words(tab))
-    if shown[frame] != shown[frame - 1] { changed_at.push(frame) }
-    expect changed_at.count(it => it > frame - 20) <= 2
+  })
+
+  changes = changes_in(shown)
+  expect changes.size > 0 and has_at_most_two_a_second(changes)
+  for frame in 1..=80 {
     from = ticks[max(frame - 10, 0)].floor().to_int_clamped(0, truth.size)
     expect truth[from..=ticks[frame].ceil().to_int_clamped(0, truth.size)].has(shown[frame])
   }
-
-  expect changed_at.size > 0
 }
 
 type Turning = by_key | by_press | by_scattering | by_starting_over

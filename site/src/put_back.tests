@@ -1,3 +1,4 @@
+// Put back, as the player meets it on the page.
 import test_tabs { BrowserTab, becomes_true, css, open_blank_tab, open_tab, wait }
 import ./helpers/airs { sky_at }
 import ./helpers/gestures { aim_at, click_at, press_at }

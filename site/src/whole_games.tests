@@ -1,8 +1,9 @@
-// Whole games in meadows other than the first, played by someone who looks at the picture.
+// Whole games, played by someone who looks at the picture.
 import test_tabs { BrowserTab, css, open_tab, wait }
-import ./helpers/gestures { aim_at, press_at }
+import ./helpers/gestures { aim_at, mist_until_sprouted, press_at }
 import ./helpers/paths { points_of }
-import ./helpers/readings { lens_heading, position_of, screw_of, strand_path, tally }
+import ./helpers/readings { hint, lens_heading, position_of, screw_of, strand_path, tally }
+import ./terrain
 
 with test_tabs
 
@@ -104,4 +105,14 @@ test "in a fresh meadow, a tended seed drills notch by notch and sprouts where i
   // A buried seed can leave the picture only as that plant.
   gone = tips.filter_map((id, tip) => if is_showing(tab, id) { none } else { tip.x })
   expect gone == [husk.x]
+}
+
+test "misting a sunlit seed again and again sows it, and then it sprouts" {
+  set_time_limit(2m)
+  tab = open_tab("/")
+  tab.set_frame_rate(10)
+  expect hint(tab).starts_with("Sunlight winds a bristle up")
+  mist_until_sprouted(tab)
+  expect tab.count(css(".plant")) == 1 and tally(tab)[2] == "1"
+  expect not hint(tab).starts_with("Sunlight winds a bristle up")
 }
