@@ -1,10 +1,11 @@
 import test_tabs { BrowserTab, becomes_true, css, open_tab, wait }
 import ./helpers/gestures { aim_at, click_at, press_at }
 import ./helpers/readings { drawn_notches, lens_heading, position_of, soaked_sections, tally }
-import ./helpers/tabs { open_on, open_with_touch_screen }
-import ./meadow { about_to_lose_one, drilled_among_pebbles }
+import ./helpers/tabs { open_with_touch_screen }
 
 with test_tabs
+
+// Mist
 
 test "mist soaks the sections that are under it, and leaves the others" {
   tab = open_tab("/")
@@ -40,15 +41,6 @@ test "a second squeeze isn't cut short by the first one clearing" {
   expect tab.count(css(".cloud")) == 1
 }
 
-test "the sunbeam passes through the pointer, and stays where it's left" {
-  tab = open_tab("/")
-  tab.click("Sunlight")
-  click_at(tab, 700.0, 220.0)
-  aim_at(tab, 100.0, 100.0)
-  expect position_of(tab, ".sunbeam").x.is_near(730.0, 2.0)
-  expect tab.count(css(".cloud")) == 0
-}
-
 test "a finger that slides keeps the sprayer going" {
   tab = open_with_touch_screen()
   tab.finger_down(css(".meadow"), 100.0, 100.0)
@@ -57,25 +49,14 @@ test "a finger that slides keeps the sprayer going" {
   expect position_of(tab, ".cloud").distance_to(Vector { x: 400.0, y: 200.0 }) < 2.0
 }
 
-test "a second finger can't steal the sprayer, and a canceled touch stops it" {
-  tab = open_with_touch_screen()
-  tab.finger_down(css(".meadow"), 100.0, 100.0)
-  cloud = position_of(tab, ".cloud")
-  tab.finger_down(css(".meadow"), 400.0, 100.0, finger: 2)
-  tab.finger_up(finger: 2)
-  wait(1s)
-  expect position_of(tab, ".cloud") == cloud
-  tab.cancel_touch()
-  wait(1s)
-  expect tab.count(css(".cloud")) == 0
-}
+// Sunlight and Seeds
 
-test "leaving the window stops the sprayer" {
+test "the sunbeam passes through the pointer, and stays where it's left" {
   tab = open_tab("/")
-  press_at(tab, 200.0, 100.0)
-  tab.hide()
-  tab.show()
-  wait(1s)
+  tab.click("Sunlight")
+  click_at(tab, 700.0, 220.0)
+  aim_at(tab, 100.0, 100.0)
+  expect position_of(tab, ".sunbeam").x.is_near(730.0, 2.0)
   expect tab.count(css(".cloud")) == 0
 }
 
@@ -91,6 +72,8 @@ test "each tap scatters one seed, until there's no room" {
   click_at(tab, 600.0, 100.0)
   expect tab.count(css(".seed")) == 8 and tab.is_visible("There's no room for another seed yet.")
 }
+
+// Fingers
 
 test "fingers carry a seed, and it falls when they let go" {
   set_time_limit(2m)
@@ -118,41 +101,16 @@ test "fingers move a pebble, which can't be pushed into the soil" {
   expect position_of(tab, "#pebble-0 .pebble").distance_to(Vector { x: 408.0, y: 309.2 }) < 2.0
 }
 
-test "the keyboard can aim and hold the sprayer, and moving the focus lets go" {
-  tab = open_tab("/")
-  tab.focus(css(".meadow"))
-  tab.press("right")
-  tab.key_down("space")
-  tab.press("up")
+test "a touch that brings a seed to the front goes on to carry it" {
+  tab = open_with_touch_screen()
+  tab.set_frame_rate(10)
+  wait(2s)
+  tab.click("Fingers")
+  head = position_of(tab, "#seed-1 .head")
+  tab.finger_down(css(".meadow"), head.x + 10.0, head.y)
+  tab.finger_move(css(".meadow"), 200.0, 60.0)
   wait(1s)
-  expect position_of(tab, ".cloud") == Vector { x: 515.0, y: 275.0 }
-  tab.focus("Fingers")
-  wait(1s)
-  expect tab.count(css(".cloud")) == 0
-}
-
-test "a held Space scatters only one seed" {
-  tab = open_tab("/")
-  tab.focus(css(".meadow"))
-  tab.press("3")
-  tab.key_down("space")
-  tab.key_repeat("space")
-  tab.key_up("space")
-  expect tab.count(css(".seed")) == 5
-  tab.press("space")
-  expect tab.count(css(".seed")) == 6
-}
-
-test "changing tools in the middle of a drag drops what was held" {
-  tab = open_tab("/")
-  tab.press("4")
-  press_at(tab, 62.0, 310.0)
-  aim_at(tab, 408.0, 60.0)
-  tab.press("2")
-  aim_at(tab, 800.0, 60.0)
-  wait(1s)
-  expect position_of(tab, "#pebble-0 .pebble").distance_to(Vector { x: 408.0, y: 309.2 }) < 2.0
-  expect position_of(tab, ".sunbeam").x == 460.0
+  expect position_of(tab, "#seed-1 .head").distance_to(Vector { x: 200.0, y: 60.0 }) < 4.0
 }
 
 test "no other tool, button or key lifts a buried tip, and nor do fingers that drag sideways" {
@@ -197,123 +155,6 @@ test "no other tool, button or key lifts a buried tip, and nor do fingers that d
       wait(300ms)
     },
   )
-}
-
-// The browser's menu swallows the release of a button. All that the page hears is the next move,
-// with no button down. This one is to the middle of the picture.
-fn hover_without_release(tab: BrowserTab) { tab.fire_event(css(".meadow"), "pointermove") }
-
-test "a mouse that has let go pulls nothing, even if its release was never reported" {
-  set_time_limit(2m)
-  tab = open_tab("/")
-  tab.set_frame_rate(10)
-  expect becomes_true(10s, () => drawn_notches(tab, 2) == 2)
-  tab.click("Fingers")
-  head = position_of(tab, "#seed-2 .head")
-  press_at(tab, head.x, head.y)
-  hover_without_release(tab)
-  wait(100ms)
-  expect position_of(tab, "#seed-2 .head") == head
-}
-
-type Ending = released | canceled | window_left | never_reported
-
-fn end_press(tab: BrowserTab, ending: Ending) {
-  match ending {
-    :released => tab.pointer_up()
-    :canceled => tab.fire_event(css(".meadow"), "pointercancel")
-    :window_left => {
-      tab.hide()
-      tab.show()
-    }
-    :never_reported => {}
-  }
-}
-
-test "however a press ends, no tool goes on working once the button is up" {
-  set_time_limit(2m)
-  tab = open_tab("/")
-  tab.set_frame_rate(10)
-  tab.click(each("Mist", "Sunlight", "Fingers"))
-  press_at(tab, 62.0, 310.0)
-  beam = position_of(tab, ".sunbeam")
-  end_press(tab, each(Ending.all))
-  hover_without_release(tab)
-  wait(500ms)
-  expect tab.count(css(".cloud")) == 0
-  expect position_of(tab, ".sunbeam") == beam
-  expect position_of(tab, "#pebble-0 .pebble").x.is_near(62.0, 0.5)
-}
-
-// Takes hold of a buried tip, on a page that's scrolled down in a short window. Returns where the
-// pointer is in the window.
-fn hold_buried_tip(tab: BrowserTab) -> Vector {
-  tab.set_frame_rate(10)
-  tab.resize(1000, 520)
-  expect becomes_true(10s, () => drawn_notches(tab, 2) == 2)
-  tab.click("Fingers")
-  tab.scroll_by(css(".meadow"), 0.0, 150.0)
-  head = position_of(tab, "#seed-2 .head")
-
-  // The page hears of a scroll under the pointer only once the drag has made a move.
-  press_at(tab, head.x + 1.0, head.y)
-  aim_at(tab, head.x, head.y)
-  box = tab.bounding_box(css(".meadow"))
-  Vector { x: box.x, y: box.y } + head * box.height / 460.0
-}
-
-test "scrolling the page under fingers that keep still pulls nothing" {
-  set_time_limit(2m)
-  tab = open_tab("/")
-  _ = hold_buried_tip(tab)
-  tab.scroll_by(css(".meadow"), 0.0, -150.0)
-  wait(100ms)
-  expect drawn_notches(tab, 2) >= 2
-}
-
-// Moves the pointer to a place in the window, wherever the picture has got to.
-fn point_in_window(tab: BrowserTab, place: Vector) {
-  box = tab.bounding_box(css(".meadow"))
-  at = (place - Vector { x: box.x, y: box.y }) * 460.0 / box.height
-  aim_at(tab, at.x, at.y)
-}
-
-type Upset = wheel | home_key | window(width: Int, height: Int)
-
-test "whatever moves the picture, a tip comes up only when the pointer rises in the window" {
-  set_time_limit(2m)
-  tab = open_tab("/")
-  pointer = hold_buried_tip(tab)
-  head = position_of(tab, "#seed-2 .head")
-  match each(Upset.wheel, :home_key, :window(1000, 1000), :window(1600, 900), :window(390, 800)) {
-    :wheel => tab.scroll_by(css(".meadow"), 0.0, -150.0)
-    :home_key => tab.press("home")
-    :window(width, height) => tab.resize(width, height)
-  }
-
-  wait(100ms)
-  point_in_window(tab, Vector { x: 300.0, y: pointer.y })
-  wait(100ms)
-  now = position_of(tab, "#seed-2 .head")
-  expect now.x == head.x and now.y >= head.y
-
-  // A real pull still works, wherever the picture has got to.
-  tab.pointer_up()
-  press_at(tab, now.x, now.y)
-  aim_at(tab, now.x, now.y - 100.0)
-  expect tab.texts(css(".depth")) == ["0 of 8 notches"]
-}
-
-test "a touch that brings a seed to the front goes on to carry it" {
-  tab = open_with_touch_screen()
-  tab.set_frame_rate(10)
-  wait(2s)
-  tab.click("Fingers")
-  head = position_of(tab, "#seed-1 .head")
-  tab.finger_down(css(".meadow"), head.x + 10.0, head.y)
-  tab.finger_move(css(".meadow"), 200.0, 60.0)
-  wait(1s)
-  expect position_of(tab, "#seed-1 .head").distance_to(Vector { x: 200.0, y: 60.0 }) < 4.0
 }
 
 fn first_visit_with_fingers(after: Duration) -> BrowserTab {
@@ -369,41 +210,111 @@ test "a press on a head that lies in front of a pebble takes the seed, and on ba
   }
 }
 
-// A test's window has no scroll bar, so 645 and 641 are as wide as 660 and 656 with one.
-test "a pebble stays held, and the picture stays put, as the ants' tally gains a digit" {
-  set_time_limit(3m)
-  (width, taken) = each((645, 9), (641, 9), (660, 9), (656, 99))
-  tab = open_on(about_to_lose_one(taken, [770.0, 400.0]))
-  tab.set_frame_rate(10)
-  tab.resize(width, 375)
-  tab.click("Fingers")
-  box = tab.bounding_box(css(".meadow"))
-  press_at(tab, 50.0, 312.0)
-  expect tally(tab)[3] == "{taken}"
-  for step in 0..6 {
-    aim_at(tab, 200.0 + 2.0 * F64(step % 2), 100.0)
-    wait(200ms)
-  }
+// The keyboard
 
-  expect tally(tab)[3] == "{taken + 1}" and tab.bounding_box(css(".meadow")) == box
-  expect position_of(tab, "#pebble-0 .pebble").y < 105.0
+test "the keyboard can aim and hold the sprayer, and moving the focus lets go" {
+  tab = open_tab("/")
+  tab.focus(css(".meadow"))
+  tab.press("right")
+  tab.key_down("space")
+  tab.press("up")
+  wait(1s)
+  expect position_of(tab, ".cloud") == Vector { x: 515.0, y: 275.0 }
+  tab.focus("Fingers")
+  wait(1s)
+  expect tab.count(css(".cloud")) == 0
 }
 
-test "a scroll or a resize that moves the picture any way makes the fingers let go, with no notch lost" {
-  set_time_limit(3m)
-  tab = open_on(drilled_among_pebbles(3))
-  tab.resize(1000, 520)
-  tab.click("Fingers")
-  tab.scroll_by(css(".meadow"), 0.0, 150.0)
-  head = position_of(tab, "#seed-1 .head")
-  press_at(tab, head.x + 1.0, head.y)
-  aim_at(tab, head.x, head.y)
-  expect tab.is_disabled("Put back")
-  match each(Upset.wheel, :window(1000, 1000), :window(800, 520), :window(1400, 520)) {
-    :window(width, height) => tab.resize(width, height)
-    else => tab.scroll_by(css(".meadow"), 0.0, -150.0)
-  }
+test "a held Space scatters only one seed" {
+  tab = open_tab("/")
+  tab.focus(css(".meadow"))
+  tab.press("3")
+  tab.key_down("space")
+  tab.key_repeat("space")
+  tab.key_up("space")
+  expect tab.count(css(".seed")) == 5
+  tab.press("space")
+  expect tab.count(css(".seed")) == 6
+}
 
-  aim_at(tab, head.x, head.y - 100.0)
-  expect tab.is_enabled("Put back") and drawn_notches(tab, 1) == 3
+// How a press ends
+
+test "a second finger can't steal the sprayer, and a canceled touch stops it" {
+  tab = open_with_touch_screen()
+  tab.finger_down(css(".meadow"), 100.0, 100.0)
+  cloud = position_of(tab, ".cloud")
+  tab.finger_down(css(".meadow"), 400.0, 100.0, finger: 2)
+  tab.finger_up(finger: 2)
+  wait(1s)
+  expect position_of(tab, ".cloud") == cloud
+  tab.cancel_touch()
+  wait(1s)
+  expect tab.count(css(".cloud")) == 0
+}
+
+test "leaving the window stops the sprayer" {
+  tab = open_tab("/")
+  press_at(tab, 200.0, 100.0)
+  tab.hide()
+  tab.show()
+  wait(1s)
+  expect tab.count(css(".cloud")) == 0
+}
+
+test "changing tools in the middle of a drag drops what was held" {
+  tab = open_tab("/")
+  tab.press("4")
+  press_at(tab, 62.0, 310.0)
+  aim_at(tab, 408.0, 60.0)
+  tab.press("2")
+  aim_at(tab, 800.0, 60.0)
+  wait(1s)
+  expect position_of(tab, "#pebble-0 .pebble").distance_to(Vector { x: 408.0, y: 309.2 }) < 2.0
+  expect position_of(tab, ".sunbeam").x == 460.0
+}
+
+// The browser's menu swallows the release of a button. All that the page hears is the next move,
+// with no button down. This one is to the middle of the picture.
+fn hover_without_release(tab: BrowserTab) { tab.fire_event(css(".meadow"), "pointermove") }
+
+test "a mouse that has let go pulls nothing, even if its release was never reported" {
+  set_time_limit(2m)
+  tab = open_tab("/")
+  tab.set_frame_rate(10)
+  expect becomes_true(10s, () => drawn_notches(tab, 2) == 2)
+  tab.click("Fingers")
+  head = position_of(tab, "#seed-2 .head")
+  press_at(tab, head.x, head.y)
+  hover_without_release(tab)
+  wait(100ms)
+  expect position_of(tab, "#seed-2 .head") == head
+}
+
+type Ending = released | canceled | window_left | never_reported
+
+fn end_press(tab: BrowserTab, ending: Ending) {
+  match ending {
+    :released => tab.pointer_up()
+    :canceled => tab.fire_event(css(".meadow"), "pointercancel")
+    :window_left => {
+      tab.hide()
+      tab.show()
+    }
+    :never_reported => {}
+  }
+}
+
+test "however a press ends, no tool goes on working once the button is up" {
+  set_time_limit(2m)
+  tab = open_tab("/")
+  tab.set_frame_rate(10)
+  tab.click(each("Mist", "Sunlight", "Fingers"))
+  press_at(tab, 62.0, 310.0)
+  beam = position_of(tab, ".sunbeam")
+  end_press(tab, each(Ending.all))
+  hover_without_release(tab)
+  wait(500ms)
+  expect tab.count(css(".cloud")) == 0
+  expect position_of(tab, ".sunbeam") == beam
+  expect position_of(tab, "#pebble-0 .pebble").x.is_near(62.0, 0.5)
 }

@@ -39,6 +39,8 @@ fn tend(tab: BrowserTab, seed: Int) {
   tab.pointer_up()
 }
 
+// What comes back
+
 test "a reload brings back the tally, the plants, a pebble and the beam, and the numbers go on" {
   set_time_limit(3m)
   tab = open_tab("/")
@@ -152,66 +154,6 @@ test "the welcome comes back until it has been dismissed, and the lens stays whe
   expect lens_heading(tab) == "Seed 3"
 }
 
-test "declining to start over keeps the garden, and agreeing replaces it at once" {
-  set_time_limit(2m)
-  tab = open_on(full_meadow())
-  tab.click("Start over")
-  tab.click("Cancel")
-  tab.reload()
-  expect tally(tab) == ["7", "1", "13", "3"] and tab.count(css(".plant")) == 12
-  tab.click("Start over")
-  tab.click("Clear the ground")
-  tab.reload()
-  expect tally(tab) == ["4", "0", "0", "0"] and tab.count(css(".plant")) == 0
-}
-
-test "starting over is kept at once even if the tally reads the same" {
-  tab = open_tab("/")
-  tab.click("Sunlight")
-  click_at(tab, 800.0, 320.0)
-  tab.click("Start over")
-  tab.click("Clear the ground")
-  tab.reload()
-  expect position_of(tab, ".sunbeam").x == 460.0
-}
-
-test "a damaged garden opens as on a first visit, says so once, and plays on" {
-  set_time_limit(2m)
-  text = text_to_keep(drilled_among_pebbles(3))
-  (before_joints, some(joints)) = text.cut_text(`"points":[`) else panic("it has no joints")
-  tab = open_blank_tab()
-  tab.store(
-    :local,
-    key,
-    each(
-      "{text[..text.size / 2]}",
-      text.replace(`"notches":3`, `"notches":9`),
-      before_joints + `"points":[` + (joints.cut_text("},").1 else ""),
-      "",
-    ),
-  )
-  tab.visit("/")
-  notice = "The old garden couldn't be restored, so this is a new one."
-  expect tab.is_visible(notice) and tally(tab) == ["4", "0", "0", "0"]
-  expect hint(tab).starts_with("Sunlight winds a bristle up")
-  tab.set_frame_rate(10)
-  wait(9s)
-  expect tally(tab) == ["3", "1", "0", "0"]
-  tab.reload()
-  expect not tab.is_visible(notice) and tally(tab) == ["3", "1", "0", "0"]
-}
-
-test "the page reads back every digit of what it kept" {
-  text = text_to_keep(full_meadow())
-  tab = open_blank_tab()
-  tab.store(:local, key, text)
-  tab.hide()
-  tab.visit("/")
-  tab.store(:local, key, none)
-  wait(1s)
-  expect kept_text(tab) == some(text)
-}
-
 test "flipping the switch is kept at once, and no time passes while the page is closed" {
   tab = open_on(drilled_among_pebbles(3), sky: sky_at(53))
   tab.press("d")
@@ -257,6 +199,70 @@ test "a sown seed's dew is kept, and adds up with what it gets after a reload" {
   expect tally(tab)[2] == "1"
 }
 
+test "the page reads back every digit of what it kept" {
+  text = text_to_keep(full_meadow())
+  tab = open_blank_tab()
+  tab.store(:local, key, text)
+  tab.hide()
+  tab.visit("/")
+  tab.store(:local, key, none)
+  wait(1s)
+  expect kept_text(tab) == some(text)
+}
+
+// Starting over
+
+test "declining to start over keeps the garden, and agreeing replaces it at once" {
+  set_time_limit(2m)
+  tab = open_on(full_meadow())
+  tab.click("Start over")
+  tab.click("Cancel")
+  tab.reload()
+  expect tally(tab) == ["7", "1", "13", "3"] and tab.count(css(".plant")) == 12
+  tab.click("Start over")
+  tab.click("Clear the ground")
+  tab.reload()
+  expect tally(tab) == ["4", "0", "0", "0"] and tab.count(css(".plant")) == 0
+}
+
+test "starting over is kept at once even if the tally reads the same" {
+  tab = open_tab("/")
+  tab.click("Sunlight")
+  click_at(tab, 800.0, 320.0)
+  tab.click("Start over")
+  tab.click("Clear the ground")
+  tab.reload()
+  expect position_of(tab, ".sunbeam").x == 460.0
+}
+
+// Damaged and older gardens
+
+test "a damaged garden opens as on a first visit, says so once, and plays on" {
+  set_time_limit(2m)
+  text = text_to_keep(drilled_among_pebbles(3))
+  (before_joints, some(joints)) = text.cut_text(`"points":[`) else panic("it has no joints")
+  tab = open_blank_tab()
+  tab.store(
+    :local,
+    key,
+    each(
+      "{text[..text.size / 2]}",
+      text.replace(`"notches":3`, `"notches":9`),
+      before_joints + `"points":[` + (joints.cut_text("},").1 else ""),
+      "",
+    ),
+  )
+  tab.visit("/")
+  notice = "The old garden couldn't be restored, so this is a new one."
+  expect tab.is_visible(notice) and tally(tab) == ["4", "0", "0", "0"]
+  expect hint(tab).starts_with("Sunlight winds a bristle up")
+  tab.set_frame_rate(10)
+  wait(9s)
+  expect tally(tab) == ["3", "1", "0", "0"]
+  tab.reload()
+  expect not tab.is_visible(notice) and tally(tab) == ["3", "1", "0", "0"]
+}
+
 test "a garden from before days and nights opens whole, with the switch off, at dawn of day 1" {
   tab = open_kept(older_garden)
   expect tab.count(css(".toast")) == 0 and tally(tab) == ["0", "2", "1", "0"]
@@ -272,12 +278,42 @@ test "a garden from before days and nights opens whole, with the switch off, at 
   expect hour(tab) == "Day 1, 18 s left"
 }
 
+// Saves that come late, from another tab
+
+// Tabs hear of each other a few milliseconds late, so the old one can save after the new one has
+// read.
+test "a notch that the old tab saved just as the new one opened isn't lost" {
+  tab = open_on(drilled_among_pebbles(3))
+  wait(50ms)
+  tab.store(:local, key, text_to_keep(drilled_among_pebbles(4)))
+  expect drawn_notches(tab, 1) == 4
+  tab.reload()
+  expect drawn_notches(tab, 1) == 4
+}
+
 test "a notch that an older page saved just as this one opened isn't lost" {
   tab = open_kept(older_garden)
   wait(50ms)
   tab.store(:local, key, text_to_keep(drilled_among_pebbles(4)))
   expect tally(tab) == ["0", "1", "0", "0"] and drawn_notches(tab, 1) == 4
 }
+
+test "a garden that's in play isn't replaced by an older or a damaged one that turns up in storage" {
+  tab = open_on(drilled_among_pebbles(3))
+  if each(true, false) {
+    wait(1s)
+    tab.store(:local, key, text_to_keep(drilled_among_pebbles(2)))
+  } else {
+    tab.store(:local, key, "damaged")
+  }
+
+  expect drawn_notches(tab, 1) >= 3
+  wait(1s)
+  tab.reload()
+  expect drawn_notches(tab, 1) >= 3
+}
+
+// Saves that the browser refuses
 
 const not_kept = "The garden isn't being kept: saving failed."
 

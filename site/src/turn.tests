@@ -2,7 +2,7 @@ import random
 import test_tabs { BrowserTab, becomes_true, css, open_blank_tab, open_tab, wait }
 import ./helpers/gestures { aim_at, press_at }
 import ./helpers/readings { drawn_notches, kept_text, position_of, tally }
-import ./helpers/tabs { open_on, text_to_keep }
+import ./helpers/tabs { open_on }
 import ./meadow { drilled_among_pebbles, full_meadow }
 import ./vector { Vector }
 
@@ -104,32 +104,6 @@ test "clearing the browser's storage doesn't stop the tab, which keeps its garde
   for name in tab.stored_keys(:local) { tab.store(:local, name, none) }
   wait(1s)
   expect not is_stopped(tab) and tab.stored_keys(:local) == ["garden", "turn"]
-}
-
-// Tabs hear of each other a few milliseconds late, so the old one can save after the new one has
-// read.
-test "a notch that the old tab saved just as the new one opened isn't lost" {
-  tab = open_on(drilled_among_pebbles(3))
-  wait(50ms)
-  tab.store(:local, "garden", text_to_keep(drilled_among_pebbles(4)))
-  expect drawn_notches(tab, 1) == 4
-  tab.reload()
-  expect drawn_notches(tab, 1) == 4
-}
-
-test "a garden that's in play isn't replaced by an older or a damaged one that turns up in storage" {
-  tab = open_on(drilled_among_pebbles(3))
-  if each(true, false) {
-    wait(1s)
-    tab.store(:local, "garden", text_to_keep(drilled_among_pebbles(2)))
-  } else {
-    tab.store(:local, "garden", "damaged")
-  }
-
-  expect drawn_notches(tab, 1) >= 3
-  wait(1s)
-  tab.reload()
-  expect drawn_notches(tab, 1) >= 3
 }
 
 type Absence = reload | hide | new_tab | play_elsewhere | close_and_return
