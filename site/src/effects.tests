@@ -1,5 +1,7 @@
 // The flourishes that mark what happens.
 import test_tabs { becomes_true, css, open_tab, wait }
+import ./helpers/gestures { aim_at }
+import ./helpers/readings { drawn_notches, lens_heading }
 
 with test_tabs
 
@@ -27,4 +29,25 @@ test "at 4× no spring or notch bursts" {
 
   // At 1×, these notches would have burst.
   expect tab.texts(css(".depth")) == ["2 of 8 notches"]
+}
+
+test "at 4× no notch is marked with its number, but the eighth says that it's sown" {
+  set_time_limit(3m)
+  tab = open_tab("/")
+  tab.set_frame_rate(10)
+  tab.click("4×")
+  aim_at(tab, 500.0, 290.0)
+  var marks = Set<Text>()
+
+  // The meadow has six seconds of sun and then four of mist, and a mark lasts for over a step.
+  for step in 0..80 {
+    if tab.count(css(".plant")) > 0 { break }
+    if step % 10 == 6 { tab.pointer_down() }
+    wait(250ms)
+    if step % 10 == 9 { tab.pointer_up() }
+    for mark in tab.texts(css(".notch text")) { marks.add(mark) }
+    if lens_heading(tab) == "Seed 2" { expect marks.has("Sown!") == (drawn_notches(tab, 2) == 8) }
+  }
+
+  expect tab.count(css(".plant")) == 1 and marks == Set.of(["Sown!"])
 }

@@ -1,6 +1,8 @@
 import test_tabs { BrowserTab, becomes_true, css, open_tab, wait }
 import ./helpers/gestures { aim_at, click_at, press_at }
-import ./helpers/readings { drawn_notches, lens_heading, position_of, soaked_sections, tally }
+import ./helpers/readings {
+  drawn_notches, lens_heading, position_of, sights_of, soaked_sections, tally,
+}
 import ./helpers/tabs { open_with_touch_screen }
 
 with test_tabs
@@ -99,6 +101,20 @@ test "fingers move a pebble, which can't be pushed into the soil" {
   press_at(tab, 62.0, 310.0)
   aim_at(tab, 408.0, 450.0)
   expect position_of(tab, "#pebble-0 .pebble").distance_to(Vector { x: 408.0, y: 309.2 }) < 2.0
+}
+
+test "of two pebbles under the pointer, fingers carry the one that's drawn in front" {
+  tab = open_tab("/")
+  tab.click("Fingers")
+  press_at(tab, 62.0, 310.0)
+  aim_at(tab, 318.0, 400.0)
+  tab.pointer_up()
+  behind = position_of(tab, "#pebble-0 .pebble")
+  press_at(tab, 318.0, 320.0)
+  aim_at(tab, 200.0, 100.0)
+  expect position_of(tab, "#pebble-1 .pebble").distance_to(Vector { x: 200.0, y: 96.0 }) < 2.0
+  expect position_of(tab, "#pebble-0 .pebble") == behind and behind.x.is_near(318.0, 0.5)
+  expect tab.count(css("#pebble-0 ~ #pebble-1")) == 1
 }
 
 test "a touch that brings a seed to the front goes on to carry it" {
@@ -223,6 +239,16 @@ test "the keyboard can aim and hold the sprayer, and moving the focus lets go" {
   tab.focus("Fingers")
   wait(1s)
   expect tab.count(css(".cloud")) == 0
+}
+
+test "an arrow key moves the sights, but not with Ctrl or Alt" {
+  tab = open_tab("/")
+  for _ in 0..4 { tab.press("tab") }
+  expect tab.is_focused(css(".meadow")) and sights_of(tab) == Vector { x: 500.0, y: 290.0 }
+  for (keys, x) in [("ctrl+right", 500.0), ("alt+up", 500.0), ("right", 515.0)] {
+    tab.press(keys)
+    expect sights_of(tab) == Vector { x, y: 290.0 }
+  }
 }
 
 test "a held Space scatters only one seed" {

@@ -3,12 +3,13 @@ import ./helpers/airs { sky_at }
 import ./helpers/gestures { aim_at, click_at, mist_until_sprouted, press_at }
 import ./helpers/paths { drawn_turn, points_of }
 import ./helpers/readings {
-  Frame, drawn_notches, frame_of, hour, lens_heading, path_of, position_of, screw_of, strand_path,
+  Frame, drawn_notches, frame_of, hint, hour, kept_text, lens_heading, path_of, position_of,
+  screw_of, strand_path, tally,
 }
 import ./helpers/tabs { open_kept, open_on }
 import ./helpers/ticks { pass_tick, pass_ticks }
 import ./kept
-import ./meadow { drilled_among_pebbles, with_moisture }
+import ./meadow { all_lost, drilled_among_pebbles, with_moisture }
 import ./opening { first_meadow, opening_weather }
 import ./play { Speed }
 
@@ -52,6 +53,19 @@ test "the lens stays on its seed when a plant flings new ones" {
   click_at(tab, 460.0, 10.0)
   expect becomes_true(30s, () => tab.count(css("#seed-6")) == 1)
   expect lens_heading(tab) == "Seed 1"
+}
+
+test "with no seeds left the lens says so, and it turns to the next that's scattered" {
+  tab = open_kept(kept.write(all_lost(15), kept.first_visit.setting))
+  expect tab.texts(css(".lens")) == ["There's no seed to put under the lens."]
+  expect hint(tab).starts_with("No seeds are left") and tab.count(css(".stored")) == 12
+  before = (tab.screen(), kept_text(tab))
+  tab.press("n")
+  expect (tab.screen(), kept_text(tab)) == before
+  tab.click("Seeds")
+  click_at(tab, 300.0, 100.0)
+  expect tally(tab) == ["1", "0", "0", "15"] and lens_heading(tab) == "Seed 16"
+  expect tab.is_disabled("Next seed")
 }
 
 test "the watched seed alone has a rim, and is drawn over the others" {

@@ -532,6 +532,40 @@ test "a ripe plant waits for the sun, and then flings two seeds, once" {
   expect meadow.seeds[2].body.center().x < x < meadow.seeds[3].body.center().x
 }
 
+// A ripe plant that has yet to fling, and this many seeds, which are numbered from 2.
+fn ripe_plant_among(seeds: Int) -> Meadow {
+  var meadow = drilled_to(8)
+  mist_first_seed(edit meadow, 120)
+  meadow.plants[0].growth = plant.ripe
+  for _ in 0..seeds { meadow.drop_seed(Vector { x: 200.0, y: 200.0 }) }
+  meadow
+}
+
+fn lose_seed(edit meadow: Meadow, id: Int) {
+  _ = meadow.seeds.swap_remove(id)
+  meadow.taken += 1
+}
+
+test "a ripe plant with one place left flings one seed, and no more when another comes free" {
+  var meadow = ripe_plant_among(7)
+  beam = Weather { sun_x: meadow.plants[0].foot().x }
+  meadow.grow(beam)
+  expect meadow.seeds.size == 8 and meadow.scattered == 9 and meadow.plants[0].has_flung
+  lose_seed(edit meadow, 2)
+  for _ in 0..600 { meadow.grow(beam) }
+  expect meadow.seeds.size == 7 and meadow.scattered == 9
+}
+
+test "a ripe plant with no place left waits, and flings one seed as soon as one is free" {
+  var meadow = ripe_plant_among(8)
+  beam = Weather { sun_x: meadow.plants[0].foot().x }
+  for _ in 0..600 { meadow.grow(beam) }
+  expect meadow.scattered == 9 and not meadow.plants[0].has_flung
+  lose_seed(edit meadow, 2)
+  meadow.grow(beam)
+  expect meadow.seeds.size == 8 and meadow.scattered == 10 and meadow.plants[0].has_flung
+}
+
 // The meadow with the page's own pebbles, without which it couldn't be kept.
 pub fn among_pebbles(meadow: Meadow) -> Meadow {
   Meadow { ..meadow, pebbles: opening_meadow(1).pebbles }
@@ -586,10 +620,15 @@ pub fn full_meadow() -> Meadow {
   meadow
 }
 
+// The ants have had this many seeds, and there are none left.
+pub fn all_lost(taken: Int) -> Meadow {
+  Meadow { ..among_pebbles(Meadow([], 1)), scattered: taken, taken }
+}
+
 // This many seeds have been lost, and an ant is about to get another home. It's for other files'
 // tests.
 pub fn about_to_lose_one(taken: Int, places: [F64]) -> Meadow {
-  var meadow = Meadow { ..among_pebbles(Meadow([], 1)), scattered: taken, taken }
+  var meadow = all_lost(taken)
   for x in places { meadow.drop_seed(Vector { x, y: 200.0 }) }
   for _ in 0..60 * 120 {
     if meadow.ants.any(ant => ant.load() is not none and ant.at.x > 918.0) { return meadow }

@@ -5,7 +5,7 @@ import ./helpers/spot { Spot }
 import ./helpers/ticks { pass_tick, pass_ticks, pass_until }
 import ./kept
 import ./meadow { Meadow, drilled_among_pebbles, lone_seed, with_moisture }
-import ./opening { opening_meadow }
+import ./opening { first_meadow, opening_meadow, opening_weather }
 import ./vector { Vector }
 import ./weather { Weather }
 
@@ -249,4 +249,21 @@ test "a straight seed whose head was pointing into the soil unbends, and isn't f
   set_going(edit meadow, :dragged(0, 45, 4), shade)
   carry(edit meadow, Vector { x: 400.0, y: 250.0 })
   expect meadow.put_back() is not none and highest_rise(meadow) < 10.0
+}
+
+test "a garden that's kept while a seed is settling plays on just as it would have" {
+  var meadow = first_meadow
+  pass_ticks(edit meadow, 3 * 60, opening_weather)
+  meadow.take_hold(meadow.seeds[4].body.points[1])
+  meadow.move_hand(Vector { x: 700.0, y: 60.0 })
+  pass_ticks(edit meadow, 60, opening_weather)
+  meadow.let_go()
+  expect meadow.put_back() is some(:seed(was)) and was.id == 4
+  pass_ticks(edit meadow, 5, opening_weather)
+  text = kept.write(meadow, kept.first_visit.setting)
+  expect text.contains(`"settling":25`)
+  var garden = kept.read(text) else panic("it was refused")
+  pass_ticks(edit meadow, 10 * 60, opening_weather)
+  pass_ticks(edit garden.meadow, 10 * 60, opening_weather)
+  expect kept.write(garden.meadow, garden.setting) == kept.write(meadow, kept.first_visit.setting)
 }

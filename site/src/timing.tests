@@ -2,7 +2,7 @@
 import test_tabs { css, open_tab, role, wait }
 import ./helpers/airs { sky_at }
 import ./helpers/gestures { switch_sky }
-import ./helpers/readings { dry_sections, hour, soaked_sections }
+import ./helpers/readings { dry_sections, hint, hour, position_of, soaked_sections, tally }
 import ./helpers/tabs { open_on }
 import ./opening { first_meadow }
 
@@ -40,6 +40,26 @@ test "D flips the switch, once however long it's held, and so does Space on the 
   expect not tab.is_checked("Days and nights")
   tab.press("d")
   expect tab.is_checked("Days and nights")
+}
+
+test "an ant that turned for home at dusk goes all the way, though the switch goes off" {
+  set_time_limit(2m)
+  tab = open_tab("/")
+  tab.set_frame_rate(10)
+  switch_sky(tab)
+  wait(18.5s)
+  var x = position_of(tab, ".ant").x
+  expect x.is_near(812.0, 5.0) and not hint(tab).starts_with("An ant is making off")
+  switch_sky(tab)
+  for _ in 0..20 {
+    wait(200ms)
+    if tab.count(css(".ant")) == 0 { break }
+    now = position_of(tab, ".ant").x
+    expect now > x
+    x = now
+  }
+
+  expect tab.count(css(".ant")) == 0 and tally(tab)[3] == "0"
 }
 
 test "starting over returns to dawn of day 1, and leaves the switch as it is" {

@@ -1,7 +1,9 @@
 import random
 import test_tabs { BrowserTab, becomes_true, css, open_blank_tab, open_tab, wait }
 import ./helpers/gestures { aim_at, press_at }
-import ./helpers/readings { drawn_notches, kept_text, position_of, tally }
+import ./helpers/readings {
+  chosen_speed, chosen_tool, drawn_notches, kept_text, position_of, tally,
+}
 import ./helpers/tabs { open_on }
 import ./meadow { drilled_among_pebbles, full_meadow }
 import ./vector { Vector }
@@ -38,6 +40,18 @@ test "two tabs take turns, and each takes up the garden where the other left it"
   second.close()
   first.reload()
   expect drawn_notches(first, 1) == 6
+}
+
+test "each tab has its own tool, speed and sound, and still has them when it plays again" {
+  first = open_tab("/")
+  for button in ["Sound", "4×", "Fingers"] { first.click(button) }
+  second = open_tab("/")
+  expect chosen_tool(second) == ["Mist"] and chosen_speed(second) == ["1×"]
+  expect second.attribute("Sound", "aria-pressed") == some("false")
+  first.click("Play here")
+  expect not is_stopped(first)
+  expect chosen_tool(first) == ["Fingers"] and chosen_speed(first) == ["4×"]
+  expect first.attribute("Sound", "aria-pressed") == some("true")
 }
 
 test "a stopped tab stands still, and changes nothing that's kept even as it closes" {
