@@ -1,13 +1,9 @@
-import ./body { is_still }
-import ./bristle { Moisture, soaked }
-import ./helpers/airs { changeable, daylight, dew, shade }
-import ./helpers/spot { Spot }
-import ./helpers/ticks { pass_tick, pass_ticks, pass_until }
-import ./kept
-import ./meadow { Meadow, drilled_among_pebbles, lone_seed, with_moisture }
-import ./opening { first_meadow, opening_meadow, opening_weather }
-import ./vector { Vector }
-import ./weather { Weather }
+import ../body { is_still }
+import ../helpers/airs { changeable, daylight, dew, shade }
+import ../helpers/spot { Spot }
+import ../helpers/ticks { pass_tick, pass_ticks, pass_until }
+import ../kept
+import ../opening { first_meadow, opening_meadow, opening_weather }
 
 // Takes seed 1 by the neck, holds it there for a second, and lets go.
 fn carry(edit meadow: Meadow, to: Vector) {
