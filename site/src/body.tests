@@ -1,8 +1,10 @@
-import ./bristle { Bristle, Moisture, Pace, bristle_with }
+import ./bristle { Moisture, bristle_with, even_bristle }
 import ./terrain { Obstacles, Pebble }
 
+pub fn is_still(body: Body) -> Bool { body.velocities.all(velocity => velocity == Vector {}) }
+
 fn shape_at(moisture: Moisture, swung: Int) -> List<Vector> {
-  shape.rest_shape(Bristle(moisture, List.filled_by(10, _ => Pace(6))), swung)
+  shape.rest_shape(even_bristle(moisture), swung)
 }
 
 // Drops a seed from above the ground, and gives it four seconds to settle.
@@ -14,8 +16,6 @@ fn dropped(rest: List<Vector>, obstacles: Obstacles) -> Body {
 
   body
 }
-
-pub fn is_still(body: Body) -> Bool { body.velocities.all(velocity => velocity == Vector {}) }
 
 fn height_of(point: Vector) -> F64 { terrain.ground_y(point.x) - point.y }
 

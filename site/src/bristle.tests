@@ -1,9 +1,9 @@
-fn even_bristle(moisture: Moisture) -> Bristle {
-  Bristle(moisture, List.filled_by(section_count, _ => Pace(6)))
-}
-
 pub fn bristle_with(moistures: [Moisture]) -> Bristle {
   Bristle { sections: moistures.map(moisture => Section { moisture, pace: 6 }) }
+}
+
+pub fn even_bristle(moisture: Moisture) -> Bristle {
+  Bristle(moisture, List.filled_by(section_count, _ => Pace(6)))
 }
 
 expect even_bristle(soaked).winding() == 0

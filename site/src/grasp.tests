@@ -1,7 +1,6 @@
-import ./bristle { bristle_with, soaked }
 import ./helpers/ticks { pass_ticks }
 import ./opening { opening_meadow, opening_weather }
-import ./seed { seed_with }
+import ./seed { straight }
 import ./watching { nearest_seed }
 
 // This walks along the seed in short steps, and shares nothing with the code that measures it.
@@ -47,8 +46,6 @@ test "wherever a meadow is pressed, the fingers and the lens go to what's neares
   }
 }
 
-// A straight seed that lies along y = 0, from its tip at x = 0 to its tail's end at x = 244.
-const straight = seed_with(bristle_with(List.filled(10, soaked)), 0)
 const alone = Map.of([straight], it => (1, it))
 
 test "each reach is measured from the middle of a head, and includes its own limit" {

@@ -1,6 +1,6 @@
 // The meadows that tests start from. They're here because only this module can set a meadow's
 // fields. The meadow's own tests are in meadow/.
-import ./bristle { bristle_with }
+import ./bristle { even_bristle }
 import ./helpers/airs { daylight, dew, shade, tending }
 import ./helpers/ticks { pass_ticks }
 import ./opening { opening_meadow }
@@ -44,10 +44,7 @@ pub fn lone_seed(x: F64, moisture: Moisture, luck: Int) -> Meadow {
 
 // The meadow with every section of every seed at this moisture.
 pub fn with_moisture(take meadow: Meadow, moisture: Moisture) -> Meadow {
-  for _, edit seed in meadow.seeds {
-    seed = with_bristle(seed, bristle_with(List.filled(10, moisture)))
-  }
-
+  for _, edit seed in meadow.seeds { seed = with_bristle(seed, even_bristle(moisture)) }
   meadow
 }
 

@@ -1,12 +1,21 @@
+import ./bristle { even_bristle }
+
 // A seed at rest with this bristle, whose tail has swung this many degrees.
 pub fn seed_with(bristle: Bristle, swung: Int) -> Seed {
   body = Body(rest_shape(bristle, swung), Vector {}, Vector { x: 1.0 })
   Seed { id: 1, bristle, drill: Drill(swung: swung), body }
 }
 
-// The claims take these helpers at their word, so they're checked here against a straight seed. Its
-// head is 44 long, each section of its screw 18 and each of its tail 23.
-const straight = seed_with(Bristle(10_000, List.filled_by(10, _ => Pace(6))), 0)
+// A soaked seed that lies along y = 0, from its tip at x = 0 to its tail's end at x = 244. Its head
+// is 44 long, each section of its screw 18 and each of its tail 23.
+pub const straight = seed_with(even_bristle(10_000), 0)
+
+pub fn with_bristle(seed: Seed, bristle: Bristle) -> Seed { Seed { ..seed, bristle } }
+
+// A seed that's sown under mist has had a tick of it already.
+pub fn unwatered(seed: Seed) -> Seed { Seed { ..seed, watered_ticks: 0, dew_ticks: 0 } }
+
+// The claims take these measurements at their word, so they're checked here.
 
 test "a section feels the air at its own middle" {
   middles = List.filled_by(10, i => straight.section_middle(i).x)
@@ -31,8 +40,3 @@ test "a head dips by the angle from its tip up to its neck, whichever way it fac
     expect hole.x == 70.0 and hole.side == side and hole.pitch.is_near(pitch, 1e-9)
   }
 }
-
-pub fn with_bristle(seed: Seed, bristle: Bristle) -> Seed { Seed { ..seed, bristle } }
-
-// A seed that's sown under mist has had a tick of it already. This is for other files' tests.
-pub fn unwatered(seed: Seed) -> Seed { Seed { ..seed, watered_ticks: 0, dew_ticks: 0 } }
