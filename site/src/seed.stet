@@ -94,7 +94,7 @@ pub fn Seed.distance_to(self, place: Vector) -> F64 {
 }
 
 // Is this the same seed as `earlier`, still in any hole that it had, and at least as deep?
-pub spec fn Seed.has_held_since(self, earlier: Seed) -> Bool {
+pub spec fn Seed.has_stayed_buried_since(self, earlier: Seed) -> Bool {
   @id == earlier.id
     and @drill.notches >= earlier.drill.notches
     and (not earlier.drill.is_buried() or identical(@hole, earlier.hole))
@@ -153,7 +153,7 @@ pub fn Seed.tick(
   claim @drill.notches == old @drill.notches + (if result == :notch { 1 } else { 0 })
   claim if result == :notch { @brace is not none }
   claim @brace == obstacles.brace_for(old @tail(), @id)
-  claim @has_held_since(old self)
+  claim @has_stayed_buried_since(old self)
 
   // Drilling never moves a tip sideways, even at its first notch.
   claim if @drill.is_buried() { identical(@body.points[tip].x, old @body.points[tip].x) }

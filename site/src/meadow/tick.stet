@@ -5,9 +5,11 @@ part of meadow
 const kick_reach = 22.0
 
 pub fn Meadow.tick(edit self, weather: Weather) -> List<Happening> {
-  claim @has_ticked_since(old self, weather)
+  // The brief's three rules hold.
+  claim @has_breathed_since(old self, weather)
   claim @has_kept_to_notches_since(old self)
-  claim @has_held_since(old self)
+  claim @has_drilled_since(old self)
+  claim @has_stayed_buried_since(old self)
 
   // The fingers keep their hold, and any seed that has gone is counted as lost to the ants.
   claim identical(@grasp, old @grasp) and identical(@origin, old @origin)
@@ -39,9 +41,10 @@ pub fn Meadow.tick(edit self, weather: Weather) -> List<Happening> {
 fn Meadow.tick_seeds(edit self, weather: Weather) -> List<Happening> {
   claim identical(self, Meadow { ..old self, seeds: @seeds, rng: @rng })
   claim every id, _ in old @seeds { @seeds.has(id) }
-  claim @has_ticked_since(old self, weather)
+  claim @has_breathed_since(old self, weather)
   claim @has_kept_to_notches_since(old self)
-  claim @has_held_since(old self)
+  claim @has_drilled_since(old self)
+  claim @has_stayed_buried_since(old self)
 
   obstacles = Obstacles { pebbles: @pebbles, sticks: @sticks(), airborne: @airborne() }
 
