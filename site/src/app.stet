@@ -36,7 +36,7 @@ claim never uses bristle.Bristle.breathe except [meadow.Meadow.tick]
 
 // Only the page's own Put back, which claims to move one thing, puts anything back or rolls it
 // over.
-claim never uses drill.Drill.roll_to except [meadow.Meadow.put_back]
+claim never uses drill.Drill.lose_twist_and_roll_to except [meadow.Meadow.put_back]
 claim never uses meadow.Meadow.put_back except [play.put_back]
 
 // Nor can it get round those rules by making a seed or the whole meadow afresh, unless the player

@@ -40,7 +40,7 @@ pub data Forces {
   tether: Tether? = none,
 }
 
-// `settling` is how many more ticks it will take to settle, after being laid down.
+// `settling` is how many more ticks it will be kept from leaping, after `laid_down`.
 pub type Body {
   pub readonly points: List<Vector>,
   velocities: List<Vector>,
@@ -85,7 +85,9 @@ fn middle_of(points: [Vector]) -> Vector {
 pub fn Body.fling(edit self, velocity: Vector, spin: F64) {
   claim identical(@points, old @points)
 
+  // A kick or a spring is meant to throw it, so even a body that has just been laid down may leap.
   @settling = 0
+
   center = @center()
   for i, point in @points {
     @velocities[i] += velocity + (point - center).sideways() * spin
@@ -103,12 +105,22 @@ pub fn Body.at_rest(take points: List<Vector>) -> Body {
   Body { points, velocities: List.filled(points.size, Vector {}) }
 }
 
-// However bent it is, it eases straight from there, and doesn't snap off the soil into the air.
+// A bent body would snap straight against the soil, and leap. So this one starts by settling, in
+// which it may fall or slide but gathers no upward speed. That lasts for `ticks_to_settle`, or
+// until it's flung.
 pub fn Body.laid_down(take points: List<Vector>) -> Body {
   require points.size == point_count
   claim identical(result.points, points) and result.is_at_rest()
 
   Body { ..Body.at_rest(points), settling: ticks_to_settle }
+}
+
+fn Body.is_settling(self) -> Bool { @settling > 0 }
+
+// While it's settling, a body that has begun to rise is stopped dead, and so eases straight.
+fn Body.stop_any_leap(edit self) {
+  is_rising = middle_of(@velocities).y < 0.0
+  if is_rising { @velocities.fill(Vector {}) }
 }
 
 // Puts the head where the soil holds it.
@@ -144,11 +156,11 @@ pub fn Body.tick(edit self, forces: Forces) {
     if forces.anchor is some(anchor) { pin_head(edit next, anchor) }
 
     for i, point in @points { @velocities[i] = (next[i] - point) / substep_seconds }
-    if @settling > 0 and middle_of(@velocities).y < 0.0 { @velocities.fill(Vector {}) }
+    if @is_settling() { @stop_any_leap() }
     @points = next
   }
 
-  if @settling > 0 { @settling -= 1 }
+  if @is_settling() { @settling -= 1 }
 }
 
 // Lays the rest shape over the points as closely as it will go, and moves each point toward it. A

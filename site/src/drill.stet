@@ -115,7 +115,7 @@ fn Drill.swing(edit self, turned: Int) -> Outcome {
 
 // Rolls a loose seed over, so that its tail faces another way. The tail is free meanwhile, so any
 // stored twist is lost.
-pub fn Drill.roll_to(edit self, swung: Int) {
+pub fn Drill.lose_twist_and_roll_to(edit self, swung: Int) {
   claim identical(self, Drill { notches: old @notches, swung })
 
   self = Drill { notches: @notches, swung }

@@ -251,11 +251,16 @@ pub spec fn Seed.is_only_moved_since(self, earlier: Seed) -> Bool {
 // Is it at rest, with both ends of its head where `earlier` had them? A loose one has no twist left
 // to throw it.
 pub spec fn Seed.is_back_at(self, earlier: Seed) -> Bool {
-  is_slack = @drill.stored == 0 and not @drill.is_springing
-  @body.is_at_rest() and (@drill.is_buried() or is_slack) and every end in tip..=neck {
-    identical(@body.points[end], earlier.body.points[end])
-      or @body.points[end] == earlier.body.points[end]
+  is_in_place = if @drill.is_buried() {
+    // Its head isn't moved, only found by `can_go_back_to` to be in place. Code can only test that with `==`, which takes 0 and -0 to be the same.
+    @body.points[..=neck] == earlier.body.points[..=neck]
+  } else {
+    // Its head is copied. That takes `identical` to say, since a NaN isn't `==` to its own copy.
+    every end in tip..=neck { identical(@body.points[end], earlier.body.points[end]) }
   }
+
+  is_slack = @drill.stored == 0 and not @drill.is_springing
+  @body.is_at_rest() and is_in_place and (@drill.is_buried() or is_slack)
 }
 
 // A buried seed is in its place already, and its bristle springs back by itself.
@@ -270,7 +275,7 @@ pub fn Seed.go_back_to(edit self, earlier: Seed) {
 
   lay = Pose { points: earlier.body.points, swung: earlier.drill.swung }
   pose = pose_like(lay, earlier.bristle, @bristle)
-  @drill.roll_to(pose.swung)
+  @drill.lose_twist_and_roll_to(pose.swung)
   @body = Body.laid_down(pose.points)
 }
 
