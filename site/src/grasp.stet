@@ -4,7 +4,12 @@ import ./shape { point_count }
 import ./terrain { Pebble }
 import ./vector { Vector }
 
-const seed_reach = 26.0
+// A press is right on a seed within the first of these, and near it within the second.
+const on_seed_reach = 12.0
+const near_seed_reach = 26.0
+
+// A press is on a pebble up to this far beyond its circle.
+const pebble_reach = 4.0
 
 // Fingers rise this far before a buried seed gives its first notch, and then each further one.
 pub const slack = 24.0
@@ -35,12 +40,13 @@ pub fn grasp_at(at: Vector, seeds: Map<Int, Seed>, pebbles: [Pebble]) -> Grasp {
   claim result.is_among(seeds, pebbles)
   claim if result is :seed(pinch) { identical(pinch.start, at) and pinch.has_slack() }
 
-  if pinch_within(12.0, at, seeds) is some(pinch) { return :seed(pinch) }
-  if pebbles.find_last_where(it => it.center.distance_to(at) <= it.radius + 4.0) is some(index) {
-    return :pebble(index, pebbles[index].center - at)
-  }
+  if pinch_within(on_seed_reach, at, seeds) is some(pinch) { return :seed(pinch) }
 
-  if pinch_within(seed_reach, at, seeds) is some(pinch) { :seed(pinch) } else { :nothing }
+  // The last pebble is drawn in front.
+  in_front = pebbles.find_last_where(it => it.center.distance_to(at) <= it.radius + pebble_reach)
+  if in_front is some(index) { return :pebble(index, pebbles[index].center - at) }
+
+  if pinch_within(near_seed_reach, at, seeds) is some(pinch) { :seed(pinch) } else { :nothing }
 }
 
 // A hold on the nearest seed, by its nearest joint, if one is within reach.

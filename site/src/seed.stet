@@ -36,7 +36,7 @@ pub type Seed {
   hole: Hole = Hole {},
 
   // The ticks of mist, and of dew, that it has had since it was sown.
-  watered_ticks: Int = 0,
+  mist_ticks: Int = 0,
   dew_ticks: Int = 0,
   wedge: Wedge = 0,
 }
@@ -48,7 +48,8 @@ pub type Seed {
         == (terrain.ground_y(@hole.x) + F64(@drill.notches) * notch_depth).bits()
   }
 
-pub Seed is Json
+// Kept gardens have the name from before there was dew.
+pub Seed is Json { mist_ticks as "watered_ticks" }
 
 pub fn Seed.new(id: Int, at: Vector, heading: Vector, moisture: Moisture, edit rng: Rng) -> Seed {
   claim result.id == id and not result.drill.is_buried()
@@ -64,9 +65,9 @@ pub fn Seed.is_possible(self) -> Bool {
     and (not @drill.is_buried() or terrain.is_in_picture(@body.points[tip]))
     and @hole.side.abs() == 1.0
     and @hole.pitch.to_degrees().abs() < 91.0
-    and 0 <= @watered_ticks < terrain.out_of_reach
+    and 0 <= @mist_ticks < terrain.out_of_reach
     and 0 <= @dew_ticks < terrain.out_of_reach
-    and (@watered_ticks + @dew_ticks == 0 or @drill.is_sown())
+    and (@mist_ticks + @dew_ticks == 0 or @drill.is_sown())
 }
 
 // The middle of each section of the bristle, which is where it feels the air.
@@ -79,7 +80,7 @@ pub fn Seed.tail(self) -> [Vector] { @body.points[tail_start..] }
 // A sown seed sprouts once the ground above it has had two seconds of mist, eight of dew, or some
 // of each.
 pub fn Seed.is_ready_to_sprout(self) -> Bool {
-  @drill.is_sown() and @watered_ticks >= ticks_to_sprout - @dew_ticks / dew_slowness
+  @drill.is_sown() and @mist_ticks >= ticks_to_sprout - @dew_ticks / dew_slowness
 }
 
 pub fn Seed.sticks(self) -> List<Stick> {
@@ -171,7 +172,7 @@ pub fn Seed.tick(
 
   if @drill.is_sown() {
     air = weather.air_at(terrain.on_ground(@hole.x))
-    if air == :mist { @watered_ticks += 1 }
+    if air == :mist { @mist_ticks += 1 }
     if air == :dew { @dew_ticks += 1 }
   }
 
@@ -228,7 +229,7 @@ pub fn Seed.pull(edit self) {
   claim @drill.notches == max(old @drill.notches - 1, 0)
 
   @drill.pull()
-  @watered_ticks = 0
+  @mist_ticks = 0
   @dew_ticks = 0
   if anchor_in(@hole, @drill, @bristle) is some(anchor) { @body.pin(anchor) }
 }
@@ -252,7 +253,8 @@ pub spec fn Seed.is_only_moved_since(self, earlier: Seed) -> Bool {
 // to throw it.
 pub spec fn Seed.is_back_at(self, earlier: Seed) -> Bool {
   is_in_place = if @drill.is_buried() {
-    // Its head isn't moved, only found by `can_go_back_to` to be in place. Code can only test that with `==`, which takes 0 and -0 to be the same.
+    // Its head isn't moved, only found by `can_go_back_to` to be in place. Code can only test that
+    // with `==`, which takes 0 and -0 to be the same.
     @body.points[..=neck] == earlier.body.points[..=neck]
   } else {
     // Its head is copied. That takes `identical` to say, since a NaN isn't `==` to its own copy.

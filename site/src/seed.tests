@@ -13,7 +13,7 @@ pub const straight = seed_with(even_bristle(10_000), 0)
 pub fn with_bristle(seed: Seed, bristle: Bristle) -> Seed { Seed { ..seed, bristle } }
 
 // A seed that's sown under mist has had a tick of it already.
-pub fn unwatered(seed: Seed) -> Seed { Seed { ..seed, watered_ticks: 0, dew_ticks: 0 } }
+pub fn unwatered(seed: Seed) -> Seed { Seed { ..seed, mist_ticks: 0, dew_ticks: 0 } }
 
 // The claims take these measurements at their word, so they're checked here.
 
