@@ -5,15 +5,15 @@ import widgets/toasts
 import widgets/tooltips
 import ./ant
 import ./bristle
+import ./current
 import ./drill
-import ./garden
 import ./guide { Guide }
 import ./hands { Tool }
-import ./keeping
 import ./lens { Lens }
 import ./masthead { Masthead }
 import ./meadow
 import ./play
+import ./saving
 import ./seed
 import ./sky
 import ./stage { Stage }
@@ -43,19 +43,19 @@ claim never uses meadow.Meadow.put_back except [play.put_back]
 // has agreed to start over.
 claim never uses seed.Seed.new except [meadow.Meadow.add_seed]
 claim never uses meadow.Meadow.new except [play.start_over]
-claim never uses garden.start_over except [play.start_over]
+claim never uses current.start_over except [play.start_over]
 claim before play.start_over() { dialog.confirm returned true }
 
 // The one other way to replace the meadow is to take up a later garden from storage.
-claim never uses garden.restore except [keeping.take_up]
-claim never uses keeping.take_up except [keeping.play_here, keeping.take_up_late_save]
+claim never uses current.restore except [saving.take_up]
+claim never uses saving.take_up except [saving.play_here, saving.take_up_late_save]
 
 // So that no older meadow gets into storage either, only `save` writes a garden there.
-claim never uses Storage.set except [keeping.save, turn.take_over, turn.confirm]
+claim never uses Storage.set except [saving.save, turn.take_over, turn.confirm]
 
 // A tab takes the garden over only as it opens, or at the player's word.
-claim never uses turn.take_over except [keeping.play_here]
-claim never uses keeping.play_here except [keeping.open_garden, Stopped]
+claim never uses turn.take_over except [saving.play_here]
+claim never uses saving.play_here except [saving.open_garden, Stopped]
 
 // The ants and the sky move only in the page's tick, and only the clock calls for one.
 claim never uses ant.Ant.tick except [meadow.Meadow.tick]

@@ -1,10 +1,10 @@
 // When the meadow waits, and how fast it runs.
 import test_tabs { BrowserTab, open_tab, wait }
+import ./garden_text
 import ./helpers/airs { sky_at }
 import ./helpers/gestures { aim_at, click_at, press_at, switch_sky }
 import ./helpers/readings { chosen_speed, drawn_notches, hour, kept_text, position_of, tally }
 import ./helpers/tabs { open_on }
-import ./kept
 import ./opening { first_meadow, opening_weather }
 import ./play { Speed }
 
@@ -152,7 +152,7 @@ fn untouched(speeds: [Speed]) -> Text {
 test "eighty of the meadow's seconds leave a garden exactly the same at any speed" {
   set_time_limit(10m)
   plain = untouched([:normal])
-  expect kept.read(plain)?.setting.sky == some(sky_at(80))
+  expect garden_text.read(plain)?.setting.sky == some(sky_at(80))
   expect untouched([:fast]) == plain
   expect untouched([:slow]) == plain
   expect untouched([:fast, :normal, :fast, :slow, :fast, :normal, :fast, :fast]) == plain
@@ -197,6 +197,6 @@ fn played(speed: Speed) -> Text {
 test "the same actions at the same moments of the meadow's time end the same at any speed" {
   set_time_limit(3m)
   plain = played(:normal)
-  expect kept.read(plain)?.meadow.scattered == some(5)
+  expect garden_text.read(plain)?.meadow.scattered == some(5)
   expect played(:fast) == plain and played(:slow) == plain
 }

@@ -1,6 +1,6 @@
 // What the player is doing: which tool is in hand, where it's aimed and whether it's pressed.
 import ./camera
-import ./garden
+import ./current
 import ./play
 import ./terrain
 import ./turn
@@ -35,7 +35,7 @@ pub fn press(by: Presser, at: Vector) {
   play.dismiss_welcome()
   play.watch_near(at)
   if @tool == :seeds { play.drop_seed(at) }
-  if @tool == :fingers { garden.take_hold(at) }
+  if @tool == :fingers { current.take_hold(at) }
   move(by, at)
 }
 
@@ -48,7 +48,7 @@ pub fn move(by: Presser, to: Vector) {
     :mist => play.spray(point)
     :sun => play.shine_on(point)
     :seeds => {}
-    :fingers => garden.move_hand(point)
+    :fingers => current.move_hand(point)
   }
 }
 
@@ -72,7 +72,7 @@ pub fn release(by: Presser) {
 pub fn let_go() {
   @presser = none
   play.stop_spraying()
-  garden.let_go()
+  current.let_go()
 }
 
 pub fn look_away() {
@@ -91,5 +91,5 @@ task let_go_when_stopped {
   run while not turn.is_ours
 
   let_go()
-  garden.forget_origin()
+  current.forget_origin()
 }

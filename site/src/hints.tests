@@ -1,11 +1,12 @@
 // The welcome, and the hints that follow it.
 import test_tabs { becomes_true, css, open_tab, wait }
+import ./garden { Setting }
+import ./garden_text
 import ./helpers/airs { sky_at }
 import ./helpers/gestures { click_at, switch_sky }
 import ./helpers/readings { hint, position_of, tally }
 import ./helpers/tabs { open_kept }
-import ./kept
-import ./opening { first_meadow }
+import ./opening { first_meadow, opening_setting }
 
 with test_tabs
 
@@ -27,8 +28,8 @@ test "flipping the switch dismisses the welcome, which stays away after a reload
 }
 
 test "a garden that was kept with the switch on and the welcome showing has words for the night" {
-  setting = kept.Setting { ..kept.first_visit.setting, sky: sky_at(20) }
-  tab = open_kept(kept.write(first_meadow, setting))
+  setting = Setting { ..opening_setting, sky: sky_at(20) }
+  tab = open_kept(garden_text.write(first_meadow, setting))
   expect hint(tab).starts_with("Dew unwinds")
   switch_sky(tab)
   expect hint(tab).starts_with("A loose seed hops")

@@ -1,8 +1,8 @@
 // The hand lens, which shows one seed close up, with what's going on inside it.
 import icons { Icon }
 import ./bristle { Section, soaked }
+import ./current
 import ./drill { Brace, Drill, full_depth }
-import ./garden
 import ./picture/path { line_through }
 import ./picture/pebble_picture { PebblePicture }
 import ./picture/seed_picture { SeedPicture }
@@ -36,7 +36,7 @@ pub view Lens() {
           <Tail key={play.watched_key} brace={seed.brace}/>
           <button
             class="ghost small"
-            disabled={garden.meadow.seeds.size < 2}
+            disabled={current.meadow.seeds.size < 2}
             on.click={play.watch_next()}
           >
             "Next seed"
@@ -88,7 +88,7 @@ view Glass(seed: Seed) {
         <path class="rung" d="M{mouth.x - 7.0} {mouth.y + F64(notch) * notch_depth}h14"/>
       }
     }
-    for i, pebble in garden.meadow.pebbles key i { <PebblePicture pebble={pebble}/> }
+    for i, pebble in current.meadow.pebbles key i { <PebblePicture pebble={pebble}/> }
     <SeedPicture seed={seed}/>
   </svg>
 }

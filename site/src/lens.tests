@@ -1,4 +1,6 @@
 import test_tabs { BrowserTab, becomes_true, css, open_tab, wait }
+import ./garden { Setting }
+import ./garden_text
 import ./helpers/airs { sky_at }
 import ./helpers/gestures { aim_at, click_at, mist_until_sprouted, press_at }
 import ./helpers/paths { drawn_turn, points_of }
@@ -8,9 +10,8 @@ import ./helpers/readings {
 }
 import ./helpers/tabs { open_kept, open_on }
 import ./helpers/ticks { pass_tick, pass_ticks }
-import ./kept
 import ./meadow { all_lost, drilled_among_pebbles, with_moisture }
-import ./opening { first_meadow, opening_weather }
+import ./opening { first_meadow, opening_setting, opening_weather }
 import ./play { Speed }
 
 with test_tabs
@@ -56,7 +57,7 @@ test "the lens stays on its seed when a plant flings new ones" {
 }
 
 test "with no seeds left the lens says so, and it turns to the next that's scattered" {
-  tab = open_kept(kept.write(all_lost(15), kept.first_visit.setting))
+  tab = open_kept(garden_text.write(all_lost(15), opening_setting))
   expect tab.texts(css(".lens")) == ["There's no seed to put under the lens."]
   expect hint(tab).starts_with("No seeds are left") and tab.count(css(".stored")) == 12
   before = (tab.screen(), kept_text(tab))
@@ -354,7 +355,8 @@ test "however the lens turns to another seed, the words for its tail are right a
   meadow.drop_seed(Vector { x: 800.0, y: 30.0 })
   turning = each(Turning.all)
   chosen = if turning == :by_key { 4 } else { 2 }
-  tab = open_kept(kept.write(meadow, kept.Setting { ..kept.first_visit.setting, chosen }))
+  tab = open_kept(garden_text.write(meadow, Setting { ..opening_setting, chosen }))
+
   expect tail_words(tab).starts_with("Tail braced")
   match turning {
     :by_key => tab.press("n")

@@ -1,11 +1,11 @@
 // The title, the tally and the buttons that are about the whole page.
 import icons { Icon }
 import widgets/dialog
+import ./current
 import ./effects
-import ./garden
-import ./keeping
 import ./play
 import ./progress { tally_of }
+import ./saving
 
 action ask_to_start_over() {
   skip if running
@@ -13,12 +13,12 @@ action ask_to_start_over() {
   detail = "This clears away the seeds and plants, and scatters a fresh handful."
   if await dialog.confirm("Start over?", detail, accept: "Clear the ground") {
     play.start_over()
-    keeping.save()
+    saving.save()
   }
 }
 
 pub view Masthead(on.help) {
-  live tally = tally_of(garden.meadow)
+  live tally = tally_of(current.meadow)
 
   <header>
     <h1>"Seeds That Wind Themselves"</h1>

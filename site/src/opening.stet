@@ -1,4 +1,5 @@
 // How things stand on a first visit, or after starting over.
+import ./garden { Garden, Setting }
 import ./meadow { Meadow }
 import ./terrain { Pebble }
 import ./vector { Vector }
@@ -9,6 +10,14 @@ const opening_luck = 94
 pub const first_meadow = opening_meadow(opening_luck)
 pub const opening_weather = Weather { sun_x: 460.0 }
 pub const sunlit_seed = 2
+
+pub const opening_setting = Setting {
+  sun_x: opening_weather.sun_x,
+  chosen: sunlit_seed,
+  has_begun: false,
+}
+
+pub const first_visit = Garden { meadow: first_meadow, setting: opening_setting }
 
 pub fn opening_meadow(luck: Int) -> Meadow {
   stones = [(62.0, 36.0), (318.0, 26.0), (600.0, 34.0), (645.0, 20.0)]

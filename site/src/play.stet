@@ -1,9 +1,9 @@
 // The weather, the lens and the hint, and the clock that moves the meadow on.
 import widgets/toasts
 import ./camera
+import ./current
 import ./effects
-import ./garden
-import ./kept { Setting }
+import ./garden { Setting }
 import ./meadow { Happening }
 import ./opening { opening_weather, sunlit_seed }
 import ./progress { hint_for }
@@ -53,18 +53,18 @@ var has_begun = false
 // The meadow waits while the field notes are open, so that reading them costs no seeds.
 pub var is_reading = false
 
-pub live hint = hint_for(garden.meadow, @has_begun)
+pub live hint = hint_for(current.meadow, @has_begun)
 
 // The lens starts on a seed in the sun, and passes to the next whenever its seed has gone.
 var chosen = sunlit_seed
-pub live watched: Seed? = garden.meadow.seeds.get(@chosen)
+pub live watched: Seed? = current.meadow.seeds.get(@chosen)
 
 // Each garden numbers its seeds afresh, so it takes both numbers to tell one seed from another.
 var garden_number = 0
 pub live watched_key = "{@garden_number} {@chosen}"
 
 // The lens is never waiting on a seed that has gone, so a new one can't take it over.
-tested claim garden.meadow.seeds.is_empty() or garden.meadow.seeds.has(@chosen)
+tested claim current.meadow.seeds.is_empty() or current.meadow.seeds.has(@chosen)
 
 pub live setting = Setting { sun_x: @sun_x, chosen: @chosen, has_begun: @has_begun, sky: @sky }
 
@@ -78,7 +78,7 @@ pub fn restore(setting: Setting) {
 }
 
 pub fn start_over() {
-  garden.start_over()
+  current.start_over()
   @garden_number += 1
   @sky.ticks = 0
   @sun_x = opening_weather.sun_x
@@ -117,9 +117,9 @@ fn clear_mist() {
 pub fn shine_on(point: Vector) { @sun_x = sun_x_through(point).clamp(0.0, terrain.width) }
 
 pub fn drop_seed(at: Vector) {
-  if garden.meadow.has_room() {
-    garden.drop_seed(at)
-    @chosen = garden.meadow.scattered
+  if current.meadow.has_room() {
+    current.drop_seed(at)
+    @chosen = current.meadow.scattered
   } else {
     toasts.show("There's no room for another seed yet.")
   }
@@ -127,13 +127,13 @@ pub fn drop_seed(at: Vector) {
 
 pub fn put_back() {
   // It moves that one thing, and turns back no time.
-  claim garden.meadow.has_moved_one_thing_since(old garden.meadow)
+  claim current.meadow.has_moved_one_thing_since(old current.meadow)
   claim identical(@sky, old @sky)
 
-  match garden.put_back() {
+  match current.put_back() {
     some(:seed(was)) => {
       @chosen = was.id
-      for point in reverse garden.meadow.seeds[was.id].body.points { camera.reveal_x(point.x) }
+      for point in reverse current.meadow.seeds[was.id].body.points { camera.reveal_x(point.x) }
     }
     some(:pebble(_, was)) => camera.reveal_x(was.center.x)
     none => {}
@@ -141,11 +141,11 @@ pub fn put_back() {
 }
 
 pub fn watch_near(point: Vector) {
-  @chosen = nearest_seed(garden.meadow.seeds, point) else @chosen
+  @chosen = nearest_seed(current.meadow.seeds, point) else @chosen
 }
 
 fn choose_next() {
-  @chosen = seed_after(garden.meadow.seeds.keys(), @chosen) else @chosen
+  @chosen = seed_after(current.meadow.seeds.keys(), @chosen) else @chosen
 }
 
 pub fn watch_next() {
@@ -188,13 +188,13 @@ fn tick() -> List<Happening> {
 
   // The sky moves on with the meadow, and at night no ant leaves the nest or picks up a seed.
   claim @sky.ticks == old @sky.ticks + (if @sky.is_on { 1 } else { 0 })
-  claim if (old @sky).light() == :night { garden.meadow.has_kept_curfew_since(old garden.meadow) }
+  claim if (old @sky).light() == :night { current.meadow.has_kept_curfew_since(old current.meadow) }
 
-  var happenings = garden.tick(@air)
-  if garden.sprout() is some(happening) { happenings.push(happening) }
-  garden.grow(@air)
+  var happenings = current.tick(@air)
+  if current.sprout() is some(happening) { happenings.push(happening) }
+  current.grow(@air)
   @sky.tick()
   thin_mist()
-  if not garden.meadow.seeds.has(@chosen) { choose_next() }
+  if not current.meadow.seeds.has(@chosen) { choose_next() }
   happenings
 }

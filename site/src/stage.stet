@@ -1,10 +1,9 @@
 // The picture of the meadow, which passes what the pointer does on to the player's hands.
 import browser
 import ./camera
+import ./current
 import ./effects
-import ./garden
 import ./hands
-import ./keeping
 import ./picture/ant_picture { AntPicture, Granary }
 import ./picture/effect_picture { EffectPicture }
 import ./picture/path { xy }
@@ -16,6 +15,7 @@ import ./picture/sky_picture { SkyPicture }
 import ./picture/weather_picture { Cloud, Sprayer, Sunbeam, WeatherShading }
 import ./play
 import ./progress { words_for }
+import ./saving
 import ./shape { neck, tip }
 import ./terrain
 import ./vector { Vector }
@@ -82,7 +82,7 @@ pub view Stage() {
   live view_box = "{camera.left} 0 {camera.width} {terrain.height}"
 
   // The watched seed is drawn over the others.
-  live back_to_front = garden.meadow.seeds.keys().sorted_by(id => id == play.setting.chosen)
+  live back_to_front = current.meadow.seeds.keys().sorted_by(id => id == play.setting.chosen)
 
   <div class="stage">
     // The scenery has a layer to itself, so that it isn't painted again for each frame.
@@ -105,12 +105,12 @@ pub view Stage() {
     >
       <defs><PebbleShading/><WeatherShading/></defs>
       <Sunbeam x={play.air.sun_x} strength={play.sky.beam_strength().round_to(2)}/>
-      for plant in garden.meadow.plants key plant.id { <PlantPicture plant={plant}/> }
-      for i, pebble in garden.meadow.pebbles key i {
+      for plant in current.meadow.plants key plant.id { <PlantPicture plant={plant}/> }
+      for i, pebble in current.meadow.pebbles key i {
         <g id="pebble-{i}"><PebblePicture pebble={pebble}/></g>
       }
       for id in @back_to_front key id {
-        seed = garden.meadow.seeds.get(id) else continue
+        seed = current.meadow.seeds.get(id) else continue
         <g class="seed" id="seed-{id}">
           <SeedPicture seed={seed} is_watched={id == play.setting.chosen}/>
         </g>
@@ -120,8 +120,8 @@ pub view Stage() {
         <circle class="watched" r="33" transform="translate({xy(middle)})"/>
       }
       for effect in effects.showing { <EffectPicture happening={effect.happening}/> }
-      <Granary seeds={garden.meadow.taken}/>
-      for i, ant in garden.meadow.ants key i {
+      <Granary seeds={current.meadow.taken}/>
+      for i, ant in current.meadow.ants key i {
         if ant.errand is not :indoors(_) { <AntPicture ant={ant}/> }
       }
       if play.air.mist is some(cloud) { <g clip-path="url(#open-air)"><Cloud at={cloud}/></g> }
@@ -132,7 +132,7 @@ pub view Stage() {
     </svg>
     <p class="hint" role="status">{words_for(play.hint, play.air.light)}</p>
     // This lies over the picture, since a shift in the layout would make the fingers let go.
-    if keeping.is_failing {
+    if saving.is_failing {
       <p class="not-kept" role="alert">"The garden isn't being kept: saving failed."</p>
     }
     if camera.is_narrow {

@@ -1,6 +1,6 @@
 // The buttons that choose a tool, and the one that puts back what the fingers moved.
 import icons { Icon }
-import ./garden
+import ./current
 import ./hands { Tool }
 import ./play
 
@@ -32,7 +32,11 @@ pub view Toolbox() {
         </small>
       </button>
     }
-    <button class="put-back" disabled={not garden.meadow.can_put_back()} on.click={play.put_back()}>
+    <button
+      class="put-back"
+      disabled={not current.meadow.can_put_back()}
+      on.click={play.put_back()}
+    >
       <Icon name={icons.undo_2} class="emblem"/>
       <strong>"Put back"</strong>
     </button>

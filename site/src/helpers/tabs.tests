@@ -1,6 +1,7 @@
 // Ways to open the page, other than on a plain first visit.
 import test_tabs { BrowserTab, open_blank_tab }
-import ../kept { Setting }
+import ../garden { Setting }
+import ../garden_text
 import ../meadow { Meadow }
 import ../sky { Sky }
 
@@ -8,7 +9,7 @@ import ../sky { Sky }
 pub fn text_to_keep(meadow: Meadow, sky: Sky = Sky {}) -> Text {
   seed = meadow.seeds.value_at(0)
   setting = Setting { sun_x: seed.body.points[4].x, chosen: seed.id, has_begun: true, sky }
-  kept.write(meadow, setting)
+  garden_text.write(meadow, setting)
 }
 
 // Opens the page in a browser that has kept this text.

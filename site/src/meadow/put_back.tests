@@ -1,9 +1,9 @@
 import ../body { is_still }
+import ../garden_text
 import ../helpers/airs { changeable, daylight, dew, shade }
 import ../helpers/spot { Spot }
 import ../helpers/ticks { pass_tick, pass_ticks, pass_until }
-import ../kept
-import ../opening { first_meadow, opening_meadow, opening_weather }
+import ../opening { first_meadow, opening_meadow, opening_setting, opening_weather }
 
 // Takes seed 1 by the neck, holds it there for a second, and lets go.
 fn carry(edit meadow: Meadow, to: Vector) {
@@ -16,9 +16,9 @@ fn carry(edit meadow: Meadow, to: Vector) {
 }
 
 fn expect_refused(take meadow: Meadow) {
-  before = kept.write(meadow, kept.first_visit.setting)
+  before = garden_text.write(meadow, opening_setting)
   expect not meadow.can_put_back() and meadow.put_back() is none
-  expect kept.write(meadow, kept.first_visit.setting) == before
+  expect garden_text.write(meadow, opening_setting) == before
 }
 
 test "a seed whose moisture hasn't changed lies just as it did, and stays there" {
@@ -173,8 +173,8 @@ test "however it was caught, a seed goes back clear of the soil, in a garden tha
   arrived = meadow.seeds[1].body
   expect arrived.points[..2] == lay[..2] and is_still(arrived)
   expect arrived.points[2..].all(it => it.y < terrain.ground_y(it.x) + 0.5)
-  expect kept.read(kept.write(meadow, kept.first_visit.setting)) is some(garden)
-    and not garden.meadow.can_put_back()
+  text = garden_text.write(meadow, opening_setting)
+  expect garden_text.read(text) is some(garden) and not garden.meadow.can_put_back()
 }
 
 // What a seed was doing when the fingers took hold, and for how many ticks.
@@ -256,10 +256,11 @@ test "a garden that's kept while a seed is settling plays on just as it would ha
   meadow.let_go()
   expect meadow.put_back() is some(:seed(was)) and was.id == 4
   pass_ticks(edit meadow, 5, opening_weather)
-  text = kept.write(meadow, kept.first_visit.setting)
+  text = garden_text.write(meadow, opening_setting)
   expect text.contains(`"settling":25`)
-  var garden = kept.read(text) else panic("it was refused")
+  var garden = garden_text.read(text) else panic("it was refused")
   pass_ticks(edit meadow, 10 * 60, opening_weather)
   pass_ticks(edit garden.meadow, 10 * 60, opening_weather)
-  expect kept.write(garden.meadow, garden.setting) == kept.write(meadow, kept.first_visit.setting)
+  expect garden_text.write(garden.meadow, garden.setting)
+    == garden_text.write(meadow, opening_setting)
 }

@@ -2,21 +2,10 @@
 // whatever is read is checked for anything that play couldn't lead to, or that the page couldn't
 // bear.
 import json { Json }
+import ./garden { Garden, Setting }
 import ./meadow { Meadow, Snapshot, most_plants }
-import ./opening { first_meadow, opening_weather, sunlit_seed }
-import ./sky { Sky }
+import ./opening { first_meadow }
 import ./terrain
-
-// The beam, the seed under the lens, whether the welcome has been dismissed, and the sky.
-pub data Setting { sun_x: F64, chosen: Int, has_begun: Bool, sky: Sky = Sky {} }
-pub Setting is Json
-
-pub data Garden { meadow: Meadow, setting: Setting }
-
-pub const first_visit = Garden {
-  meadow: first_meadow,
-  setting: Setting { sun_x: opening_weather.sun_x, chosen: sunlit_seed, has_begun: false },
-}
 
 data Saved { meadow: Snapshot, setting: Setting }
 Saved is Json { is_saved = true }

@@ -1,9 +1,11 @@
-// Keeps the garden in the browser, and takes it up again.
+// When the garden is saved in the browser, and when it's taken up again. garden_text.stet says how
+// it's written.
 import storage
 import widgets/toasts
-import ./garden
+import ./current
+import ./garden_text
 import ./hands
-import ./kept
+import ./opening { first_visit }
 import ./play
 import ./progress { milestones_of }
 import ./turn
@@ -38,27 +40,27 @@ live late_saves = storage.watch(key, on.outside_change: take_up_late_save())
 
 fn take_up_late_save() {
   if @has_played or not turn.confirm() { return }
-  if Storage.get(:local, key) is some(text) and kept.read(text) is not none { take_up() }
+  if Storage.get(:local, key) is some(text) and garden_text.read(text) is not none { take_up() }
 }
 
 fn take_up() {
   // It takes just what's in storage now, and not if that's what this tab last took up or saved.
   // The first visit's stands in only for one that can't be read.
-  claim before garden.restore(restored) {
+  claim before current.restore(restored) {
     last Storage.get(:local, key) returned some(text)
       and old @last_seen != text
-      and last kept.read(text) returned found
-      and identical(restored, (found else kept.first_visit).meadow)
+      and last garden_text.read(text) returned found
+      and identical(restored, (found else first_visit).meadow)
   }
 
   text = Storage.get(:local, key) else return
   if text == @last_seen { return }
-  found = kept.read(text)
-  latest = found else kept.first_visit
-  garden.restore(latest.meadow)
+  found = garden_text.read(text)
+  latest = found else first_visit
+  current.restore(latest.meadow)
   play.restore(latest.setting)
   @last_seen = text
-  @taken_up = found.map(it => kept.write(it.meadow, it.setting))
+  @taken_up = found.map(it => garden_text.write(it.meadow, it.setting))
   if found is none { toasts.show(not_restored, kind: :warning, duration: 0s) }
 }
 
@@ -66,9 +68,9 @@ fn take_up() {
 // twice a second for the rest, by the real clock or the meadow's, whichever is faster. Nothing is
 // left to do as the page closes, which it may not hear of.
 task keep_garden {
-  restart on milestones_of(garden.meadow)
+  restart on milestones_of(current.meadow)
   restart on play.setting.chosen, play.setting.has_begun, play.sky.is_on, hands.is_pressed
-  restart on play.is_fast, garden.meadow.origin is none
+  restart on play.is_fast, current.meadow.origin is none
 
   loop {
     save()
@@ -81,15 +83,15 @@ pub fn save() {
   claim before Storage.set(_, name, text) {
     if name == key {
       last turn.confirm returned true
-        and last kept.write(meadow, setting) returned written
+        and last garden_text.write(meadow, setting) returned written
         and text == written
-        and identical(meadow, garden.meadow)
+        and identical(meadow, current.meadow)
         and identical(setting.sky, play.sky)
     }
   }
 
   if not turn.confirm() { return }
-  text = kept.write(garden.meadow, play.setting)
+  text = garden_text.write(current.meadow, play.setting)
   if text != @last_seen and text != @taken_up { @has_played = true }
   @was_refused = Storage.get(:local, key) != text and not Storage.set(:local, key, text)
   if not @was_refused { @last_seen = text }

@@ -1,8 +1,8 @@
 #!/bin/sh
-# Only garden.stet can change the page's meadow. Its claims stop an older one from being put back,
+# Only current.stet can change the page's meadow. Its claims stop an older one from being put back,
 # but just in the functions that have them. So this fails if anything there goes without.
 awk '
-  function refuse(line) { print "garden.stet could put back an older meadow in: " line; failed = 1 }
+  function refuse(line) { print "current.stet could put back an older meadow in: " line; failed = 1 }
 
   declared != "" {
     if ($0 !~ /^  claim @meadow\.follows\(old @meadow\)$/) refuse(declared)
@@ -17,4 +17,4 @@ awk '
   /^(pub )?fn .*\{$/ { declared = $0; next }
   { refuse($0) }
   END { exit failed }
-' site/src/garden.stet
+' site/src/current.stet
