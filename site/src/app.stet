@@ -21,6 +21,7 @@ import ./stopped { Stopped }
 import ./timing { Timing }
 import ./toolbox { Toolbox }
 import ./turn
+import ./watching
 
 // Nothing on the page can back a tip out, except by moving the player's fingers. Only the stage can
 // move them, so the clock, a button or an effect can't.
@@ -84,7 +85,7 @@ view Page() {
     on.keydown={match @listener.press(event, commands) {
       some(:choose(tool)) => hands.choose(tool)
       some(:put_back) => play.put_back()
-      some(:next_seed) => play.watch_next()
+      some(:next_seed) => watching.show_next()
       some(:flip_sky) => if not event.repeat { play.flip_sky() }
       none => {}
     }}

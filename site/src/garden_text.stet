@@ -56,5 +56,5 @@ fn has_possible_parts(meadow: Meadow) -> Bool {
 fn suits(setting: Setting, meadow: Meadow) -> Bool {
   0.0 <= setting.sun_x <= terrain.width
     and setting.sky.is_possible()
-    and (meadow.seeds.is_empty() or meadow.seeds.has(setting.chosen))
+    and (meadow.seeds.is_empty() or meadow.seeds.has(setting.watched_id))
 }

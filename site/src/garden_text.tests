@@ -9,8 +9,8 @@ import ./vector { Vector }
 import ./weather { Weather }
 
 fn setting_for(meadow: Meadow) -> Setting {
-  chosen = meadow.seeds.keys().last() else 0
-  Setting { sun_x: 612.5, chosen, has_begun: true, sky: sky_at(53) }
+  watched_id = meadow.seeds.keys().last() else 0
+  Setting { sun_x: 612.5, watched_id, has_begun: true, sky: sky_at(53) }
 }
 
 fn text_of(meadow: Meadow) -> Text { write(meadow, setting_for(meadow)) }

@@ -1,4 +1,4 @@
-// What the player's fingers can take hold of.
+// What a press takes hold of with the fingers, and which seed it turns the lens to.
 import ./seed { Seed }
 import ./shape { point_count }
 import ./terrain { Pebble }
@@ -10,6 +10,9 @@ const near_seed_reach = 26.0
 
 // A press is on a pebble up to this far beyond its circle.
 const pebble_reach = 4.0
+
+// A press further than this from every seed leaves the lens where it is.
+const lens_reach = 90.0
 
 // Fingers rise this far before a buried seed gives its first notch, and then each further one.
 pub const slack = 24.0
@@ -61,8 +64,19 @@ fn pinch_within(reach: F64, at: Vector, seeds: Map<Int, Seed>) -> Pinch? {
   Pinch { seed: id, point, at, gives_at: at.y - slack, start: proof_only(at) }
 }
 
+pub fn seed_to_watch(seeds: Map<Int, Seed>, at: Vector) -> Int? {
+  nearest_within(lens_reach, at, seeds)
+}
+
+// The lens turns to the seed that the fingers take.
+pub proof fn lens_follows_the_fingers(at: Vector, seeds: Map<Int, Seed>, pebbles: [Pebble]) {
+  claim if grasp_at(at, seeds, pebbles) is :seed(pinch) {
+    seed_to_watch(seeds, at) == some(pinch.seed)
+  }
+}
+
 // The nearest seed, if one is within reach. A tie goes to the lower number.
-pub fn nearest_within(reach: F64, at: Vector, seeds: Map<Int, Seed>) -> Int? {
+fn nearest_within(reach: F64, at: Vector, seeds: Map<Int, Seed>) -> Int? {
   claim (result is none) == every _, seed in seeds { not (seed.distance_to(at) <= reach) }
   claim if result is some(id) {
     seeds.get(id) is some(found) and found.distance_to(at) <= reach and every other, seed in seeds {

@@ -1,7 +1,6 @@
 import ./helpers/ticks { pass_ticks }
 import ./opening { opening_meadow, opening_weather }
 import ./seed { straight }
-import ./watching { nearest_seed }
 
 // This walks along the seed in short steps, and shares nothing with the code that measures it.
 fn paced_distance(seed: Seed, at: Vector) -> F64 {
@@ -35,7 +34,7 @@ test "wherever a meadow is pressed, the fingers and the lens go to what's neares
     gaps = Map.of(meadow.seeds.values(), seed => (seed.id, paced_distance(seed, at)))
     least = gaps.values().min() else panic("there are no seeds")
     is_on_pebble = meadow.pebbles.any(it => it.center.distance_to(at) <= it.radius + 4.0)
-    watched = nearest_seed(meadow.seeds, at) else panic("the lens didn't turn")
+    watched = seed_to_watch(meadow.seeds, at) else panic("the lens didn't turn")
     expect gaps[watched] < least + pacing_error
     match grasp_at(at, meadow.seeds, meadow.pebbles) {
       :seed(pinch) => expect pinch.seed == watched
@@ -54,8 +53,8 @@ test "each reach is measured from the middle of a head, and includes its own lim
   expect grasp_at(Vector { x: 22.0, y: 12.1 }, alone, pebbles).holds_pebble(0)
   expect grasp_at(Vector { x: 22.0, y: 26.0 }, alone, pebbles).holds_seed(1)
   expect grasp_at(Vector { x: 22.0, y: 26.1 }, alone, pebbles) is :nothing
-  expect nearest_seed(alone, Vector { x: 22.0, y: 90.0 }) == some(1)
-  expect nearest_seed(alone, Vector { x: 22.0, y: 90.1 }) is none
+  expect seed_to_watch(alone, Vector { x: 22.0, y: 90.0 }) == some(1)
+  expect seed_to_watch(alone, Vector { x: 22.0, y: 90.1 }) is none
 }
 
 test "fingers hold a seed by the joint that's nearest to the press" {
@@ -66,5 +65,5 @@ test "fingers hold a seed by the joint that's nearest to the press" {
 test "a tie goes to the lower number, in whatever order the seeds are kept" {
   twins = Map.of(each([3, 7], [7, 3]), id => (id, straight))
   at = Vector { x: 22.0, y: 5.0 }
-  expect grasp_at(at, twins, []).holds_seed(3) and nearest_seed(twins, at) == some(3)
+  expect grasp_at(at, twins, []).holds_seed(3) and seed_to_watch(twins, at) == some(3)
 }

@@ -5,6 +5,7 @@ import ./play
 import ./terrain
 import ./turn
 import ./vector { Vector }
+import ./watching
 
 pub table Tool | label: Str | advice: Str {
   mist         | "Mist"     | "Hold to wet"
@@ -33,7 +34,7 @@ pub fn press(by: Presser, at: Vector) {
   if @is_pressed { return }
   @presser = by
   play.dismiss_welcome()
-  play.watch_near(at)
+  watching.turn_near(at)
   if @tool == :seeds { play.drop_seed(at) }
   if @tool == :fingers { current.take_hold(at) }
   move(by, at)

@@ -13,6 +13,7 @@ import ./seed { Seed, notch_depth }
 import ./shape { tail_start, tip }
 import ./terrain { on_ground }
 import ./vector { Vector }
+import ./watching
 
 // The coils and the barbs stand out from a seed's points by less than this.
 const glass_margin = 13.0
@@ -29,15 +30,15 @@ fn describe(brace: Brace?) -> Str {
 pub view Lens() {
   <section class="lens" aria-label="Hand lens">
     <div class="readings">
-      if play.watched is some(seed) {
+      if watching.seed is some(seed) {
         <Glass seed={seed}/>
         <header>
           <h2>"Seed {seed.id}"</h2>
-          <Tail key={play.watched_key} brace={seed.brace}/>
+          <Tail key={watching.key} brace={seed.brace}/>
           <button
             class="ghost small"
             disabled={current.meadow.seeds.size < 2}
-            on.click={play.watch_next()}
+            on.click={watching.show_next()}
           >
             "Next seed"
             <Icon name={icons.chevron_right}/>
@@ -64,7 +65,7 @@ view Tail(brace: Brace?) {
   task glimpse {
     loop {
       await sleep(500ms)
-      @shown = play.watched?.brace
+      @shown = watching.seed?.brace
     }
   }
 

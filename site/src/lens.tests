@@ -354,8 +354,8 @@ test "however the lens turns to another seed, the words for its tail are right a
   meadow.drop_seed(Vector { x: 200.0, y: 30.0 })
   meadow.drop_seed(Vector { x: 800.0, y: 30.0 })
   turning = each(Turning.all)
-  chosen = if turning == :by_key { 4 } else { 2 }
-  tab = open_kept(garden_text.write(meadow, Setting { ..opening_setting, chosen }))
+  watched_id = if turning == :by_key { 4 } else { 2 }
+  tab = open_kept(garden_text.write(meadow, Setting { ..opening_setting, watched_id }))
 
   expect tail_words(tab).starts_with("Tail braced")
   match turning {

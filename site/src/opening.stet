@@ -9,11 +9,11 @@ import ./weather { Weather }
 const opening_luck = 94
 pub const first_meadow = opening_meadow(opening_luck)
 pub const opening_weather = Weather { sun_x: 460.0 }
-pub const sunlit_seed = 2
+const sunlit_seed = 2
 
 pub const opening_setting = Setting {
   sun_x: opening_weather.sun_x,
-  chosen: sunlit_seed,
+  watched_id: sunlit_seed,
   has_begun: false,
 }
 

@@ -5,14 +5,13 @@ import ./current
 import ./effects
 import ./garden { Setting }
 import ./meadow { Happening }
-import ./opening { opening_weather, sunlit_seed }
+import ./opening { opening_setting, opening_weather }
 import ./progress { hint_for }
-import ./seed { Seed }
 import ./sky { Sky }
 import ./terrain { ticks_a_second }
 import ./turn
 import ./vector { Vector }
-import ./watching { nearest_seed, seed_after }
+import ./watching
 import ./weather { Weather, sun_x_through }
 
 const tick_ms = 1000.0 / F64(ticks_a_second)
@@ -55,35 +54,27 @@ pub var is_reading = false
 
 pub live hint = hint_for(current.meadow, @has_begun)
 
-// The lens starts on a seed in the sun, and passes to the next whenever its seed has gone.
-var chosen = sunlit_seed
-pub live watched: Seed? = current.meadow.seeds.get(@chosen)
-
-// Each garden numbers its seeds afresh, so it takes both numbers to tell one seed from another.
-var garden_number = 0
-pub live watched_key = "{@garden_number} {@chosen}"
-
-// The lens is never waiting on a seed that has gone, so a new one can't take it over.
-tested claim current.meadow.seeds.is_empty() or current.meadow.seeds.has(@chosen)
-
-pub live setting = Setting { sun_x: @sun_x, chosen: @chosen, has_begun: @has_begun, sky: @sky }
+pub live setting = Setting {
+  sun_x: @sun_x,
+  watched_id: watching.id,
+  has_begun: @has_begun,
+  sky: @sky,
+}
 
 pub fn restore(setting: Setting) {
-  @garden_number += 1
   @sky = setting.sky
   @sun_x = setting.sun_x
   clear_mist()
-  @chosen = setting.chosen
+  watching.restore(setting.watched_id)
   @has_begun = setting.has_begun
 }
 
 pub fn start_over() {
   current.start_over()
-  @garden_number += 1
   @sky.ticks = 0
   @sun_x = opening_weather.sun_x
   clear_mist()
-  @chosen = sunlit_seed
+  watching.restore(opening_setting.watched_id)
 }
 
 pub fn dismiss_welcome() { @has_begun = true }
@@ -119,7 +110,7 @@ pub fn shine_on(point: Vector) { @sun_x = sun_x_through(point).clamp(0.0, terrai
 pub fn drop_seed(at: Vector) {
   if current.meadow.has_room() {
     current.drop_seed(at)
-    @chosen = current.meadow.scattered
+    watching.turn_to(current.meadow.scattered)
   } else {
     toasts.show("There's no room for another seed yet.")
   }
@@ -132,25 +123,12 @@ pub fn put_back() {
 
   match current.put_back() {
     some(:seed(was)) => {
-      @chosen = was.id
+      watching.turn_to(was.id)
       for point in reverse current.meadow.seeds[was.id].body.points { camera.reveal_x(point.x) }
     }
     some(:pebble(_, was)) => camera.reveal_x(was.center.x)
     none => {}
   }
-}
-
-pub fn watch_near(point: Vector) {
-  @chosen = nearest_seed(current.meadow.seeds, point) else @chosen
-}
-
-fn choose_next() {
-  @chosen = seed_after(current.meadow.seeds.keys(), @chosen) else @chosen
-}
-
-pub fn watch_next() {
-  choose_next()
-  if @watched is some(seed) { camera.reveal_x(seed.body.center().x) }
 }
 
 pub fn set_reading(is_open: Bool) { @is_reading = is_open }
@@ -195,6 +173,6 @@ fn tick() -> List<Happening> {
   current.grow(@air)
   @sky.tick()
   thin_mist()
-  if not current.meadow.seeds.has(@chosen) { choose_next() }
+  watching.move_on_if_gone()
   happenings
 }

@@ -9,6 +9,7 @@ import ./opening { first_visit }
 import ./play
 import ./progress { milestones_of }
 import ./turn
+import ./watching
 
 const key = "garden"
 const not_restored = "The old garden couldn't be restored, so this is a new one."
@@ -69,7 +70,7 @@ fn take_up() {
 // left to do as the page closes, which it may not hear of.
 task keep_garden {
   restart on milestones_of(current.meadow)
-  restart on play.setting.chosen, play.setting.has_begun, play.sky.is_on, hands.is_pressed
+  restart on watching.id, play.setting.has_begun, play.sky.is_on, hands.is_pressed
   restart on play.is_fast, current.meadow.origin is none
 
   loop {

@@ -19,6 +19,7 @@ import ./saving
 import ./shape { neck, tip }
 import ./terrain
 import ./vector { Vector }
+import ./watching
 
 fn place_of(event: PointerEvent) -> Vector {
   scale = camera.width / max(event.width, 1.0)
@@ -82,7 +83,7 @@ pub view Stage() {
   live view_box = "{camera.left} 0 {camera.width} {terrain.height}"
 
   // The watched seed is drawn over the others.
-  live back_to_front = current.meadow.seeds.keys().sorted_by(id => id == play.setting.chosen)
+  live back_to_front = current.meadow.seeds.keys().sorted_by(id => id == watching.id)
 
   <div class="stage">
     // The scenery has a layer to itself, so that it isn't painted again for each frame.
@@ -112,10 +113,10 @@ pub view Stage() {
       for id in @back_to_front key id {
         seed = current.meadow.seeds.get(id) else continue
         <g class="seed" id="seed-{id}">
-          <SeedPicture seed={seed} is_watched={id == play.setting.chosen}/>
+          <SeedPicture seed={seed} is_watched={id == watching.id}/>
         </g>
       }
-      if play.watched is some(seed) {
+      if watching.seed is some(seed) {
         middle = seed.body.points[tip].toward(seed.body.points[neck], 0.5)
         <circle class="watched" r="33" transform="translate({xy(middle)})"/>
       }

@@ -1,23 +1,44 @@
 // Which seed is under the hand lens.
-import ./grasp { grasp_at, nearest_within }
+import ./camera
+import ./current
+import ./grasp { seed_to_watch }
+import ./opening { opening_setting }
 import ./seed { Seed }
-import ./terrain { Pebble }
 import ./vector { Vector }
 
-// A press further than this from every seed leaves the lens where it is.
-const reach = 90.0
+pub var id = opening_setting.watched_id
+pub live seed: Seed? = current.meadow.seeds.get(@id)
 
-pub fn nearest_seed(seeds: Map<Int, Seed>, at: Vector) -> Int? { nearest_within(reach, at, seeds) }
+// The lens is never waiting on a seed that has gone, so a new one can't take it over.
+tested claim current.meadow.seeds.is_empty() or current.meadow.seeds.has(@id)
 
-// The lens turns to the seed that the fingers take.
-pub proof fn follows_the_fingers(at: Vector, seeds: Map<Int, Seed>, pebbles: [Pebble]) {
-  claim if grasp_at(at, seeds, pebbles) is :seed(pinch) {
-    nearest_seed(seeds, at) == some(pinch.seed)
-  }
+// Each garden numbers its seeds afresh, so it takes both numbers to tell one seed from another.
+var garden_number = 0
+pub live key = "{@garden_number} {@id}"
+
+// This is for when another garden has taken the place of the last.
+pub fn restore(id: Int) {
+  @garden_number += 1
+  @id = id
 }
 
+pub fn turn_to(id: Int) { @id = id }
+
+pub fn turn_near(point: Vector) { @id = seed_to_watch(current.meadow.seeds, point) else @id }
+
+pub fn show_next() {
+  turn_to_next()
+  if @seed is some(seed) { camera.reveal_x(seed.body.center().x) }
+}
+
+pub fn move_on_if_gone() {
+  if not current.meadow.seeds.has(@id) { turn_to_next() }
+}
+
+fn turn_to_next() { @id = seed_after(current.meadow.seeds.keys(), @id) else @id }
+
 // The seed with the next number after `id`, going round to the lowest.
-pub fn seed_after(ids: [Int], id: Int) -> Int? { ids.filter(it => it > id).min() else ids.min() }
+fn seed_after(ids: [Int], id: Int) -> Int? { ids.filter(it => it > id).min() else ids.min() }
 
 expect seed_after([7, 2, 4], 2) == some(4)
 expect seed_after([7, 2, 4], 3) == some(4)

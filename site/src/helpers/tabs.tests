@@ -8,7 +8,7 @@ import ../sky { Sky }
 // The lens and the sun are on the meadow's first seed.
 pub fn text_to_keep(meadow: Meadow, sky: Sky = Sky {}) -> Text {
   seed = meadow.seeds.value_at(0)
-  setting = Setting { sun_x: seed.body.points[4].x, chosen: seed.id, has_begun: true, sky }
+  setting = Setting { sun_x: seed.body.points[4].x, watched_id: seed.id, has_begun: true, sky }
   garden_text.write(meadow, setting)
 }
 
