@@ -5,8 +5,10 @@ import widgets/toasts
 import widgets/tooltips
 import ./ant
 import ./bristle
+import ./clock
 import ./current
 import ./drill
+import ./elements
 import ./guide { Guide }
 import ./hands { Tool }
 import ./lens { Lens }
@@ -38,7 +40,7 @@ claim never uses bristle.Bristle.breathe except [meadow.Meadow.tick]
 // Only the page's own Put back, which claims to move one thing, puts anything back or rolls it
 // over.
 claim never uses drill.Drill.lose_twist_and_roll_to except [meadow.Meadow.put_back]
-claim never uses meadow.Meadow.put_back except [play.put_back]
+claim never uses meadow.Meadow.put_back except [hands.put_back]
 
 // Nor can it get round those rules by making a seed or the whole meadow afresh, unless the player
 // has agreed to start over.
@@ -60,9 +62,9 @@ claim never uses saving.play_here except [saving.open_garden, Stopped]
 
 // The ants and the sky move only in the page's tick, and only the clock calls for one.
 claim never uses ant.Ant.tick except [meadow.Meadow.tick]
-claim never uses meadow.Meadow.tick except [play.tick]
-claim never uses sky.Sky.tick except [play.tick]
-claim never uses play.tick except [play.run_clock]
+claim never uses meadow.Meadow.tick except [clock.tick]
+claim never uses sky.Sky.tick except [clock.tick]
+claim never uses clock.tick except [clock.run_clock]
 
 type Shortcut = choose(Tool) | put_back | next_seed | flip_sky
 
@@ -81,20 +83,20 @@ view Page() {
 
   <main
     class="dark"
-    class.fast={play.is_fast}
+    class.fast={clock.is_fast}
     on.keydown={match @listener.press(event, commands) {
       some(:choose(tool)) => hands.choose(tool)
-      some(:put_back) => play.put_back()
+      some(:put_back) => hands.put_back()
       some(:next_seed) => watching.show_next()
-      some(:flip_sky) => if not event.repeat { play.flip_sky() }
+      some(:flip_sky) => if not event.repeat { elements.flip_sky() }
       none => {}
     }}
   >
-    <Masthead on.help={play.set_reading(true)}/>
+    <Masthead on.help={clock.set_reading(true)}/>
     <Stage/>
     <div class="bench"><Toolbox/><Timing/><Lens/></div>
-    if play.is_reading {
-      <Guide on.close={play.set_reading(false)}><shortcuts.Sheet commands={commands}/></Guide>
+    if clock.is_reading {
+      <Guide on.close={clock.set_reading(false)}><shortcuts.Sheet commands={commands}/></Guide>
     }
     <dialog.ConfirmDialog/>
     if not turn.is_ours { <Stopped/> }

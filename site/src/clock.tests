@@ -1,12 +1,11 @@
 // When the meadow waits, and how fast it runs.
 import test_tabs { BrowserTab, open_tab, wait }
 import ./garden_text
-import ./helpers/airs { sky_at }
+import ./helpers/airs { opening_weather, sky_at }
 import ./helpers/gestures { aim_at, click_at, press_at, switch_sky }
 import ./helpers/readings { chosen_speed, drawn_notches, hour, kept_text, position_of, tally }
 import ./helpers/tabs { open_on }
-import ./opening { first_meadow, opening_weather }
-import ./play { Speed }
+import ./opening { first_meadow }
 
 with test_tabs
 

@@ -1,5 +1,6 @@
+import ./helpers/airs { opening_weather }
 import ./helpers/ticks { pass_ticks }
-import ./opening { opening_meadow, opening_weather }
+import ./opening { opening_meadow }
 import ./seed { straight }
 
 // This walks along the seed in short steps, and shares nothing with the code that measures it.

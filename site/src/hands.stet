@@ -1,7 +1,9 @@
 // What the player is doing: which tool is in hand, where it's aimed and whether it's pressed.
+import widgets/toasts
 import ./camera
 import ./current
-import ./play
+import ./elements
+import ./hints
 import ./terrain
 import ./turn
 import ./vector { Vector }
@@ -26,18 +28,27 @@ pub live is_pressed = @presser is not none
 pub fn choose(chosen: Tool) {
   if chosen == @tool { return }
   let_go()
-  play.dismiss_welcome()
+  hints.dismiss_welcome()
   @tool = chosen
 }
 
 pub fn press(by: Presser, at: Vector) {
   if @is_pressed { return }
   @presser = by
-  play.dismiss_welcome()
+  hints.dismiss_welcome()
   watching.turn_near(at)
-  if @tool == :seeds { play.drop_seed(at) }
+  if @tool == :seeds { drop_seed(at) }
   if @tool == :fingers { current.take_hold(at) }
   move(by, at)
+}
+
+fn drop_seed(at: Vector) {
+  if current.meadow.has_room() {
+    current.drop_seed(at)
+    watching.turn_to(current.meadow.scattered)
+  } else {
+    toasts.show("There's no room for another seed yet.")
+  }
 }
 
 pub fn move(by: Presser, to: Vector) {
@@ -46,8 +57,8 @@ pub fn move(by: Presser, to: Vector) {
   @aim = point
   if not @is_pressed { return }
   match @tool {
-    :mist => play.spray(point)
-    :sun => play.shine_on(point)
+    :mist => elements.spray(point)
+    :sun => elements.shine_on(point)
     :seeds => {}
     :fingers => current.move_hand(point)
   }
@@ -72,12 +83,27 @@ pub fn release(by: Presser) {
 
 pub fn let_go() {
   @presser = none
-  play.stop_spraying()
+  elements.stop_spraying()
   current.let_go()
 }
 
 pub fn look_away() {
   if not @is_pressed { @aim = none }
+}
+
+pub fn put_back() {
+  // It moves that one thing, and turns back no time.
+  claim current.meadow.has_moved_one_thing_since(old current.meadow)
+  claim identical(elements.sky, old elements.sky)
+
+  match current.put_back() {
+    some(:seed(was)) => {
+      watching.turn_to(was.id)
+      for point in reverse current.meadow.seeds[was.id].body.points { camera.reveal_x(point.x) }
+    }
+    some(:pebble(_, was)) => camera.reveal_x(was.center.x)
+    none => {}
+  }
 }
 
 // A button or a key that's let go in another window is never reported.

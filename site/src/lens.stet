@@ -3,11 +3,11 @@ import icons { Icon }
 import ./bristle { Section, soaked }
 import ./current
 import ./drill { Brace, Drill, full_depth }
+import ./elements
 import ./picture/path { line_through }
 import ./picture/pebble_picture { PebblePicture }
 import ./picture/seed_picture { SeedPicture }
 import ./picture/strand { tint_of }
-import ./play
 import ./rhythm { advice_for, rhythm_of }
 import ./seed { Seed, notch_depth }
 import ./shape { tail_start, tip }
@@ -44,8 +44,8 @@ pub view Lens() {
             <Icon name={icons.chevron_right}/>
           </button>
         </header>
-        rhythm = rhythm_of(seed, play.air)
-        <p class="rhythm {rhythm.name}">{advice_for(rhythm, play.air.light)}</p>
+        rhythm = rhythm_of(seed, elements.weather)
+        <p class="rhythm {rhythm.name}">{advice_for(rhythm, elements.weather.light)}</p>
         <dl>
           <Moistures sections={seed.bristle.sections}/>
           <Twist drill={seed.drill}/>

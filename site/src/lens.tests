@@ -1,7 +1,8 @@
 import test_tabs { BrowserTab, becomes_true, css, open_tab, wait }
+import ./clock { Speed }
 import ./garden { Setting }
 import ./garden_text
-import ./helpers/airs { sky_at }
+import ./helpers/airs { opening_weather, sky_at }
 import ./helpers/gestures { aim_at, click_at, mist_until_sprouted, press_at }
 import ./helpers/paths { drawn_turn, points_of }
 import ./helpers/readings {
@@ -11,8 +12,7 @@ import ./helpers/readings {
 import ./helpers/tabs { open_kept, open_on }
 import ./helpers/ticks { pass_tick, pass_ticks }
 import ./meadow { all_lost, drilled_among_pebbles, with_moisture }
-import ./opening { first_meadow, opening_setting, opening_weather }
-import ./play { Speed }
+import ./opening { first_meadow, opening_setting }
 
 with test_tabs
 

@@ -1,23 +1,24 @@
 // How things stand on a first visit, or after starting over.
 import ./garden { Garden, Setting }
 import ./meadow { Meadow }
+import ./sky { Sky }
 import ./terrain { Pebble }
 import ./vector { Vector }
-import ./weather { Weather }
 
 // With this luck, the first thing that a visitor sees is a seed that hops and then digs in.
 const opening_luck = 94
 pub const first_meadow = opening_meadow(opening_luck)
-pub const opening_weather = Weather { sun_x: 460.0 }
-const sunlit_seed = 2
 
-pub const opening_setting = Setting {
-  sun_x: opening_weather.sun_x,
-  watched_id: sunlit_seed,
-  has_begun: false,
-}
+// The lens starts on a seed that's in the beam.
+pub const opening_setting = Setting { sun_x: 460.0, watched_id: 2, has_begun: false }
 
 pub const first_visit = Garden { meadow: first_meadow, setting: opening_setting }
+
+// Starting over leaves the welcome and the switch as they are.
+pub fn started_over(setting: Setting) -> Setting {
+  sky = Sky { ..opening_setting.sky, is_on: setting.sky.is_on }
+  Setting { ..opening_setting, has_begun: setting.has_begun, sky }
+}
 
 pub fn opening_meadow(luck: Int) -> Meadow {
   stones = [(62.0, 36.0), (318.0, 26.0), (600.0, 34.0), (645.0, 20.0)]

@@ -2,9 +2,12 @@
 // it's written.
 import storage
 import widgets/toasts
+import ./clock
 import ./current
+import ./elements
 import ./garden_text
 import ./hands
+import ./hints
 import ./opening { first_visit }
 import ./play
 import ./progress { milestones_of }
@@ -70,12 +73,12 @@ fn take_up() {
 // left to do as the page closes, which it may not hear of.
 task keep_garden {
   restart on milestones_of(current.meadow)
-  restart on watching.id, play.setting.has_begun, play.sky.is_on, hands.is_pressed
-  restart on play.is_fast, current.meadow.origin is none
+  restart on watching.id, hints.has_begun, elements.sky.is_on, hands.is_pressed
+  restart on clock.is_fast, current.meadow.origin is none
 
   loop {
     save()
-    await sleep(if play.is_fast { 125ms } else { 500ms })
+    await sleep(if clock.is_fast { 125ms } else { 500ms })
   }
 }
 
@@ -87,7 +90,7 @@ pub fn save() {
         and last garden_text.write(meadow, setting) returned written
         and text == written
         and identical(meadow, current.meadow)
-        and identical(setting.sky, play.sky)
+        and identical(setting.sky, elements.sky)
     }
   }
 

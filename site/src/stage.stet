@@ -3,7 +3,9 @@ import browser
 import ./camera
 import ./current
 import ./effects
+import ./elements
 import ./hands
+import ./hints
 import ./picture/ant_picture { AntPicture, Granary }
 import ./picture/effect_picture { EffectPicture }
 import ./picture/path { xy }
@@ -13,7 +15,6 @@ import ./picture/scenery { Scenery }
 import ./picture/seed_picture { SeedPicture }
 import ./picture/sky_picture { SkyPicture }
 import ./picture/weather_picture { Cloud, Sprayer, Sunbeam, WeatherShading }
-import ./play
 import ./progress { words_for }
 import ./saving
 import ./shape { neck, tip }
@@ -88,7 +89,7 @@ pub view Stage() {
   <div class="stage">
     // The scenery has a layer to itself, so that it isn't painted again for each frame.
     <svg class="backdrop" viewBox={@view_box} aria-hidden="true"><Scenery/></svg>
-    <SkyPicture sky={play.sky} left={camera.left} across={camera.width}/>
+    <SkyPicture sky={elements.sky} left={camera.left} across={camera.width}/>
     <svg
       class="meadow using-{hands.tool.name}"
       viewBox={@view_box}
@@ -105,7 +106,7 @@ pub view Stage() {
       on.pointerleave={hands.look_away()}
     >
       <defs><PebbleShading/><WeatherShading/></defs>
-      <Sunbeam x={play.air.sun_x} strength={play.sky.beam_strength().round_to(2)}/>
+      <Sunbeam x={elements.weather.sun_x} strength={elements.sky.beam_strength().round_to(2)}/>
       for plant in current.meadow.plants key plant.id { <PlantPicture plant={plant}/> }
       for i, pebble in current.meadow.pebbles key i {
         <g id="pebble-{i}"><PebblePicture pebble={pebble}/></g>
@@ -125,13 +126,15 @@ pub view Stage() {
       for i, ant in current.meadow.ants key i {
         if ant.errand is not :indoors(_) { <AntPicture ant={ant}/> }
       }
-      if play.air.mist is some(cloud) { <g clip-path="url(#open-air)"><Cloud at={cloud}/></g> }
+      if elements.weather.mist is some(cloud) {
+        <g clip-path="url(#open-air)"><Cloud at={cloud}/></g>
+      }
       if hands.tool == :mist and hands.aim is some(aim) {
         <Sprayer at={aim} is_squeezed={hands.is_pressed}/>
       }
       <path class="sights" d="M{xy(hands.keyboard_aim)}m-9 0h18m-9 -9v18"/>
     </svg>
-    <p class="hint" role="status">{words_for(play.hint, play.air.light)}</p>
+    <p class="hint" role="status">{words_for(hints.hint, elements.weather.light)}</p>
     // This lies over the picture, since a shift in the layout would make the fingers let go.
     if saving.is_failing {
       <p class="not-kept" role="alert">"The garden isn't being kept: saving failed."</p>

@@ -1,8 +1,8 @@
 // The buttons that choose a tool, and the one that puts back what the fingers moved.
 import icons { Icon }
 import ./current
+import ./elements
 import ./hands { Tool }
-import ./play
 
 fn icon_of(tool: Tool) -> icons.Drawing {
   match tool {
@@ -26,7 +26,7 @@ pub view Toolbox() {
         <strong>{tool.label}</strong>
         // Both wordings take up their room at any hour, so that dusk doesn't move the picture.
         <small>
-          is_away = tool == :sun and play.air.light == :night
+          is_away = tool == :sun and elements.weather.light == :night
           <span class.unsaid={is_away}>{tool.advice}</span>
           if tool == :sun { <span class.unsaid={not is_away}>"Back at dawn"</span> }
         </small>
@@ -35,7 +35,7 @@ pub view Toolbox() {
     <button
       class="put-back"
       disabled={not current.meadow.can_put_back()}
-      on.click={play.put_back()}
+      on.click={hands.put_back()}
     >
       <Icon name={icons.undo_2} class="emblem"/>
       <strong>"Put back"</strong>

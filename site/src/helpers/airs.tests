@@ -1,5 +1,6 @@
 // The weather that tests give a meadow.
 import ../meadow { Meadow }
+import ../opening { opening_setting }
 import ../sky { Sky }
 import ../weather { Weather }
 
@@ -7,6 +8,9 @@ import ../weather { Weather }
 pub const shade = Weather { sun_x: -1000.0 }
 pub const daylight = Weather { ..shade, light: :day }
 pub const dew = Weather { ..shade, light: :night }
+
+// A first visit's, with the beam where it opens.
+pub const opening_weather = Weather { sun_x: opening_setting.sun_x }
 
 // What a patient player does to the first seed left: six seconds of sun, then six of mist, and so
 // on. Both are aimed at this joint of its corkscrew.

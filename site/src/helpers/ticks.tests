@@ -1,8 +1,8 @@
 // Ways to move a meadow on without the page.
 import ../meadow { Meadow }
-import ../opening { opening_weather }
 import ../sky { Sky }
 import ../weather { Weather }
+import ./airs { opening_weather }
 
 // One tick of the page's clock.
 pub fn pass_tick(edit meadow: Meadow, weather: Weather) {

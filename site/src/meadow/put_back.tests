@@ -1,9 +1,9 @@
 import ../body { is_still }
 import ../garden_text
-import ../helpers/airs { changeable, daylight, dew, shade }
+import ../helpers/airs { changeable, daylight, dew, opening_weather, shade }
 import ../helpers/spot { Spot }
 import ../helpers/ticks { pass_tick, pass_ticks, pass_until }
-import ../opening { first_meadow, opening_meadow, opening_setting, opening_weather }
+import ../opening { first_meadow, opening_meadow, opening_setting }
 
 // Takes seed 1 by the neck, holds it there for a second, and lets go.
 fn carry(edit meadow: Meadow, to: Vector) {
