@@ -24,26 +24,25 @@ pub live is_failing = @was_refused and turn.is_ours
 // What this tab last took up or saved. Any other text is a later garden, from another tab.
 var last_seen: Text? = none
 
-// What it last took up, as this page would write it. An older page's text says less of the same.
-var taken_up: Text? = none
+// The last tab takes a moment to hear that this one has taken over, and may save a notch meanwhile.
+// Such a late save wins until this tab has had something new of its own to save.
+var does_late_save_win = true
 
-// Has this tab had anything new to save since it took over?
-var has_played = false
+// Taking the garden up
 
 task open_garden { play_here() }
 
 pub fn play_here() {
   turn.take_over()
-  @has_played = false
+  @does_late_save_win = true
   keep_garden.restart()
   take_up()
 }
 
-// The last tab takes a moment to hear of this one, and may save a notch meanwhile.
 live late_saves = storage.watch(key, on.outside_change: take_up_late_save())
 
 fn take_up_late_save() {
-  if @has_played or not turn.confirm() { return }
+  if not @does_late_save_win or not turn.confirm() { return }
   if Storage.get(:local, key) is some(text) and garden_text.read(text) is not none { take_up() }
 }
 
@@ -64,17 +63,25 @@ fn take_up() {
   current.restore(latest.meadow)
   play.restore(latest.setting)
   @last_seen = text
-  @taken_up = found.map(it => garden_text.write(it.meadow, it.setting))
   if found is none { toasts.show(not_restored, kind: :warning, duration: 0s) }
 }
 
-// This saves at once after anything that mustn't be lost, or that the player has just done, and
-// twice a second for the rest, by the real clock or the meadow's, whichever is faster. Nothing is
-// left to do as the page closes, which it may not hear of.
+// Saving it
+
+// This saves twice a second, by the real clock or the meadow's, whichever is faster. Each restart
+// is a save at once. Nothing is left to do as the page closes, which it may not hear of.
 task keep_garden {
+  // A notch was gained or pulled, or the tally changed.
   restart on milestones_of(current.meadow)
+
+  // The player turned the lens, dismissed the welcome, flipped the switch, or pressed or let go.
   restart on watching.id, hints.has_begun, elements.sky.is_on, hands.is_pressed
-  restart on clock.is_fast, current.meadow.origin is none
+
+  // Put back uses up the origin, so this is what keeps its result at once.
+  restart on current.meadow.origin is none
+
+  // The wait below is to change with the speed.
+  restart on clock.is_fast
 
   loop {
     save()
@@ -96,7 +103,16 @@ pub fn save() {
 
   if not turn.confirm() { return }
   text = garden_text.write(current.meadow, play.setting)
-  if text != @last_seen and text != @taken_up { @has_played = true }
   @was_refused = Storage.get(:local, key) != text and not Storage.set(:local, key, text)
+  if @does_late_save_win and is_new(text) { @does_late_save_win = false }
   if not @was_refused { @last_seen = text }
+}
+
+// Is this a different garden from the one that was last seen? An older page wrote the same garden
+// with fewer fields, so that text is compared as this page would write it.
+fn is_new(text: Str) -> Bool {
+  seen = @last_seen else return true
+  if text == seen { return false }
+  garden = garden_text.read(seen) else return true
+  text != garden_text.write(garden.meadow, garden.setting)
 }

@@ -298,6 +298,19 @@ test "a notch that an older page saved just as this one opened isn't lost" {
   expect tally(tab) == ["0", "1", "0", "0"] and drawn_notches(tab, 1) == 4
 }
 
+test "a late save wins over an older page's garden even if the browser has refused to save that" {
+  tab = open_blank_tab()
+  tab.store(:local, key, older_garden)
+  tab.set_storage_full(true)
+  tab.hide()
+  tab.visit("/")
+  wait(2s)
+  expect kept_text(tab) == some(older_garden)
+  tab.set_storage_full(false)
+  tab.store(:local, key, text_to_keep(drilled_among_pebbles(4)))
+  expect tally(tab) == ["0", "1", "0", "0"] and drawn_notches(tab, 1) == 4
+}
+
 test "a garden that's in play isn't replaced by an older or a damaged one that turns up in storage" {
   tab = open_on(drilled_among_pebbles(3))
   if each(true, false) {
