@@ -1,8 +1,10 @@
 // Whole games, played by someone who looks at the picture.
-import test_tabs { BrowserTab, css, open_tab, wait }
+import test_tabs { BrowserTab, becomes_true, css, open_tab, wait }
 import ./helpers/gestures { aim_at, mist_until_sprouted, press_at }
 import ./helpers/paths { points_of }
-import ./helpers/readings { hint, lens_heading, position_of, screw_of, strand_path, tally }
+import ./helpers/readings {
+  chosen_tool, drawn_notches, hint, lens_heading, position_of, screw_of, strand_path, tally,
+}
 import ./terrain
 
 with test_tabs
@@ -115,4 +117,30 @@ test "misting a sunlit seed again and again sows it, and then it sprouts" {
   mist_until_sprouted(tab)
   expect tab.count(css(".plant")) == 1 and tally(tab)[2] == "1"
   expect not hint(tab).starts_with("Sunlight winds a bristle up")
+}
+
+// Waits for the lens to give this advice, unless the seed is sown first. Says whether it was given.
+fn is_advised(tab: BrowserTab, advice: Str) -> Bool {
+  expect becomes_true(15s, () => tab.is_visible(advice) or tab.is_visible("Sown: water it"))
+  tab.is_visible(advice)
+}
+
+test "README.md's steps sow and sprout a first seed, at once or after a slow start" {
+  set_time_limit(3m)
+  tab = open_tab("/")
+  tab.set_frame_rate(10)
+  wait(each(0s, 20s))
+  expect lens_heading(tab) == "Seed 2" and chosen_tool(tab) == ["Mist"]
+  for _ in 0..4 {
+    if not is_advised(tab, "Wound up: wet it now") { break }
+    press_screw(tab, "Mist", 2)
+    if not is_advised(tab, "Unwound: dry it now") { break }
+    tab.pointer_up()
+  }
+
+  expect tab.is_visible("Sown: water it") and drawn_notches(tab, 2) == 8
+  tab.pointer_up()
+  press_screw(tab, "Mist", 2)
+  wait(2.1s)
+  expect tab.count(css(".plant")) == 1 and tally(tab)[2] == "1"
 }
