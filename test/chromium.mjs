@@ -1,7 +1,8 @@
 // Opens the built page in Chromium, for what a page test can't do, such as set the browser's font.
 import { spawn } from "node:child_process"
 import { once } from "node:events"
-import { existsSync, mkdtempSync, readFileSync, rmSync } from "node:fs"
+import { existsSync, mkdtempSync, readFileSync } from "node:fs"
+import { rm } from "node:fs/promises"
 import { createServer } from "node:http"
 import { tmpdir } from "node:os"
 import { extname, join } from "node:path"
@@ -101,6 +102,8 @@ export async function with_chromium(use) {
     chromium.kill()
     await stopped
     server.close()
-    rmSync(profile, { recursive: true, force: true, maxRetries: 10 })
+
+    // Chromium's helpers may still be writing there. Unlike rmSync, this looks afresh as it retries.
+    await rm(profile, { recursive: true, force: true, maxRetries: 10 })
   }
 }
