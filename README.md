@@ -19,7 +19,7 @@ Stet's pages are experimental, and this one has been tried only in Chromium.
 
 This takes about half a minute on a first visit, with the Mist tool that's already in your hand.
 
-1. Find the seed with a ring round its head, in the sunbeam. The hand lens shows it close up, as
+1. Find the seed in the sunbeam whose bristle has a bright rim. The hand lens shows it close up, as
    "Seed 2".
 2. Wait until the lens reads "Wound up: wet it now". The sun has dried the seed's corkscrew, and its
    tip has begun to dig in.

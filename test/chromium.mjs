@@ -103,7 +103,7 @@ export async function with_chromium(use) {
     await stopped
     server.close()
 
-    // Chromium's helpers may still be writing there. Unlike rmSync, this looks afresh as it retries.
+    // Chromium's helpers may still be writing there. Unlike rmSync, this looks again as it retries.
     await rm(profile, { recursive: true, force: true, maxRetries: 10 })
   }
 }

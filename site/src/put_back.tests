@@ -39,6 +39,8 @@ fn move_pebble(tab: BrowserTab, index: Int, x: F64, y: F64) {
   expect pebble(tab, index).x.is_near(x, 2.0)
 }
 
+// The button and the key
+
 test "Put back is dimmed on a first visit, after a press on the sky, and while a pebble is held" {
   tab = open_tab("/")
   expect_nothing_to_put_back(tab)
@@ -51,6 +53,18 @@ test "Put back is dimmed on a first visit, after a press on the sky, and while a
   tab.pointer_up()
   expect not is_dimmed(tab)
 }
+
+test "the button fits a phone either way up, and covers none of the picture" {
+  tab = open_tab("/")
+  (width, height) = each((390, 800), (800, 390))
+  tab.resize(width, height)
+  (button, stage) = (tab.bounding_box("Put back"), tab.bounding_box(css(".stage")))
+  expect not button.overlaps(stage) and min(button.width, button.height) >= 44.0
+  expect button.x + button.width <= F64(width) and button.y + button.height <= F64(height)
+  expect not tab.overflows_horizontally(css("html, .toolbox, .toolbox button"))
+}
+
+// Pebbles, and the step
 
 test "Z returns a pebble to just where it began, once, and leaves the tool chosen" {
   set_time_limit(2m)
@@ -167,6 +181,8 @@ test "a phone pans to show the pebble that's put back" {
   expect pebble(tab, 0) == start and frame_of(tab).left < start.x - 36.0
 }
 
+// Seeds
+
 fn tip(tab: BrowserTab) -> Vector { position_of(tab, "#seed-1 .head") }
 
 // This says both where the tip is and which way the head points.
@@ -249,16 +265,6 @@ test "a phone pans to show the whole of a seed that's put back, from either side
   tab.type("Look along the ground", far)
   tab.click("Put back")
   expect head(tab) == lay and frame_of(tab).left < tip(tab).x < frame_of(tab).left + 500.0 - 244.0
-}
-
-test "the button fits a phone either way up, and covers none of the picture" {
-  tab = open_tab("/")
-  (width, height) = each((390, 800), (800, 390))
-  tab.resize(width, height)
-  (button, stage) = (tab.bounding_box("Put back"), tab.bounding_box(css(".stage")))
-  expect not button.overlaps(stage) and min(button.width, button.height) >= 44.0
-  expect button.x + button.width <= F64(width) and button.y + button.height <= F64(height)
-  expect not tab.overflows_horizontally(css("html, .toolbox, .toolbox button"))
 }
 
 test "a seed that's put back around the moment that its tail springs stays about where it lay" {

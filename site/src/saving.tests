@@ -27,8 +27,8 @@ fn strands(tab: BrowserTab, seed: Int) -> List<Text> {
   List.filled_by(10, section => strand_path(tab, seed, section))
 }
 
-// Holds the mist on a seed for four seconds, and then leaves it in the sun for six.
-fn tend(tab: BrowserTab, seed: Int) {
+// Leaves a seed in the sun for six seconds, and then holds the mist on it for four.
+fn sun_then_mist(tab: BrowserTab, seed: Int) {
   head = position_of(tab, "#seed-{seed} .head")
   tab.click("Sunlight")
   click_at(tab, head.x, 300.0)
@@ -47,7 +47,7 @@ test "a reload brings back the tally, the plants, a pebble and the beam, and the
   tab.set_frame_rate(10)
   for _ in 0..20 {
     if tally(tab)[2] == "2" { break }
-    tend(
+    sun_then_mist(
       tab,
       [2, 3, 1].first_where(it => tab.count(css("#seed-{it}")) == 1) else panic("none left"),
     )
